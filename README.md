@@ -1,0 +1,3 @@
+# Which Station Gets Help
+
+A factory help line, which SPEC.md describes.

@@ -1,0 +1,12 @@
+// Why a request was refused. The client gets "ERR", the case's name and its explanation.
+pub table Refusal | explanation: Str {
+  unknown_command | "there's no such command"
+  bad_arguments   | "the command has too many arguments or too few"
+  bad_name        | "a name is 1 to 32 lower-case letters, digits, hyphens or underscores"
+  too_long        | "the line is too long"
+  not_allowed     | "that command is for another role"
+  no_technician   | "there's no such technician"
+  too_many_skills | "a technician may have 32 skills"
+  not_saved       | "the relay could not save that, so nothing happened"
+  unsure          | "the relay may or may not have saved that"
+}

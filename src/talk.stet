@@ -1,0 +1,89 @@
+// Handles one connection. A command gets its reply only once it's safely on disk, and a client is
+// shown only what's on disk.
+import error
+import net
+import server/listener
+import server/rules
+import ./commands
+import ./protocol { Command }
+import ./queries
+import ./refusal { Refusal }
+import ./staff { Person, Staff }
+import ./state { database }
+
+const max_sign_in_size = 512
+const max_line_size = 16 << 10
+
+pub const options: listener.Options = listener.Options {
+  files_per_connection: 0,
+  read_timeout: 60s,
+  shutdown_timeout: 4s,
+}
+
+pub fn handle_connection(edit connection: listener.Connection, staff: Staff) {
+  // The client may be speaking another protocol, so nothing after a bad first line is read.
+  person = sign_in(edit connection, staff)
+    else return connection.send("ERR sign_in begin with HELLO, your name and your token\n")
+  connection.send("OK {person.role.name}\n")
+  connection.idle_timeout = forever  // People mostly listen. TCP keepalive drops a dead client.
+
+  loop {
+    connection.mark_idle()
+    line = connection.read_line(max_line_size) catch :too_long {
+      connection.skip_line()
+      connection.send("{refused(:too_long)}\n")
+      continue
+    }
+
+    if line.trim().is_empty() { continue }
+    reply = respond(staff, person, line.utf8_lossy()) else return connection.send("OK\n")
+    connection.send("{reply}\n")
+  }
+}
+
+fn sign_in(edit connection: listener.Connection, staff: Staff) -> Person? {
+  connection.mark_idle()
+  line = connection.read_line(max_sign_in_size).utf8_lossy()
+  match line.words().list() {
+    [verb, name, token] if verb.equals_no_case_ascii("HELLO") =>
+      staff.identify(connection.socket, name, token)
+    else => none
+  }
+}
+
+// Returns the reply, or none if the client has quit.
+fn respond(staff: Staff, person: Person, line: Str) -> Text? {
+  {
+    match protocol.parse(line) {
+      :query(query) => some(queries.run(database.state(), query))
+      :command(command) => some(save(staff, person, command))
+      :quit => none
+    }
+  } catch e {
+    match e {
+      Refusal(reason) => some(refused(reason))
+      error.Error(failure) => {
+        Log.line("can't save a change: {failure}")
+        some(refused(if failure.had_no_effect() { :not_saved } else { :unsure }))
+      }
+    }
+  }
+}
+
+fn save(staff: Staff, person: Person, command: Command) -> Text {
+  if command is :qualify(name, _) and staff.role_of(name) != some(:technician) {
+    fail Refusal.no_technician
+  }
+
+  database.change(rules.no_caller(), (state, _) => commands.run(edit state, person, command))
+}
+
+fn refused(reason: Refusal) -> Text { "ERR {reason.name} {reason.explanation}" }
+
+pub fn send_goodbye(socket: net.Conn, reason: listener.EndReason) {
+  match reason {
+    :full => _ = Net.write(socket, "BYE the relay is full\n")
+    :draining => _ = Net.write(socket, "BYE the relay is shutting down\n")
+    :idle | :too_long | :stopped(_) | :closed | :aborted => {}
+  }
+}
