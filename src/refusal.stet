@@ -7,6 +7,10 @@ pub table Refusal | explanation: Str {
   not_allowed     | "that command is for another role"
   no_technician   | "there's no such technician"
   too_many_skills | "a technician may have 32 skills"
+  too_many_stations | "a line may have 200 stations"
+  same_name | "two stations have the same name"
+  overfull | "the bin doesn't hold that many"
+  no_bin | "the station has no bin on that side"
   not_saved       | "the relay could not save that, so nothing happened"
   unsure          | "the relay may or may not have saved that"
 }

@@ -1,0 +1,76 @@
+// The production line at one moment: its stations in order, and the bins between them.
+import server/store
+import ./bins { Bin, Pace, Parts }
+import ./flow
+import ./names { Name }
+import ./refusal { Refusal }
+
+pub const max_stations = 200
+
+pub data Station { name: Name, pace: Pace }
+pub data BinDescription { count: Parts, capacity: Parts }
+
+// A station's two bins.
+pub type Side = input | output
+
+pub type Line {
+  pub readonly stations: List<Station>,
+  pub readonly bins: List<Bin>,  // bins[i] is between stations i and i + 1.
+  pub readonly slowest_pace: Pace,
+}
+  claim @bins.size + 1 == @stations.size <= max_stations
+  claim every station in @stations { station.pace <= @slowest_pace }
+  claim any station in @stations { station.pace == @slowest_pace }
+  claim every bin in @bins { bin.work_per_part == @slowest_pace }
+
+pub Line is store.Row
+
+pub fn describe(stations: [Station], between: [BinDescription]) -> Line {
+  require stations.size == between.size + 1
+  claim if succeeds {
+    result.stations == stations and every i in 0..between.size {
+      result.bins[i].count() == between[i].count and result.bins[i].capacity == between[i].capacity
+    }
+  }
+
+  if stations.size > max_stations { fail Refusal.too_many_stations }
+  if Set.of(stations.map(station => station.name)).size < stations.size { fail Refusal.same_name }
+
+  slowest = stations.max_by(station => station.pace) else panic("there's at least one station")
+  bins = between.map(
+    bin => Bin.holding(bin.count, bin.capacity, slowest.pace) else fail Refusal.overfull
+  )
+  Line { stations: copy stations, bins, slowest_pace: slowest.pace }
+}
+
+pub fn Line.position_of(self, name: Str) -> Size? {
+  @stations.find_where(station => station.name == name)
+}
+
+// Replaces the forecast for one of a station's bins with what somebody has counted.
+pub fn Line.recount(edit self, position: Size, side: Side, count: Parts) {
+  index = if side is :input { position - 1 } else { position }
+  bin = @bins.get(index) else fail Refusal.no_bin
+  @bins[index] = Bin.holding(count, bin.capacity, bin.work_per_part) else fail Refusal.overfull
+}
+
+// ## Forecasts
+
+// How much work each station would do in this time if it were never starved or blocked.
+fn Line.unhindered_work(self, is_stopped: [Bool], ms: Int) -> List<i128> {
+  List.filled_by(@stations.size, i => {
+    if is_stopped[i] { i128(0) } else { i128(ms) * @slowest_pace / @stations[i].pace }
+  })
+}
+
+// Returns the line after this many milliseconds, in which these stations are stopped.
+pub fn Line.after(self, is_stopped: [Bool], ms: Int) -> Line {
+  require is_stopped.size == @stations.size, ms >= 0
+
+  // However far ahead it looks, a forecast has every bin between empty and the capacity that it
+  // was described with.
+  claim result.stations == @stations
+  claim every i in 0..@bins.size { 0 <= result.bins[i].count() <= @bins[i].capacity }
+
+  Line { ..self, bins: flow.bins_after(@bins, @unhindered_work(is_stopped, ms)) }
+}
