@@ -17,6 +17,19 @@ pub spec fn slack(bins: [Bin], from: Int, to: Int) -> Int {
   }
 }
 
+// Returns every station's slack against this one.
+pub fn slacks_from(bins: [Bin], from: Size) -> List<Int> {
+  require from <= bins.size
+  claim result.size == bins.size + 1
+  claim every to in 0..result.size { result[to] == slack(bins, from, to) }
+
+  var slacks = List.filled(bins.size + 1, 0)
+  for to in from + 1..slacks.size { slacks[to] = slacks[to - 1] + bins[to - 1].stock }
+  for to in reverse 0..from { slacks[to] = slacks[to + 1] + bins[to].room() }
+
+  slacks
+}
+
 // No station takes more than its input bin had and was given, or overfills its output bin.
 spec fn fits(bins: [Bin], done: [i128]) -> Bool {
   done.size == bins.size + 1

@@ -58,6 +58,18 @@ pub fn Line.recount(edit self, position: Size, side: Side, count: Parts) {
 
 // How much work each station would do in this time if it were never starved or blocked.
 fn Line.unhindered_work(self, is_stopped: [Bool], ms: Int) -> List<i128> {
+  require is_stopped.size == @stations.size, ms >= 0
+  claim result.size == @stations.size
+  claim every i in 0..result.size {
+    if is_stopped[i] {
+      result[i] == 0
+    } else if @is_slowest(i) {
+      result[i] == ms
+    } else {
+      result[i] >= ms
+    }
+  }
+
   List.filled_by(@stations.size, i => {
     if is_stopped[i] { i128(0) } else { i128(ms) * @slowest_pace / @stations[i].pace }
   })
@@ -73,4 +85,47 @@ pub fn Line.after(self, is_stopped: [Bool], ms: Int) -> Line {
   claim every i in 0..@bins.size { 0 <= result.bins[i].count() <= @bins[i].capacity }
 
   Line { ..self, bins: flow.bins_after(@bins, @unhindered_work(is_stopped, ms)) }
+}
+
+// ## Time to harm
+
+fn Line.is_slowest(self, position: Size) -> Bool { @stations[position].pace == @slowest_pace }
+
+// Returns how many milliseconds this station can stay stopped before it idles a slowest machine,
+// if every other station runs.
+pub fn Line.time_to_harm(self, stopped: Size) -> Int {
+  require stopped < @stations.size
+  claim every i in 0..@stations.size {
+    if @is_slowest(i) { result <= flow.slack(@bins, stopped, i) }
+  }
+
+  claim any i in 0..@stations.size { @is_slowest(i) and result == flow.slack(@bins, stopped, i) }
+
+  slacks = flow.slacks_from(@bins, stopped)
+  var soonest = @stations.find_where(station => station.pace == @slowest_pace)
+    else panic("some station is the slowest")
+  for i in 0..slacks.size {
+    if @is_slowest(i) and slacks[i] < slacks[soonest] { soonest = i }
+  }
+
+  slacks[soonest]
+}
+
+// **The time to harm is true.** In a forecast, the slowest machines work without a pause for just
+// as long as no stopped station has run out of time. Only the prover calls this.
+pub fn time_to_harm_is_true(line: Line, is_stopped: [Bool], ms: Int) -> ProofOnly<Bool> {
+  require is_stopped.size == line.stations.size, ms >= 0
+  claim result
+
+  times = List.filled_by(is_stopped.size, i => line.time_to_harm(i))
+  done = flow.work_done(line.bins, line.unhindered_work(is_stopped, ms))
+  spec none_idle = every i in 0..done.size {
+    if line.is_slowest(i) { done[i] == ms }
+  }
+
+  spec all_in_time = every i in 0..done.size {
+    if is_stopped[i] { ms <= times[i] }
+  }
+
+  proof_only(none_idle == all_in_time)
 }

@@ -78,3 +78,30 @@ test "a forecast agrees with stepping through each second" (first: Stage, rest: 
     expect (60 * forecast.bins[i].stock - sixtieths * line.slowest_pace).abs() < 60
   }
 }
+
+fn minutes_to_harm(line: Line) -> List<Int> {
+  List.filled_by(line.stations.size, i => line.time_to_harm(i) / 60_000)
+}
+
+test "a stoppage can last until the slowest machine runs out of parts, or of room" {
+  expect minutes_to_harm(sample()) == [10, 4, 0, 3]
+}
+
+test "while the slowest machine is idle, other stoppages use up none of their time" {
+  saw_and_paint_are_stopped = [true, false, false, true]
+  expect minutes_to_harm(sample().after(saw_and_paint_are_stopped, 120_000)) == [8, 6, 0, 1]
+  expect minutes_to_harm(sample().after(saw_and_paint_are_stopped, 3_600_000)) == [7, 7, 0, 0]
+}
+
+test "between two equally slow machines, the sooner harm counts" {
+  (before, after, minutes) = each((9, 5, 1), (2, 5, 5))
+  line = describe(
+    [
+      Station { name: "left", pace: 60_000 },
+      Station { name: "middle", pace: 1000 },
+      Station { name: "right", pace: 60_000 },
+    ],
+    [BinDescription { count: before, capacity: 10 }, BinDescription { count: after, capacity: 10 }],
+  )
+  expect minutes_to_harm(line) == [0, minutes, 0]
+}
