@@ -5,16 +5,20 @@ import ./refusal { Refusal }
 import ./staff { Person, Role }
 import ./state { Qualifications, State }
 
-table may_send(role: Role, command: Command) -> Bool {
-  :supervisor | :qualify(_, _) => true
-  _           | _              => false
+fn may_send(role: Role, command: Command) -> Bool {
+  match command {
+    :qualify(_, _) | :describe(_) => role is :supervisor
+    :count(_, _) => true
+  }
 }
 
 // Returns the reply.
-pub fn run(edit state: State, person: Person, command: Command) -> Text {
+pub fn run(edit state: State, person: Person, command: Command, now: Moment) -> Text {
   if not may_send(person.role, command) { fail Refusal.not_allowed }
   match command {
     :qualify(technician, skills) => state.qualifications.put(technician, Qualifications { skills })
+    :describe(line) => state.set_line(line, now)
+    :count(station, counts) => state.recount(station, counts, now)
   }
 
   "OK"

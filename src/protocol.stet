@@ -1,18 +1,29 @@
 // Parses a line into a request. README.md lists the commands.
+import time
+import ./bins { Pace, Parts }
+import ./line { BinDescription, Line, Side, Station }
 import ./names { Name }
 import ./refusal { Refusal }
 import ./state { max_skills }
 
 pub type Request = query(Query) | command(Command) | quit
 
-pub type Query = crew
+pub type Query = crew | forecast(ahead: Duration)
 
-pub type Command = qualify(technician: Name, skills: List<Name>)
+pub type Command =
+  | qualify(technician: Name, skills: List<Name>)
+  | describe(Line)
+  | count(station: Name, counts: Counts)
 
-pub fn parse(line: Str) -> Request {
-  var words = Words { rest: line }
+pub type Counts = List<(Side, Parts)>
+
+pub fn parse(text: Str) -> Request {
+  var words = Words { rest: text }
   request: Request = match words.next().upper_ascii() {
     "QUALIFY" => :command(:qualify(words.name(), parse_skills(edit words)))
+    "LINE" => :command(:describe(parse_line(edit words)))
+    "COUNT" => :command(:count(words.name(), parse_counts(edit words)))
+    "FORECAST" => :query(:forecast(if words.is_empty() { 0s } else { parse_time(words.next()) }))
     "CREW" => :query(:crew)
     "QUIT" => :quit
     else => fail Refusal.unknown_command
@@ -32,10 +43,58 @@ fn parse_skills(edit words: Words) -> List<Name> {
   skills
 }
 
+// Reads stations and the bins between them, as in "saw 20s 6/10 press 1m".
+fn parse_line(edit words: Words) -> Line {
+  var stations = List<Station>(), between = List<BinDescription>()
+  loop {
+    stations.push(Station { name: words.name(), pace: parse_pace(words.next()) })
+    if words.is_empty() { return line.describe(stations, between) }
+
+    bin = words.next()
+    (count, some(capacity)) = bin.cut('/') else fail Refusal.bad_count
+    between.push(BinDescription { count: parse_parts(count), capacity: parse_parts(capacity) })
+  }
+}
+
+// Reads any counts that come next, as in "in=12 out=3".
+fn parse_counts(edit words: Words) -> Counts {
+  var counts: Counts = []
+  loop {
+    (label, some(count)) = words.peek().cut('=') else return counts
+    side: Side = match label.lower_ascii() {
+      "in" => :input
+      "out" => :output
+      else => return counts
+    }
+
+    counts.push((side, parse_parts(count)))
+    _ = words.next()
+  }
+}
+
+fn parse_parts(word: Str) -> Parts {
+  number = word.parse_digits(10) else fail Refusal.bad_count
+  Parts.of(number) else fail Refusal.bad_count
+}
+
+fn parse_time(word: Str) -> Duration {
+  duration = time.parse_duration(word) else fail Refusal.bad_time
+  if duration < 0s { fail Refusal.bad_time }
+  duration
+}
+
+fn parse_pace(word: Str) -> Pace {
+  duration = parse_time(word)
+  if duration != duration.round_down(1ms) { fail Refusal.bad_pace }
+  Pace.of(duration.ms()) else fail Refusal.bad_pace
+}
+
 // The part of a line that hasn't been parsed yet.
 type Words { rest: Str }
 
 fn Words.is_empty(self) -> Bool { @rest.is_blank() }
+
+fn Words.peek(self) -> Str { @rest.trim_start().cut(' ').0 }
 
 fn Words.next(edit self) -> Text {
   if @is_empty() { fail Refusal.bad_arguments }

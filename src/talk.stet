@@ -55,7 +55,7 @@ fn sign_in(edit connection: listener.Connection, staff: Staff) -> Person? {
 fn respond(staff: Staff, person: Person, line: Str) -> Text? {
   {
     match protocol.parse(line) {
-      :query(query) => some(queries.run(database.state(), query))
+      :query(query) => some(queries.run(database.state(), query, Clock.now()))
       :command(command) => some(save(staff, person, command))
       :quit => none
     }
@@ -75,7 +75,10 @@ fn save(staff: Staff, person: Person, command: Command) -> Text {
     fail Refusal.no_technician
   }
 
-  database.change(rules.no_caller(), (state, _) => commands.run(edit state, person, command))
+  database.change(
+    rules.no_caller(),
+    (state, tx) => commands.run(edit state, person, command, tx.now),
+  )
 }
 
 fn refused(reason: Refusal) -> Text { "ERR {reason.name} {reason.explanation}" }

@@ -1,0 +1,26 @@
+// The line as time passes. It's saved as it was at one moment, and forecast from there.
+part of state
+
+data Floor { line: Line, as_of: Moment }
+
+// The line as it will be at this time, if no station stops or starts until then.
+pub fn State.line_at(self, time: Moment) -> Line {
+  floor = @floor else fail Refusal.no_line
+
+  // If the machine's clock was set back, the line waits for it.
+  elapsed = max(time - floor.as_of, 0s)
+  floor.line.after(floor.line.stations.map(_ => false), elapsed.ms())
+}
+
+pub fn State.set_line(edit self, take line: Line, now: Moment) {
+  @floor = Floor { line, as_of: now }
+}
+
+// Takes what was counted at a station. Its other bins are left to the forecast.
+pub fn State.recount(edit self, station: Name, counts: [(Side, Parts)], now: Moment) {
+  var line = @line_at(now)
+  position = line.position_of(station) else fail Refusal.no_station
+  for (side, count) in counts { line.recount(position, side, count) }
+
+  @floor = Floor { line, as_of: now }
+}

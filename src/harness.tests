@@ -1,0 +1,71 @@
+// Drives the relay as talk.stet does, but with no network, disk or clock.
+import server/saved_state
+import ./commands
+import ./names { Name }
+import ./protocol
+import ./queries
+import ./staff { Person }
+import ./state { State }
+
+pub type Factory { pub state: State, pub now: Moment }
+
+pub fn Factory.new() -> Factory { Factory { state: State.new(), now: Moment.epoch() } }
+
+// The times to harm start at 10 minutes for the saw, 4 for the drill, 0 for the press and 3 for
+// paint.
+pub fn factory() -> Factory {
+  var relay = Factory()
+  relay.run("sue", "LINE saw 20s 6/10 drill 30s 4/20 press 1m 5/8 paint 30s")
+  relay.run("sue", "QUALIFY tess electrical mechanical")
+  relay.run("sue", "QUALIFY tom mechanical")
+  relay
+}
+
+// A person's role goes by the first letter of their name.
+fn person(name: Str) -> Person {
+  role: staff.Role = match name[0] {
+    's' => :supervisor
+    't' => :technician
+    else => :operator
+  }
+
+  Person { name: Name(name), role }
+}
+
+// Returns the reply, without a refusal's explanation.
+pub fn Factory.send(edit self, name: Str, line: Str) -> Text {
+  var draft = copy @state
+  reply = respond(edit draft, person(name), line, @now) catch e { return "ERR {e.name}" }
+  @commit(draft)
+  reply
+}
+
+fn Factory.commit(edit self, take draft: State) {
+  var tx = saved_state.fake_tx("", @now)
+  saved_state.run_rules(@state, draft, edit tx)
+  expect tx.broken_rule is none
+  @state = draft
+}
+
+fn respond(edit state: State, sender: Person, line: Str, now: Moment) -> Text {
+  match protocol.parse(line) {
+    :query(query) => queries.run(state, query, now)
+    :command(command) => commands.run(edit state, sender, command, now)
+    :quit => "OK"
+  }
+}
+
+// Sends a command that has to be accepted.
+pub fn Factory.run(edit self, name: Str, line: Str) { expect @send(name, line).starts_with("OK") }
+
+// Returns the lines of a listing.
+pub fn Factory.list(edit self, query: Str) -> List<Text> {
+  reply = @send("sue", query)
+  lines = reply.lines()
+  expect lines[0] == "OK {lines.size - 1}"
+  lines[1..].map(line => copy line)
+}
+
+pub fn Factory.bins(edit self, query: Str) -> Text {
+  @list(query).filter(line => line.starts_with("bin ")).map(line => copy line[4..]).join(" ")
+}
