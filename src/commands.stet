@@ -7,8 +7,8 @@ import ./state { Qualifications, State }
 
 fn may_send(role: Role, command: Command) -> Bool {
   match command {
-    :qualify(_, _) | :describe(_) => role is :supervisor
-    :count(_, _) => true
+    :qualify(_, _) | :describe(_) | :done(_) => role is :supervisor
+    :count(_, _) | :call(_, _, _) | :cancel(_) => true
   }
 }
 
@@ -19,6 +19,12 @@ pub fn run(edit state: State, person: Person, command: Command, now: Moment) -> 
     :qualify(technician, skills) => state.qualifications.put(technician, Qualifications { skills })
     :describe(line) => state.set_line(line, now)
     :count(station, counts) => state.recount(station, counts, now)
+    :call(station, need, counts) => {
+      state.recount(station, counts, now)
+      return "OK {state.place_call(person.name, station, need, now)}"
+    }
+    :cancel(id) => state.withdraw(person.name, id, now)
+    :done(id) => state.close_call(id, now)
   }
 
   "OK"

@@ -3,13 +3,13 @@ import ./harness { factory, Factory }
 test "a forecast shows each station's time to harm, and each bin" {
   var relay = factory()
   expect relay.list("FORECAST") == [
-    "station saw 20s 600s",
+    "station saw 20s running 600s",
     "bin 6/10",
-    "station drill 30s 240s",
+    "station drill 30s running 240s",
     "bin 4/20",
-    "station press 60s 0s",
+    "station press 60s running 0s",
     "bin 5/8",
-    "station paint 30s 180s",
+    "station paint 30s running 180s",
   ]
 }
 
@@ -58,4 +58,86 @@ test "only a supervisor describes the line, which may have 200 stations" {
   longest = List.filled_by(200, i => "s{i} 24h").join(" 1000000/1000000 ")
   relay.run("sue", "LINE {longest}")
   expect relay.send("sue", "LINE {longest} 0/0 more 1s") == "ERR too_many_stations"
+}
+
+// ## Calls
+
+test "safety calls come first, and then the soonest harm, with ties going to the earliest" {
+  var relay = factory()
+  expect relay.send("olga", "CALL saw mechanical") == "OK 1"
+  relay.run("olga", "CALL paint mechanical")
+  relay.run("olga", "CALL drill mechanical out=3")
+  relay.run("olga", "SAFETY saw")
+  relay.run("olga", "CALL press electrical")
+  relay.run("olga", "SAFETY press")
+  expect relay.list("QUEUE") == [
+    "4 saw safety 540s",
+    "6 press safety 0s",
+    "5 press electrical 0s",
+    "2 paint mechanical 180s",
+    "3 drill mechanical 180s",
+    "1 saw mechanical 540s",
+  ]
+}
+
+test "a station is stopped from when it calls until its last call closes" {
+  var relay = factory()
+  relay.now += 1m
+  relay.run("olga", "CALL drill mechanical")
+  relay.run("olga", "CALL drill electrical")
+  relay.now += 2m
+  relay.run("sue", "DONE 1")
+  relay.now += 1m
+  expect relay.list("QUEUE") == ["2 drill electrical 120s"]
+  expect relay.list("FORECAST").has("station drill 30s stopped 120s")
+
+  relay.run("sue", "DONE 2")
+  expect relay.bins("FORECAST 1m") == "10/10 3/20 0/8"
+  expect relay.send("sue", "DONE 2") == "ERR no_call"
+}
+
+test "a new count reorders the calls that are open" {
+  var relay = factory()
+  relay.run("olga", "CALL drill mechanical")
+  relay.run("omar", "CALL paint mechanical")
+  relay.run("olga", "COUNT press in=1")
+  expect relay.list("QUEUE") == ["1 drill mechanical 60s", "2 paint mechanical 180s"]
+}
+
+test "callers with the same need share a call, until the last of them cancels" {
+  var relay = factory()
+  for name in ["olga", "olga", "omar"] { expect relay.send(name, "SAFETY saw") == "OK 1" }
+  expect relay.send("otto", "CANCEL 1") == "ERR not_yours"
+  expect relay.send("olga", "DONE 1") == "ERR not_allowed"
+
+  relay.run("olga", "CANCEL 1")
+  expect relay.list("QUEUE").size == 1
+  relay.run("omar", "CANCEL 1")
+  expect relay.list("QUEUE").is_empty()
+}
+
+test "a call that nobody could ever answer is refused, along with its counts" {
+  var relay = factory()
+  expect relay.send("olga", "CALL saw plumbing out=0") == "ERR no_skill"
+  expect relay.send("olga", "CALL saw safety") == "ERR not_a_skill"
+  expect relay.send("olga", "CALL lathe mechanical") == "ERR no_station"
+  expect relay.bins("FORECAST") == "6/10 4/20 5/8"
+}
+
+test "a new description keeps the open calls, and times them again" {
+  var relay = factory()
+  relay.run("olga", "CALL saw mechanical")
+  expect relay.send("sue", "LINE press 1m") == "ERR station_in_use"
+  relay.run("sue", "LINE press 1m 1/3 saw 1s")
+  expect relay.list("QUEUE") == ["1 saw mechanical 120s"]
+}
+
+test "a safety call is taken even when the queue is full" {
+  var relay = Factory()
+  relay.run("sue", "LINE {List.filled_by(32, i => "s{i} 1s").join(" 1/2 ")}")
+  relay.run("sue", "QUALIFY tess {List.filled_by(32, i => "k{i}").join(" ")}")
+  for i in 0..1000 { relay.run("olga", "CALL s{i / 32} k{i % 32}") }
+
+  expect relay.send("olga", "CALL s31 k31") == "ERR too_many_calls"
+  expect relay.send("olga", "SAFETY s31") == "OK 1001"
 }

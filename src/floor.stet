@@ -9,10 +9,17 @@ pub fn State.line_at(self, time: Moment) -> Line {
 
   // If the machine's clock was set back, the line waits for it.
   elapsed = max(time - floor.as_of, 0s)
-  floor.line.after(floor.line.stations.map(_ => false), elapsed.ms())
+  floor.line.after(floor.line.stations.map(station => @is_stopped(station.name)), elapsed.ms())
 }
 
+// Call this just before a station stops or starts, or the forecast would backdate that.
+fn State.catch_up(edit self, now: Moment) { @floor = Floor { line: @line_at(now), as_of: now } }
+
 pub fn State.set_line(edit self, take line: Line, now: Moment) {
+  for call in @calls.all().values() {
+    if line.position_of(call.station) is none { fail Refusal.station_in_use }
+  }
+
   @floor = Floor { line, as_of: now }
 }
 

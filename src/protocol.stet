@@ -5,15 +5,19 @@ import ./line { BinDescription, Line, Side, Station }
 import ./names { Name }
 import ./refusal { Refusal }
 import ./state { max_skills }
+import ./triage { CallId, Need }
 
 pub type Request = query(Query) | command(Command) | quit
 
-pub type Query = crew | forecast(ahead: Duration)
+pub type Query = crew | queue | forecast(ahead: Duration)
 
 pub type Command =
   | qualify(technician: Name, skills: List<Name>)
   | describe(Line)
   | count(station: Name, counts: Counts)
+  | call(station: Name, need: Need, counts: Counts)
+  | cancel(CallId)
+  | done(CallId)
 
 pub type Counts = List<(Side, Parts)>
 
@@ -23,6 +27,11 @@ pub fn parse(text: Str) -> Request {
     "QUALIFY" => :command(:qualify(words.name(), parse_skills(edit words)))
     "LINE" => :command(:describe(parse_line(edit words)))
     "COUNT" => :command(:count(words.name(), parse_counts(edit words)))
+    "CALL" => :command(:call(words.name(), :skill(words.skill()), parse_counts(edit words)))
+    "SAFETY" => :command(:call(words.name(), :safety, []))
+    "CANCEL" => :command(:cancel(words.call_id()))
+    "DONE" => :command(:done(words.call_id()))
+    "QUEUE" => :query(:queue)
     "FORECAST" => :query(:forecast(if words.is_empty() { 0s } else { parse_time(words.next()) }))
     "CREW" => :query(:crew)
     "QUIT" => :quit
@@ -36,7 +45,7 @@ pub fn parse(text: Str) -> Request {
 fn parse_skills(edit words: Words) -> List<Name> {
   var skills = List<Name>()
   while not words.is_empty() {
-    _ = skills.push_unique(words.name())
+    _ = skills.push_unique(words.skill())
     if skills.size > max_skills { fail Refusal.too_many_skills }
   }
 
@@ -104,3 +113,12 @@ fn Words.next(edit self) -> Text {
 }
 
 fn Words.name(edit self) -> Name { Name.of(@next()) else fail Refusal.bad_name }
+
+// If "safety" could be a skill, a call for it would look like a safety call without being one.
+fn Words.skill(edit self) -> Name {
+  name = @name()
+  if name == "safety" { fail Refusal.not_a_skill }
+  name
+}
+
+fn Words.call_id(edit self) -> CallId { CallId(@next().parse_digits(10) else fail Refusal.no_call) }

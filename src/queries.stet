@@ -1,11 +1,13 @@
 // The commands that only read. Anyone who has signed in may send them.
 import ./protocol { Query }
 import ./state { State }
+import ./triage { Ticket }
 
 // Returns the reply, which is "OK", a number of lines, and then those lines.
 pub fn run(state: State, query: Query, now: Moment) -> Text {
   lines = match query {
     :crew => crew(state)
+    :queue => state.queue(now).map(ticket => ticket_text(ticket))
     :forecast(ahead) => forecast(state, now + ahead)
   }
 
@@ -20,9 +22,18 @@ fn forecast(state: State, time: Moment) -> List<Text> {
   line = state.line_at(time)
   var lines = List<Text>()
   for i, station in line.stations {
-    lines.push("station {station.name} {station.pace * 1ms} {line.time_to_harm(i) / 1000}s")
+    status = if state.is_stopped(station.name) { "stopped" } else { "running" }
+    time_to_harm = seconds(line.time_to_harm(i))
+    lines.push("station {station.name} {station.pace * 1ms} {status} {time_to_harm}")
     if line.bins.get(i) is some(bin) { lines.push("bin {bin.count()}/{bin.capacity}") }
   }
 
   lines
 }
+
+pub fn ticket_text(ticket: Ticket) -> Text {
+  "{ticket.id} {ticket.station} {ticket.need.word()} {seconds(ticket.time_to_harm)}"
+}
+
+// This rounds down, so as not to promise time that isn't there.
+fn seconds(ms: Int) -> Text { "{ms / 1000}s" }

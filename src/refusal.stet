@@ -16,6 +16,12 @@ pub table Refusal   | explanation: Str {
   bad_count         | "a count is a whole number up to 1000000, as in in=12 or 12/40"
   no_line           | "no supervisor has described the line yet"
   no_station        | "there's no such station"
+  no_skill          | "no technician has that skill, and CREW lists theirs"
+  no_call           | "there's no such open call"
+  not_yours         | "you aren't on that call"
+  too_many_calls    | "1000 calls are open, so only a safety call can be added"
+  station_in_use    | "a station with an open call has to stay on the line"
+  not_a_skill       | "safety isn't a skill, so use the SAFETY command"
   not_saved         | "the relay could not save that, so nothing happened"
   unsure            | "the relay may or may not have saved that"
 }

@@ -1,5 +1,5 @@
 // The stored data, and the rules that every change to it has to follow.
-part floor
+part calls, floor
 
 import server/saved_state
 import server/store
@@ -7,6 +7,7 @@ import ./bins { Parts }
 import ./line { Line, Side }
 import ./names { Name }
 import ./refusal { Refusal }
+import ./triage { CallId, Need, Ticket }
 
 pub const max_skills = 32
 
@@ -15,6 +16,8 @@ pub data Qualifications { skills: List<Name> }
 pub type State {
   floor: Floor? = none,
   pub qualifications: store.Table<Name, Qualifications> = store.Table(),  // by technician
+  pub readonly calls: store.Table<CallId, Call, store.InMemory, CallIndexes> = store.Table(),
+  calls_placed: Int = 0,
 }
 
 pub State is store.Tables

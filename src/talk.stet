@@ -75,10 +75,10 @@ fn save(staff: Staff, person: Person, command: Command) -> Text {
     fail Refusal.no_technician
   }
 
-  database.change(
-    rules.no_caller(),
-    (state, tx) => commands.run(edit state, person, command, tx.now),
-  )
+  database.change(rules.no_caller(), (state, tx) => {
+    if command is :call(_, :safety, _) { tx.allow_when_full() }
+    commands.run(edit state, person, command, tx.now)
+  })
 }
 
 fn refused(reason: Refusal) -> Text { "ERR {reason.name} {reason.explanation}" }

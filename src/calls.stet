@@ -1,0 +1,76 @@
+// The open calls. A station is stopped while it has one.
+part of state
+
+// Safety calls aren't limited by this, since a station can only have one.
+const max_open_calls = 1000
+
+pub data Call { station: Name, need: Need, callers: List<Name> }
+
+pub data CallIndexes { station: store.Index<Text> }
+
+pub CallIndexes is store.Indexes<CallId, Call> {
+  fn add_keys(edit self, _id: CallId, call: Call) { @station.add(call.station) }
+}
+
+pub fn State.call(self, id: CallId) -> Call { @calls.get(id) else fail Refusal.no_call }
+
+pub fn State.is_stopped(self, station: Str) -> Bool {
+  @calls.count_by(it => it.station, station) > 0
+}
+
+// Opens a call. If the station already has one for the same need, the caller joins that instead, so
+// it's safe to call twice.
+pub fn State.place_call(edit self, caller: Name, station: Name, need: Need, now: Moment) -> CallId {
+  if @line_at(now).position_of(station) is none { fail Refusal.no_station }
+
+  at_station = @calls.all_with_key(it => it.station, station).to_list()
+  if at_station.first_where(((_, call)) => call.need == need) is some((id, _)) {
+    _ = @calls.update(id, call => { _ = call.callers.push_unique(caller) })
+    return id
+  }
+
+  if need is :skill(skill) {
+    if not @is_known_skill(skill) { fail Refusal.no_skill }
+    if @calls.size() >= max_open_calls { fail Refusal.too_many_calls }
+  }
+
+  @catch_up(now)
+  @calls_placed += 1
+  id = CallId(@calls_placed)
+  @calls.insert(id, Call { station, need, callers: [caller] })
+  id
+}
+
+fn State.is_known_skill(self, skill: Name) -> Bool {
+  @qualifications.all().values().any(row => row.skills.has(skill))
+}
+
+// The call stays open as long as anyone else still wants help.
+pub fn State.withdraw(edit self, caller: Name, id: CallId, now: Moment) {
+  var call = @call(id)
+  _ = call.callers.remove(call.callers.find(caller) else fail Refusal.not_yours)
+  if call.callers.is_empty() { @close_call(id, now) } else { @calls.put(id, call) }
+}
+
+pub fn State.close_call(edit self, id: CallId, now: Moment) {
+  if not @calls.has(id) { fail Refusal.no_call }
+  @catch_up(now)
+  @calls.remove(id)
+}
+
+// The open calls, with the most urgent first.
+pub fn State.queue(self, now: Moment) -> List<Ticket> {
+  if @calls.size() == 0 { return [] }
+  line = @line_at(now) catch _ { panic("there are calls, so there's a line") }
+
+  var tickets = List<Ticket>()
+  for position, station in line.stations {
+    if not @is_stopped(station.name) { continue }
+    time_to_harm = line.time_to_harm(position)
+    for (id, call) in @calls.all_with_key(it => it.station, station.name).to_list() {
+      tickets.push(Ticket { id, station: station.name, need: call.need, time_to_harm })
+    }
+  }
+
+  triage.in_order(tickets)
+}
