@@ -20,15 +20,36 @@ pub fn State.is_stopped(self, station: Str) -> Bool {
 
 // Opens a call. If the station already has one for the same need, the caller joins that instead, so
 // it's safe to call twice.
-pub fn State.place_call(edit self, caller: Name, station: Name, need: Need, now: Moment) -> CallId {
-  if @line_at(now).position_of(station) is none { fail Refusal.no_station }
+pub fn State.place_call(
+  edit self,
+  caller: Person,
+  station: Name,
+  need: Need,
+  message: Message?,
+  now: Moment,
+) -> CallId {
+  id = @find_call(station, need) else @open_call(station, need, now)
+  if not @call(id).callers.has(caller.name) {
+    _ = @calls.update(id, call => call.callers.push(caller.name))
+    @record(id, caller.name, :called(station, need), now)
 
-  at_station = @calls.all_with_key(it => it.station, station).to_list()
-  if at_station.first_where(((_, call)) => call.need == need) is some((id, _)) {
-    _ = @calls.update(id, call => { _ = call.callers.push_unique(caller) })
-    return id
+    // A new caller is heard however long the conversation is.
+    if message is some(text) { @record(id, caller.name, :said(text), now) }
+  } else if message is some(text) {
+    @say(caller, id, text, now)
   }
 
+  id
+}
+
+fn State.find_call(self, station: Name, need: Need) -> CallId? {
+  at_station = @calls.all_with_key(it => it.station, station).to_list()
+  (id, _) = try at_station.first_where(((_, call)) => call.need == need)
+  id
+}
+
+fn State.open_call(edit self, station: Name, need: Need, now: Moment) -> CallId {
+  if @line_at(now).position_of(station) is none { fail Refusal.no_station }
   if need is :skill(skill) {
     if not @is_known_skill(skill) { fail Refusal.no_skill }
     if @calls.size() >= max_open_calls { fail Refusal.too_many_calls }
@@ -37,7 +58,7 @@ pub fn State.place_call(edit self, caller: Name, station: Name, need: Need, now:
   @catch_up(now)
   @calls_placed += 1
   id = CallId(@calls_placed)
-  @calls.insert(id, Call { station, need, callers: [caller] })
+  @calls.insert(id, Call { station, need, callers: [] })
   id
 }
 
@@ -49,13 +70,22 @@ fn State.is_known_skill(self, skill: Name) -> Bool {
 pub fn State.withdraw(edit self, caller: Name, id: CallId, now: Moment) {
   var call = @call(id)
   _ = call.callers.remove(call.callers.find(caller) else fail Refusal.not_yours)
-  if call.callers.is_empty() { @close_call(id, now) } else { @calls.put(id, call) }
+  @calls.put(id, call)
+  @record(id, caller, :canceled, now)
+  if call.callers.is_empty() { @close_call(caller, id, now) }
 }
 
-pub fn State.close_call(edit self, id: CallId, now: Moment) {
+pub fn State.finish(edit self, person: Person, id: CallId, note: Message?, now: Moment) {
   if not @calls.has(id) { fail Refusal.no_call }
+  if note is some(text) { @record(id, person.name, :said(text), now) }
+  @close_call(person.name, id, now)
+}
+
+fn State.close_call(edit self, who: Name, id: CallId, now: Moment) {
   @catch_up(now)
   @calls.remove(id)
+  @record(id, who, :closed, now)
+  @archive(id)
 }
 
 // The open calls, with the most urgent first.

@@ -7,8 +7,8 @@ import ./state { Qualifications, State }
 
 fn may_send(role: Role, command: Command) -> Bool {
   match command {
-    :qualify(_, _) | :describe(_) | :done(_) => role is :supervisor
-    :count(_, _) | :call(_, _, _) | :cancel(_) => true
+    :qualify(_, _) | :describe(_) | :done(_, _) => role is :supervisor
+    :count(_, _) | :call(_, _, _, _) | :say(_, _) | :cancel(_) => true
   }
 }
 
@@ -19,12 +19,13 @@ pub fn run(edit state: State, person: Person, command: Command, now: Moment) -> 
     :qualify(technician, skills) => state.qualifications.put(technician, Qualifications { skills })
     :describe(line) => state.set_line(line, now)
     :count(station, counts) => state.recount(station, counts, now)
-    :call(station, need, counts) => {
+    :call(station, need, counts, message) => {
       state.recount(station, counts, now)
-      return "OK {state.place_call(person.name, station, need, now)}"
+      return "OK {state.place_call(person, station, need, message, now)}"
     }
     :cancel(id) => state.withdraw(person.name, id, now)
-    :done(id) => state.close_call(id, now)
+    :say(id, message) => state.say(person, id, message, now)
+    :done(id, note) => state.finish(person, id, note, now)
   }
 
   "OK"

@@ -141,3 +141,42 @@ test "a safety call is taken even when the queue is full" {
   expect relay.send("olga", "CALL s31 k31") == "ERR too_many_calls"
   expect relay.send("olga", "SAFETY s31") == "OK 1001"
 }
+
+// ## Conversations
+
+test "a call's callers and the supervisors may speak on it, until it closes" {
+  var relay = factory()
+  relay.run("olga", "CALL drill mechanical in=2 the bit  snapped, out=0")
+  relay.run("olga", "CALL drill mechanical still waiting")
+  expect relay.send(each("omar", "tess"), "SAY 1 hello") == "ERR not_yours"
+  relay.run("sue", "SAY 1 try the spare")
+  relay.run("sue", "DONE 1 it worked")
+  expect relay.send("olga", "SAY 1 thanks") == "ERR no_call"
+  expect relay.talk_on(1) == [
+    "olga: the bit  snapped, out=0",
+    "olga: still waiting",
+    "sue: try the spare",
+    "sue: it worked",
+  ]
+}
+
+test "a message has up to 1000 bytes, and loses its control characters" {
+  var relay = factory()
+  relay.run("olga", "SAFETY saw fire\rLOG 1\u{1b}[2J près")
+  expect relay.talk_on(1) == ["olga: fire LOG 1 [2J près"]
+
+  relay.run("olga", "SAY 1 {"é".repeat(500)}")
+  expect relay.send("olga", each("SAY 1", "SAY 1 \u{7}", "SAY 1 {"x".repeat(1001)}"))
+    == "ERR bad_message"
+}
+
+test "a full conversation still hears a new caller, and can be closed" {
+  var relay = factory()
+  relay.run("olga", "SAFETY saw")
+  for _ in 1..2000 { relay.run("olga", "SAY 1 help") }
+
+  expect relay.send("olga", "SAY 1 help") == "ERR too_much_talk"
+  relay.run("omar", "SAFETY saw fire")
+  relay.run("sue", "DONE 1 it's out")
+  expect relay.talk_on(1).last_items(2) == ["omar: fire", "sue: it's out"]
+}

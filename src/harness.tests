@@ -6,6 +6,7 @@ import ./protocol
 import ./queries
 import ./staff { Person }
 import ./state { State }
+import ./triage { CallId }
 
 pub type Factory { pub state: State, pub now: Moment }
 
@@ -68,4 +69,14 @@ pub fn Factory.list(edit self, query: Str) -> List<Text> {
 
 pub fn Factory.bins(edit self, query: Str) -> Text {
   @list(query).filter(line => line.starts_with("bin ")).map(line => copy line[4..]).join(" ")
+}
+
+// Everything that was said on a call, with who said it.
+pub fn Factory.talk_on(self, id: Int) -> List<Text> {
+  var lines = List<Text>()
+  for entry in @state.entries_from(CallId(id), 0, 10_000) {
+    if entry.event is :said(message) { lines.push("{entry.who}: {message}") }
+  }
+
+  lines
 }

@@ -4,7 +4,7 @@ import ./bins { Pace, Parts }
 import ./line { BinDescription, Line, Side, Station }
 import ./names { Name }
 import ./refusal { Refusal }
-import ./state { max_skills }
+import ./state { max_skills, Message }
 import ./triage { CallId, Need }
 
 pub type Request = query(Query) | command(Command) | quit
@@ -15,9 +15,10 @@ pub type Command =
   | qualify(technician: Name, skills: List<Name>)
   | describe(Line)
   | count(station: Name, counts: Counts)
-  | call(station: Name, need: Need, counts: Counts)
+  | call(station: Name, need: Need, counts: Counts, message: Message?)
+  | say(CallId, Message)
   | cancel(CallId)
-  | done(CallId)
+  | done(CallId, Message?)
 
 pub type Counts = List<(Side, Parts)>
 
@@ -27,10 +28,13 @@ pub fn parse(text: Str) -> Request {
     "QUALIFY" => :command(:qualify(words.name(), parse_skills(edit words)))
     "LINE" => :command(:describe(parse_line(edit words)))
     "COUNT" => :command(:count(words.name(), parse_counts(edit words)))
-    "CALL" => :command(:call(words.name(), :skill(words.skill()), parse_counts(edit words)))
-    "SAFETY" => :command(:call(words.name(), :safety, []))
+    "CALL" => :command(
+      :call(words.name(), :skill(words.skill()), parse_counts(edit words), words.message())
+    )
+    "SAFETY" => :command(:call(words.name(), :safety, [], words.message()))
+    "SAY" => :command(:say(words.call_id(), words.message() else fail Refusal.bad_message))
     "CANCEL" => :command(:cancel(words.call_id()))
-    "DONE" => :command(:done(words.call_id()))
+    "DONE" => :command(:done(words.call_id(), words.message()))
     "QUEUE" => :query(:queue)
     "FORECAST" => :query(:forecast(if words.is_empty() { 0s } else { parse_time(words.next()) }))
     "CREW" => :query(:crew)
@@ -122,3 +126,16 @@ fn Words.skill(edit self) -> Name {
 }
 
 fn Words.call_id(edit self) -> CallId { CallId(@next().parse_digits(10) else fail Refusal.no_call) }
+
+// Takes the rest of the line, if there is any. A control character becomes a space, since it could
+// make a message pass for someone else's, and refusing it could hold up a safety call.
+fn Words.message(edit self) -> Message? {
+  var text = ""
+  for char in @rest.chars {
+    text.push_char(if char.is_unsafe_to_print() { ' ' } else { char })
+  }
+
+  @rest = ""
+  if text.is_blank() { return none }
+  some(Message.of(text.trim()) else fail Refusal.bad_message)
+}

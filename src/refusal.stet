@@ -22,6 +22,8 @@ pub table Refusal   | explanation: Str {
   too_many_calls    | "1000 calls are open, so only a safety call can be added"
   station_in_use    | "a station with an open call has to stay on the line"
   not_a_skill       | "safety isn't a skill, so use the SAFETY command"
+  bad_message       | "a message is 1 to 1000 bytes"
+  too_much_talk     | "the call is still open, but its conversation is full"
   not_saved         | "the relay could not save that, so nothing happened"
   unsure            | "the relay may or may not have saved that"
 }

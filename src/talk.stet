@@ -76,7 +76,7 @@ fn save(staff: Staff, person: Person, command: Command) -> Text {
   }
 
   database.change(rules.no_caller(), (state, tx) => {
-    if command is :call(_, :safety, _) { tx.allow_when_full() }
+    if command is :call(_, :safety, _, _) { tx.allow_when_full() }
     commands.run(edit state, person, command, tx.now)
   })
 }

@@ -1,0 +1,46 @@
+// What was said and done on each call. A conversation belongs to its call and not to the people on
+// it, and is only ever added to, so an interruption can't lose any of it.
+part of state
+
+const max_entries = 2000  // A conversation this long takes no more talk.
+const closed_calls_kept = 1000
+
+pub type Message = Text where 1 <= it.size <= 1000
+
+pub type Event = called(station: Name, need: Need) | said(Message) | canceled | closed
+
+pub data Entry { at: Moment, who: Name, event: Event }
+
+// A conversation's entries are numbered from 0.
+pub type EntryKey = (CallId, Int)
+
+fn State.record(edit self, id: CallId, who: Name, take event: Event, now: Moment) {
+  @entries.insert((id, @entries.count_under(id)), Entry { at: now, who, event })
+}
+
+// Returns up to `limit` entries, from the one with this number on.
+pub fn State.entries_from(self, id: CallId, first: Int, limit: Int) -> List<Entry> {
+  @entries.all().under(id).from((id, first)).limit(limit).values()
+}
+
+pub fn State.has_conversation(self, id: CallId) -> Bool { @entries.has((id, 0)) }
+
+pub fn State.say(edit self, person: Person, id: CallId, message: Message, now: Moment) {
+  if not (@call(id).callers.has(person.name) or person.role is :supervisor) {
+    fail Refusal.not_yours
+  }
+
+  if @entries.count_under(id) >= max_entries { fail Refusal.too_much_talk }
+  @record(id, person.name, :said(message), now)
+}
+
+// Keeps the conversation of a call that has just closed, and forgets the oldest to make room.
+fn State.archive(edit self, id: CallId) {
+  @calls_closed += 1
+  @closed.insert(@calls_closed, id)
+
+  turn = @calls_closed - closed_calls_kept
+  oldest = @closed.get(turn) else return
+  @closed.remove(turn)
+  for key in @entries.all().under(oldest).keys() { @entries.remove(key) }
+}

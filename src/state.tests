@@ -1,0 +1,35 @@
+// These tests break each rule in `State.rules` on purpose, which the commands never do.
+import ./harness { factory }
+
+const first_call = CallId(1)
+
+// Returns whether the rules allow this edit, starting from a State with one open call.
+fn is_allowed(make_edit: fn(edit State)) -> Bool {
+  var relay = factory()
+  relay.run("olga", "CALL saw electrical no power")
+
+  var after = copy relay.state, tx = saved_state.fake_tx("", relay.now)
+  make_edit(edit after)
+  saved_state.run_rules(relay.state, after, edit tx)
+  tx.broken_rule is none
+}
+
+test "an open call's conversation can only be added to" {
+  expect is_allowed(state => state.record(first_call, "olga", :said("hello"), Moment.epoch()))
+  expect not is_allowed(state => state.entries.remove((first_call, 1)))
+  expect not is_allowed(state => {
+    _ = state.entries.update((first_call, 1), entry => { entry.who = "omar" })
+  })
+}
+
+test "the conversations of the last 1000 calls to close are kept" {
+  var relay = factory()
+  relay.run("olga", "SAFETY press still open")
+  for id in 2..=1002 {
+    relay.run("olga", "SAFETY saw")
+    relay.run("sue", "DONE {id}")
+  }
+
+  expect [1, 2, 3].map(id => relay.state.has_conversation(CallId(id))) == [true, false, true]
+  expect relay.state.entries.size() == 2 + 1000 * 2
+}
