@@ -6,16 +6,34 @@ const max_open_calls = 1000
 
 pub data Call { station: Name, need: Need, callers: List<Name> }
 
-pub data CallIndexes { station: store.Index<Text> }
+pub data CallIndexes {
+  station: store.Index<Text>,
+  caller: store.Index<Text>,
+  need: store.Index<Text>,
+}
 
 pub CallIndexes is store.Indexes<CallId, Call> {
-  fn add_keys(edit self, _id: CallId, call: Call) { @station.add(call.station) }
+  fn add_keys(edit self, _id: CallId, call: Call) {
+    @station.add(call.station)
+    @need.add(call.need.word())
+    for name in call.callers { @caller.add(name) }
+  }
 }
 
 pub fn State.call(self, id: CallId) -> Call { @calls.get(id) else fail Refusal.no_call }
 
 pub fn State.is_stopped(self, station: Str) -> Bool {
   @calls.count_by(it => it.station, station) > 0
+}
+
+// The open calls that a person hears without asking. A supervisor hears every safety call.
+pub fn State.calls_concerning(self, person: Person) -> Set<CallId> {
+  var ids = Set.of(@calls.all_with_key(it => it.caller, person.name).keys())
+  if person.role is :supervisor {
+    ids.extend(@calls.all_with_key(it => it.need, Need.safety.word()).keys())
+  }
+
+  ids
 }
 
 // Opens a call. If the station already has one for the same need, the caller joins that instead, so

@@ -4,6 +4,7 @@ import ./protocol { Command }
 import ./refusal { Refusal }
 import ./staff { Person, Role }
 import ./state { Qualifications, State }
+import ./triage { CallId }
 
 fn may_send(role: Role, command: Command) -> Bool {
   match command {
@@ -12,8 +13,8 @@ fn may_send(role: Role, command: Command) -> Bool {
   }
 }
 
-// Returns the reply.
-pub fn run(edit state: State, person: Person, command: Command, now: Moment) -> Text {
+// Returns the call that the sender has placed, if they placed one.
+pub fn run(edit state: State, person: Person, command: Command, now: Moment) -> CallId? {
   if not may_send(person.role, command) { fail Refusal.not_allowed }
   match command {
     :qualify(technician, skills) => state.qualifications.put(technician, Qualifications { skills })
@@ -21,12 +22,12 @@ pub fn run(edit state: State, person: Person, command: Command, now: Moment) -> 
     :count(station, counts) => state.recount(station, counts, now)
     :call(station, need, counts, message) => {
       state.recount(station, counts, now)
-      return "OK {state.place_call(person, station, need, message, now)}"
+      return state.place_call(person, station, need, message, now)
     }
     :cancel(id) => state.withdraw(person.name, id, now)
     :say(id, message) => state.say(person, id, message, now)
     :done(id, note) => state.finish(person, id, note, now)
   }
 
-  "OK"
+  none
 }

@@ -23,7 +23,7 @@ pub fn factory() -> Factory {
 }
 
 // A person's role goes by the first letter of their name.
-fn person(name: Str) -> Person {
+pub fn person(name: Str) -> Person {
   role: staff.Role = match name[0] {
     's' => :supervisor
     't' => :technician
@@ -51,8 +51,11 @@ fn Factory.commit(edit self, take draft: State) {
 fn respond(edit state: State, sender: Person, line: Str, now: Moment) -> Text {
   match protocol.parse(line) {
     :query(query) => queries.run(state, query, now)
-    :command(command) => commands.run(edit state, sender, command, now)
-    :quit => "OK"
+    :command(command) => {
+      placed = commands.run(edit state, sender, command, now)
+      if placed is some(id) { "OK {id}" } else { "OK" }
+    }
+    :follow(_) | :quit => "OK"
   }
 }
 
@@ -79,4 +82,12 @@ pub fn Factory.talk_on(self, id: Int) -> List<Text> {
   }
 
   lines
+}
+
+// Leaves the time out of a LOG line.
+pub fn without_time(line: Str) -> Text {
+  match line.split(' ').list() {
+    ["LOG", id, time, ..] => "LOG {id}{line["LOG {id} {time}".size..]}"
+    else => line
+  }
 }

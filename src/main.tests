@@ -1,5 +1,7 @@
 // These tests run the real main on a simulated network, disk and clock.
+import tasks
 import server/scenarios { power_loss, set_disk_fault, start, write_bytes }
+import ./harness { without_time }
 
 with scenarios
 
@@ -18,10 +20,15 @@ fn with_server(scenario: fn()) {
   )
 }
 
-// Sends a line on the named connection, which stays open, and returns the lines that arrive.
-fn send(connection: Str, line: Str) -> List<Text> {
-  write_bytes(connection, "{line}\n", 1s).bytes().utf8_lossy().lines().map(each => copy each)
+// Sends a line on the named connection, which stays open, and returns the lines that arrive,
+// with their times left out.
+fn send(connection: Str, line: Str) -> List<Text> { exchange(connection, "{line}\n") }
+
+fn exchange(connection: Str, text: Str) -> List<Text> {
+  write_bytes(connection, text, 1s).bytes().utf8_lossy().lines().map(each => without_time(each))
 }
+
+fn receive(connection: Str) -> List<Text> { exchange(connection, "") }
 
 // A person's connection has their name.
 fn sign_in(name: Str) -> List<Text> { send(name, "HELLO {name} {token_of(name)}") }
@@ -69,5 +76,45 @@ test "skills survive a power failure, and one that can't be saved isn't shown" {
     start([])
     _ = sign_in("olga")
     expect send("olga", "CREW") == ["OK 1", "tess electrical,mechanical"]
+  })
+}
+
+// Starts with the line and the skills of harness.factory, and with everyone signed in.
+fn with_factory(scenario: fn()) {
+  with_server(() => {
+    for name in ["sue", "tess", "tom", "olga", "omar"] { _ = sign_in(name) }
+    expect send("sue", "LINE saw 20s 6/10 drill 30s 4/20 press 1m 5/8 paint 30s") == ["OK"]
+    expect send("sue", "QUALIFY tess electrical mechanical") == ["OK"]
+    expect send("sue", "QUALIFY tom mechanical") == ["OK"]
+    scenario()
+  })
+}
+
+test "what's said on a call is pushed to those who are on it or follow it" {
+  with_factory(() => {
+    expect send("olga", "SAFETY saw loose guard")
+      == ["OK 1", "LOG 1 olga called saw safety", "LOG 1 olga said loose guard"]
+    expect receive("sue") == ["LOG 1 olga called saw safety", "LOG 1 olga said loose guard"]
+    expect send("sue", "SAY 1 stand back") == ["OK", "LOG 1 sue said stand back"]
+    expect receive("olga") == ["LOG 1 sue said stand back"]
+    expect receive("omar") == []
+
+    expect send("omar", "FOLLOW 2")[0].starts_with("ERR no_call")
+    expect send("omar", "FOLLOW 1").size == 4
+    _ = send("sue", "DONE 1")
+    expect receive("omar") == ["LOG 1 sue closed"]
+  })
+}
+
+test "a caller who joins a call just as it closes is told how it ended" {
+  with_factory(() => {
+    _ = send("olga", "CALL saw mechanical")
+    (heard, _) = simulate(
+      only: [],
+      () => tasks.all(() => send("omar", "CALL saw mechanical"), () => send("sue", "DONE 1")),
+    )
+
+    expect heard == ["OK 2", "LOG 2 omar called saw mechanical"]
+      or (heard[0] == "OK 1" and heard.last() == some("LOG 1 sue closed"))
   })
 }

@@ -7,7 +7,7 @@ import ./refusal { Refusal }
 import ./state { max_skills, Message }
 import ./triage { CallId, Need }
 
-pub type Request = query(Query) | command(Command) | quit
+pub type Request = query(Query) | command(Command) | follow(CallId) | quit
 
 pub type Query = crew | queue | forecast(ahead: Duration)
 
@@ -35,6 +35,7 @@ pub fn parse(text: Str) -> Request {
     "SAY" => :command(:say(words.call_id(), words.message() else fail Refusal.bad_message))
     "CANCEL" => :command(:cancel(words.call_id()))
     "DONE" => :command(:done(words.call_id(), words.message()))
+    "FOLLOW" => :follow(words.call_id())
     "QUEUE" => :query(:queue)
     "FORECAST" => :query(:forecast(if words.is_empty() { 0s } else { parse_time(words.next()) }))
     "CREW" => :query(:crew)

@@ -17,7 +17,7 @@ pub table Refusal   | explanation: Str {
   no_line           | "no supervisor has described the line yet"
   no_station        | "there's no such station"
   no_skill          | "no technician has that skill, and CREW lists theirs"
-  no_call           | "there's no such open call"
+  no_call           | "there's no such call, or it has closed"
   not_yours         | "you aren't on that call"
   too_many_calls    | "1000 calls are open, so only a safety call can be added"
   station_in_use    | "a station with an open call has to stay on the line"

@@ -5,17 +5,20 @@ import net
 import server/listener
 import server/rules
 import ./commands
+import ./feed { Feed }
 import ./protocol { Command }
 import ./queries
 import ./refusal { Refusal }
 import ./staff { Person, Staff }
 import ./state { database }
+import ./triage { CallId }
 
 const max_sign_in_size = 512
 const max_line_size = 16 << 10
 
 pub const options: listener.Options = listener.Options {
   files_per_connection: 0,
+  memory_per_connection: 256 << 10,
   read_timeout: 60s,
   shutdown_timeout: 4s,
 }
@@ -27,18 +30,31 @@ pub fn handle_connection(edit connection: listener.Connection, staff: Staff) {
   connection.send("OK {person.role.name}\n")
   connection.idle_timeout = forever  // People mostly listen. TCP keepalive drops a dead client.
 
+  var client = Feed(person)
   loop {
-    connection.mark_idle()
-    line = connection.read_line(max_line_size) catch :too_long {
-      connection.skip_line()
-      connection.send("{refused(:too_long)}\n")
-      continue
-    }
-
-    if line.trim().is_empty() { continue }
-    reply = respond(staff, person, line.utf8_lossy()) else return connection.send("OK\n")
+    connection.send(feed.render(client.advance(database.state())))
+    line = next_line(edit connection, client) else continue
+    reply = respond(staff, edit client, line) else return connection.send("OK\n")
     connection.send("{reply}\n")
   }
+}
+
+// Waits for a line. Returns none if there's news to send first, or if the line needs no more done.
+fn next_line(edit connection: listener.Connection, client: Feed) -> Text? {
+  news = database.watch(state => client.has_news(state)) catch e {
+    Log.line("can't watch for news: {e}")
+    fail listener.EndReason.aborted
+  }
+
+  connection.mark_idle()  // A shutdown doesn't wait for a connection that is between requests.
+  line = connection.read_line_or(max_line_size, news.key, () => news.is_due()) catch :too_long {
+    connection.skip_line()
+    connection.send("{refused(:too_long)}\n")
+    none
+  }
+
+  text = (try line).utf8_lossy()
+  if text.is_blank() { none } else { text }
 }
 
 fn sign_in(edit connection: listener.Connection, staff: Staff) -> Person? {
@@ -52,11 +68,20 @@ fn sign_in(edit connection: listener.Connection, staff: Staff) -> Person? {
 }
 
 // Returns the reply, or none if the client has quit.
-fn respond(staff: Staff, person: Person, line: Str) -> Text? {
+fn respond(staff: Staff, edit client: Feed, line: Str) -> Text? {
   {
     match protocol.parse(line) {
       :query(query) => some(queries.run(database.state(), query, Clock.now()))
-      :command(command) => some(save(staff, person, command))
+      :command(command) => {
+        id = save(staff, client.person, command) else return "OK"
+        client.follow(id)  // The call may close before the feed next looks for it.
+        some("OK {id}")
+      }
+      :follow(id) => {
+        if not database.state().has_conversation(id) { fail Refusal.no_call }
+        client.replay(id)
+        some("OK")
+      }
       :quit => none
     }
   } catch e {
@@ -70,7 +95,7 @@ fn respond(staff: Staff, person: Person, line: Str) -> Text? {
   }
 }
 
-fn save(staff: Staff, person: Person, command: Command) -> Text {
+fn save(staff: Staff, person: Person, command: Command) -> CallId? {
   if command is :qualify(name, _) and staff.role_of(name) != some(:technician) {
     fail Refusal.no_technician
   }

@@ -1,0 +1,78 @@
+// The lines that a client is sent without asking. A Feed remembers how much of the State its client
+// has seen, so a slow client needs no outbox and misses nothing that's said.
+import time
+import ./staff { Person }
+import ./state { Entry, State }
+import ./triage { CallId }
+
+// A long conversation is sent this many entries at a time.
+const batch_size = 100
+
+pub type Notice = entry(CallId, Entry)
+
+// A call that the client asked to follow is followed until it closes. Any other is followed for as
+// long as it concerns them.
+data Cursor { next: Int = 0, was_asked_for: Bool = false }
+
+pub type Feed { pub readonly person: Person, following: Map<CallId, Cursor> = Map() }
+
+pub fn Feed.new(person: Person) -> Feed { Feed { person } }
+
+// Sends a conversation from its start, even if the client has seen it.
+pub fn Feed.replay(edit self, id: CallId) { @following[id] = Cursor { was_asked_for: true } }
+
+pub fn Feed.follow(edit self, id: CallId) { _ = @following.get_or_insert(id, Cursor {}) }
+
+// Returns what the client should be sent next, and counts it as seen.
+pub fn Feed.advance(edit self, state: State) -> List<Notice> {
+  concerns = state.calls_concerning(@person)
+  for id in concerns { @follow(id) }
+
+  var notices = List<Notice>()
+  for id in @following.keys() {
+    is_caught_up = @catch_up(state, id, edit notices)
+    is_wanted = concerns.has(id) or (@following[id].was_asked_for and state.calls.has(id))
+    if is_caught_up and not is_wanted { _ = @following.swap_remove(id) }
+  }
+
+  notices
+}
+
+// Adds as many of a call's new entries as the batch has room for. Returns whether that was all.
+fn Feed.catch_up(edit self, state: State, id: CallId, edit notices: List<Notice>) -> Bool {
+  room = batch_size - notices.size
+  if room <= 0 { return false }
+
+  edit cursor = @following.get(id) else return true
+  entries = state.entries_from(id, cursor.next, room)
+  cursor.next += entries.size
+  for entry in entries { notices.push(:entry(id, entry)) }
+
+  entries.size < room
+}
+
+pub fn Feed.has_news(self, state: State) -> Bool {
+  var ahead = copy self
+  not ahead.advance(state).is_empty()
+}
+
+pub fn render(notices: [Notice]) -> Text {
+  var text = ""
+  for notice in notices {
+    text.add(match notice {
+      :entry(id, entry) =>
+        "LOG {id} {time.format(entry.at)} {entry.who} {event_text(entry.event)}\n"
+    })
+  }
+
+  text
+}
+
+fn event_text(event: state.Event) -> Text {
+  match event {
+    :called(station, need) => "called {station} {need.word()}"
+    :said(message) => "said {message}"
+    :canceled => "canceled"
+    :closed => "closed"
+  }
+}

@@ -1,0 +1,52 @@
+import ./harness { factory, Factory, person }
+
+// Returns all that the feed has to send, with the times left out.
+fn drain(edit feed: Feed, relay: Factory) -> List<Text> {
+  var lines = List<Text>()
+  while feed.has_news(relay.state) {
+    notices = feed.advance(relay.state)
+    for line in render(notices).lines() { lines.push(harness.without_time(line)) }
+  }
+
+  lines
+}
+
+test "a caller hears their own calls, and a supervisor hears the safety calls" {
+  var relay = factory(), olga = Feed(person("olga")), sue = Feed(person("sue"))
+  relay.run("olga", "CALL saw mechanical jammed")
+  relay.run("omar", "SAFETY press")
+  expect drain(edit olga, relay) == ["LOG 1 olga called saw mechanical", "LOG 1 olga said jammed"]
+  expect drain(edit sue, relay) == ["LOG 2 omar called press safety"]
+
+  relay.run("sue", "DONE 1")
+  expect drain(edit olga, relay) == ["LOG 1 sue closed"]
+  expect drain(edit sue, relay) == []
+  expect olga.following.is_empty()
+}
+
+test "a caller who cancels hears no more, unless they ask to" {
+  var relay = factory(), olga = Feed(person("olga"))
+  for name in ["olga", "omar"] { relay.run(name, "SAFETY saw") }
+  _ = drain(edit olga, relay)
+  relay.run("olga", "CANCEL 1")
+  expect drain(edit olga, relay) == ["LOG 1 olga canceled"]
+  relay.run("omar", "SAY 1 one")
+  expect drain(edit olga, relay) == []
+
+  olga.replay(CallId(1))
+  expect drain(edit olga, relay).size == 4
+  relay.run("omar", "SAY 1 two")
+  expect drain(edit olga, relay) == ["LOG 1 omar said two"]
+}
+
+test "a client that falls behind gets every line once and in order, even after the call closes" {
+  var relay = factory(), olga = Feed(person("olga"))
+  relay.run("olga", "SAFETY saw")
+  _ = drain(edit olga, relay)
+
+  count = each(99, 100, 250)
+  for i in 0..count { relay.run("sue", "SAY 1 {i}") }
+  relay.run("sue", "DONE 1")
+  expect drain(edit olga, relay)
+    == List.filled_by(count, i => "LOG 1 sue said {i}") + ["LOG 1 sue closed"]
+}
