@@ -29,6 +29,7 @@ pub fn State.is_stopped(self, station: Str) -> Bool {
 // The open calls that a person hears without asking. A supervisor hears every safety call.
 pub fn State.calls_concerning(self, person: Person) -> Set<CallId> {
   var ids = Set.of(@calls.all_with_key(it => it.caller, person.name).keys())
+  if @job_of(person.name) is some(job) { ids.add(job.call) }
   if person.role is :supervisor {
     ids.extend(@calls.all_with_key(it => it.need, Need.safety.word()).keys())
   }
@@ -93,14 +94,20 @@ pub fn State.withdraw(edit self, caller: Name, id: CallId, now: Moment) {
   if call.callers.is_empty() { @close_call(caller, id, now) }
 }
 
+fn State.is_in_charge(self, person: Person, id: CallId) -> Bool {
+  person.role is :supervisor or @technician_on(id) == some(person.name)
+}
+
 pub fn State.finish(edit self, person: Person, id: CallId, note: Message?, now: Moment) {
   if not @calls.has(id) { fail Refusal.no_call }
+  if not @is_in_charge(person, id) { fail Refusal.not_yours }
   if note is some(text) { @record(id, person.name, :said(text), now) }
   @close_call(person.name, id, now)
 }
 
 fn State.close_call(edit self, who: Name, id: CallId, now: Moment) {
   @catch_up(now)
+  if @technician_on(id) is some(technician) { @duties.put(technician, :free(now)) }
   @calls.remove(id)
   @record(id, who, :closed, now)
   @archive(id)

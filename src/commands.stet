@@ -3,12 +3,15 @@
 import ./protocol { Command }
 import ./refusal { Refusal }
 import ./staff { Person, Role }
-import ./state { Qualifications, State }
+import ./state { State }
 import ./triage { CallId }
 
+// What a person may do to a particular call is up to the State.
 fn may_send(role: Role, command: Command) -> Bool {
   match command {
-    :qualify(_, _) | :describe(_) | :done(_, _) => role is :supervisor
+    :qualify(_, _) | :describe(_) => role is :supervisor
+    :ready | :away => role is :technician
+    :done(_, _) => role is not :operator
     :count(_, _) | :call(_, _, _, _) | :say(_, _) | :cancel(_) => true
   }
 }
@@ -16,18 +19,23 @@ fn may_send(role: Role, command: Command) -> Bool {
 // Returns the call that the sender has placed, if they placed one.
 pub fn run(edit state: State, person: Person, command: Command, now: Moment) -> CallId? {
   if not may_send(person.role, command) { fail Refusal.not_allowed }
+
+  var placed: CallId? = none
   match command {
-    :qualify(technician, skills) => state.qualifications.put(technician, Qualifications { skills })
+    :qualify(technician, skills) => state.qualify(technician, skills, now)
     :describe(line) => state.set_line(line, now)
     :count(station, counts) => state.recount(station, counts, now)
     :call(station, need, counts, message) => {
       state.recount(station, counts, now)
-      return state.place_call(person, station, need, message, now)
+      placed = state.place_call(person, station, need, message, now)
     }
-    :cancel(id) => state.withdraw(person.name, id, now)
     :say(id, message) => state.say(person, id, message, now)
+    :ready => state.start_duty(person.name, now)
+    :away => state.end_duty(person.name, :away, now)
+    :cancel(id) => state.withdraw(person.name, id, now)
     :done(id, note) => state.finish(person, id, note, now)
   }
 
-  none
+  state.settle(now)
+  placed
 }

@@ -71,12 +71,12 @@ test "safety calls come first, and then the soonest harm, with ties going to the
   relay.run("olga", "CALL press electrical")
   relay.run("olga", "SAFETY press")
   expect relay.list("QUEUE") == [
-    "4 saw safety 540s",
-    "6 press safety 0s",
-    "5 press electrical 0s",
-    "2 paint mechanical 180s",
-    "3 drill mechanical 180s",
-    "1 saw mechanical 540s",
+    "4 saw safety 540s waiting",
+    "6 press safety 0s waiting",
+    "5 press electrical 0s waiting",
+    "2 paint mechanical 180s waiting",
+    "3 drill mechanical 180s waiting",
+    "1 saw mechanical 540s waiting",
   ]
 }
 
@@ -88,7 +88,7 @@ test "a station is stopped from when it calls until its last call closes" {
   relay.now += 2m
   relay.run("sue", "DONE 1")
   relay.now += 1m
-  expect relay.list("QUEUE") == ["2 drill electrical 120s"]
+  expect relay.list("QUEUE") == ["2 drill electrical 120s waiting"]
   expect relay.list("FORECAST").has("station drill 30s stopped 120s")
 
   relay.run("sue", "DONE 2")
@@ -101,7 +101,8 @@ test "a new count reorders the calls that are open" {
   relay.run("olga", "CALL drill mechanical")
   relay.run("omar", "CALL paint mechanical")
   relay.run("olga", "COUNT press in=1")
-  expect relay.list("QUEUE") == ["1 drill mechanical 60s", "2 paint mechanical 180s"]
+  expect relay.list("QUEUE")
+    == ["1 drill mechanical 60s waiting", "2 paint mechanical 180s waiting"]
 }
 
 test "callers with the same need share a call, until the last of them cancels" {
@@ -129,7 +130,7 @@ test "a new description keeps the open calls, and times them again" {
   relay.run("olga", "CALL saw mechanical")
   expect relay.send("sue", "LINE press 1m") == "ERR station_in_use"
   relay.run("sue", "LINE press 1m 1/3 saw 1s")
-  expect relay.list("QUEUE") == ["1 saw mechanical 120s"]
+  expect relay.list("QUEUE") == ["1 saw mechanical 120s waiting"]
 }
 
 test "a safety call is taken even when the queue is full" {
@@ -179,4 +180,70 @@ test "a full conversation still hears a new caller, and can be closed" {
   relay.run("omar", "SAFETY saw fire")
   relay.run("sue", "DONE 1 it's out")
   expect relay.talk_on(1).last_items(2) == ["omar: fire", "sue: it's out"]
+}
+
+// ## Technicians
+
+test "a technician takes calls in order, passing over those that they aren't qualified for" {
+  var relay = factory()
+  for call in ["saw mechanical", "press electrical", "drill mechanical"] {
+    relay.run("olga", "CALL {call}")
+  }
+
+  relay.run("olga", "SAFETY saw")
+  relay.run("tom", "READY")
+  for id in [4, 3, 1] {
+    expect relay.list("CREW")[1] == "tom call={id} mechanical"
+    relay.run("tom", "DONE {id}")
+  }
+
+  expect relay.list("CREW") == ["tess away electrical,mechanical", "tom free mechanical"]
+  expect relay.list("QUEUE") == ["2 press electrical 0s waiting"]
+}
+
+test "a call goes to whoever has the fewest skills, and then has been free the longest" {
+  var relay = factory()
+  relay.run("sue", "QUALIFY tad mechanical")
+  for name in ["tess", "tom", "tad", "tom"] {
+    relay.run(name, "READY")
+    relay.now += 1s
+  }
+
+  for station in ["press", "paint", "drill"] { relay.run("olga", "CALL {station} mechanical") }
+  expect relay.list("CREW")
+    == ["tad call=2 mechanical", "tess call=3 electrical,mechanical", "tom call=1 mechanical"]
+}
+
+test "a technician with no skills takes only safety calls" {
+  var relay = factory()
+  relay.run("olga", "CALL press mechanical")
+  relay.run("tina", "READY")
+  expect relay.list("CREW").has("tina free")
+  relay.run("olga", "SAFETY saw")
+  expect relay.list("CREW").has("tina call=2")
+}
+
+test "an interrupted call keeps its place, and its last technician has no more say in it" {
+  var relay = factory()
+  relay.run("olga", "CALL press mechanical")
+  relay.run("tom", "READY")
+  relay.run("olga", "CALL press electrical")
+  relay.run("tom", "SAY 1 it's the belt")
+
+  (name, interruption) = each(("tom", "AWAY"), ("sue", "QUALIFY tom welding"))
+  relay.run(name, interruption)
+  relay.run("tess", "READY")
+  expect relay.list("QUEUE") == ["1 press mechanical 0s with tess", "2 press electrical 0s waiting"]
+  expect relay.send("tom", each("SAY 1 hello", "DONE 1")) == "ERR not_yours"
+  expect relay.talk_on(1) == ["tom: it's the belt"]
+}
+
+test "canceling a call frees its technician for the next" {
+  var relay = factory()
+  relay.run("tom", "READY")
+  relay.run("olga", "CALL press mechanical")
+  relay.run("omar", "CALL saw mechanical")
+  relay.run("olga", "CANCEL 1")
+  expect relay.list("QUEUE") == ["2 saw mechanical 600s with tom"]
+  expect relay.send(each("olga", "sue"), each("READY", "AWAY")) == "ERR not_allowed"
 }

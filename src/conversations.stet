@@ -7,7 +7,16 @@ const closed_calls_kept = 1000
 
 pub type Message = Text where 1 <= it.size <= 1000
 
-pub type Event = called(station: Name, need: Need) | said(Message) | canceled | closed
+pub type Event =
+  | called(station: Name, need: Need)
+  | said(Message)
+  | joined
+  | left(Interruption)
+  | canceled
+  | closed
+
+// Why a technician left a call before it was done.
+pub type Interruption = away | unqualified
 
 pub data Entry { at: Moment, who: Name, event: Event }
 
@@ -26,7 +35,7 @@ pub fn State.entries_from(self, id: CallId, first: Int, limit: Int) -> List<Entr
 pub fn State.has_conversation(self, id: CallId) -> Bool { @entries.has((id, 0)) }
 
 pub fn State.say(edit self, person: Person, id: CallId, message: Message, now: Moment) {
-  if not (@call(id).callers.has(person.name) or person.role is :supervisor) {
+  if not (@call(id).callers.has(person.name) or @is_in_charge(person, id)) {
     fail Refusal.not_yours
   }
 

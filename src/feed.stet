@@ -72,6 +72,8 @@ fn event_text(event: state.Event) -> Text {
   match event {
     :called(station, need) => "called {station} {need.word()}"
     :said(message) => "said {message}"
+    :joined => "joined"
+    :left(why) => "left {why.name}"
     :canceled => "canceled"
     :closed => "closed"
   }

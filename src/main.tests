@@ -75,7 +75,7 @@ test "skills survive a power failure, and one that can't be saved isn't shown" {
     power_loss()
     start([])
     _ = sign_in("olga")
-    expect send("olga", "CREW") == ["OK 1", "tess electrical,mechanical"]
+    expect send("olga", "CREW") == ["OK 1", "tess away electrical,mechanical"]
   })
 }
 

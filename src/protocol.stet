@@ -17,6 +17,8 @@ pub type Command =
   | count(station: Name, counts: Counts)
   | call(station: Name, need: Need, counts: Counts, message: Message?)
   | say(CallId, Message)
+  | ready
+  | away
   | cancel(CallId)
   | done(CallId, Message?)
 
@@ -35,6 +37,8 @@ pub fn parse(text: Str) -> Request {
     "SAY" => :command(:say(words.call_id(), words.message() else fail Refusal.bad_message))
     "CANCEL" => :command(:cancel(words.call_id()))
     "DONE" => :command(:done(words.call_id(), words.message()))
+    "READY" => :command(:ready)
+    "AWAY" => :command(:away)
     "FOLLOW" => :follow(words.call_id())
     "QUEUE" => :query(:queue)
     "FORECAST" => :query(:forecast(if words.is_empty() { 0s } else { parse_time(words.next()) }))

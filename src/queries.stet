@@ -7,7 +7,7 @@ import ./triage { Ticket }
 pub fn run(state: State, query: Query, now: Moment) -> Text {
   lines = match query {
     :crew => crew(state)
-    :queue => state.queue(now).map(ticket => ticket_text(ticket))
+    :queue => queue(state, now)
     :forecast(ahead) => forecast(state, now + ahead)
   }
 
@@ -15,7 +15,22 @@ pub fn run(state: State, query: Query, now: Moment) -> Text {
 }
 
 fn crew(state: State) -> List<Text> {
-  state.qualifications.all().to_list().map(((name, row)) => "{name} {row.skills.join(",")}")
+  state.qualifications.all().to_list().map(((name, row)) => {
+    status = match state.duties.get(name) {
+      none => "away"
+      some(:free(_)) => "free"
+      some(:busy(job)) => "call={job.call}"
+    }
+
+    "{name} {status} {row.skills.join(",")}".trim_end()
+  })
+}
+
+fn queue(state: State, now: Moment) -> List<Text> {
+  state.queue(now).map(ticket => {
+    status = if state.technician_on(ticket.id) is some(name) { "with {name}" } else { "waiting" }
+    "{ticket_text(ticket)} {status}"
+  })
 }
 
 fn forecast(state: State, time: Moment) -> List<Text> {

@@ -1,22 +1,20 @@
 // The stored data, and the rules that every change to it has to follow.
-part calls, conversations, floor
+part calls, conversations, duties, floor
 
 import server/saved_state
 import server/store
 import ./bins { Parts }
+import ./dispatch { Candidate }
 import ./line { Line, Side }
 import ./names { Name }
 import ./refusal { Refusal }
 import ./staff { Person }
 import ./triage { CallId, Need, Ticket }
 
-pub const max_skills = 32
-
-pub data Qualifications { skills: List<Name> }
-
 pub type State {
   floor: Floor? = none,
-  pub qualifications: store.Table<Name, Qualifications> = store.Table(),  // by technician
+  pub readonly qualifications: store.Table<Name, Qualifications> = store.Table(),  // by technician
+  pub readonly duties: store.Table<Name, Duty, store.InMemory, DutyIndexes> = store.Table(),
   pub readonly calls: store.Table<CallId, Call, store.InMemory, CallIndexes> = store.Table(),
   entries: store.Table<EntryKey, Entry> = store.Table(),
   closed: store.Table<Int, CallId> = store.Table(),  // in the order that they closed
@@ -39,5 +37,12 @@ pub State is saved_state.Stored {
         or (new_entry is none and not after.calls.has(id)),
     )
     tx.guard_rule("an open call's conversation is only added to", nothing_is_lost)
+
+    all_qualified = after.duties.all().to_list().all(((name, duty)) => match duty {
+      :free(_) => true
+      :busy(job) => after.may_take(name, job.call)
+    })
+
+    tx.guard_rule("a technician's call is open, and they're qualified for it", all_qualified)
   }
 }

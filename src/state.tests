@@ -22,6 +22,12 @@ test "an open call's conversation can only be added to" {
   })
 }
 
+test "a technician can only have an open call that they're qualified for" {
+  expect is_allowed(state => state.connect("tess", first_call, Moment.epoch()))
+  expect not is_allowed(state => state.connect("tom", first_call, Moment.epoch()))
+  expect not is_allowed(state => state.connect("tess", CallId(2), Moment.epoch()))
+}
+
 test "the conversations of the last 1000 calls to close are kept" {
   var relay = factory()
   relay.run("olga", "SAFETY press still open")

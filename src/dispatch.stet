@@ -1,0 +1,54 @@
+// Who is sent to which call.
+import ./names { Name }
+import ./triage { comes_before, Need, Ticket }
+
+pub data Candidate { name: Name, skills: List<Name>, free_since: Moment }
+pub data Match { ticket: Ticket, technician: Candidate }
+
+pub fn is_qualified(skills: [Name], need: Need) -> Bool {
+  claim result == (need is :safety or any skill in skills { need == :skill(skill) })
+
+  match need {
+    :safety => true
+    :skill(name) => skills.has(name)
+  }
+}
+
+// Returns the next call to connect, and who takes it.
+pub fn next_match(waiting: [Ticket], free: [Candidate]) -> Match? {
+  // Nobody is left waiting while a qualified technician is free.
+  claim if result is none {
+    every ticket in waiting {
+      every each in free { not is_qualified(each.skills, ticket.need) }
+    }
+  }
+
+  claim if result is some(found) {
+    waiting.has(found.ticket)
+      and free.has(found.technician)
+      and is_qualified(found.technician.skills, found.ticket.need)
+  }
+
+  // A call is only passed over if none of the free technicians can take it.
+  claim if result is some(found) {
+    every ticket in waiting {
+      if comes_before(ticket, found.ticket) {
+        every each in free { not is_qualified(each.skills, ticket.need) }
+      }
+    }
+  }
+
+  // Nobody is sent to a breakdown while someone in danger is waiting.
+  claim if result is some(found) and found.ticket.need is not :safety {
+    every ticket in waiting { ticket.need is not :safety }
+  }
+
+  answerable = waiting.filter(ticket => free.any(each => is_qualified(each.skills, ticket.need)))
+  ticket = try answerable.min_by(each => each.rank())
+
+  // Those with more skills are kept back for the calls that only they can take.
+  qualified = free.filter(each => is_qualified(each.skills, ticket.need))
+  technician = qualified.min_by(each => (each.skills.size, each.free_since))
+    else panic("the call is answerable")
+  Match { ticket, technician }
+}
