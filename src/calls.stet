@@ -129,3 +129,10 @@ pub fn State.queue(self, now: Moment) -> List<Ticket> {
 
   triage.in_order(tickets)
 }
+
+pub fn State.ticket(self, id: CallId, now: Moment) -> Ticket {
+  call = @calls.get(id) else panic("the call is open")
+  line = @line_at(now) catch _ { panic("there are calls, so there's a line") }
+  position = line.position_of(call.station) else panic("a call's station stays on the line")
+  Ticket { id, station: call.station, need: call.need, time_to_harm: line.time_to_harm(position) }
+}

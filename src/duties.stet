@@ -52,6 +52,13 @@ pub fn State.end_duty(edit self, technician: Name, why: Interruption, now: Momen
   @duties.remove(technician)
 }
 
+// Ends the duty of the technicians who have gone, so that their calls pass to others.
+pub fn State.check_on_crew(edit self, gone: [Name], now: Moment) {
+  for name in gone { @end_duty(name, :disconnected, now) }
+
+  @settle(now)
+}
+
 // Takes a technician off their call, if they have one. It keeps its place in the queue.
 fn State.interrupt(edit self, technician: Name, why: Interruption, now: Moment) {
   job = @job_of(technician) else return

@@ -1,6 +1,7 @@
 // The lines that a client is sent without asking. A Feed remembers how much of the State its client
 // has seen, so a slow client needs no outbox and misses nothing that's said.
 import time
+import ./queries
 import ./staff { Person }
 import ./state { Entry, State }
 import ./triage { CallId }
@@ -8,13 +9,20 @@ import ./triage { CallId }
 // A long conversation is sent this many entries at a time.
 const batch_size = 100
 
-pub type Notice = entry(CallId, Entry)
+pub type Notice = entry(CallId, Entry) | duty(is_on: Bool) | connected(CallId) | released(CallId)
 
 // A call that the client asked to follow is followed until it closes. Any other is followed for as
 // long as it concerns them.
 data Cursor { next: Int = 0, was_asked_for: Bool = false }
 
-pub type Feed { pub readonly person: Person, following: Map<CallId, Cursor> = Map() }
+pub type Feed {
+  pub readonly person: Person,
+  following: Map<CallId, Cursor> = Map(),
+
+  // What a technician was last told.
+  is_on_duty: Bool = false,
+  call: CallId? = none,
+}
 
 pub fn Feed.new(person: Person) -> Feed { Feed { person } }
 
@@ -25,10 +33,12 @@ pub fn Feed.follow(edit self, id: CallId) { _ = @following.get_or_insert(id, Cur
 
 // Returns what the client should be sent next, and counts it as seen.
 pub fn Feed.advance(edit self, state: State) -> List<Notice> {
+  var notices = List<Notice>()
+  @report_duty(state, edit notices)
+
   concerns = state.calls_concerning(@person)
   for id in concerns { @follow(id) }
 
-  var notices = List<Notice>()
   for id in @following.keys() {
     is_caught_up = @catch_up(state, id, edit notices)
     is_wanted = concerns.has(id) or (@following[id].was_asked_for and state.calls.has(id))
@@ -36,6 +46,25 @@ pub fn Feed.advance(edit self, state: State) -> List<Notice> {
   }
 
   notices
+}
+
+fn Feed.report_duty(edit self, state: State, edit notices: List<Notice>) {
+  is_on_duty = state.duties.has(@person.name)
+  call = state.job_of(@person.name)?.call
+
+  if @call is some(id) and call != @call {
+    _ = @catch_up(state, id, edit notices)  // Its last entries say why it ended.
+    notices.push(:released(id))
+  }
+
+  if is_on_duty != @is_on_duty { notices.push(:duty(is_on_duty)) }
+  if call is some(id) and call != @call {
+    notices.push(:connected(id))
+    @following[id] = Cursor {}  // Whoever takes a call gets all of its conversation.
+  }
+
+  @is_on_duty = is_on_duty
+  @call = call
 }
 
 // Adds as many of a call's new entries as the batch has room for. Returns whether that was all.
@@ -56,16 +85,18 @@ pub fn Feed.has_news(self, state: State) -> Bool {
   not ahead.advance(state).is_empty()
 }
 
-pub fn render(notices: [Notice]) -> Text {
-  var text = ""
-  for notice in notices {
-    text.add(match notice {
-      :entry(id, entry) =>
-        "LOG {id} {time.format(entry.at)} {entry.who} {event_text(entry.event)}\n"
-    })
-  }
+// `state` has to be the one that the notices came from.
+pub fn render(notices: [Notice], state: State, now: Moment) -> Text {
+  notices.map(notice => "{notice_text(notice, state, now)}\n").join("")
+}
 
-  text
+fn notice_text(notice: Notice, state: State, now: Moment) -> Text {
+  match notice {
+    :entry(id, entry) => "LOG {id} {time.format(entry.at)} {entry.who} {event_text(entry.event)}"
+    :duty(is_on) => if is_on { "DUTY on" } else { "DUTY off" }
+    :connected(id) => "CONNECTED {queries.ticket_text(state.ticket(id, now))}"
+    :released(id) => "RELEASED {id}"
+  }
 }
 
 fn event_text(event: state.Event) -> Text {

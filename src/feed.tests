@@ -5,7 +5,9 @@ fn drain(edit feed: Feed, relay: Factory) -> List<Text> {
   var lines = List<Text>()
   while feed.has_news(relay.state) {
     notices = feed.advance(relay.state)
-    for line in render(notices).lines() { lines.push(harness.without_time(line)) }
+    for line in render(notices, relay.state, relay.now).lines() {
+      lines.push(harness.without_time(line))
+    }
   }
 
   lines
@@ -49,4 +51,43 @@ test "a client that falls behind gets every line once and in order, even after t
   relay.run("sue", "DONE 1")
   expect drain(edit olga, relay)
     == List.filled_by(count, i => "LOG 1 sue said {i}") + ["LOG 1 sue closed"]
+}
+
+test "a technician is told of each call, with everything that has happened on it" {
+  var relay = factory(), tom = Feed(person("tom"))
+  relay.run("olga", "CALL drill mechanical jammed")
+  relay.run("tom", "READY")
+  expect drain(edit tom, relay) == [
+    "DUTY on",
+    "CONNECTED 1 drill mechanical 240s",
+    "LOG 1 olga called drill mechanical",
+    "LOG 1 olga said jammed",
+    "LOG 1 tom joined",
+  ]
+
+  relay.run("omar", "CALL saw mechanical")
+  relay.run("olga", "CANCEL 1")
+  expect drain(edit tom, relay) == [
+    "LOG 1 olga canceled",
+    "LOG 1 olga closed",
+    "RELEASED 1",
+    "CONNECTED 2 saw mechanical 600s",
+    "LOG 2 omar called saw mechanical",
+    "LOG 2 tom joined",
+  ]
+
+  relay.run("tom", "AWAY")
+  expect drain(edit tom, relay) == ["LOG 2 tom left away", "RELEASED 2", "DUTY off"]
+  relay.run("omar", "SAY 2 come back")
+  expect drain(edit tom, relay) == []
+
+  relay.run("tom", "READY")
+  expect drain(edit tom, relay)[1..] == [
+    "CONNECTED 2 saw mechanical 600s",
+    "LOG 2 omar called saw mechanical",
+    "LOG 2 tom joined",
+    "LOG 2 tom left away",
+    "LOG 2 omar said come back",
+    "LOG 2 tom joined",
+  ]
 }

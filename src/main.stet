@@ -8,6 +8,8 @@ import system
 import tasks
 import server/listener
 import server/saved_state
+import ./presence { Presence }
+import ./rounds
 import ./staff { Staff }
 import ./state { database }
 import ./talk
@@ -25,6 +27,7 @@ fn run_listener(address: net.Address, people: Staff) {
     port => Console.line("listening on {address.line_with_port(port)}"),
     connection => talk.handle_connection(edit connection, people),
     talk.send_goodbye,
+    background: rounds.run,
   )
   if not has_listened { tasks.quit(1) }
 }
@@ -36,7 +39,8 @@ fn main() {
   options = cli.read<Options>("helpline")
   people = staff.from_env()
   data: Path = options.data?.path() else "data"
-  with saved_state.Store = database.open_in(data, saved_state.Options {}) {
+  with saved_state.Store = database.open_in(data, saved_state.Options {}),
+      Presence = presence.new() {
     database.upkeep().run(() => run_listener(options.listen, people))
   }
 }

@@ -1,6 +1,8 @@
 // These tests run the real main on a simulated network, disk and clock.
 import tasks
-import server/scenarios { power_loss, set_disk_fault, start, write_bytes }
+import server/scenarios {
+  close, power_loss, send_sigterm, set_disk_fault, start, wait, write_bytes,
+}
 import ./harness { without_time }
 
 with scenarios
@@ -116,5 +118,114 @@ test "a caller who joins a call just as it closes is told how it ended" {
 
     expect heard == ["OK 2", "LOG 2 omar called saw mechanical"]
       or (heard[0] == "OK 1" and heard.last() == some("LOG 1 sue closed"))
+  })
+}
+
+test "an operator and a technician talk a call through" {
+  with_factory(() => {
+    expect send("tom", "READY") == ["OK", "DUTY on"]
+    expect send("olga", "CALL drill mechanical out=2")
+      == ["OK 1", "LOG 1 olga called drill mechanical", "LOG 1 tom joined"]
+    expect receive("tom")[0] == "CONNECTED 1 drill mechanical 120s"
+
+    _ = send("tom", "SAY 1 is it plugged in?")
+    expect receive("olga") == ["LOG 1 tom said is it plugged in?"]
+    _ = send("olga", "SAY 1 it is now")
+    expect receive("tom") == ["LOG 1 olga said it is now"]
+    expect send("tom", "DONE 1") == ["OK", "LOG 1 tom closed", "RELEASED 1"]
+    expect receive("olga") == ["LOG 1 tom closed"]
+  })
+}
+
+test "when everyone acts at once, each call gets one technician" {
+  with_factory(() => {
+    requests = [
+      ("tess", "READY"),
+      ("tom", "READY"),
+      ("olga", "CALL saw mechanical"),
+      ("omar", "CALL paint mechanical"),
+    ]
+    _ = simulate(only: [], () => tasks.map(requests, ((name, line)) => send(name, line)))
+
+    crew = send("sue", "CREW")
+    expect crew[1..].map(line => copy line.split(' ').list()[1]).sorted() == ["call=1", "call=2"]
+  })
+}
+
+// ## Interruptions
+
+// Tom has call 1, and has spoken on it.
+fn with_call_in_hand(scenario: fn()) {
+  with_factory(() => {
+    _ = send("tom", "READY")
+    _ = send("olga", "CALL press mechanical jammed")
+    _ = send("tom", "SAY 1 it's the belt")
+    _ = receive("olga")
+    scenario()
+  })
+}
+
+const handed_to_tess: List<Text> = [
+  "CONNECTED 1 press mechanical 0s",
+  "LOG 1 olga called press mechanical",
+  "LOG 1 olga said jammed",
+  "LOG 1 tom joined",
+  "LOG 1 tom said it's the belt",
+  "LOG 1 tom left disconnected",
+  "LOG 1 tess joined",
+]
+
+test "when a technician's last connection drops, the next one gets the conversation" {
+  with_call_in_hand(() => {
+    _ = send("tess", "READY")
+    expect send("tablet", "HELLO tom {token_of("tom")}").has("CONNECTED 1 press mechanical 0s")
+    close("tom")
+    expect receive("tess") == []
+
+    close("tablet")
+    expect receive("tess") == handed_to_tess
+    expect receive("olga") == ["LOG 1 tom left disconnected", "LOG 1 tess joined"]
+  })
+}
+
+test "a call is handed over once the disk works again" {
+  with_call_in_hand(() => {
+    _ = send("tess", "READY")
+    set_disk_fault(:full)
+    close("tom")
+    wait(3s)
+    set_disk_fault(:ok)
+    wait(3s)
+    expect receive("tess") == handed_to_tess
+  })
+}
+
+test "a restart interrupts every call, and loses none" {
+  with_call_in_hand(() => {
+    if each(true, false) { power_loss() } else { send_sigterm() }
+    start([])
+    _ = send("later", "HELLO tess {token_of("tess")}")
+    expect send("later", "READY") == ["OK", "DUTY on"] + handed_to_tess
+  })
+}
+
+// This runs many times, each with a different fault inside `simulate`: a crash, a power loss, a
+// full disk or a failed sync, at each write and sync in turn.
+test "whatever fails, a confirmed message reaches the next technician, once" {
+  with_call_in_hand(() => {
+    reply = simulate(() => {
+      confirmation = send("olga", "SAY 1 now it's smoking")
+      _ = send("tom", "AWAY")
+      confirmation
+    })
+
+    _ = write_bytes("tom", "QUIT\n", 1s)
+    wait(5s)
+    _ = send("later", "HELLO tess {token_of("tess")}")
+    heard = send("later", "READY")
+    expect heard[2..7] == handed_to_tess[..5]
+
+    times_heard = heard.count(line => line == "LOG 1 olga said now it's smoking")
+    expect times_heard == 1 or (times_heard == 0 and not reply.has("OK"))
   })
 }

@@ -50,5 +50,5 @@ pub fn ticket_text(ticket: Ticket) -> Text {
   "{ticket.id} {ticket.station} {ticket.need.word()} {seconds(ticket.time_to_harm)}"
 }
 
-// This rounds down, so as not to promise time that isn't there.
-fn seconds(ms: Int) -> Text { "{ms / 1000}s" }
+// To the nearest second. Calls are ordered by the millisecond.
+fn seconds(ms: Int) -> Text { "{(ms + 500) / 1000}s" }

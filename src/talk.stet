@@ -6,6 +6,7 @@ import server/listener
 import server/rules
 import ./commands
 import ./feed { Feed }
+import ./presence { Presence }
 import ./protocol { Command }
 import ./queries
 import ./refusal { Refusal }
@@ -30,13 +31,19 @@ pub fn handle_connection(edit connection: listener.Connection, staff: Staff) {
   connection.send("OK {person.role.name}\n")
   connection.idle_timeout = forever  // People mostly listen. TCP keepalive drops a dead client.
 
+  _visit = Presence.add(person.name)
   var client = Feed(person)
   loop {
-    connection.send(feed.render(client.advance(database.state())))
+    connection.send(take_news(edit client))
     line = next_line(edit connection, client) else continue
     reply = respond(staff, edit client, line) else return connection.send("OK\n")
     connection.send("{reply}\n")
   }
+}
+
+fn take_news(edit client: Feed) -> Text {
+  state = database.state()
+  feed.render(client.advance(state), state, Clock.now())
 }
 
 // Waits for a line. Returns none if there's news to send first, or if the line needs no more done.
