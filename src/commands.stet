@@ -10,7 +10,7 @@ import ./triage { CallId }
 fn may_send(role: Role, command: Command) -> Bool {
   match command {
     :qualify(_, _) | :describe(_) => role is :supervisor
-    :ready | :away => role is :technician
+    :ready | :away | :switch(_) => role is :technician
     :done(_, _) => role is not :operator
     :count(_, _) | :call(_, _, _, _) | :say(_, _) | :cancel(_) => true
   }
@@ -32,6 +32,7 @@ pub fn run(edit state: State, person: Person, command: Command, now: Moment) -> 
     :say(id, message) => state.say(person, id, message, now)
     :ready => state.start_duty(person.name, now)
     :away => state.end_duty(person.name, :away, now)
+    :switch(id) => state.switch(person.name, id, now)
     :cancel(id) => state.withdraw(person.name, id, now)
     :done(id, note) => state.finish(person, id, note, now)
   }

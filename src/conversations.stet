@@ -16,7 +16,7 @@ pub type Event =
   | closed
 
 // Why a technician left a call before it was done.
-pub type Interruption = away | disconnected | unqualified
+pub type Interruption = switched | away | disconnected | unqualified
 
 pub data Entry { at: Moment, who: Name, event: Event }
 

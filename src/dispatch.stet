@@ -52,3 +52,33 @@ pub fn next_match(waiting: [Ticket], free: [Candidate]) -> Match? {
     else panic("the call is answerable")
   Match { ticket, technician }
 }
+
+// A call that's only earlier isn't worth breaking off for.
+spec fn is_worse(a: Ticket, b: Ticket) -> Bool {
+  b.need is not :safety and (a.need is :safety or a.time_to_harm < b.time_to_harm)
+}
+
+// Returns the call that a technician with these skills should break off their current one for.
+pub fn worse_call(waiting: [Ticket], skills: [Name], current: Ticket) -> Ticket? {
+  claim (result is none) == every ticket in waiting {
+    not (is_qualified(skills, ticket.need) and is_worse(ticket, current))
+  }
+
+  // Of the calls that they could take, it's the first.
+  claim if result is some(worse) {
+    waiting.has(worse)
+      and is_qualified(skills, worse.need)
+      and is_worse(worse, current)
+      and every ticket in waiting {
+        if is_qualified(skills, ticket.need) { not comes_before(ticket, worse) }
+      }
+  }
+
+  // Nobody is ever drawn away from someone in danger.
+  claim if current.need is :safety { result is none }
+
+  if current.need is :safety { return none }
+  first =
+    try waiting.filter(ticket => is_qualified(skills, ticket.need)).min_by(each => each.rank())
+  if first.need is :safety or first.time_to_harm < current.time_to_harm { first } else { none }
+}

@@ -6,7 +6,11 @@ pub const max_skills = 32
 pub data Qualifications { skills: List<Name> }
 
 pub type Duty = free(since: Moment) | busy(Job)
-pub data Job { call: CallId }
+
+pub data Job {
+  call: CallId,
+  suggestion: CallId? = none,  // a worse call, which is waiting
+}
 
 pub data DutyIndexes { call: store.Index<CallId> }
 
@@ -71,15 +75,37 @@ fn State.connect(edit self, technician: Name, id: CallId, now: Moment) {
   @duties.put(technician, :busy(Job { call: id }))
 }
 
-// Connects all the calls that can be. Every change ends with this.
+// Breaks off a technician's call for the one that's suggested to them.
+pub fn State.switch(edit self, technician: Name, id: CallId, now: Moment) {
+  @settle(now)  // The suggestion may have gone stale since the last change.
+  if @job_of(technician)?.suggestion != some(id) { fail Refusal.not_suggested }
+  @interrupt(technician, :switched, now)
+  @connect(technician, id, now)
+}
+
+// Connects all the calls that can be, and suggests the rest to the technicians who have milder
+// ones. Every change ends with this.
 pub fn State.settle(edit self, now: Moment) {
-  var waiting = @queue(now).filter(ticket => @technician_on(ticket.id) is none)
+  queue = @queue(now)
+  var waiting = queue.filter(ticket => @technician_on(ticket.id) is none)
   var free = @free_technicians()
   while dispatch.next_match(waiting, free) is some(found) {
     @connect(found.technician.name, found.ticket.id, now)
     waiting.retain(ticket => ticket.id != found.ticket.id)
     free.retain(each => each.name != found.technician.name)
   }
+
+  for current in queue {
+    technician = @technician_on(current.id) else continue
+    @suggest(technician, dispatch.worse_call(waiting, @skills_of(technician), current)?.id)
+  }
+}
+
+fn State.suggest(edit self, technician: Name, suggestion: CallId?) {
+  job = @job_of(technician) else panic("the technician has a call")
+
+  // Writing the same row again would cost a sync in every round.
+  if job.suggestion != suggestion { @duties.put(technician, :busy(Job { ..job, suggestion })) }
 }
 
 fn State.free_technicians(self) -> List<Candidate> {

@@ -9,7 +9,13 @@ import ./triage { CallId }
 // A long conversation is sent this many entries at a time.
 const batch_size = 100
 
-pub type Notice = entry(CallId, Entry) | duty(is_on: Bool) | connected(CallId) | released(CallId)
+pub type Notice =
+  | entry(CallId, Entry)
+  | duty(is_on: Bool)
+  | connected(CallId)
+  | released(CallId)
+  | suggested(CallId)
+  | withdrawn(CallId)
 
 // A call that the client asked to follow is followed until it closes. Any other is followed for as
 // long as it concerns them.
@@ -22,6 +28,7 @@ pub type Feed {
   // What a technician was last told.
   is_on_duty: Bool = false,
   call: CallId? = none,
+  suggestion: CallId? = none,
 }
 
 pub fn Feed.new(person: Person) -> Feed { Feed { person } }
@@ -45,6 +52,7 @@ pub fn Feed.advance(edit self, state: State) -> List<Notice> {
     if is_caught_up and not is_wanted { _ = @following.swap_remove(id) }
   }
 
+  @report_suggestion(state, edit notices)
   notices
 }
 
@@ -53,6 +61,7 @@ fn Feed.report_duty(edit self, state: State, edit notices: List<Notice>) {
   call = state.job_of(@person.name)?.call
 
   if @call is some(id) and call != @call {
+    @suggestion = none  // A suggestion ends with the call that it would have interrupted.
     _ = @catch_up(state, id, edit notices)  // Its last entries say why it ended.
     notices.push(:released(id))
   }
@@ -65,6 +74,15 @@ fn Feed.report_duty(edit self, state: State, edit notices: List<Notice>) {
 
   @is_on_duty = is_on_duty
   @call = call
+}
+
+fn Feed.report_suggestion(edit self, state: State, edit notices: List<Notice>) {
+  suggestion = state.job_of(@person.name)?.suggestion
+  if suggestion == @suggestion { return }
+
+  if @suggestion is some(id) { notices.push(:withdrawn(id)) }
+  if suggestion is some(id) { notices.push(:suggested(id)) }
+  @suggestion = suggestion
 }
 
 // Adds as many of a call's new entries as the batch has room for. Returns whether that was all.
@@ -96,6 +114,8 @@ fn notice_text(notice: Notice, state: State, now: Moment) -> Text {
     :duty(is_on) => if is_on { "DUTY on" } else { "DUTY off" }
     :connected(id) => "CONNECTED {queries.ticket_text(state.ticket(id, now))}"
     :released(id) => "RELEASED {id}"
+    :suggested(id) => "SUGGEST {queries.ticket_text(state.ticket(id, now))}"
+    :withdrawn(id) => "WITHDRAWN {id}"
   }
 }
 

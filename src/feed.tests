@@ -91,3 +91,29 @@ test "a technician is told of each call, with everything that has happened on it
     "LOG 2 tom joined",
   ]
 }
+
+test "a technician is told of the worst call that they should break off for, while there is one" {
+  var relay = factory(), tom = Feed(person("tom"))
+  relay.run("tom", "READY")
+  relay.run("olga", "CALL drill mechanical out=3")
+  _ = drain(edit tom, relay)
+
+  // These are milder, no worse, and for another trade.
+  for call in ["saw mechanical", "paint mechanical", "press electrical"] {
+    relay.run("omar", "CALL {call}")
+  }
+
+  expect drain(edit tom, relay) == []
+
+  relay.run("omar", "COUNT paint in=7")
+  expect drain(edit tom, relay) == ["SUGGEST 3 paint mechanical 60s"]
+  relay.run("omar", "SAFETY saw")
+  expect drain(edit tom, relay) == ["WITHDRAWN 3", "SUGGEST 5 saw safety 540s"]
+  expect relay.send("tom", "SWITCH 3") == "ERR not_suggested"
+
+  relay.run("tom", "SWITCH 5")
+  expect drain(edit tom, relay)[..3]
+    == ["LOG 1 tom left switched", "RELEASED 1", "CONNECTED 5 saw safety 540s"]
+  relay.run("omar", "SAFETY press")
+  expect drain(edit tom, relay) == []
+}

@@ -229,3 +229,33 @@ test "whatever fails, a confirmed message reaches the next technician, once" {
     expect times_heard == 1 or (times_heard == 0 and not reply.has("OK"))
   })
 }
+
+// ## Breaking off
+
+test "of two technicians who break off at once, one gets the call" {
+  with_factory(() => {
+    for name in ["tess", "tom"] { _ = send(name, "READY") }
+    for station in ["saw", "drill", "press"] { _ = send("olga", "CALL {station} mechanical") }
+    for name in ["tess", "tom"] { expect receive(name).has("SUGGEST 3 press mechanical 0s") }
+
+    heard = simulate(only: [], () => tasks.map(["tess", "tom"], name => send(name, "SWITCH 3")))
+    expect heard.count(lines => lines.has("CONNECTED 3 press mechanical 0s")) == 1
+    expect heard.count(lines => lines.has("WITHDRAWN 3")) == 1
+  })
+}
+
+// The saw idles the left machine after a minute, which leaves Tom's call at the feed with two
+// minutes. The right machine works on, and uses up paint's four.
+test "a call that becomes worse with time is suggested, though nobody has sent anything" {
+  with_factory(() => {
+    _ = send("sue", "LINE feed 1s 2/9 saw 1s 1/9 left 1m 10/10 right 1m 0/4 paint 1s")
+    _ = send("olga", "CALL saw electrical")
+    _ = send("tom", "READY")
+    _ = send("olga", "CALL feed mechanical")
+    _ = send("olga", "CALL paint mechanical")
+    wait(100s)
+    expect not receive("tom").any(line => line.starts_with("SUGGEST"))
+    wait(30s)
+    expect receive("tom")[0].starts_with("SUGGEST 3 paint mechanical")
+  })
+}

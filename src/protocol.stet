@@ -19,6 +19,7 @@ pub type Command =
   | say(CallId, Message)
   | ready
   | away
+  | switch(CallId)
   | cancel(CallId)
   | done(CallId, Message?)
 
@@ -39,6 +40,7 @@ pub fn parse(text: Str) -> Request {
     "DONE" => :command(:done(words.call_id(), words.message()))
     "READY" => :command(:ready)
     "AWAY" => :command(:away)
+    "SWITCH" => :command(:switch(words.call_id()))
     "FOLLOW" => :follow(words.call_id())
     "QUEUE" => :query(:queue)
     "FORECAST" => :query(:forecast(if words.is_empty() { 0s } else { parse_time(words.next()) }))

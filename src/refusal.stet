@@ -24,6 +24,7 @@ pub table Refusal   | explanation: Str {
   not_a_skill       | "safety isn't a skill, so use the SAFETY command"
   bad_message       | "a message is 1 to 1000 bytes"
   too_much_talk     | "the call is still open, but its conversation is full"
+  not_suggested     | "you aren't being asked to break off for that call"
   not_saved         | "the relay could not save that, so nothing happened"
   unsure            | "the relay may or may not have saved that"
 }
