@@ -171,15 +171,18 @@ test "a message has up to 1000 bytes, and loses its control characters" {
     == "ERR bad_message"
 }
 
-test "a full conversation still hears a new caller, and can be closed" {
+test "a full conversation still hears a new caller and a technician's answer, and can be closed" {
   var relay = factory()
   relay.run("olga", "SAFETY saw")
   for _ in 1..2000 { relay.run("olga", "SAY 1 help") }
 
   expect relay.send("olga", "SAY 1 help") == "ERR too_much_talk"
   relay.run("omar", "SAFETY saw fire")
+  relay.run("tom", "READY")
+  relay.run("tom", "SAY 1 coming")
+  expect relay.send("tom", "SAY 1 nearly there") == "ERR too_much_talk"
   relay.run("sue", "DONE 1 it's out")
-  expect relay.talk_on(1).last_items(2) == ["omar: fire", "sue: it's out"]
+  expect relay.talk_on(1).last_items(3) == ["omar: fire", "tom: coming", "sue: it's out"]
 }
 
 // ## Technicians
@@ -246,4 +249,30 @@ test "canceling a call frees its technician for the next" {
   relay.run("olga", "CANCEL 1")
   expect relay.list("QUEUE") == ["2 saw mechanical 600s with tom"]
   expect relay.send(each("olga", "sue"), each("READY", "AWAY")) == "ERR not_allowed"
+}
+
+test "a technician who doesn't answer in two minutes goes off duty, and the call passes on" {
+  var relay = factory()
+  relay.run("tom", "READY")
+  relay.run("tess", "READY")
+  relay.run("olga", "SAFETY saw")
+  relay.run("olga", "SAY 1 hello?")
+  relay.wait(119s)
+  expect relay.list("CREW") == ["tess free electrical,mechanical", "tom call=1 mechanical"]
+  relay.wait(1s)
+  expect relay.list("CREW") == ["tess call=1 electrical,mechanical", "tom away mechanical"]
+
+  relay.run("tess", "SAY 1 coming")
+  relay.wait(10h)
+  expect relay.list("CREW")[0] == "tess call=1 electrical,mechanical"
+}
+
+test "switching to a call answers it" {
+  var relay = factory()
+  relay.run("tom", "READY")
+  relay.run("olga", "CALL saw mechanical")
+  relay.run("olga", "SAFETY saw")
+  relay.run("tom", "SWITCH 2")
+  relay.wait(1h)
+  expect relay.list("CREW")[1] == "tom call=2 mechanical"
 }

@@ -16,7 +16,7 @@ pub type Event =
   | closed
 
 // Why a technician left a call before it was done.
-pub type Interruption = switched | away | disconnected | unqualified
+pub type Interruption = switched | away | disconnected | silent | unqualified
 
 pub data Entry { at: Moment, who: Name, event: Event }
 
@@ -39,7 +39,8 @@ pub fn State.say(edit self, person: Person, id: CallId, message: Message, now: M
     fail Refusal.not_yours
   }
 
-  if @entries.count_under(id) >= max_entries { fail Refusal.too_much_talk }
+  is_answer = @note_answer(person.name, id)
+  if not is_answer and @entries.count_under(id) >= max_entries { fail Refusal.too_much_talk }
   @record(id, person.name, :said(message), now)
 }
 

@@ -3,12 +3,16 @@ part of state
 
 pub const max_skills = 32
 
+// A connection can look alive long after its technician has walked out of range.
+const time_to_answer = 2m
+
 pub data Qualifications { skills: List<Name> }
 
 pub type Duty = free(since: Moment) | busy(Job)
 
 pub data Job {
   call: CallId,
+  answer_by: Moment? = none,   // none once the technician has answered
   suggestion: CallId? = none,  // a worse call, which is waiting
 }
 
@@ -56,9 +60,16 @@ pub fn State.end_duty(edit self, technician: Name, why: Interruption, now: Momen
   @duties.remove(technician)
 }
 
-// Ends the duty of the technicians who have gone, so that their calls pass to others.
+// Ends the duty of the technicians who have gone or haven't answered, so that their calls pass to
+// others.
 pub fn State.check_on_crew(edit self, gone: [Name], now: Moment) {
   for name in gone { @end_duty(name, :disconnected, now) }
+
+  for name in @duties.all().keys() {
+    if @job_of(name)?.answer_by is some(deadline) and now >= deadline {
+      @end_duty(name, :silent, now)
+    }
+  }
 
   @settle(now)
 }
@@ -72,7 +83,15 @@ fn State.interrupt(edit self, technician: Name, why: Interruption, now: Moment) 
 
 fn State.connect(edit self, technician: Name, id: CallId, now: Moment) {
   @record(id, technician, :joined, now)
-  @duties.put(technician, :busy(Job { call: id }))
+  @duties.put(technician, :busy(Job { call: id, answer_by: now + time_to_answer }))
+}
+
+// Returns whether this is the first that a call has heard from its technician.
+fn State.note_answer(edit self, name: Name, id: CallId) -> Bool {
+  job = @job_of(name) else return false
+  if job.call != id or job.answer_by is none { return false }
+  @duties.put(name, :busy(Job { ..job, answer_by: none }))
+  true
 }
 
 // Breaks off a technician's call for the one that's suggested to them.
@@ -81,6 +100,7 @@ pub fn State.switch(edit self, technician: Name, id: CallId, now: Moment) {
   if @job_of(technician)?.suggestion != some(id) { fail Refusal.not_suggested }
   @interrupt(technician, :switched, now)
   @connect(technician, id, now)
+  _ = @note_answer(technician, id)
 }
 
 // Connects all the calls that can be, and suggests the rest to the technicians who have milder

@@ -59,6 +59,14 @@ fn respond(edit state: State, sender: Person, line: Str, now: Moment) -> Text {
   }
 }
 
+// Lets time pass, and then makes a round as rounds.stet does.
+pub fn Factory.wait(edit self, time: Duration, gone: [Name] = []) {
+  @now += time
+  var draft = copy @state
+  draft.check_on_crew(gone, @now)
+  @commit(draft)
+}
+
 // Sends a command that has to be accepted.
 pub fn Factory.run(edit self, name: Str, line: Str) { expect @send(name, line).starts_with("OK") }
 

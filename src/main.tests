@@ -188,6 +188,16 @@ test "when a technician's last connection drops, the next one gets the conversat
   })
 }
 
+test "a call is handed over when its technician is connected but silent" {
+  with_factory(() => {
+    for name in ["tom", "tess"] { _ = send(name, "READY") }
+    _ = send("olga", "SAFETY saw")
+    wait(122s)
+    expect receive("olga") == ["LOG 1 tom left silent", "LOG 1 tess joined"]
+    expect receive("tom").last_items(2) == ["RELEASED 1", "DUTY off"]
+  })
+}
+
 test "a call is handed over once the disk works again" {
   with_call_in_hand(() => {
     _ = send("tess", "READY")
@@ -252,6 +262,7 @@ test "a call that becomes worse with time is suggested, though nobody has sent a
     _ = send("olga", "CALL saw electrical")
     _ = send("tom", "READY")
     _ = send("olga", "CALL feed mechanical")
+    _ = send("tom", "SAY 2 coming")
     _ = send("olga", "CALL paint mechanical")
     wait(100s)
     expect not receive("tom").any(line => line.starts_with("SUGGEST"))
