@@ -7,7 +7,7 @@ data Floor { line: Line, as_of: Moment }
 pub fn State.line_at(self, time: Moment) -> Line {
   floor = @floor else fail Refusal.no_line
 
-  // If the machine's clock was set back, the line waits for it.
+  // If the machine's clock was set back, no time has passed.
   elapsed = max(time - floor.as_of, 0s)
   floor.line.after(floor.line.stations.map(station => @is_stopped(station.name)), elapsed.ms())
 }

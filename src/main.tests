@@ -92,6 +92,16 @@ fn with_factory(scenario: fn()) {
   })
 }
 
+test "the skills of a technician who has left can be cleared, so that no call waits for them" {
+  with_factory(() => {
+    send_sigterm()
+    start(["TECHNICIANS={tokens_for(["tom"])}"])
+    _ = send("later", "HELLO sue {token_of("sue")}")
+    expect send("later", "QUALIFY tess") == ["OK"]
+    expect send("later", "CALL saw electrical")[0].starts_with("ERR no_skill")
+  })
+}
+
 test "what's said on a call is pushed to those who are on it or follow it" {
   with_factory(() => {
     expect send("olga", "SAFETY saw loose guard")

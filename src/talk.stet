@@ -6,6 +6,7 @@ import server/listener
 import server/rules
 import ./commands
 import ./feed { Feed }
+import ./names { Name }
 import ./presence { Presence }
 import ./protocol { Command }
 import ./queries
@@ -103,7 +104,7 @@ fn respond(staff: Staff, edit client: Feed, line: Str) -> Text? {
 }
 
 fn save(staff: Staff, person: Person, command: Command) -> CallId? {
-  if command is :qualify(name, _) and staff.role_of(name) != some(:technician) {
+  if command is :qualify(name, _) and not is_or_was_technician(staff, name) {
     fail Refusal.no_technician
   }
 
@@ -111,6 +112,11 @@ fn save(staff: Staff, person: Person, command: Command) -> CallId? {
     if command is :call(_, :safety, _, _) { tx.allow_when_full() }
     commands.run(edit state, person, command, tx.now)
   })
+}
+
+// Someone who has lost their token still has skills, until a supervisor clears them.
+fn is_or_was_technician(staff: Staff, name: Name) -> Bool {
+  staff.role_of(name) == some(:technician) or database.state().qualifications.has(name)
 }
 
 fn refused(reason: Refusal) -> Text { "ERR {reason.name} {reason.explanation}" }
