@@ -13,9 +13,12 @@ SPEC.md is a short brief, so these were decided here. The owner may want to over
 - **How is a stoppage timed while others are open?** From the bins as they stand now, as if every
   other station ran from here on. So while one stoppage idles the slowest machine, the others' times
   to harm stand still.
+- **What about the bins that nobody has just counted?** They're forecast from their last counts, as
+  if the line ran day and night. So on a quiet line they drift to full before the slowest machine and
+  empty after it, which makes a time to harm hopeful until somebody counts them.
 
 ## Rules that must always hold
-1. A safety call is never kept waiting behind another kind of call.
+1. No technician is sent to another kind of call while a safety call is waiting.
 2. Other calls are taken in order of how soon they will idle the slowest machine, and of two that
    tie, the one that called first.
 3. The time to harm is true: by the forecast, the slowest machine keeps working for exactly that
@@ -24,3 +27,27 @@ SPEC.md is a short brief, so these were decided here. The owner may want to over
 5. Whoever takes over an interrupted call gets everything that was said on it.
 6. I'm only sent a technician who is qualified, and I don't wait while one is free.
 7. A technician has one call at a time, and is told when a worse one is waiting for them.
+
+## Other rules
+- A call for a station and need that already has one joins that call.
+- A call for a skill that no technician has is refused. If those who have it are off duty, it waits.
+- Of the qualified technicians who are free, a call goes to the one with the fewest skills, and then
+  to the one who has been free the longest.
+- A worse call is a safety call, or one with less time to harm. It's suggested to every qualified
+  technician who has a milder one, and the first to switch gets it. Nobody is moved without agreeing.
+- A call is interrupted when its technician switches, goes away, loses the skill, doesn't answer, or
+  has no connection left. It keeps its number, so it still wins ties against later calls.
+- Switching to a call counts as answering it.
+- A restart takes every technician off duty, and their calls go back in the queue.
+- Whoever signs in is sent the whole conversation of each open call that they would hear.
+- The line can be described again while calls are open, if their stations stay on it.
+- Counts are shown to the nearest part, and times to harm to the nearest second. Calls are ordered
+  by the millisecond.
+- A control character in a message becomes a space.
+- The conversations of the last 1000 calls to close are kept, and anyone who has signed in may read
+  any conversation.
+- A line may have 200 stations, a bin 1,000,000 places, and a technician 32 skills. A pace is whole
+  milliseconds, up to 24 hours. A request may have 16 KB, and a message 1000 bytes.
+- Once 1000 calls are open, only safety calls can be opened.
+- Once a conversation has 2000 entries, the only messages that it takes are a new caller's first, a
+  technician's answer and a closing note.
