@@ -61,37 +61,21 @@ pub fn work_done(bins: [Bin], unhindered: [i128]) -> List<i128> {
   }
 
   var done = copy unhindered
-  spec var held_by = range_list(0, done.size)
 
   // Starving spreads downstream.
   for i, bin in bins {
-    invariant held_by.size == done.size == unhindered.size
     invariant every k in 0..i { done[k + 1] <= done[k] + bins[k].stock }
-    invariant every k in 0..done.size { done[k] <= unhindered[k] }
-    invariant every k in 0..done.size {
-      0 <= held_by[k] <= k and unhindered[held_by[k]] + slack(bins, held_by[k], k) <= done[k]
-    }
 
-    if done[i] + bin.stock < done[i + 1] {
-      done[i + 1] = done[i] + bin.stock
-      spec held_by[i + 1] = held_by[i]
-    }
+    done[i + 1] = min(done[i + 1], done[i] + bin.stock)
   }
 
   // Blocking spreads upstream.
   for i, bin in reverse bins {
-    invariant held_by.size == done.size == unhindered.size
     invariant every k in 0..bins.size { done[k + 1] <= done[k] + bins[k].stock }
     invariant every k in i..bins.size { done[k] <= done[k + 1] + bins[k].room() }
     invariant every k in 0..done.size { done[k] <= unhindered[k] }
-    invariant every k in 0..done.size {
-      0 <= held_by[k] < done.size and unhindered[held_by[k]] + slack(bins, held_by[k], k) <= done[k]
-    }
 
-    if done[i + 1] + bin.room() < done[i] {
-      done[i] = done[i + 1] + bin.room()
-      spec held_by[i] = held_by[i + 1]
-    }
+    done[i] = min(done[i], done[i + 1] + bin.room())
   }
 
   prove every i in 0..done.size {
