@@ -19,11 +19,17 @@ pub type Bin {
 
 pub Bin is store.Row
 
+// Whether it has exactly this many parts, with nothing rounded.
+pub spec fn Bin.holds(self, count: Int) -> Bool { @stock == count * @work_per_part }
+
 // Returns none if the bin can't hold that many.
 pub fn Bin.holding(count: Parts, capacity: Parts, work_per_part: Pace) -> Bin? {
   claim (result is none) == (count > capacity)
   claim if result is some(bin) {
-    bin.count() == count and bin.capacity == capacity and bin.work_per_part == work_per_part
+    bin.holds(count)
+      and bin.count() == count
+      and bin.capacity == capacity
+      and bin.work_per_part == work_per_part
   }
 
   if count > capacity { return none }
@@ -35,6 +41,7 @@ pub fn Bin.room(self) -> Work { @capacity * @work_per_part - @stock }
 // The number of parts, to the nearest one.
 pub fn Bin.count(self) -> Int {
   claim 0 <= result <= @capacity
+  claim 2 * (result * @work_per_part - @stock).abs() <= @work_per_part
 
   (@stock + @work_per_part / 2) / @work_per_part
 }

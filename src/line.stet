@@ -29,7 +29,9 @@ pub fn describe(stations: [Station], between: [BinDescription]) -> Line {
   require stations.size == between.size + 1
   claim if succeeds {
     result.stations == stations and every i in 0..between.size {
-      result.bins[i].count() == between[i].count and result.bins[i].capacity == between[i].capacity
+      result.bins[i].holds(between[i].count)
+        and result.bins[i].count() == between[i].count
+        and result.bins[i].capacity == between[i].capacity
     }
   }
 
@@ -44,11 +46,40 @@ pub fn describe(stations: [Station], between: [BinDescription]) -> Line {
 }
 
 pub fn Line.position_of(self, name: Str) -> Size? {
+  claim match result {
+    some(position) => position < @stations.size and @stations[position].name == name
+    none => every station in @stations { station.name != name }
+  }
+
   @stations.find_where(station => station.name == name)
+}
+
+// Whether bin `index` is on this side of the station at `position`. A station takes its parts from
+// its input, so that's the bin which leads to it.
+pub spec fn is_beside(index: Int, position: Int, side: Side) -> Bool {
+  (filled_by, emptied_by) = (index, index + 1)
+  match side {
+    :input => emptied_by == position
+    :output => filled_by == position
+  }
 }
 
 // Replaces the forecast for one of a station's bins with what somebody has counted.
 pub fn Line.recount(edit self, position: Size, side: Side, count: Parts) {
+  // A count is taken exactly when the station has such a bin, and the bin can hold that many.
+  claim succeeds
+    == any i, bin in old @bins { is_beside(i, position, side) and count <= bin.capacity }
+
+  // It lands in that bin, and nothing else changes.
+  claim @stations == old @stations
+  claim every i, bin in old @bins {
+    if succeeds and is_beside(i, position, side) {
+      @bins[i].holds(count) and @bins[i].capacity == bin.capacity
+    } else {
+      @bins[i] == bin
+    }
+  }
+
   index = if side is :input { position - 1 } else { position }
   bin = @bins.get(index) else fail Refusal.no_bin
   @bins[index] = Bin.holding(count, bin.capacity, bin.work_per_part) else fail Refusal.overfull
