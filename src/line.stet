@@ -87,10 +87,50 @@ pub fn Line.recount(edit self, position: Size, side: Side, count: Parts) {
 
 // ## Forecasts
 
-// How much work each station would do in this time if it were never starved or blocked.
+// How much work a station would do in this time if it were never starved or blocked.
+spec fn Line.own_work(self, is_stopped: [Bool], ms: Int, position: Int) -> Int {
+  station = @stations.get(position) else return 0
+  if is_stopped.get(position) == some(true) { 0 } else { ms * @slowest_pace / station.pace }
+}
+
+// How much it does in the line. It can get ahead of any station by its slack against that one, and
+// it does the most that all of them allow.
+spec fn Line.work(self, is_stopped: [Bool], ms: Int, position: Int) -> Int {
+  @work_allowed(is_stopped, ms, position, @bins.size)
+}
+
+// The most that stations 0 to `last` all allow.
+spec fn Line.work_allowed(self, is_stopped: [Bool], ms: Int, position: Int, last: Int) -> Int {
+  claim every other in 0..=last {
+    result <= @own_work(is_stopped, ms, other) + flow.slack(@bins, other, position)
+  }
+
+  claim last < 0 or any other in 0..=last {
+    result == @own_work(is_stopped, ms, other) + flow.slack(@bins, other, position)
+  }
+
+  limit = @own_work(is_stopped, ms, last) + flow.slack(@bins, last, position)
+  if last <= 0 {
+    limit
+  } else {
+    min(limit, @work_allowed(is_stopped, ms, position, last - 1))
+  }
+}
+
+// Whether `forecast` is this line after that time. Each bin has gained what the station before it
+// made, and lost what the next one took.
+pub spec fn Line.becomes(self, forecast: Line, is_stopped: [Bool], ms: Int) -> Bool {
+  forecast.stations == @stations and every i, bin in @bins {
+    forecast.bins[i].capacity == bin.capacity
+      and forecast.bins[i].stock
+        == bin.stock + @work(is_stopped, ms, i) - @work(is_stopped, ms, i + 1)
+  }
+}
+
 fn Line.unhindered_work(self, is_stopped: [Bool], ms: Int) -> List<i128> {
   require is_stopped.size == @stations.size, ms >= 0
   claim result.size == @stations.size
+  claim every i in 0..result.size { result[i] == @own_work(is_stopped, ms, i) }
   claim every i in 0..result.size {
     if is_stopped[i] {
       result[i] == 0
@@ -109,6 +149,7 @@ fn Line.unhindered_work(self, is_stopped: [Bool], ms: Int) -> List<i128> {
 // Returns the line after this many milliseconds, in which these stations are stopped.
 pub fn Line.after(self, is_stopped: [Bool], ms: Int) -> Line {
   require is_stopped.size == @stations.size, ms >= 0
+  claim @becomes(result, is_stopped, ms)
 
   // However far ahead it looks, a forecast has every bin between empty and the capacity that it
   // was described with.
@@ -142,21 +183,97 @@ pub fn Line.time_to_harm(self, stopped: Size) -> Int {
   slacks[soonest]
 }
 
+// How much work a station did between two states of the line, going only by the bins. While one
+// station is stopped, whatever another does comes out of the slack between them.
+spec fn work_seen(before: Line, after: Line, stopped: Int, position: Int) -> Int {
+  flow.slack(before.bins, stopped, position) - flow.slack(after.bins, stopped, position)
+}
+
+// A slowest machine works all the time, unless a stopped station holds it up.
+pub proof fn only_stoppages_idle(line: Line, is_stopped: [Bool], ms: Int, slowest: Size) {
+  require is_stopped.size == line.stations.size, ms >= 0
+  require slowest < is_stopped.size, line.is_slowest(slowest)
+  claim (line.work(is_stopped, ms, slowest) == ms) == every i in 0..is_stopped.size {
+    if is_stopped[i] { ms <= flow.slack(line.bins, i, slowest) }
+  }
+
+  prove every i in 0..is_stopped.size {
+    if is_stopped[i] {
+      line.own_work(is_stopped, ms, i) == 0
+    } else {
+      line.own_work(is_stopped, ms, i) >= ms
+    }
+  }
+}
+
+proof fn bins_show_the_work(
+  line: Line,
+  is_stopped: [Bool],
+  ms: Int,
+  forecast: Line,
+  from: Int,
+  to: Int,
+) {
+  require line.becomes(forecast, is_stopped, ms)
+  require 0 <= from <= line.bins.size, 0 <= to <= line.bins.size
+  claim work_seen(line, forecast, from, to)
+    == line.work(is_stopped, ms, to) - line.work(is_stopped, ms, from)
+  decreases (to - from).abs()
+
+  if from < to {
+    bins_show_the_work(line, is_stopped, ms, forecast, from, to - 1)
+  }
+
+  if to < from {
+    bins_show_the_work(line, is_stopped, ms, forecast, from, to + 1)
+  }
+}
+
 // **The time to harm is true.** In a forecast, the slowest machines work without a pause for just
 // as long as no stopped station has run out of time. Only the prover calls this.
-pub fn time_to_harm_is_true(line: Line, is_stopped: [Bool], ms: Int) -> ProofOnly<Bool> {
+// `stopped` is any one of those stations, against which the work is measured.
+pub fn time_to_harm_is_true(
+  line: Line,
+  is_stopped: [Bool],
+  stopped: Size,
+  ms: Int,
+) -> ProofOnly<Bool> {
   require is_stopped.size == line.stations.size, ms >= 0
+  require stopped < is_stopped.size, is_stopped[stopped]
   claim result
 
   times = List.filled_by(is_stopped.size, i => line.time_to_harm(i))
-  done = flow.work_done(line.bins, line.unhindered_work(is_stopped, ms))
-  spec none_idle = every i in 0..done.size {
-    if line.is_slowest(i) { done[i] == ms }
+  forecast = line.after(is_stopped, ms)
+  prove every i in 0..times.size {
+    if line.is_slowest(i) {
+      (line.work(is_stopped, ms, i) == ms) == every j in 0..is_stopped.size {
+        if is_stopped[j] { ms <= flow.slack(line.bins, j, i) }
+      }
+    }
+  } by {
+    only_stoppages_idle(line, is_stopped, ms, i)
   }
 
-  spec all_in_time = every i in 0..done.size {
+  prove line.work(is_stopped, ms, stopped) == 0
+  prove every i in 0..times.size {
+    work_seen(line, forecast, stopped, i) == line.work(is_stopped, ms, i)
+  } by {
+    bins_show_the_work(line, is_stopped, ms, forecast, stopped, i)
+  }
+
+  spec none_idle = every i in 0..times.size {
+    if line.is_slowest(i) { work_seen(line, forecast, stopped, i) == ms }
+  }
+
+  spec all_in_time = every i in 0..times.size {
     if is_stopped[i] { ms <= times[i] }
   }
 
-  proof_only(none_idle == all_in_time)
+  // Until then, each stoppage's time counts down with the clock.
+  time_left = forecast.time_to_harm(stopped)
+  spec counts_down = if all_in_time { time_left == times[stopped] - ms }
+
+  prove if all_in_time { none_idle }
+  prove if none_idle { all_in_time }
+  proof_only(none_idle == all_in_time and counts_down)
 }
