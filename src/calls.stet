@@ -14,6 +14,10 @@ pub data CallIndexes {
 
 pub CallIndexes is store.Indexes<CallId, Call> {
   fn add_keys(edit self, _id: CallId, call: Call) {
+    claim every key: Text {
+      @station.has(key) == ((old @station).has(key) or key == call.station)
+    }
+
     @station.add(call.station)
     @need.add(call.need.word())
     for name in call.callers { @caller.add(name) }
@@ -22,7 +26,13 @@ pub CallIndexes is store.Indexes<CallId, Call> {
 
 pub fn State.call(self, id: CallId) -> Call { @calls.get(id) else fail Refusal.no_call }
 
+spec fn State.has_call_at(self, station: Str) -> Bool {
+  any id: CallId { @calls.row(id) is some(call) and call.station == station }
+}
+
 pub fn State.is_stopped(self, station: Str) -> Bool {
+  claim result == @has_call_at(station)
+
   @calls.count_by(it => it.station, station) > 0
 }
 
@@ -68,6 +78,8 @@ fn State.find_call(self, station: Name, need: Need) -> CallId? {
 }
 
 fn State.open_call(edit self, station: Name, need: Need, now: Moment) -> CallId {
+  claim if succeeds { @has_caught_up(old self, now) }
+
   if @line_at(now).position_of(station) is none { fail Refusal.no_station }
   if need is :skill(skill) {
     if not @is_known_skill(skill) { fail Refusal.no_skill }
@@ -106,6 +118,8 @@ pub fn State.finish(edit self, person: Person, id: CallId, note: Message?, now: 
 }
 
 fn State.close_call(edit self, who: Name, id: CallId, now: Moment) {
+  claim if succeeds { @has_caught_up(old self, now) }
+
   @catch_up(now)
   if @technician_on(id) is some(technician) { @duties.put(technician, :free(now)) }
   @calls.remove(id)

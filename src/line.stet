@@ -45,10 +45,14 @@ pub fn describe(stations: [Station], between: [BinDescription]) -> Line {
   Line { stations: copy stations, bins, slowest_pace: slowest.pace }
 }
 
+pub spec fn Line.has_station(self, name: Str) -> Bool {
+  any station in @stations { station.name == name }
+}
+
 pub fn Line.position_of(self, name: Str) -> Size? {
   claim match result {
     some(position) => position < @stations.size and @stations[position].name == name
-    none => every station in @stations { station.name != name }
+    none => not @has_station(name)
   }
 
   @stations.find_where(station => station.name == name)
@@ -64,13 +68,41 @@ pub spec fn is_beside(index: Int, position: Int, side: Side) -> Bool {
   }
 }
 
+// Whether the station has a bin on that side, which can hold that many.
+pub spec fn Line.can_hold(self, position: Int, side: Side, count: Int) -> Bool {
+  any i, bin in @bins { is_beside(i, position, side) and count <= bin.capacity }
+}
+
+// The last of a station's counts that's of bin `index`, if any is.
+spec fn count_for(index: Int, position: Int, counts: [(Side, Parts)]) -> Int? {
+  (side, count) = try counts.last()
+  if is_beside(index, position, side) {
+    count
+  } else {
+    count_for(index, position, counts[..counts.size - 1])
+  }
+}
+
+// Whether this is `earlier` with these counts from one station, and with nothing else changed.
+pub spec fn Line.is_recount_of(
+  self,
+  earlier: Line,
+  position: Int,
+  counts: [(Side, Parts)],
+) -> Bool {
+  @stations == earlier.stations and every i, bin in earlier.bins {
+    @bins[i].capacity == bin.capacity and match count_for(i, position, counts) {
+      some(count) => @bins[i].holds(count)
+      none => @bins[i].stock == bin.stock
+    }
+  }
+}
+
 // Replaces the forecast for one of a station's bins with what somebody has counted.
 pub fn Line.recount(edit self, position: Size, side: Side, count: Parts) {
-  // A count is taken exactly when the station has such a bin, and the bin can hold that many.
-  claim succeeds
-    == any i, bin in old @bins { is_beside(i, position, side) and count <= bin.capacity }
+  claim succeeds == (old self).can_hold(position, side, count)
 
-  // It lands in that bin, and nothing else changes.
+  // The count lands in that bin, and nothing else changes.
   claim @stations == old @stations
   claim every i, bin in old @bins {
     if succeeds and is_beside(i, position, side) {
