@@ -127,24 +127,98 @@ fn State.close_call(edit self, who: Name, id: CallId, now: Moment) {
   @archive(id)
 }
 
+// Whether the ticket is an open call's, with the time to harm of its own station on this line.
+spec fn State.is_ticket(self, ticket: Ticket, line: Line) -> Bool {
+  @calls.row(ticket.id) is some(call)
+    and ticket.station == call.station
+    and ticket.need == call.need
+    and any position, station in line.stations {
+      station.name == call.station and line.is_time_to_harm(position, ticket.time_to_harm)
+    }
+}
+
+spec fn State.calls_are_on_the_line(self) -> Bool {
+  every id: CallId {
+    if @calls.row(id) is some(call) {
+      @floor is some(floor) and floor.line.has_station(call.station)
+    }
+  }
+}
+
 // The open calls, with the most urgent first.
 pub fn State.queue(self, now: Moment) -> List<Ticket> {
+  // It lists every open call, once, and nothing else.
+  claim if @calls_are_on_the_line() {
+    every id: CallId {
+      if @calls.row(id) is not none {
+        any ticket in result { ticket.id == id }
+      }
+    }
+  }
+
+  claim triage.has_no_repeats(result)
+  claim every ticket in result {
+    @calls.row(ticket.id) is some(call) and ticket.need == call.need
+  }
+
+  // Each has its own station's time to harm, by the forecast for now.
+  claim if @line_at(now) returns line {
+    every ticket in result { @is_ticket(ticket, line) }
+  }
+
+  claim every i in 0..result.size {
+    every j in i + 1..result.size { triage.comes_before(result[i], result[j]) }
+  }
+
   if @calls.size() == 0 { return [] }
   line = @line_at(now) catch _ { panic("there are calls, so there's a line") }
 
   var tickets = List<Ticket>()
   for position, station in line.stations {
-    if not @is_stopped(station.name) { continue }
-    time_to_harm = line.time_to_harm(position)
-    for (id, call) in @calls.all_with_key(it => it.station, station.name).to_list() {
-      tickets.push(Ticket { id, station: station.name, need: call.need, time_to_harm })
+    invariant every ticket in tickets { @is_ticket(ticket, line) }
+    invariant every ticket in tickets {
+      any i in 0..position { line.stations[i].name == ticket.station }
+    }
+
+    invariant triage.has_no_repeats(tickets)
+    invariant every id: CallId {
+      if @calls.row(id) is some(call)
+          and (any i in 0..position { line.stations[i].name == call.station }) {
+        any ticket in tickets { ticket.id == id }
+      }
+    }
+
+    if @is_stopped(station.name) {
+      tickets += @tickets_at(station.name, line.time_to_harm(position))
     }
   }
 
   triage.in_order(tickets)
 }
 
+fn State.tickets_at(self, station: Name, time_to_harm: Int) -> List<Ticket> {
+  claim every ticket in result {
+    @calls.row(ticket.id) is some(call)
+      and call.station == station
+      and ticket == Ticket { id: ticket.id, station, need: call.need, time_to_harm }
+  }
+
+  claim every id: CallId {
+    if @calls.row(id) is some(call) and call.station == station {
+      any ticket in result { ticket.id == id }
+    }
+  }
+
+  claim triage.has_no_repeats(result)
+
+  at_station = @calls.all_with_key(it => it.station, station).to_list()
+  at_station.map(((id, call)) => Ticket { id, station, need: call.need, time_to_harm })
+}
+
 pub fn State.ticket(self, id: CallId, now: Moment) -> Ticket {
+  claim result.id == id
+  claim if @line_at(now) returns line { @is_ticket(result, line) }
+
   call = @calls.get(id) else panic("the call is open")
   line = @line_at(now) catch _ { panic("there are calls, so there's a line") }
   position = line.position_of(call.station) else panic("a call's station stays on the line")

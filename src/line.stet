@@ -22,6 +22,10 @@ pub type Line {
   claim every station in @stations { station.pace <= @slowest_pace }
   claim any station in @stations { station.pace == @slowest_pace }
   claim every bin in @bins { bin.work_per_part == @slowest_pace }
+  // allow(slow-guard): there are 200 stations at most.
+  claim every i in 0..@stations.size {
+    every j in 0..i { @stations[i].name != @stations[j].name }
+  }
 
 pub Line is store.Row
 
@@ -195,15 +199,21 @@ pub fn Line.after(self, is_stopped: [Bool], ms: Int) -> Line {
 
 fn Line.is_slowest(self, position: Size) -> Bool { @stations[position].pace == @slowest_pace }
 
+// Whether this is the least slack that any slowest machine has against the stopped station.
+pub spec fn Line.is_time_to_harm(self, stopped: Int, ms: Int) -> Bool {
+  (every i, station in @stations {
+    if station.pace == @slowest_pace { ms <= flow.slack(@bins, stopped, i) }
+  })
+    and any i, station in @stations {
+      station.pace == @slowest_pace and ms == flow.slack(@bins, stopped, i)
+    }
+}
+
 // Returns how many milliseconds this station can stay stopped before it idles a slowest machine,
 // if every other station runs.
 pub fn Line.time_to_harm(self, stopped: Size) -> Int {
   require stopped < @stations.size
-  claim every i in 0..@stations.size {
-    if @is_slowest(i) { result <= flow.slack(@bins, stopped, i) }
-  }
-
-  claim any i in 0..@stations.size { @is_slowest(i) and result == flow.slack(@bins, stopped, i) }
+  claim @is_time_to_harm(stopped, result)
 
   slacks = flow.slacks_from(@bins, stopped)
   var soonest = @stations.find_where(station => station.pace == @slowest_pace)

@@ -31,8 +31,11 @@ pub fn Ticket.rank(self) -> (Int, Int, Int) {
   if @need is :safety { (0, 0, Int(@id)) } else { (1, @time_to_harm, Int(@id)) }
 }
 
+pub spec fn has_no_repeats(tickets: [Ticket]) -> Bool { tickets.all_distinct(ticket => ticket.id) }
+
 pub fn in_order(tickets: [Ticket]) -> List<Ticket> {
   claim is_permutation(result, tickets)
+  claim if has_no_repeats(tickets) { has_no_repeats(result) }
   claim every i in 0..result.size {
     every j in i..result.size { not comes_before(result[j], result[i]) }
   }
