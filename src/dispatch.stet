@@ -54,7 +54,7 @@ pub fn next_match(waiting: [Ticket], free: [Candidate]) -> Match? {
 }
 
 // A call that's only earlier isn't worth breaking off for.
-spec fn is_worse(a: Ticket, b: Ticket) -> Bool {
+pub spec fn is_worse(a: Ticket, b: Ticket) -> Bool {
   b.need is not :safety and (a.need is :safety or a.time_to_harm < b.time_to_harm)
 }
 

@@ -34,6 +34,8 @@ pub fn State.job_of(self, technician: Name) -> Job? {
 }
 
 pub fn State.technician_on(self, id: CallId) -> Name? {
+  claim every name: Name { (result == some(name)) == (@call_of(name) == some(id)) }
+
   (name, _) = try @duties.find(it => it.call, id)
   name
 }
@@ -106,18 +108,98 @@ pub fn State.switch(edit self, technician: Name, id: CallId, now: Moment) {
 // Connects all the calls that can be, and suggests the rest to the technicians who have milder
 // ones. Every change ends with this.
 pub fn State.settle(edit self, now: Moment) {
+  claim identical(self, State { ..old self, duties: @duties, entries: @entries })
+  claim @only_connects_since(old self)
+  claim if (old self).no_call_is_shared() { @no_call_is_shared() }
+  claim if (old self).calls_are_on_the_line() { @nobody_waits_needlessly() }
+  claim if (old self).queue(now) returns queue {
+    @took_calls_in_order(old self, queue) and @all_are_well_advised(queue)
+  }
+
   queue = @queue(now)
+  waiting = @connect_calls(queue, now)
+  @suggest_calls(queue, waiting)
+}
+
+// Whether `waiting` has just those of the queue's calls that are waiting.
+spec fn State.lists_waiting(self, waiting: [Ticket], queue: [Ticket]) -> Bool {
+  (every ticket in waiting { queue.has(ticket) and @is_waiting(ticket.id) })
+    and every ticket in queue {
+      if @is_waiting(ticket.id) { waiting.has(ticket) }
+    }
+}
+
+// Whether `free` has just the technicians who are free, with their skills.
+spec fn State.lists_free(self, free: [Candidate]) -> Bool {
+  (every each in free { @is_free(each.name) and each.skills == @skills_of(each.name) })
+    and every name: Name {
+      if @is_free(name) {
+        any each in free { each.name == name }
+      }
+    }
+}
+
+// Whether these are open calls, with no call twice.
+spec fn State.has_calls_for(self, queue: [Ticket]) -> Bool {
+  triage.has_no_repeats(queue) and every ticket in queue {
+    @calls.row(ticket.id) is some(call) and ticket.need == call.need
+  }
+}
+
+// Returns the calls that are still waiting.
+fn State.connect_calls(edit self, queue: [Ticket], now: Moment) -> List<Ticket> {
+  proved require @has_calls_for(queue)
+  claim identical(self, State { ..old self, duties: @duties, entries: @entries })
+  claim @lists_waiting(result, queue)
+  claim @only_connects_since(old self)
+  claim if (old self).no_call_is_shared() { @no_call_is_shared() }
+  claim @took_calls_in_order(old self, queue)
+  claim every name: Name {
+    every ticket in queue { not (@is_free(name) and @could_take(name, ticket.id)) }
+  }
+
   var waiting = queue.filter(ticket => @technician_on(ticket.id) is none)
   var free = @free_technicians()
   while dispatch.next_match(waiting, free) is some(found) {
+    invariant identical(self, State { ..old self, duties: @duties, entries: @entries })
+    invariant @lists_waiting(waiting, queue)
+    invariant @lists_free(free)
+    invariant @only_connects_since(old self)
+    invariant if (old self).no_call_is_shared() { @no_call_is_shared() }
+    invariant @took_calls_in_order(old self, queue)
+
     @connect(found.technician.name, found.ticket.id, now)
     waiting.retain(ticket => ticket.id != found.ticket.id)
     free.retain(each => each.name != found.technician.name)
   }
 
-  for current in queue {
+  waiting
+}
+
+fn State.suggest_calls(edit self, queue: [Ticket], waiting: [Ticket]) {
+  proved require @has_calls_for(queue), @lists_waiting(waiting, queue)
+  claim identical(self, State { ..old self, duties: @duties })
+  claim @has_same_calls_as(old self)
+  claim @all_are_well_advised(queue)
+
+  for done, current in queue {
+    invariant identical(self, State { ..old self, duties: @duties })
+    invariant @has_same_calls_as(old self)
+    invariant every name: Name {
+      every i in 0..done {
+        if @call_of(name) == some(queue[i].id) { @is_well_advised(name, queue[i], queue) }
+      }
+    }
+
     technician = @technician_on(current.id) else continue
     @suggest(technician, dispatch.worse_call(waiting, @skills_of(technician), current)?.id)
+  }
+}
+
+spec fn State.has_same_calls_as(self, before: State) -> Bool {
+  every name: Name {
+    @call_of(name) == before.call_of(name)
+      and (@call_of(name) is not none or @duties.row(name) == before.duties.row(name))
   }
 }
 
@@ -129,6 +211,8 @@ fn State.suggest(edit self, technician: Name, suggestion: CallId?) {
 }
 
 fn State.free_technicians(self) -> List<Candidate> {
+  claim @lists_free(result)
+
   @duties.all().to_list().filter_map(((name, duty)) => match duty {
     :free(since) => some(Candidate { name, skills: @skills_of(name), free_since: since })
     :busy(_) => none

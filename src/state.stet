@@ -1,15 +1,15 @@
 // The stored data, and the rules that every change to it has to follow.
-part calls, conversations, duties, floor
+part calls, conversations, duties, floor, guarantees
 
 import server/saved_state
 import server/store
 import ./bins { Parts }
-import ./dispatch { Candidate }
+import ./dispatch { Candidate, is_worse }
 import ./line { Line, Side }
 import ./names { Name }
 import ./refusal { Refusal }
 import ./staff { Person }
-import ./triage { CallId, Need, Ticket }
+import ./triage { CallId, comes_before, Need, Ticket }
 
 pub type State {
   floor: Floor? = none,

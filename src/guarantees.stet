@@ -1,0 +1,92 @@
+// What people are promised about who gets help, in terms of the saved rows alone. Nothing here
+// runs. The claims on the State's methods use it.
+part of state
+
+spec fn State.call_of(self, technician: Name) -> CallId? {
+  if @duties.row(technician) is some(:busy(job)) { job.call } else { none }
+}
+
+spec fn State.suggestion_for(self, technician: Name) -> CallId? {
+  if @duties.row(technician) is some(:busy(job)) { job.suggestion } else { none }
+}
+
+spec fn State.is_free(self, technician: Name) -> Bool { @duties.row(technician) is some(:free(_)) }
+
+spec fn State.is_waiting(self, id: CallId) -> Bool {
+  @calls.row(id) is not none and every name: Name { @call_of(name) != some(id) }
+}
+
+// Whether the call is open, and is a safety call or needs a skill that the technician has.
+spec fn State.is_fit_for(self, technician: Name, id: CallId) -> Bool {
+  call = @calls.row(id) else return false
+  match call.need {
+    :safety => true
+    :skill(skill) => @qualifications.row(technician) is some(row) and row.skills.has(skill)
+  }
+}
+
+spec fn State.could_take(self, technician: Name, id: CallId) -> Bool {
+  @is_waiting(id) and @is_fit_for(technician, id)
+}
+
+spec fn State.nobody_waits_needlessly(self) -> Bool {
+  every name: Name {
+    every id: CallId { not (@is_free(name) and @could_take(name, id)) }
+  }
+}
+
+// Nobody who has got a call since `before` could have taken one that's ahead of it in the queue.
+spec fn State.took_calls_in_order(self, before: State, queue: [Ticket]) -> Bool {
+  every name: Name {
+    every taken in queue {
+      if @call_of(name) == some(taken.id) and before.call_of(name) != some(taken.id) {
+        every other in queue {
+          not (@could_take(name, other.id) and comes_before(other, taken))
+        }
+      }
+    }
+  }
+}
+
+// If the technician could take a worse call than their own, the first such call is suggested to
+// them. Otherwise nothing is.
+spec fn State.is_well_advised(self, name: Name, current: Ticket, queue: [Ticket]) -> Bool {
+  match @suggestion_for(name) {
+    none => every other in queue {
+      not (@could_take(name, other.id) and is_worse(other, current))
+    }
+    some(id) => any worse in queue {
+      worse.id == id
+        and @could_take(name, id)
+        and is_worse(worse, current)
+        and every other in queue {
+          not (@could_take(name, other.id) and comes_before(other, worse))
+        }
+    }
+  }
+}
+
+spec fn State.all_are_well_advised(self, queue: [Ticket]) -> Bool {
+  every name: Name {
+    every current in queue {
+      if @call_of(name) == some(current.id) { @is_well_advised(name, current, queue) }
+    }
+  }
+}
+
+// Everyone has the call that they had, or else was free and has one that was theirs to take.
+spec fn State.only_connects_since(self, before: State) -> Bool {
+  every name: Name {
+    match @call_of(name) {
+      none => @duties.row(name) == before.duties.row(name)
+      some(id) =>
+        before.call_of(name) == some(id) or (before.is_free(name) and before.could_take(name, id))
+    }
+  }
+}
+
+spec fn State.no_call_is_shared(self) -> Bool {
+  every a: Name {
+    every b: Name { a == b or @call_of(a) is none or @call_of(a) != @call_of(b) }
+  }
+}
