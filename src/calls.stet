@@ -57,6 +57,8 @@ pub fn State.place_call(
   message: Message?,
   now: Moment,
 ) -> CallId {
+  claim if succeeds { @follows_from(old self) }
+
   id = @find_call(station, need) else @open_call(station, need, now)
   if not @call(id).callers.has(caller.name) {
     _ = @calls.update(id, call => call.callers.push(caller.name))
@@ -99,6 +101,8 @@ fn State.is_known_skill(self, skill: Name) -> Bool {
 
 // The call stays open as long as anyone else still wants help.
 pub fn State.withdraw(edit self, caller: Name, id: CallId, now: Moment) {
+  claim if succeeds { @follows_from(old self) }
+
   var call = @call(id)
   _ = call.callers.remove(call.callers.find(caller) else fail Refusal.not_yours)
   @calls.put(id, call)
@@ -111,6 +115,8 @@ fn State.is_in_charge(self, person: Person, id: CallId) -> Bool {
 }
 
 pub fn State.finish(edit self, person: Person, id: CallId, note: Message?, now: Moment) {
+  claim if succeeds { @follows_from(old self) }
+
   if not @calls.has(id) { fail Refusal.no_call }
   if not @is_in_charge(person, id) { fail Refusal.not_yours }
   if note is some(text) { @record(id, person.name, :said(text), now) }
@@ -118,6 +124,7 @@ pub fn State.finish(edit self, person: Person, id: CallId, note: Message?, now: 
 }
 
 fn State.close_call(edit self, who: Name, id: CallId, now: Moment) {
+  claim if succeeds and (old self).calls.row(id) is not none { @follows_from(old self) }
   claim if succeeds { @has_caught_up(old self, now) }
 
   @catch_up(now)

@@ -18,6 +18,10 @@ fn may_send(role: Role, command: Command) -> Bool {
 
 // Returns the call that the sender has placed, if they placed one.
 pub fn run(edit state: State, person: Person, command: Command, now: Moment) -> CallId? {
+  claim if succeeds and (old state).is_valid() {
+    state.is_valid() and state.keeps_conversations(old state)
+  }
+
   if not may_send(person.role, command) { fail Refusal.not_allowed }
 
   var placed: CallId? = none

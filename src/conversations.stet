@@ -35,6 +35,8 @@ pub fn State.entries_from(self, id: CallId, first: Int, limit: Int) -> List<Entr
 pub fn State.has_conversation(self, id: CallId) -> Bool { @entries.has((id, 0)) }
 
 pub fn State.say(edit self, person: Person, id: CallId, message: Message, now: Moment) {
+  claim if succeeds { @follows_from(old self) }
+
   if not (@call(id).callers.has(person.name) or @is_in_charge(person, id)) {
     fail Refusal.not_yours
   }
@@ -46,6 +48,17 @@ pub fn State.say(edit self, person: Person, id: CallId, message: Message, now: M
 
 // Keeps the conversation of a call that has just closed, and forgets the oldest to make room.
 fn State.archive(edit self, id: CallId) {
+  claim identical(self, State {
+    ..old self,
+    entries: @entries,
+    closed: @closed,
+    calls_closed: @calls_closed,
+  })
+
+  claim if (old self).ids_are_used_once() and @calls.row(id) is none and Int(id) <= @calls_placed {
+    @ids_are_used_once() and @keeps_conversations(old self)
+  }
+
   @calls_closed += 1
   @closed.insert(@calls_closed, id)
 

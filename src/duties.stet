@@ -45,6 +45,8 @@ fn State.may_take(self, technician: Name, id: CallId) -> Bool {
 }
 
 pub fn State.qualify(edit self, technician: Name, take skills: List<Name>, now: Moment) {
+  claim @follows_from(old self)
+
   @qualifications.put(technician, Qualifications { skills })
   if @job_of(technician) is some(job) and not @may_take(technician, job.call) {
     @interrupt(technician, :unqualified, now)
@@ -52,12 +54,16 @@ pub fn State.qualify(edit self, technician: Name, take skills: List<Name>, now: 
 }
 
 pub fn State.start_duty(edit self, technician: Name, now: Moment) {
+  claim @follows_from(old self)
+
   // so that CREW lists them
   if not @qualifications.has(technician) { @qualify(technician, [], now) }
   if not @duties.has(technician) { @duties.insert(technician, :free(now)) }
 }
 
 pub fn State.end_duty(edit self, technician: Name, why: Interruption, now: Moment) {
+  claim if (old self).is_consistent() { @is_consistent() and @only_adds_entries(old self) }
+
   @interrupt(technician, why, now)
   @duties.remove(technician)
 }
@@ -65,9 +71,17 @@ pub fn State.end_duty(edit self, technician: Name, why: Interruption, now: Momen
 // Ends the duty of the technicians who have gone or haven't answered, so that their calls pass to
 // others.
 pub fn State.check_on_crew(edit self, gone: [Name], now: Moment) {
-  for name in gone { @end_duty(name, :disconnected, now) }
+  claim if (old self).is_valid() { @is_valid() and @keeps_conversations(old self) }
+
+  for name in gone {
+    invariant if (old self).is_consistent() { @is_consistent() and @only_adds_entries(old self) }
+
+    @end_duty(name, :disconnected, now)
+  }
 
   for name in @duties.all().keys() {
+    invariant if (old self).is_consistent() { @is_consistent() and @only_adds_entries(old self) }
+
     if @job_of(name)?.answer_by is some(deadline) and now >= deadline {
       @end_duty(name, :silent, now)
     }
@@ -98,6 +112,8 @@ fn State.note_answer(edit self, name: Name, id: CallId) -> Bool {
 
 // Breaks off a technician's call for the one that's suggested to them.
 pub fn State.switch(edit self, technician: Name, id: CallId, now: Moment) {
+  claim if succeeds { @follows_from(old self) }
+
   @settle(now)  // The suggestion may have gone stale since the last change.
   if @job_of(technician)?.suggestion != some(id) { fail Refusal.not_suggested }
   @interrupt(technician, :switched, now)
@@ -108,9 +124,11 @@ pub fn State.switch(edit self, technician: Name, id: CallId, now: Moment) {
 // Connects all the calls that can be, and suggests the rest to the technicians who have milder
 // ones. Every change ends with this.
 pub fn State.settle(edit self, now: Moment) {
+  claim @follows_from(old self)
   claim identical(self, State { ..old self, duties: @duties, entries: @entries })
   claim @only_connects_since(old self)
   claim if (old self).no_call_is_shared() { @no_call_is_shared() }
+  claim @only_adds_entries(old self)
   claim if (old self).calls_are_on_the_line() { @nobody_waits_needlessly() }
   claim if (old self).queue(now) returns queue {
     @took_calls_in_order(old self, queue) and @all_are_well_advised(queue)
@@ -150,6 +168,7 @@ spec fn State.has_calls_for(self, queue: [Ticket]) -> Bool {
 fn State.connect_calls(edit self, queue: [Ticket], now: Moment) -> List<Ticket> {
   proved require @has_calls_for(queue)
   claim identical(self, State { ..old self, duties: @duties, entries: @entries })
+  claim @only_adds_entries(old self)
   claim @lists_waiting(result, queue)
   claim @only_connects_since(old self)
   claim if (old self).no_call_is_shared() { @no_call_is_shared() }
@@ -162,6 +181,7 @@ fn State.connect_calls(edit self, queue: [Ticket], now: Moment) -> List<Ticket> 
   var free = @free_technicians()
   while dispatch.next_match(waiting, free) is some(found) {
     invariant identical(self, State { ..old self, duties: @duties, entries: @entries })
+    invariant @only_adds_entries(old self)
     invariant @lists_waiting(waiting, queue)
     invariant @lists_free(free)
     invariant @only_connects_since(old self)

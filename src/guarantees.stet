@@ -90,3 +90,53 @@ spec fn State.no_call_is_shared(self) -> Bool {
     every b: Name { a == b or @call_of(a) is none or @call_of(a) != @call_of(b) }
   }
 }
+
+// A call's number is never used again, so forgetting a closed call can't touch an open one.
+spec fn State.ids_are_used_once(self) -> Bool {
+  (every id: CallId {
+    if @calls.row(id) is not none { Int(id) <= @calls_placed }
+  })
+    and every turn: Int {
+      if @closed.row(turn) is some(id) { Int(id) <= @calls_placed and @calls.row(id) is none }
+    }
+}
+
+spec fn State.all_are_qualified(self) -> Bool {
+  every name: Name {
+    if @call_of(name) is some(id) { @is_fit_for(name, id) }
+  }
+}
+
+// This holds between the steps of a change, as well as after it.
+pub spec fn State.is_consistent(self) -> Bool {
+  @calls_are_on_the_line()
+    and @ids_are_used_once()
+    and @all_are_qualified()
+    and @no_call_is_shared()
+}
+
+pub spec fn State.is_valid(self) -> Bool { @is_consistent() and @nobody_waits_needlessly() }
+
+pub proof fn new_state_is_valid() { claim State.new().is_valid() }
+
+// No entry has been changed, and only a closed call's have been removed.
+pub spec fn State.keeps_conversations(self, before: State) -> Bool {
+  every key: EntryKey {
+    if before.entries.row(key) is some(entry) {
+      @entries.row(key) == some(entry) or (@entries.row(key) is none and @calls.row(key.0) is none)
+    }
+  }
+}
+
+// No entry has been changed or removed, and any new ones are on open calls.
+spec fn State.only_adds_entries(self, before: State) -> Bool {
+  every key: EntryKey {
+    @entries.row(key) == before.entries.row(key)
+      or (before.entries.row(key) is none and @calls.row(key.0) is not none)
+  }
+}
+
+// What each step of a change has to keep to.
+pub spec fn State.follows_from(self, before: State) -> Bool {
+  if before.is_consistent() { @is_consistent() and @keeps_conversations(before) }
+}

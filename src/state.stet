@@ -44,5 +44,12 @@ pub State is saved_state.Stored {
     })
 
     tx.guard_rule("a technician's call is open, and they're qualified for it", all_qualified)
+
+    // These never run. They're proved of every change, including any that's added later.
+    if not tx.skips_proof {
+      proved require if before.is_valid() { after.is_valid() }
+      proved require if before.is_valid() { nothing_is_lost }
+      proved require if before.is_valid() { all_qualified }
+    }
   }
 }
