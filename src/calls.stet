@@ -57,7 +57,7 @@ pub fn State.place_call(
   message: Message?,
   now: Moment,
 ) -> CallId {
-  claim if succeeds { @follows_from(old self) }
+  claim if succeeds { @follows_from(old self, now) }
 
   id = @find_call(station, need) else @open_call(station, need, now)
   if not @call(id).callers.has(caller.name) {
@@ -101,7 +101,7 @@ fn State.is_known_skill(self, skill: Name) -> Bool {
 
 // The call stays open as long as anyone else still wants help.
 pub fn State.withdraw(edit self, caller: Name, id: CallId, now: Moment) {
-  claim if succeeds { @follows_from(old self) }
+  claim if succeeds { @follows_from(old self, now) }
 
   var call = @call(id)
   _ = call.callers.remove(call.callers.find(caller) else fail Refusal.not_yours)
@@ -115,7 +115,7 @@ fn State.is_in_charge(self, person: Person, id: CallId) -> Bool {
 }
 
 pub fn State.finish(edit self, person: Person, id: CallId, note: Message?, now: Moment) {
-  claim if succeeds { @follows_from(old self) }
+  claim if succeeds { @follows_from(old self, now) }
 
   if not @calls.has(id) { fail Refusal.no_call }
   if not @is_in_charge(person, id) { fail Refusal.not_yours }
@@ -124,7 +124,7 @@ pub fn State.finish(edit self, person: Person, id: CallId, note: Message?, now: 
 }
 
 fn State.close_call(edit self, who: Name, id: CallId, now: Moment) {
-  claim if succeeds and (old self).calls.row(id) is not none { @follows_from(old self) }
+  claim if succeeds and (old self).calls.row(id) is not none { @follows_from(old self, now) }
   claim if succeeds { @has_caught_up(old self, now) }
 
   @catch_up(now)

@@ -3,7 +3,7 @@
 import ./protocol { Command }
 import ./refusal { Refusal }
 import ./staff { Person, Role }
-import ./state { State }
+import ./state { order_survives_settling, State }
 import ./triage { CallId }
 
 // What a person may do to a particular call is up to the State.
@@ -19,7 +19,16 @@ fn may_send(role: Role, command: Command) -> Bool {
 // Returns the call that the sender has placed, if they placed one.
 pub fn run(edit state: State, person: Person, command: Command, now: Moment) -> CallId? {
   claim if succeeds and (old state).is_valid() {
-    state.is_valid() and state.keeps_conversations(old state)
+    state.is_valid()
+      and state.keeps_conversations(old state)
+      and state.backdates_nothing(old state, now)
+      and state.puts_safety_first(old state)
+  }
+
+  claim if succeeds and (old state).is_valid() {
+    if state.queue(now) returns queue {
+      state.took_calls_in_order(old state, queue) and state.all_are_well_advised(queue)
+    }
   }
 
   if not may_send(person.role, command) { fail Refusal.not_allowed }
@@ -41,6 +50,17 @@ pub fn run(edit state: State, person: Person, command: Command, now: Moment) -> 
     :done(id, note) => state.finish(person, id, note, now)
   }
 
+  spec unsettled = state
+  prove if (old state).is_valid() {
+    if state.queue(now) returns queue { state.took_calls_in_order(old state, queue) }
+  }
+
   state.settle(now)
+  prove if (old state).is_valid() {
+    if state.queue(now) returns queue { state.took_calls_in_order(old state, queue) }
+  } by {
+    order_survives_settling(old state, unsettled, state, state.queue(now))
+  }
+
   placed
 }

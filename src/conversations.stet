@@ -35,7 +35,7 @@ pub fn State.entries_from(self, id: CallId, first: Int, limit: Int) -> List<Entr
 pub fn State.has_conversation(self, id: CallId) -> Bool { @entries.has((id, 0)) }
 
 pub fn State.say(edit self, person: Person, id: CallId, message: Message, now: Moment) {
-  claim if succeeds { @follows_from(old self) }
+  claim if succeeds { @follows_from(old self, now) }
 
   if not (@call(id).callers.has(person.name) or @is_in_charge(person, id)) {
     fail Refusal.not_yours

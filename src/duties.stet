@@ -45,7 +45,7 @@ fn State.may_take(self, technician: Name, id: CallId) -> Bool {
 }
 
 pub fn State.qualify(edit self, technician: Name, take skills: List<Name>, now: Moment) {
-  claim @follows_from(old self)
+  claim @follows_from(old self, now)
 
   @qualifications.put(technician, Qualifications { skills })
   if @job_of(technician) is some(job) and not @may_take(technician, job.call) {
@@ -54,7 +54,7 @@ pub fn State.qualify(edit self, technician: Name, take skills: List<Name>, now: 
 }
 
 pub fn State.start_duty(edit self, technician: Name, now: Moment) {
-  claim @follows_from(old self)
+  claim @follows_from(old self, now)
 
   // so that CREW lists them
   if not @qualifications.has(technician) { @qualify(technician, [], now) }
@@ -62,7 +62,9 @@ pub fn State.start_duty(edit self, technician: Name, now: Moment) {
 }
 
 pub fn State.end_duty(edit self, technician: Name, why: Interruption, now: Moment) {
-  claim if (old self).is_consistent() { @is_consistent() and @only_adds_entries(old self) }
+  claim if (old self).is_consistent() {
+    @is_consistent() and @only_adds_entries(old self) and @sends_nobody_since(old self)
+  }
 
   @interrupt(technician, why, now)
   @duties.remove(technician)
@@ -71,16 +73,31 @@ pub fn State.end_duty(edit self, technician: Name, why: Interruption, now: Momen
 // Ends the duty of the technicians who have gone or haven't answered, so that their calls pass to
 // others.
 pub fn State.check_on_crew(edit self, gone: [Name], now: Moment) {
-  claim if (old self).is_valid() { @is_valid() and @keeps_conversations(old self) }
+  claim if (old self).is_valid() {
+    @is_valid()
+      and @keeps_conversations(old self)
+      and @backdates_nothing(old self, now)
+      and @puts_safety_first(old self)
+  }
+
+  claim if (old self).is_valid() {
+    if @queue(now) returns queue {
+      @took_calls_in_order(old self, queue) and @all_are_well_advised(queue)
+    }
+  }
 
   for name in gone {
-    invariant if (old self).is_consistent() { @is_consistent() and @only_adds_entries(old self) }
+    invariant if (old self).is_consistent() {
+      @is_consistent() and @only_adds_entries(old self) and @sends_nobody_since(old self)
+    }
 
     @end_duty(name, :disconnected, now)
   }
 
   for name in @duties.all().keys() {
-    invariant if (old self).is_consistent() { @is_consistent() and @only_adds_entries(old self) }
+    invariant if (old self).is_consistent() {
+      @is_consistent() and @only_adds_entries(old self) and @sends_nobody_since(old self)
+    }
 
     if @job_of(name)?.answer_by is some(deadline) and now >= deadline {
       @end_duty(name, :silent, now)
@@ -112,19 +129,49 @@ fn State.note_answer(edit self, name: Name, id: CallId) -> Bool {
 
 // Breaks off a technician's call for the one that's suggested to them.
 pub fn State.switch(edit self, technician: Name, id: CallId, now: Moment) {
-  claim if succeeds { @follows_from(old self) }
+  claim identical(self, State { ..old self, duties: @duties, entries: @entries })
+  claim if succeeds and (old self).is_valid() { @is_consistent() and @only_adds_entries(old self) }
+  claim if succeeds and (old self).is_valid() {
+    @call_of(technician) == some(id) and every other: Name {
+      other == technician or @call_of(other) == (old self).call_of(other)
+    }
+  }
+
+  claim if succeeds and (old self).is_valid() {
+    if (old self).queue(now) returns queue { @took_calls_in_order(old self, queue) }
+  }
+
+  claim if succeeds and (old self).is_valid() and not @is_safety_call(id) {
+    every other: CallId { not (@is_safety_call(other) and @is_waiting(other)) }
+  }
 
   @settle(now)  // The suggestion may have gone stale since the last change.
+  prove if (old self).is_valid() {
+    every name: Name { @call_of(name) == (old self).call_of(name) }
+  }
+
+  prove if (old self).is_valid() and @suggestion_for(technician) == some(id) {
+    @could_take(technician, id)
+  }
+
   if @job_of(technician)?.suggestion != some(id) { fail Refusal.not_suggested }
+  spec settled = self
   @interrupt(technician, :switched, now)
   @connect(technician, id, now)
   _ = @note_answer(technician, id)
+
+  // The only call that has begun to wait is the milder one that they left.
+  prove every other: CallId {
+    if @could_take(technician, other) {
+      settled.could_take(technician, other) or settled.call_of(technician) == some(other)
+    }
+  }
 }
 
 // Connects all the calls that can be, and suggests the rest to the technicians who have milder
 // ones. Every change ends with this.
 pub fn State.settle(edit self, now: Moment) {
-  claim @follows_from(old self)
+  claim if (old self).is_consistent() { @is_valid() and @puts_safety_first(old self) }
   claim identical(self, State { ..old self, duties: @duties, entries: @entries })
   claim @only_connects_since(old self)
   claim if (old self).no_call_is_shared() { @no_call_is_shared() }

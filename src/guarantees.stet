@@ -36,7 +36,7 @@ spec fn State.nobody_waits_needlessly(self) -> Bool {
 }
 
 // Nobody who has got a call since `before` could have taken one that's ahead of it in the queue.
-spec fn State.took_calls_in_order(self, before: State, queue: [Ticket]) -> Bool {
+pub spec fn State.took_calls_in_order(self, before: State, queue: [Ticket]) -> Bool {
   every name: Name {
     every taken in queue {
       if @call_of(name) == some(taken.id) and before.call_of(name) != some(taken.id) {
@@ -66,7 +66,7 @@ spec fn State.is_well_advised(self, name: Name, current: Ticket, queue: [Ticket]
   }
 }
 
-spec fn State.all_are_well_advised(self, queue: [Ticket]) -> Bool {
+pub spec fn State.all_are_well_advised(self, queue: [Ticket]) -> Bool {
   every name: Name {
     every current in queue {
       if @call_of(name) == some(current.id) { @is_well_advised(name, current, queue) }
@@ -136,7 +136,56 @@ spec fn State.only_adds_entries(self, before: State) -> Bool {
   }
 }
 
-// What each step of a change has to keep to.
-pub spec fn State.follows_from(self, before: State) -> Bool {
-  if before.is_consistent() { @is_consistent() and @keeps_conversations(before) }
+// The forecast runs on from an earlier moment only while the same stations are stopped.
+pub spec fn State.backdates_nothing(self, before: State, now: Moment) -> Bool {
+  @floor?.as_of == some(now)
+    or (identical(@floor, before.floor)
+      and every station: Name { @has_call_at(station) == before.has_call_at(station) })
+}
+
+// What a command has to keep to before `settle`, unless it's a switch. It sends nobody to a call.
+spec fn State.follows_from(self, before: State, now: Moment) -> Bool {
+  if before.is_consistent() {
+    @is_consistent()
+      and @keeps_conversations(before)
+      and @backdates_nothing(before, now)
+      and @sends_nobody_since(before)
+  }
+}
+
+spec fn State.sends_nobody_since(self, before: State) -> Bool {
+  every name: Name {
+    @call_of(name) is none or @call_of(name) == before.call_of(name)
+  }
+}
+
+spec fn State.is_safety_call(self, id: CallId?) -> Bool {
+  id is some(known) and @calls.row(known) is some(call) and call.need is :safety
+}
+
+// While someone in danger waits, nobody is free or is sent to a breakdown, and whoever has one is
+// being asked to leave it for a safety call.
+pub spec fn State.puts_safety_first(self, before: State) -> Bool {
+  every id: CallId {
+    every name: Name {
+      if @is_safety_call(id) and @is_waiting(id) and @duties.row(name) is not none {
+        @is_safety_call(@call_of(name))
+          or (@call_of(name) == before.call_of(name) and @is_safety_call(@suggestion_for(name)))
+      }
+    }
+  }
+}
+
+// Connecting more calls only takes some away from those that are waiting.
+pub proof fn order_survives_settling(
+  before: State,
+  unsettled: State,
+  after: State,
+  queue: [Ticket],
+) {
+  require identical(after.calls, unsettled.calls),
+    identical(after.qualifications, unsettled.qualifications)
+  require after.only_connects_since(unsettled), after.took_calls_in_order(unsettled, queue)
+  require unsettled.took_calls_in_order(before, queue)
+  claim after.took_calls_in_order(before, queue)
 }

@@ -50,6 +50,8 @@ pub State is saved_state.Stored {
       proved require if before.is_valid() { after.is_valid() }
       proved require if before.is_valid() { nothing_is_lost }
       proved require if before.is_valid() { all_qualified }
+      proved require if before.is_valid() { after.backdates_nothing(before, tx.now) }
+      proved require if before.is_valid() { after.puts_safety_first(before) }
     }
   }
 }
