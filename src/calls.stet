@@ -58,6 +58,25 @@ pub fn State.place_call(
   now: Moment,
 ) -> CallId {
   claim if succeeds { @follows_from(old self, now) }
+  claim if succeeds {
+    @calls.row(result) is some(call)
+      and call.station == station
+      and call.need == need
+      and call.callers.has(caller.name)
+  }
+
+  // However many calls are open, a danger anywhere on the line can be reported. Only a caller who
+  // has already reported it can be refused, for adding to a conversation that's full.
+  spec is_on_the_line = old @floor is some(floor) and floor.line.has_station(station)
+  claim if need is :safety and is_on_the_line and fails {
+    message is not none and any id: CallId {
+      (old @calls).row(id) is some(call)
+        and call.station == station
+        and call.need is :safety
+        and call.callers.has(caller.name)
+        and (old @entries).count_in(:under(id)) >= max_entries
+    }
+  }
 
   id = @find_call(station, need) else @open_call(station, need, now)
   if not @call(id).callers.has(caller.name) {

@@ -37,6 +37,19 @@ pub fn State.has_conversation(self, id: CallId) -> Bool { @entries.has((id, 0)) 
 pub fn State.say(edit self, person: Person, id: CallId, message: Message, now: Moment) {
   claim if succeeds { @follows_from(old self, now) }
 
+  // Just those who are on an open call may speak on it, and they're heard while there's room.
+  spec is_on_the_call = (old @calls).row(id) is some(call)
+    and (call.callers.has(person.name)
+      or person.role is :supervisor
+      or (old self).call_of(person.name) == some(id))
+  spec size = (old @entries).count_in(:under(id))
+  claim if is_on_the_call and size < max_entries { succeeds }
+  claim if succeeds {
+    is_on_the_call
+      and @entries.row((id, size))
+        == some(Entry { at: now, who: person.name, event: :said(message) })
+  }
+
   if not (@call(id).callers.has(person.name) or @is_in_charge(person, id)) {
     fail Refusal.not_yours
   }

@@ -54,6 +54,7 @@ pub fn State.qualify(edit self, technician: Name, take skills: List<Name>, now: 
 }
 
 pub fn State.start_duty(edit self, technician: Name, now: Moment) {
+  claim @duties.row(technician) is not none
   claim @follows_from(old self, now)
 
   // so that CREW lists them
