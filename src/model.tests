@@ -1,0 +1,146 @@
+// A slow model of the factory, for the random shifts to compare the relay with. It shares no code
+// with the relay and knows nothing of work or slack. It moves parts a tick at a time, and finds a
+// time to harm by stopping the station and watching.
+//
+// Stock is in sixths of a part, so that a station makes a whole number of them in each tick.
+
+pub const tick = 10s
+
+pub type Where = saw | drill | press | paint
+pub type Trade = electrical | mechanical | safety
+
+pub table Tempo | seconds: Int {
+  brisk         | 10
+  quick         | 20
+  steady        | 30
+  slow          | 60
+}
+
+pub data Machine { place: Where, tempo: Tempo }
+pub data Store { sixths: Int, capacity: Int }
+pub data OpenCall { id: Int, place: Where, trade: Trade }
+
+pub data Model {
+  machines: List<Machine>,
+  stores: List<Store>,
+  calls: List<OpenCall> = [],
+  calls_placed: Int = 0,
+}
+
+// The line of harness.factory.
+pub fn Model.new() -> Model {
+  Model {
+    machines: [
+      Machine { place: :saw, tempo: :quick },
+      Machine { place: :drill, tempo: :steady },
+      Machine { place: :press, tempo: :slow },
+      Machine { place: :paint, tempo: :steady },
+    ],
+    stores: [
+      Store { sixths: 6 * 6, capacity: 10 },
+      Store { sixths: 6 * 4, capacity: 20 },
+      Store { sixths: 6 * 5, capacity: 8 },
+    ],
+  }
+}
+
+// Every machine that isn't stopped tries to make its share, and then they give some back until no
+// store is below empty or above full. Returns what each one made.
+fn run_tick(machines: [Machine], edit stores: List<Store>, stopped: [Where]) -> List<Int> {
+  var made = machines.map(each => if stopped.has(each.place) { 0 } else { 60 / each.tempo.seconds })
+  for _ in machines {
+    for i, store in stores {
+      while store.sixths + made[i] - made[i + 1] < 0 { made[i + 1] -= 1 }
+      while store.sixths + made[i] - made[i + 1] > 6 * store.capacity { made[i] -= 1 }
+    }
+  }
+
+  for i in 0..stores.size { stores[i].sixths += made[i] - made[i + 1] }
+
+  made
+}
+
+pub fn Model.wait(edit self, ticks: Int) {
+  stopped = @calls.map(call => call.place)
+  for _ in 0..ticks { _ = run_tick(@machines, edit @stores, stopped) }
+}
+
+// Stops just this station, and runs the line until a slowest machine falls short. The answer is to
+// the nearest second.
+pub fn Model.seconds_to_harm(self, place: Where) -> Int {
+  pace = @machines.map(each => each.tempo.seconds).max() else panic("the line has no machines")
+  var stores = copy @stores, sixths = 0
+  loop {
+    made = run_tick(@machines, edit stores, [place])
+    var least = 60 / pace
+    for i, machine in @machines {
+      if machine.tempo.seconds == pace { least = min(least, made[i]) }
+    }
+
+    sixths += least
+    if least < 60 / pace { return (sixths * pace + 3) / 6 }
+  }
+}
+
+pub fn Model.position_of(self, place: Where) -> Int? {
+  @machines.find_where(each => each.place == place)
+}
+
+// Returns the refusal's word if the count can't be right.
+pub fn Model.count(edit self, place: Where, is_input: Bool, count: Int) -> Text? {
+  position = @position_of(place) else return "no_station"
+  edit store = @stores.get(if is_input { position - 1 } else { position }) else return "no_bin"
+  if count > store.capacity { return "overfull" }
+  store.sixths = 6 * count
+  none
+}
+
+// Returns the number of the call, which may have been open already.
+pub fn Model.call(edit self, place: Where, trade: Trade) -> Int {
+  if @calls.first_where(call => call.place == place and call.trade == trade) is some(call) {
+    return call.id
+  }
+
+  @calls_placed += 1
+  @calls.push(OpenCall { id: @calls_placed, place, trade })
+  @calls_placed
+}
+
+pub fn Model.is_open(self, id: Int) -> Bool { @calls.any(call => call.id == id) }
+
+pub fn Model.close(edit self, id: Int) { @calls.retain(call => call.id != id) }
+
+// What follows LINE in the request that describes this line.
+pub fn Model.description(self) -> Text {
+  var words = List<Text>()
+  for i, machine in @machines {
+    words.push("{machine.place.name} {machine.tempo.seconds}s")
+    if @stores.get(i) is some(store) { words.push("{store.sixths / 6}/{store.capacity}") }
+  }
+
+  words.join(" ")
+}
+
+// What FORECAST should list.
+pub fn Model.forecast(self) -> List<Text> {
+  var lines = List<Text>()
+  for i, machine in @machines {
+    status = if @calls.any(call => call.place == machine.place) { "stopped" } else { "running" }
+    seconds = @seconds_to_harm(machine.place)
+    lines.push("station {machine.place.name} {machine.tempo.seconds}s {status} {seconds}s")
+    if @stores.get(i) is some(store) { lines.push("bin {(store.sixths + 3) / 6}/{store.capacity}") }
+  }
+
+  lines
+}
+
+// What QUEUE should list, up to who has each call. Two times that differ do so by over a second, so
+// rounding them can't make a tie.
+pub fn Model.queue(self) -> List<Text> {
+  timed = @calls.map(call => (call, @seconds_to_harm(call.place)))
+  dangers = timed.filter(((call, _)) => call.trade is :safety)
+  breakdowns = timed.filter(((call, _)) => call.trade is not :safety)
+  (dangers + breakdowns.sorted_by(((_, seconds)) => seconds)).map(
+    ((call, seconds)) => "{call.id} {call.place.name} {call.trade.name} {seconds}s"
+  )
+}
