@@ -1,10 +1,13 @@
 // Random shifts, which check NOTES.md's rules after every step. The replies, the bins and the queue
-// have to be the model's.
+// have to be the model's, and what people know comes only from the lines that they're sent.
 import ./harness { factory, Factory }
 import ./model { Machine, Model, Store, Tempo, tick, Trade, Where }
 import ./names { Name }
+import ./screen { Screen }
 
 type Who = tess | tom | tad
+type Speaker = sue | olga
+type Listener = tess | tom | tad | sue | olga
 type Small = Int where 0 <= it <= 8
 type Ticks = Int where 0 <= it <= 16
 
@@ -19,7 +22,12 @@ type Step =
   | call_with_count(Where, Trade, Count)
   | count(Where, Count)
   | describe(Layout)
-  | say(Small)
+  | say(Speaker, Small)
+  | ramble(Small)  // more than a feed sends at once
+  | answer(Who)
+  | follow(Who, Small)
+  | stall(Listener)  // Their connection is slow, so their feed waits.
+  | resume(Listener)
   | cancel(Small)
   | ready(Who)
   | away(Who)
@@ -38,6 +46,9 @@ type Shift {
   model: Model,
   skills: Map<Text, List<Trade>>,
   said: Map<Int, List<Text>> = Map(),
+  screens: Map<Text, Screen>,
+  stalled: Set<Text> = Set(),
+  owed: Set<(Text, Int)> = Set(),  // who has to hear all of which call
 }
 
 fn Shift.new() -> Shift {
@@ -47,7 +58,12 @@ fn Shift.new() -> Shift {
   var skills = Map<Text, List<Trade>>()
   skills["tess"] = [:electrical, :mechanical]
   skills["tom"] = [:mechanical]
-  Shift { relay, model: Model(), skills }
+
+  screens = Map.of(Listener.all, each => (Text(each.name), Screen(each.name)))
+  var shift = Shift { relay, model: Model(), skills, screens }
+  for each in Listener.all { shift.resume(each.name) }
+
+  shift
 }
 
 // ## Taking a step
@@ -62,17 +78,22 @@ fn Shift.take_step(edit self, step: Step) {
       @expect_reply("olga", "COUNT {place.name} {count.word()}", refusal)
     }
     :describe(layout) => @describe(layout)
-    :say(id) => @say("sue", id)
+    :say(speaker, id) => @say(speaker.name, id)
+    :ramble(id) => for _ in 0..110 { @say("olga", id) }
+    :answer(who) => if @look(who).call is some(id) { @say(who.name, id) }
+    :follow(who, id) => if 1 <= id <= @model.calls_placed { @screens[who.name].follow(id) }
+    :stall(listener) => _ = @stalled.add(listener.name)
+    :resume(listener) => @resume(listener.name)
     :cancel(id) => @close("olga", "CANCEL", id)
     :ready(who) => @relay.run(who.name, "READY")
     :away(who) => @relay.run(who.name, "AWAY")
-    :disconnect(who) => @relay.wait(0s, [Name(who.name)])
-    :done(who) => if @relay.state.job_of(Name(who.name)) is some(job) {
-      @close(who.name, "DONE", Int(job.call))
+    :disconnect(who) => {
+      @relay.wait(0s, [Name(who.name)])
+      @screens[who.name] = Screen(who.name)
+      @owed.retain(((name, _)) => name != who.name)
     }
-    :switch(who) => if @relay.state.job_of(Name(who.name))?.suggestion is some(id) {
-      @relay.run(who.name, "SWITCH {id}")
-    }
+    :done(who) => if @look(who).call is some(id) { @close(who.name, "DONE", id) }
+    :switch(who) => if @look(who).suggestion is some(id) { @relay.run(who.name, "SWITCH {id}") }
     :retrain(who, trade) => {
       refusal: Text? = if trade is :safety { "not_a_skill" } else { none }
       @expect_reply("sue", "QUALIFY {who.name} {trade.name}", refusal)
@@ -83,6 +104,17 @@ fn Shift.take_step(edit self, step: Step) {
       @model.wait(ticks)
     }
   }
+}
+
+fn Shift.resume(edit self, name: Str) {
+  _ = @stalled.swap_remove(name)
+  for ticket in @screens[name].read(@relay) { expect @model.queue().has(ticket) }
+}
+
+// A technician reads their screen before they act on it.
+fn Shift.look(edit self, who: Who) -> Screen {
+  @resume(who.name)
+  @screens[who.name]
 }
 
 fn Shift.expect_reply(edit self, name: Str, request: Str, refusal: Text?) {
@@ -110,6 +142,8 @@ fn Shift.call(edit self, place: Where, trade: Trade, count: Count?) {
 
   expect @relay.send("olga", request) == "OK {id}"
   @model = next
+  @screens["olga"].placed(id)
+  _ = @owed.add(("olga", id))
 }
 
 fn Shift.describe(edit self, layout: Layout) {
@@ -177,28 +211,83 @@ fn Shift.check_technician(self, crew_line: Str, before: [Row], after: [Row]) {
 
   held = after.filter(row => row.technician == some(name))
   expect held.size == if words[1].starts_with("call=") { 1 } else { 0 }
+  if held.first() is some(current) {
+    expect words[1] == "call={current.id}"
+    expect skills.has(current.need)
+
+    is_new = not before.any(row => row.id == current.id and row.technician == some(name))
+    if is_new { expect not could_take.any(row => is_ahead(row, current)) }
+  }
+
+  if @stalled.has(name) { return }
+  screen = @screens[name]
+  expect screen.is_on_duty == (words[1] != "away")
+  expect screen.call == held.first()?.id
   current = held.first() else return
-  expect words[1] == "call={current.id}"
-  expect skills.has(current.need)
+  expect screen.suggestion == could_take.first_where(row => is_worse(row, current))?.id
 
-  is_new = not before.any(row => row.id == current.id and row.technician == some(name))
-  if is_new { expect not could_take.any(row => is_ahead(row, current)) }
-
-  suggested = @relay.state.job_of(Name(name))?.suggestion.map(id => Int(id))
-  expect suggested == could_take.first_where(row => is_worse(row, current))?.id
+  // However many have had the call, this one has been sent all that was said, once and in order.
+  @check_heard(name, current.id)
 }
 
-test "the rules hold through any shift" (steps: List<Step>) {
-  var shift = Shift(), before = List<Row>()
+fn Shift.check_heard(self, name: Str, id: Int) {
+  expect @screens[name].heard.get(id) == some(@said.get(id) else [])
+}
+
+fn Shift.check(edit self, before: [Row]) -> List<Row> {
+  expect @relay.list("FORECAST") == @model.forecast()
+  for each in Listener.all {
+    if not @stalled.has(each.name) { @resume(each.name) }
+  }
+
+  after = @rows()
+  for i in 1..after.size { expect is_ahead(after[i - 1], after[i]) }
+  for line in @relay.list("CREW") { @check_technician(line, before, after) }
+  for id, lines in @said { expect @relay.talk_on(id) == lines }
+  for (name, id) in @owed {
+    if not @stalled.has(name) { @check_heard(name, id) }
+  }
+
+  after
+}
+
+fn play(steps: [Step]) {
+  var shift = Shift(), rows = List<Row>()
   for step in steps {
     shift.take_step(step)
-    expect shift.relay.list("FORECAST") == shift.model.forecast()
-
-    after = shift.rows()
-    for i in 1..after.size { expect is_ahead(after[i - 1], after[i]) }
-    for line in shift.relay.list("CREW") { shift.check_technician(line, before, after) }
-    for id, lines in shift.said { expect shift.relay.talk_on(id) == lines }
-
-    before = after
+    rows = shift.check(rows)
   }
+
+  shift.stalled.clear()
+  _ = shift.check(rows)
+}
+
+type Steps = List<Step> where it.size <= 100
+
+test "the rules hold through any shift" (steps: Steps) {
+  set_time_limit(120s)
+  play(steps)
+}
+
+test "a long conversation passes through three technicians, one of whom is slow to read" {
+  play([
+    :away(:tess),
+    :call(:saw, :mechanical),
+    :answer(:tom),
+    :ramble(1),
+    :stall(:tom),
+    :ramble(1),
+    :call(:drill, :mechanical),
+    :ramble(2),
+    :cancel(1),
+    :resume(:tom),
+    :call(:press, :safety),
+    :switch(:tom),
+    :ready(:tess),
+    :answer(:tess),
+    :disconnect(:tess),
+    :retrain(:tad, :mechanical),
+    :ready(:tad),
+    :done(:tad),
+  ])
 }
