@@ -69,7 +69,7 @@ fn Feed.report_duty(edit self, state: State, edit notices: List<Notice>) {
   if is_on_duty != @is_on_duty { notices.push(:duty(is_on_duty)) }
   if call is some(id) and call != @call {
     notices.push(:connected(id))
-    @following[id] = Cursor {}  // Whoever takes a call gets all of its conversation.
+    @following.get_or_insert(id, Cursor {}).next = 0  // Whoever takes a call gets all of it.
   }
 
   @is_on_duty = is_on_duty

@@ -92,6 +92,19 @@ test "a technician is told of each call, with everything that has happened on it
   ]
 }
 
+test "a technician who asked to follow a call still hears it after they've had it and left it" {
+  var relay = factory(), tom = Feed(person("tom"))
+  relay.run("olga", "SAFETY saw")
+  tom.replay(CallId(1))
+  for command in ["READY", "AWAY"] {
+    relay.run("tom", command)
+    _ = drain(edit tom, relay)
+  }
+
+  relay.run("olga", "SAY 1 it's spreading")
+  expect drain(edit tom, relay) == ["LOG 1 olga said it's spreading"]
+}
+
 test "a technician is told of the worst call that they should break off for, while there is one" {
   var relay = factory(), tom = Feed(person("tom"))
   relay.run("tom", "READY")

@@ -81,7 +81,10 @@ fn Shift.take_step(edit self, step: Step) {
     :say(speaker, id) => @say(speaker.name, id)
     :ramble(id) => for _ in 0..110 { @say("olga", id) }
     :answer(who) => if @look(who).call is some(id) { @say(who.name, id) }
-    :follow(who, id) => if 1 <= id <= @model.calls_placed { @screens[who.name].follow(id) }
+    :follow(who, id) => if 1 <= id <= @model.calls_placed {
+      @screens[who.name].follow(id)
+      _ = @owed.add((who.name, id))
+    }
     :stall(listener) => _ = @stalled.add(listener.name)
     :resume(listener) => @resume(listener.name)
     :cancel(id) => @close("olga", "CANCEL", id)
