@@ -59,6 +59,12 @@ pub fn State.say(edit self, person: Person, id: CallId, message: Message, now: M
   @record(id, person.name, :said(message), now)
 }
 
+// The safety calls that have closed since `calls_closed` was this, if they're still kept.
+pub fn State.safety_calls_closed_after(self, calls_closed: Int) -> List<CallId> {
+  ids = @closed.all().after(calls_closed).values()
+  ids.filter(id => @entries.get((id, 0))?.event is some(:called(_, :safety)))
+}
+
 // Keeps the conversation of a call that has just closed, and forgets the oldest to make room.
 fn State.archive(edit self, id: CallId) {
   claim identical(self, State {

@@ -24,6 +24,7 @@ data Cursor { next: Int = 0, was_asked_for: Bool = false }
 pub type Feed {
   pub readonly person: Person,
   following: Map<CallId, Cursor> = Map(),
+  calls_closed: Int? = none,  // how many had when it last looked
 
   // What a technician was last told.
   is_on_duty: Bool = false,
@@ -45,6 +46,13 @@ pub fn Feed.advance(edit self, state: State) -> List<Notice> {
 
   concerns = state.calls_concerning(@person)
   for id in concerns { @follow(id) }
+
+  // A safety call may have opened and closed since a slow supervisor last looked.
+  if @person.role is :supervisor and @calls_closed is some(earlier) {
+    for id in state.safety_calls_closed_after(earlier) { @follow(id) }
+  }
+
+  @calls_closed = state.calls_closed
 
   for id in @following.keys() {
     is_caught_up = @catch_up(state, id, edit notices)

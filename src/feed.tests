@@ -26,6 +26,20 @@ test "a caller hears their own calls, and a supervisor hears the safety calls" {
   expect olga.following.is_empty()
 }
 
+test "a supervisor who falls behind still hears a safety call that has come and gone" {
+  var relay = factory(), sue = Feed(person("sue"))
+  relay.run("olga", "SAFETY press before she signed in")
+  relay.run("olga", "CANCEL 1")
+  expect sue.advance(relay.state).is_empty()
+
+  for line in ["CALL saw mechanical", "SAFETY saw", "CANCEL 2", "CANCEL 3"] {
+    relay.run("olga", line)
+  }
+
+  expect drain(edit sue, relay)
+    == ["LOG 3 olga called saw safety", "LOG 3 olga canceled", "LOG 3 olga closed"]
+}
+
 test "a caller who cancels hears no more, unless they ask to" {
   var relay = factory(), olga = Feed(person("olga"))
   for name in ["olga", "omar"] { relay.run(name, "SAFETY saw") }

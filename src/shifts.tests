@@ -147,6 +147,7 @@ fn Shift.call(edit self, place: Where, trade: Trade, count: Count?) {
   @model = next
   @screens["olga"].placed(id)
   _ = @owed.add(("olga", id))
+  if trade is :safety { _ = @owed.add(("sue", id)) }
 }
 
 fn Shift.describe(edit self, layout: Layout) {

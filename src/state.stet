@@ -19,7 +19,7 @@ pub type State {
   entries: store.Table<EntryKey, Entry> = store.Table(),
   closed: store.Table<Int, CallId> = store.Table(),  // in the order that they closed
   calls_placed: Int = 0,
-  calls_closed: Int = 0,
+  pub readonly calls_closed: Int = 0,
 }
 
 pub State is store.Tables
