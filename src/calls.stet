@@ -38,6 +38,8 @@ pub fn State.is_stopped(self, station: Str) -> Bool {
 
 // The open calls that a person hears without asking. A supervisor hears every safety call.
 pub fn State.calls_concerning(self, person: Person) -> Set<CallId> {
+  claim if @call_of(person.name) is some(id) { result.has(id) }
+
   var ids = Set.of(@calls.all_with_key(it => it.caller, person.name).keys())
   if @job_of(person.name) is some(job) { ids.add(job.call) }
   if person.role is :supervisor {

@@ -27,9 +27,21 @@ fn State.record(edit self, id: CallId, who: Name, take event: Event, now: Moment
   @entries.insert((id, @entries.count_under(id)), Entry { at: now, who, event })
 }
 
+pub spec fn State.entry(self, id: CallId, number: Int) -> Entry? {
+  if 0 <= number <= Int.max_value() { @entries.row((id, number)) } else { none }
+}
+
 // Returns up to `limit` entries, from the one with this number on.
-pub fn State.entries_from(self, id: CallId, first: Int, limit: Int) -> List<Entry> {
-  @entries.all().under(id).from((id, first)).limit(limit).values()
+pub fn State.entries_from(self, id: CallId, first: Size, limit: Int) -> List<Entry> {
+  claim every i, entry in result { @entry(id, first + i) == some(entry) }
+  claim result.size >= limit or @entry(id, first + result.size) is none
+
+  var found = List<Entry>()
+  while found.size < limit and @entries.get((id, first + found.size)) is some(entry) {
+    found.push(entry)
+  }
+
+  found
 }
 
 pub fn State.has_conversation(self, id: CallId) -> Bool { @entries.has((id, 0)) }

@@ -19,7 +19,7 @@ pub type Notice =
 
 // A call that the client asked to follow is followed until it closes. Any other is followed for as
 // long as it concerns them.
-data Cursor { next: Int = 0, was_asked_for: Bool = false }
+data Cursor { next: Size = 0, was_asked_for: Bool = false }
 
 pub type Feed {
   pub readonly person: Person,
@@ -39,10 +39,45 @@ pub fn Feed.replay(edit self, id: CallId) { @following[id] = Cursor { was_asked_
 
 pub fn Feed.follow(edit self, id: CallId) { _ = @following.get_or_insert(id, Cursor {}) }
 
+// How many of a call's entries count as seen.
+spec fn Feed.seen(self, id: CallId) -> Int { @following.get(id)?.next else 0 }
+
+// Whether the notices have each of a call's entries, from number `first` up to `end`.
+spec fn carries(notices: [Notice], state: State, id: CallId, first: Int, end: Int) -> Bool {
+  every number in first..end {
+    state.entry(id, number) is some(entry) and notices.has(:entry(id, entry))
+  }
+}
+
 // Returns what the client should be sent next, and counts it as seen.
 pub fn Feed.advance(edit self, state: State) -> List<Notice> {
+  // A technician is told of a new call, and sent its conversation from the start. No entry counts
+  // as seen without being sent, and they're only sent nothing when there's no next entry.
+  claim @person == old @person and @call == state.call_of(@person.name)
+  claim if @call is some(id) {
+    if old @call == some(id) {
+      carries(result, state, id, (old self).seen(id), @seen(id))
+    } else {
+      result.has(:connected(id)) and carries(result, state, id, 0, @seen(id))
+    }
+  }
+
+  claim if @call is some(id) and result.is_empty() { state.entry(id, @seen(id)) is none }
+
   var notices = List<Notice>()
   @report_duty(state, edit notices)
+
+  concerns = @follow_concerns(state)
+  @report_entries(state, concerns, edit notices)
+  @report_suggestion(state, edit notices)
+  notices
+}
+
+// Returns the open calls that concern the client.
+fn Feed.follow_concerns(edit self, state: State) -> Set<CallId> {
+  claim @person == old @person and @call == old @call
+  claim every id: CallId { @seen(id) == (old self).seen(id) }
+  claim if state.call_of(@person.name) is some(own) { result.has(own) and @following.has(own) }
 
   concerns = state.calls_concerning(@person)
   for id in concerns { @follow(id) }
@@ -53,18 +88,42 @@ pub fn Feed.advance(edit self, state: State) -> List<Notice> {
   }
 
   @calls_closed = state.calls_closed
+  concerns
+}
 
-  for id in @following.keys() {
+fn Feed.report_entries(edit self, state: State, concerns: Set<CallId>, edit notices: List<Notice>) {
+  claim @person == old @person and @call == old @call
+  claim (old notices).is_prefix_of(notices)
+  claim if @call is some(own) and concerns.has(own) and (old @following).has(own) {
+    carries(notices, state, own, (old self).seen(own), @seen(own))
+      and if notices.is_empty() { state.entry(own, @seen(own)) is none }
+  }
+
+  ids = @following.keys()
+  for done, id in ids {
+    invariant (old notices).is_prefix_of(notices)
+    invariant if @call is some(own) and concerns.has(own) and (old @following).has(own) {
+      @following.has(own)
+        and carries(notices, state, own, (old self).seen(own), @seen(own))
+        and if notices.is_empty() and ids[..done].has(own) { state.entry(own, @seen(own)) is none }
+    }
+
     is_caught_up = @catch_up(state, id, edit notices)
     is_wanted = concerns.has(id) or (@following[id].was_asked_for and state.calls.has(id))
     if is_caught_up and not is_wanted { _ = @following.swap_remove(id) }
   }
-
-  @report_suggestion(state, edit notices)
-  notices
 }
 
 fn Feed.report_duty(edit self, state: State, edit notices: List<Notice>) {
+  claim @person == old @person and @call == state.call_of(@person.name)
+  claim if @call is some(id) {
+    if old @call == some(id) {
+      @seen(id) == (old self).seen(id)
+    } else {
+      @seen(id) == 0 and notices.has(:connected(id))
+    }
+  }
+
   is_on_duty = state.duties.has(@person.name)
   call = state.job_of(@person.name)?.call
 
@@ -85,6 +144,8 @@ fn Feed.report_duty(edit self, state: State, edit notices: List<Notice>) {
 }
 
 fn Feed.report_suggestion(edit self, state: State, edit notices: List<Notice>) {
+  claim (old notices).is_prefix_of(notices)
+
   suggestion = state.job_of(@person.name)?.suggestion
   if suggestion == @suggestion { return }
 
@@ -95,6 +156,16 @@ fn Feed.report_suggestion(edit self, state: State, edit notices: List<Notice>) {
 
 // Adds as many of a call's new entries as the batch has room for. Returns whether that was all.
 fn Feed.catch_up(edit self, state: State, id: CallId, edit notices: List<Notice>) -> Bool {
+  claim identical(self, Feed { ..old self, following: @following })
+  claim every other: CallId {
+    @following.has(other) == (old @following).has(other)
+      and (other == id or @seen(other) == (old self).seen(other))
+  }
+
+  claim (old notices).is_prefix_of(notices)
+  claim carries(notices, state, id, (old self).seen(id), @seen(id))
+  claim if notices.is_empty() and @following.has(id) { state.entry(id, @seen(id)) is none }
+
   room = batch_size - notices.size
   if room <= 0 { return false }
 

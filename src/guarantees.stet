@@ -2,7 +2,7 @@
 // runs. The claims on the State's methods use it.
 part of state
 
-spec fn State.call_of(self, technician: Name) -> CallId? {
+pub spec fn State.call_of(self, technician: Name) -> CallId? {
   if @duties.row(technician) is some(:busy(job)) { job.call } else { none }
 }
 
