@@ -101,6 +101,7 @@ fn State.find_call(self, station: Name, need: Need) -> CallId? {
 }
 
 fn State.open_call(edit self, station: Name, need: Need, now: Moment) -> CallId {
+  claim if succeeds { @follows_from(old self, now) }
   claim if succeeds { @has_caught_up(old self, now) }
 
   if @line_at(now).position_of(station) is none { fail Refusal.no_station }

@@ -24,6 +24,10 @@ pub data Entry { at: Moment, who: Name, event: Event }
 pub type EntryKey = (CallId, Int)
 
 fn State.record(edit self, id: CallId, who: Name, take event: Event, now: Moment) {
+  claim identical(self, State { ..old self, entries: @entries })
+  claim if @calls.row(id) is not none { @only_adds_entries(old self) }
+  claim if has_no_gaps(old @entries) { has_no_gaps(@entries) }
+
   @entries.insert((id, @entries.count_under(id)), Entry { at: now, who, event })
 }
 
@@ -79,6 +83,7 @@ pub fn State.safety_calls_closed_after(self, calls_closed: Int) -> List<CallId> 
 
 // Keeps the conversation of a call that has just closed, and forgets the oldest to make room.
 fn State.archive(edit self, id: CallId) {
+  claim if has_no_gaps(old @entries) { has_no_gaps(@entries) }
   claim identical(self, State {
     ..old self,
     entries: @entries,
@@ -96,5 +101,33 @@ fn State.archive(edit self, id: CallId) {
   turn = @calls_closed - closed_calls_kept
   oldest = @closed.get(turn) else return
   @closed.remove(turn)
-  for key in @entries.all().under(oldest).keys() { @entries.remove(key) }
+  forget(edit @entries, oldest)
+}
+
+fn forget(edit entries: store.Table<EntryKey, Entry>, id: CallId) {
+  claim every key: EntryKey {
+    entries.row(key) == if key.0 == id { none } else { (old entries).row(key) }
+  }
+
+  claim if has_no_gaps(old entries) { has_no_gaps(entries) }
+
+  keys = entries.all().under(id).keys()
+  for done, key in keys {
+    invariant every i in 0..done { entries.row(keys[i]) is none }
+    invariant every other: EntryKey {
+      other.0 == id or entries.row(other) == (old entries).row(other)
+    }
+
+    invariant every other: EntryKey {
+      (old entries).row(other) is not none or entries.row(other) is none
+    }
+
+    invariant every other: CallId {
+      other == id or entries.count_in(:under(other)) == (old entries).count_in(:under(other))
+    }
+
+    entries.remove(key)
+  }
+
+  prove entries.count_in(:under(id)) == 0
 }

@@ -110,18 +110,33 @@ pub fn State.check_on_crew(edit self, gone: [Name], now: Moment) {
 
 // Takes a technician off their call, if they have one. It keeps its place in the queue.
 fn State.interrupt(edit self, technician: Name, why: Interruption, now: Moment) {
+  claim identical(self, State { ..old self, duties: @duties, entries: @entries })
+  claim @duties.differs_only_at(old @duties, technician)
+  claim @call_of(technician) is none
+  claim if (old self).all_are_qualified() { @only_adds_entries(old self) }
+  claim if has_no_gaps(old @entries) { has_no_gaps(@entries) }
+
   job = @job_of(technician) else return
   @record(job.call, technician, :left(why), now)
   @duties.put(technician, :free(now))
 }
 
 fn State.connect(edit self, technician: Name, id: CallId, now: Moment) {
+  claim identical(self, State { ..old self, duties: @duties, entries: @entries })
+  claim @duties.differs_only_at(old @duties, technician)
+  claim @call_of(technician) == some(id)
+  claim if @calls.row(id) is not none { @only_adds_entries(old self) }
+  claim if has_no_gaps(old @entries) { has_no_gaps(@entries) }
+
   @record(id, technician, :joined, now)
   @duties.put(technician, :busy(Job { call: id, answer_by: now + time_to_answer }))
 }
 
 // Returns whether this is the first that a call has heard from its technician.
 fn State.note_answer(edit self, name: Name, id: CallId) -> Bool {
+  claim identical(self, State { ..old self, duties: @duties })
+  claim @has_same_calls_as(old self)
+
   job = @job_of(name) else return false
   if job.call != id or job.answer_by is none { return false }
   @duties.put(name, :busy(Job { ..job, answer_by: none }))
@@ -215,6 +230,7 @@ spec fn State.has_calls_for(self, queue: [Ticket]) -> Bool {
 // Returns the calls that are still waiting.
 fn State.connect_calls(edit self, queue: [Ticket], now: Moment) -> List<Ticket> {
   proved require @has_calls_for(queue)
+  claim if has_no_gaps(old @entries) { has_no_gaps(@entries) }
   claim identical(self, State { ..old self, duties: @duties, entries: @entries })
   claim @only_adds_entries(old self)
   claim @lists_waiting(result, queue)
@@ -232,6 +248,7 @@ fn State.connect_calls(edit self, queue: [Ticket], now: Moment) -> List<Ticket> 
     invariant @only_adds_entries(old self)
     invariant @lists_waiting(waiting, queue)
     invariant @lists_free(free)
+    invariant if has_no_gaps(old @entries) { has_no_gaps(@entries) }
     invariant @only_connects_since(old self)
     invariant if (old self).no_call_is_shared() { @no_call_is_shared() }
     invariant @took_calls_in_order(old self, queue)

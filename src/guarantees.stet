@@ -107,10 +107,22 @@ spec fn State.all_are_qualified(self) -> Bool {
   }
 }
 
+// A conversation's entries are numbered from 0 with none missing, so a feed that finds no next
+// entry has sent them all.
+spec fn has_no_gaps(entries: store.Table<EntryKey, Entry>) -> Bool {
+  opaque
+  every id: CallId {
+    every number: Int {
+      (entries.row((id, number)) is not none) == (0 <= number < entries.count_in(:under(id)))
+    }
+  }
+}
+
 // This holds between the steps of a change, as well as after it.
 pub spec fn State.is_consistent(self) -> Bool {
   @calls_are_on_the_line()
     and @ids_are_used_once()
+    and has_no_gaps(@entries)
     and @all_are_qualified()
     and @no_call_is_shared()
 }
