@@ -60,6 +60,39 @@ test "only a supervisor describes the line, which may have 200 stations" {
   expect relay.send("sue", "LINE {longest} 0/0 more 1s") == "ERR too_many_stations"
 }
 
+test "a command is refused to just the roles that README.md doesn't give it to" {
+  (request, roles) = each(
+    ("LINE saw 1s", "sue"),
+    ("QUALIFY tom welding", "sue"),
+    ("CALL saw electrical", "sue tom olga"),
+    ("SAFETY press", "sue tom olga"),
+    ("COUNT saw out=1", "sue tom olga"),
+    ("SAY 1 hello", "sue tom olga"),
+    ("CANCEL 1", "sue tom olga"),
+    ("DONE 1", "sue tom"),
+    ("READY", "tom"),
+    ("AWAY", "tom"),
+    ("SWITCH 2", "tom"),
+  )
+
+  // All three have called about the saw, where Tom is at work and has been asked to break off.
+  var relay = factory()
+  relay.run("tom", "READY")
+  for name in ["sue", "tom", "olga"] { relay.run(name, "CALL saw mechanical") }
+  relay.run("olga", "SAFETY saw")
+
+  sender = each("sue", "tom", "olga")
+  reply = relay.send(sender, request)
+  expect if roles.contains(sender) { reply.starts_with("OK") } else { reply == "ERR not_allowed" }
+}
+
+test "a technician may have 32 skills" {
+  var relay = factory()
+  skills = List.filled_by(32, i => "k{i}").join(" ")
+  relay.run("sue", "QUALIFY tom {skills} k0")
+  expect relay.send("sue", "QUALIFY tom {skills} more") == "ERR too_many_skills"
+}
+
 // ## Calls
 
 test "safety calls come first, and then the soonest harm, with ties going to the earliest" {
@@ -159,6 +192,13 @@ test "a call's callers and the supervisors may speak on it, until it closes" {
     "sue: try the spare",
     "sue: it worked",
   ]
+}
+
+test "a message may begin with something that only looks like a count" {
+  var relay = factory()
+  relay.run("olga", "CALL drill mechanical error=42 in=3")
+  expect relay.talk_on(1) == ["olga: error=42 in=3"]
+  expect relay.bins("FORECAST") == "6/10 4/20 5/8"
 }
 
 test "a message has up to 1000 bytes, and loses its control characters" {

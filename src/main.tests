@@ -54,6 +54,20 @@ test "a bad first line closes the connection, and the lines after it aren't run"
   })
 }
 
+test "the relay won't start if a token or a name has two roles, and doesn't print the token" {
+  (operators, complaint) = each(
+    ("olga:{token_of("sue")}", "two roles share a token"),
+    ("sue:{token_of("olga")}", `"sue" has two roles`),
+    ("Olga:{token_of("olga")}", `"Olga" isn't a valid name`),
+  )
+  with_server(() => {
+    send_sigterm()
+    outcome = scenarios.run_command("OPERATORS={operators} --listen 127.0.0.1:8090")
+    expect outcome.exit_code == 2
+    expect outcome.stderr.contains(complaint) and not outcome.stderr.contains("0123456789abcdef")
+  })
+}
+
 test "after sign-in, a mistake leaves the connection open" {
   with_server(() => {
     _ = sign_in("sue")
@@ -195,6 +209,29 @@ test "when a technician's last connection drops, the next one gets the conversat
     close("tablet")
     expect receive("tess") == handed_to_tess
     expect receive("olga") == ["LOG 1 tom left disconnected", "LOG 1 tess joined"]
+  })
+}
+
+test "the next technician gets all of a conversation that takes several batches" {
+  with_call_in_hand(() => {
+    _ = exchange("olga", List.filled_by(250, i => "SAY 1 {i}\n").join(""))
+    close("tom")
+    wait(2s)
+    expect send("tess", "READY")
+      == ["OK", "DUTY on"]
+        + handed_to_tess[..5]
+        + List.filled_by(250, i => "LOG 1 olga said {i}")
+        + handed_to_tess[5..]
+  })
+}
+
+test "a supervisor whose connection has backed up still hears a safety call that's over" {
+  with_factory(() => {
+    _ = send("olga", "SAFETY saw")
+    for _ in 0..100 { _ = send("olga", "SAY 1 {"x".repeat(1000)}") }
+    _ = send("omar", "SAFETY press")
+    _ = send("omar", "CANCEL 2")
+    expect receive("sue").has("LOG 2 omar called press safety")
   })
 }
 
