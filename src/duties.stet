@@ -87,13 +87,7 @@ pub fn State.check_on_crew(edit self, gone: [Name], now: Moment) {
     }
   }
 
-  for name in gone {
-    invariant if (old self).is_consistent() {
-      @is_consistent() and @only_adds_entries(old self) and @sends_nobody_since(old self)
-    }
-
-    @end_duty(name, :disconnected, now)
-  }
+  for name in gone { @end_duty(name, :disconnected, now) }
 
   for name in @duties.all().keys() {
     invariant if (old self).is_consistent() {
@@ -244,13 +238,9 @@ fn State.connect_calls(edit self, queue: [Ticket], now: Moment) -> List<Ticket> 
   var waiting = queue.filter(ticket => @technician_on(ticket.id) is none)
   var free = @free_technicians()
   while dispatch.next_match(waiting, free) is some(found) {
-    invariant identical(self, State { ..old self, duties: @duties, entries: @entries })
-    invariant @only_adds_entries(old self)
     invariant @lists_waiting(waiting, queue)
     invariant @lists_free(free)
-    invariant if has_no_gaps(old @entries) { has_no_gaps(@entries) }
     invariant @only_connects_since(old self)
-    invariant if (old self).no_call_is_shared() { @no_call_is_shared() }
     invariant @took_calls_in_order(old self, queue)
 
     @connect(found.technician.name, found.ticket.id, now)
@@ -268,7 +258,6 @@ fn State.suggest_calls(edit self, queue: [Ticket], waiting: [Ticket]) {
   claim @all_are_well_advised(queue)
 
   for done, current in queue {
-    invariant identical(self, State { ..old self, duties: @duties })
     invariant @has_same_calls_as(old self)
     invariant every name: Name {
       every i in 0..done {

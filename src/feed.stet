@@ -101,7 +101,6 @@ fn Feed.report_entries(edit self, state: State, concerns: Set<CallId>, edit noti
 
   ids = @following.keys()
   for done, id in ids {
-    invariant (old notices).is_prefix_of(notices)
     invariant if @call is some(own) and concerns.has(own) and (old @following).has(own) {
       @following.has(own)
         and carries(notices, state, own, (old self).seen(own), @seen(own))

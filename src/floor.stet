@@ -66,7 +66,6 @@ pub fn State.recount(edit self, station: Name, counts: [(Side, Parts)], now: Mom
   spec forecast = line
   for done, (side, count) in counts {
     invariant line.is_recount_of(forecast, position, counts[..done])
-    invariant every i in 0..done { forecast.can_hold(position, counts[i].0, counts[i].1) }
 
     line.recount(position, side, count)
   }

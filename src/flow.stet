@@ -64,6 +64,7 @@ pub fn work_done(bins: [Bin], unhindered: [i128]) -> List<i128> {
 
   // Starving spreads downstream.
   for i, bin in bins {
+    // No station so far takes more than its input bin had and was given.
     invariant every k in 0..i { done[k + 1] <= done[k] + bins[k].stock }
 
     done[i + 1] = min(done[i + 1], done[i] + bin.stock)
