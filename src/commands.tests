@@ -307,6 +307,18 @@ test "a technician who doesn't answer in two minutes goes off duty, and the call
   expect relay.list("CREW")[0] == "tess call=1 electrical,mechanical"
 }
 
+test "when two technicians drop out in one round, both of their calls pass on" {
+  var relay = factory()
+  for name in ["tad", "tina"] { relay.run("sue", "QUALIFY {name} mechanical") }
+  for name in ["tess", "tom"] { relay.run(name, "READY") }
+  for station in ["saw", "press"] { relay.run("olga", "CALL {station} mechanical") }
+  for name in ["tad", "tina"] { relay.run(name, "READY") }
+
+  relay.wait(1s, ["tess", "tom"])
+  expect relay.list("QUEUE")
+    == ["2 press mechanical 0s with tad", "1 saw mechanical 600s with tina"]
+}
+
 test "switching to a call answers it" {
   var relay = factory()
   relay.run("tom", "READY")
