@@ -110,22 +110,61 @@ slowest machine itself has no time at all. NOTES.md has the finer rules.
 
 ## What's proved
 
-- A forecast never has a bin below empty or above its capacity, however far ahead it looks.
-- The time to harm is exact. In a forecast, the slowest machines work without a pause for just as
-  long as no stopped station has run out of time. Keeping track of the time, of the counts that are
-  reported and of which stations are stopped is only tested.
-- Calls are sorted with safety first, then by time to harm, and then by arrival.
-- Given who is waiting and who is free, the relay picks a qualified technician, and the first call in
-  that order that any of them can take. It picks none only if none of them can take any.
-- Given who is waiting, a technician is offered the first call that they're qualified for, exactly
-  when it's worse than their own. One who is on a safety call is offered nothing.
+**Forecasts**
 
-Gathering the calls and technicians for those last three, and acting on the answers, is only tested,
-partly by checking the rules after each step of random shifts.
+- A forecast never has a bin below empty or above its capacity, however far ahead it looks. Each bin
+  gains just what the station before it can make in that time, and loses what the next can take.
+- A forecast starts from the saved bins and the time that they were saved, and stops just the
+  stations that have open calls. The bins are saved again whenever a station stops or starts, so
+  neither is backdated.
+- The time to harm is exact. In that forecast, the slowest machines work without a pause for just as
+  long as no stopped station has run out of time, and until then each time counts down with the
+  clock.
+- A count is accepted exactly when the station has that bin and the bin can hold that many. It lands
+  in that bin, and the others keep their forecasts.
 
-Three rules are checked on every change, and nothing is saved if one is broken. An open call's
-conversation is only added to, a call has at most one technician, and they're qualified for it.
+**Who gets help**
 
-The rest is only tested. That includes parsing, sign-in and permissions, that the next technician is
-sent the whole conversation, and that confirmed messages survive crashes, power failures and a full
-disk.
+- The queue has every open call once, with its own station's time to harm. Safety calls come first,
+  and the others go by time to harm. Ties, and safety calls, go by arrival.
+- After every change, no call waits while a qualified technician is free. A call has at most one
+  technician, and they're qualified for it.
+- While a safety call waits, nobody is sent to a breakdown, and everyone who has a breakdown has a
+  safety call suggested to them.
+- After each command, and each of the relay's own once-a-second rounds, nobody has just been given a
+  call while one that's ahead of it, and that they could take, is left waiting. A technician has a
+  suggestion exactly when they could take a worse call that's waiting, and it's the first such call.
+- However many calls are open, a safety call is accepted for any station on the line. Only someone
+  who has already placed it can be refused, for adding to a conversation that's full.
+
+**Conversations**
+
+- Nothing is ever changed or removed in an open call's conversation, and it has no gaps.
+- Only a call's callers, its technician and supervisors can `SAY` anything on it. Until its
+  conversation is full, what they say is accepted, and goes at the end.
+- A technician's feed announces a new call, and starts its conversation from the beginning. It skips
+  no entry, and has nothing to send only when it has sent them all. That they're in order, and not
+  repeated, is only tested.
+
+**Where the proofs stop.** They start from a request that has been parsed, and end at the saved rows
+and the feed's notices. They take the store's word for how its tables work, and say nothing of a
+request that panics or can't be saved. The rules about saved rows are proved of an empty relay and
+of every change from there, so they assume that nothing else has edited the data folder.
+
+Three of those rules are also checked on every change, and nothing is saved if one is broken. An
+open call's conversation is only added to, a call has at most one technician, and they're qualified
+for it.
+
+## What's only tested
+
+- Parsing, sign-in, the other permissions and limits, that each request is carried out with the
+  station, counts and time that it came with, and the text of replies and notices.
+- Which of several free technicians gets a call, that a suggested `SWITCH` is accepted, and noticing
+  that a technician has gone or hasn't answered.
+- Telling technicians of suggestions, and what callers, followers and supervisors hear.
+- That confirmed messages survive crashes, power failures and a full disk, and that people who act
+  at the same moment don't get in each other's way.
+
+Random shifts compare the replies, the bins and the queue with a slow model, which finds each time
+to harm by stopping the station and watching. After every step they check the rules in NOTES.md
+against the lines that each person was sent, with some connections stalled.
