@@ -235,6 +235,16 @@ test "a supervisor whose connection has backed up still hears a safety call that
   })
 }
 
+test "a technician who loses a call and gets it back while backed up is asked to answer again" {
+  with_call_in_hand(() => {
+    for _ in 0..100 { _ = send("olga", "SAY 1 {"x".repeat(1000)}") }
+    _ = send("sue", "QUALIFY tom electrical")
+    _ = send("sue", "QUALIFY tom electrical mechanical")
+    expect receive("tom").filter(line => not line.starts_with("LOG")).last_items(2)
+      == ["RELEASED 1", "CONNECTED 1 press mechanical 0s"]
+  })
+}
+
 test "a call is handed over when its technician is connected but silent" {
   with_factory(() => {
     for name in ["tom", "tess"] { _ = send(name, "READY") }
