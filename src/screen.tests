@@ -7,6 +7,7 @@ pub type Screen {
   feed: Feed,
   pub readonly is_on_duty: Bool = false,
   pub readonly call: Int? = none,
+  pub readonly was_asked_to_answer: Bool = false,  // and hasn't yet
   pub readonly suggestion: Int? = none,
   pub readonly heard: Map<Int, List<Text>> = Map(),  // what was said, for each call that it's seen
 }
@@ -20,6 +21,8 @@ pub fn Screen.follow(edit self, id: Int) {
   @feed.replay(CallId(id))
   _ = @heard.swap_remove(id)
 }
+
+pub fn Screen.answered(edit self) { @was_asked_to_answer = false }
 
 // Reads all that there is to read. Returns each call that it was connected to or had suggested, as
 // it was described.
@@ -49,6 +52,7 @@ fn Screen.show(edit self, words: [Str]) {
     "CONNECTED" => {
       expect @is_on_duty and @call is none
       @call = id
+      @was_asked_to_answer = true
       _ = @heard.swap_remove(id)
     }
     "RELEASED" => {

@@ -80,7 +80,10 @@ fn Shift.take_step(edit self, step: Step) {
     :describe(layout) => @describe(layout)
     :say(speaker, id) => @say(speaker.name, id)
     :ramble(id) => for _ in 0..110 { @say("olga", id) }
-    :answer(who) => if @look(who).call is some(id) { @say(who.name, id) }
+    :answer(who) => if @look(who).call is some(id) {
+      @say(who.name, id)
+      @screens[who.name].answered()
+    }
     :follow(who, id) => if 1 <= id <= @model.calls_placed {
       @screens[who.name].follow(id)
       _ = @owed.add((who.name, id))
@@ -230,6 +233,9 @@ fn Shift.check_technician(self, crew_line: Str, before: [Row], after: [Row]) {
   current = held.first() else return
   expect screen.suggestion == could_take.first_where(row => is_worse(row, current))?.id
 
+  // Nobody can be taken off duty for missing an answer that they weren't asked for.
+  if @relay.state.job_of(Name(name))?.answer_by is not none { expect screen.was_asked_to_answer }
+
   // However many have had the call, this one has been sent all that was said, once and in order.
   @check_heard(name, current.id)
 }
@@ -271,6 +277,22 @@ type Steps = List<Step> where it.size <= 100
 test "the rules hold through any shift" (steps: Steps) {
   set_time_limit(120s)
   play(steps)
+}
+
+// What can take a call from Tom, or give him one.
+const comings_and_goings: List<Step> = [
+  :away(:tom),
+  :ready(:tom),
+  :retrain(:tom, :electrical),
+  :retrain(:tom, :mechanical),
+  :call(:press, :mechanical),
+  :cancel(1),
+]
+
+test "a technician catches up with any three things that happen while their connection is slow" {
+  missed = [each(comings_and_goings), each(comings_and_goings), each(comings_and_goings)]
+  at_work: List<Step> = [:away(:tess), :call(:saw, :mechanical), :answer(:tom), :stall(:tom)]
+  play(at_work + missed)
 }
 
 test "a long conversation passes through three technicians, one of whom is slow to read" {
