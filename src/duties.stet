@@ -12,6 +12,7 @@ pub type Duty = free(since: Moment) | busy(Job)
 
 pub data Job {
   call: CallId,
+  joined: Int = 0,             // its `joined` entry, which tells two turns on one call apart
   answer_by: Moment? = none,   // none once the technician has answered
   suggestion: CallId? = none,  // a worse call, which is waiting
 }
@@ -122,8 +123,9 @@ fn State.connect(edit self, technician: Name, id: CallId, now: Moment) {
   claim if @calls.row(id) is not none { @only_adds_entries(old self) }
   claim if has_no_gaps(old @entries) { has_no_gaps(@entries) }
 
+  joined = @entries.count_under(id)
   @record(id, technician, :joined, now)
-  @duties.put(technician, :busy(Job { call: id, answer_by: now + time_to_answer }))
+  @duties.put(technician, :busy(Job { call: id, joined, answer_by: now + time_to_answer }))
 }
 
 // Returns whether this is the first that a call has heard from its technician.

@@ -29,6 +29,7 @@ pub type Feed {
   // What a technician was last told.
   is_on_duty: Bool = false,
   call: CallId? = none,
+  joined: Int? = none,  // as in the Job
   suggestion: CallId? = none,
 }
 
@@ -51,11 +52,13 @@ spec fn carries(notices: [Notice], state: State, id: CallId, first: Int, end: In
 
 // Returns what the client should be sent next, and counts it as seen.
 pub fn Feed.advance(edit self, state: State) -> List<Notice> {
-  // A technician is told of a new call, and sent its conversation from the start. No entry counts
-  // as seen without being sent, and they're only sent nothing when there's no next entry.
+  // A technician is told of each new turn on a call, and sent its conversation from the start. No
+  // entry counts as seen without being sent, and they're only sent nothing when there's no next
+  // entry.
   claim @person == old @person and @call == state.call_of(@person.name)
+  claim @joined == state.job_of(@person.name)?.joined
   claim if @call is some(id) {
-    if old @call == some(id) {
+    if old @call == some(id) and old @joined == @joined {
       carries(result, state, id, (old self).seen(id), @seen(id))
     } else {
       result.has(:connected(id)) and carries(result, state, id, 0, @seen(id))
@@ -75,7 +78,7 @@ pub fn Feed.advance(edit self, state: State) -> List<Notice> {
 
 // Returns the open calls that concern the client.
 fn Feed.follow_concerns(edit self, state: State) -> Set<CallId> {
-  claim @person == old @person and @call == old @call
+  claim @person == old @person and @call == old @call and @joined == old @joined
   claim every id: CallId { @seen(id) == (old self).seen(id) }
   claim if state.call_of(@person.name) is some(own) { result.has(own) and @following.has(own) }
 
@@ -92,7 +95,7 @@ fn Feed.follow_concerns(edit self, state: State) -> Set<CallId> {
 }
 
 fn Feed.report_entries(edit self, state: State, concerns: Set<CallId>, edit notices: List<Notice>) {
-  claim @person == old @person and @call == old @call
+  claim @person == old @person and @call == old @call and @joined == old @joined
   claim (old notices).is_prefix_of(notices)
   claim if @call is some(own) and concerns.has(own) and (old @following).has(own) {
     carries(notices, state, own, (old self).seen(own), @seen(own))
@@ -115,8 +118,9 @@ fn Feed.report_entries(edit self, state: State, concerns: Set<CallId>, edit noti
 
 fn Feed.report_duty(edit self, state: State, edit notices: List<Notice>) {
   claim @person == old @person and @call == state.call_of(@person.name)
+  claim @joined == state.job_of(@person.name)?.joined
   claim if @call is some(id) {
-    if old @call == some(id) {
+    if old @call == some(id) and old @joined == @joined {
       @seen(id) == (old self).seen(id)
     } else {
       @seen(id) == 0 and notices.has(:connected(id))
@@ -124,22 +128,24 @@ fn Feed.report_duty(edit self, state: State, edit notices: List<Notice>) {
   }
 
   is_on_duty = state.duties.has(@person.name)
-  call = state.job_of(@person.name)?.call
+  job = state.job_of(@person.name)
+  has_changed = job?.call != @call or job?.joined != @joined
 
-  if @call is some(id) and call != @call {
+  if @call is some(id) and has_changed {
     @suggestion = none  // A suggestion ends with the call that it would have interrupted.
     _ = @catch_up(state, id, edit notices)  // Its last entries say why it ended.
     notices.push(:released(id))
   }
 
   if is_on_duty != @is_on_duty { notices.push(:duty(is_on_duty)) }
-  if call is some(id) and call != @call {
+  if job?.call is some(id) and has_changed {
     notices.push(:connected(id))
     @following.get_or_insert(id, Cursor {}).next = 0  // Whoever takes a call gets all of it.
   }
 
   @is_on_duty = is_on_duty
-  @call = call
+  @call = job?.call
+  @joined = job?.joined
 }
 
 fn Feed.report_suggestion(edit self, state: State, edit notices: List<Notice>) {
