@@ -1,7 +1,7 @@
 // These tests run the real main on a simulated network, disk and clock.
 import tasks
 import server/scenarios {
-  close, power_loss, send_sigterm, set_disk_fault, start, wait, write_bytes,
+  close, move_clock, power_loss, send_sigterm, set_disk_fault, start, wait, write_bytes,
 }
 import ./harness { without_time }
 
@@ -252,6 +252,27 @@ test "a call is handed over when its technician is connected but silent" {
     wait(122s)
     expect receive("olga") == ["LOG 1 tom left silent", "LOG 1 tess joined"]
     expect receive("tom").last_items(2) == ["RELEASED 1", "DUTY off"]
+  })
+}
+
+test "setting the clock back doesn't leave a call with a silent technician" {
+  with_factory(() => {
+    for name in ["tom", "tess"] { _ = send(name, "READY") }
+    _ = send("olga", "SAFETY saw")
+    move_clock(-1h)
+    wait(124s)
+    expect receive("olga") == ["LOG 1 tom left silent", "LOG 1 tess joined"]
+  })
+}
+
+// The drill has a minute left when paint calls with two.
+test "setting the clock back doesn't stop a call from getting more urgent" {
+  with_factory(() => {
+    _ = send("olga", "CALL drill mechanical out=4")
+    move_clock(-1h)
+    wait(3m)
+    _ = send("omar", "CALL paint mechanical in=6")
+    expect send("tom", "READY")[2].starts_with("CONNECTED 1 drill")
   })
 }
 
