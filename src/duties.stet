@@ -88,6 +88,10 @@ pub fn State.check_on_crew(edit self, gone: [Name], now: Moment) {
     }
   }
 
+  // Nothing is left waiting for a clock that was set back.
+  claim @answers_are_due_soon(now)
+  claim if @floor is some(floor) { floor.as_of <= now }
+
   for name in gone { @end_duty(name, :disconnected, now) }
 
   for name in @duties.all().keys() {

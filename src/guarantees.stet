@@ -155,6 +155,17 @@ pub spec fn State.backdates_nothing(self, before: State, now: Moment) -> Bool {
       and every station: Name { @has_call_at(station) == before.has_call_at(station) })
 }
 
+// Whatever the clock has done, nobody's answer is overdue or more than two minutes off.
+spec fn State.answers_are_due_soon(self, now: Moment) -> Bool {
+  every name: Name { @answer_is_due_soon(name, now) }
+}
+
+spec fn State.answer_is_due_soon(self, technician: Name, now: Moment) -> Bool {
+  if @duties.row(technician) is some(:busy(job)) and job.answer_by is some(deadline) {
+    now <= deadline <= now + 2m
+  }
+}
+
 // What a command has to keep to before `settle`, unless it's a switch. It sends nobody to a call.
 spec fn State.follows_from(self, before: State, now: Moment) -> Bool {
   if before.is_consistent() {
