@@ -43,8 +43,8 @@ SPEC.md is a short brief, so these were decided here. The owner may want to over
 - The line can be described again while calls are open, if their stations stay on it.
 - Counts are shown to the nearest part, and times to harm to the nearest second. Calls are ordered
   by the millisecond.
-- If the relay's clock is set back to before the bins were last saved, the forecast shows them as
-  they were saved, until the clock gets there again or they're next saved.
+- If the relay's clock is set back to before the bins were last saved, the forecast runs on from
+  them as they were saved. A technician is left with at most two minutes to answer.
 - A control character in a message becomes a space.
 - The conversations of the last 1000 calls to close are kept, and anyone who has signed in may read
   any conversation.

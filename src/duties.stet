@@ -73,7 +73,7 @@ pub fn State.end_duty(edit self, technician: Name, why: Interruption, now: Momen
 }
 
 // Ends the duty of the technicians who have gone or haven't answered, so that their calls pass to
-// others.
+// others. If the clock has been set back, it starts the saved times again from now.
 pub fn State.check_on_crew(edit self, gone: [Name], now: Moment) {
   claim if (old self).is_valid() {
     @is_valid()
@@ -94,17 +94,37 @@ pub fn State.check_on_crew(edit self, gone: [Name], now: Moment) {
 
   for name in gone { @end_duty(name, :disconnected, now) }
 
-  for name in @duties.all().keys() {
+  names = @duties.all().keys()
+  for done, name in names {
     invariant if (old self).is_consistent() {
       @is_consistent() and @only_adds_entries(old self) and @sends_nobody_since(old self)
     }
 
-    if @job_of(name)?.answer_by is some(deadline) and now >= deadline {
-      @end_duty(name, :silent, now)
-    }
+    invariant every other: Name { @answer_is_due_soon(other, now) or names[done..].has(other) }
+
+    @check_on_answer(name, now)
   }
 
+  if @floor is some(floor) and floor.as_of > now { @catch_up(now) }  // The clock was set back.
   @settle(now)
+}
+
+fn State.check_on_answer(edit self, technician: Name, now: Moment) {
+  claim identical(self, State { ..old self, duties: @duties, entries: @entries })
+  claim @duties.differs_only_at(old @duties, technician)
+  claim @answer_is_due_soon(technician, now)
+  claim if (old self).is_consistent() {
+    @is_consistent() and @only_adds_entries(old self) and @sends_nobody_since(old self)
+  }
+
+  job = @job_of(technician) else return
+  deadline = job.answer_by else return
+  if now >= deadline {
+    @end_duty(technician, :silent, now)
+  } else if deadline > now + time_to_answer {
+    // The clock was set back, so their time starts again.
+    @duties.put(technician, :busy(Job { ..job, answer_by: now + time_to_answer }))
+  }
 }
 
 // Takes a technician off their call, if they have one. It keeps its place in the queue.
@@ -123,7 +143,7 @@ fn State.interrupt(edit self, technician: Name, why: Interruption, now: Moment) 
 fn State.connect(edit self, technician: Name, id: CallId, now: Moment) {
   claim identical(self, State { ..old self, duties: @duties, entries: @entries })
   claim @duties.differs_only_at(old @duties, technician)
-  claim @call_of(technician) == some(id)
+  claim @call_of(technician) == some(id) and @answer_is_due_soon(technician, now)
   claim if @calls.row(id) is not none { @only_adds_entries(old self) }
   claim if has_no_gaps(old @entries) { has_no_gaps(@entries) }
 
@@ -193,6 +213,7 @@ pub fn State.settle(edit self, now: Moment) {
   claim if (old self).no_call_is_shared() { @no_call_is_shared() }
   claim @only_adds_entries(old self)
   claim if (old self).calls_are_on_the_line() { @nobody_waits_needlessly() }
+  claim if (old self).answers_are_due_soon(now) { @answers_are_due_soon(now) }
   claim if (old self).queue(now) returns queue {
     @took_calls_in_order(old self, queue) and @all_are_well_advised(queue)
   }
@@ -233,6 +254,7 @@ fn State.connect_calls(edit self, queue: [Ticket], now: Moment) -> List<Ticket> 
   claim if has_no_gaps(old @entries) { has_no_gaps(@entries) }
   claim identical(self, State { ..old self, duties: @duties, entries: @entries })
   claim @only_adds_entries(old self)
+  claim if (old self).answers_are_due_soon(now) { @answers_are_due_soon(now) }
   claim @lists_waiting(result, queue)
   claim @only_connects_since(old self)
   claim if (old self).no_call_is_shared() { @no_call_is_shared() }
@@ -262,6 +284,7 @@ fn State.suggest_calls(edit self, queue: [Ticket], waiting: [Ticket]) {
   claim identical(self, State { ..old self, duties: @duties })
   claim @has_same_calls_as(old self)
   claim @all_are_well_advised(queue)
+  claim every name: Name { @deadline_for(name) == (old self).deadline_for(name) }
 
   for done, current in queue {
     invariant @has_same_calls_as(old self)

@@ -10,6 +10,10 @@ spec fn State.suggestion_for(self, technician: Name) -> CallId? {
   if @duties.row(technician) is some(:busy(job)) { job.suggestion } else { none }
 }
 
+spec fn State.deadline_for(self, technician: Name) -> Moment? {
+  if @duties.row(technician) is some(:busy(job)) { job.answer_by } else { none }
+}
+
 spec fn State.is_free(self, technician: Name) -> Bool { @duties.row(technician) is some(:free(_)) }
 
 spec fn State.is_waiting(self, id: CallId) -> Bool {
@@ -161,9 +165,7 @@ spec fn State.answers_are_due_soon(self, now: Moment) -> Bool {
 }
 
 spec fn State.answer_is_due_soon(self, technician: Name, now: Moment) -> Bool {
-  if @duties.row(technician) is some(:busy(job)) and job.answer_by is some(deadline) {
-    now <= deadline <= now + 2m
-  }
+  if @deadline_for(technician) is some(deadline) { now <= deadline <= now + 2m }
 }
 
 // What a command has to keep to before `settle`, unless it's a switch. It sends nobody to a call.

@@ -14,12 +14,9 @@ pub fn run() {
 }
 
 fn make_round() {
-  on_duty = database.state().duties.all().keys()
-  if on_duty.is_empty() { return }
-
   // This is settled before the change, so it can't catch someone who arrives while that waits.
   connected = Presence.names()
-  gone = on_duty.filter(name => not connected.has(name))
+  gone = database.state().duties.all().keys().filter(name => not connected.has(name))
   database.change(rules.no_caller(), (state, tx) => {
     tx.allow_when_full()  // A safety call may be waiting on this.
     state.check_on_crew(gone, tx.now)
