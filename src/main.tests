@@ -297,6 +297,19 @@ test "a restart interrupts every call, and loses none" {
   })
 }
 
+test "a technician who is now an operator loses their call, though the disk was full at the start" {
+  with_call_in_hand(() => {
+    power_loss()
+    set_disk_fault(:full)
+    start(["TECHNICIANS={tokens_for(["tess"])}", "OPERATORS={tokens_for(["olga", "tom"])}"])
+    expect send("again", "HELLO tom {token_of("tom")}")[0] == "OK operator"
+    set_disk_fault(:ok)
+    wait(1m)  // The store is slow to try the disk again.
+    _ = send("later", "HELLO tess {token_of("tess")}")
+    expect send("later", "READY") == ["OK", "DUTY on"] + handed_to_tess
+  })
+}
+
 // This runs many times, each with a different fault inside `simulate`: a crash, a power loss, a
 // full disk or a failed sync, at each write and sync in turn.
 test "whatever fails, a confirmed message reaches the next technician, once" {
