@@ -310,6 +310,24 @@ test "a technician who is now an operator loses their call, though the disk was 
   })
 }
 
+test "a restart takes everyone off duty, whatever fails and whoever signs in again" {
+  with_call_in_hand(() => {
+    _ = send("tess", "READY")
+    if each(true, false) { power_loss() } else { send_sigterm() }
+    set_disk_fault(each(:ok, :full, :error, :slow(2s)), optional: true)
+    start([])
+    for name in ["tom", "tess"] {
+      if each(true, false) { _ = send("{name} again", "HELLO {name} {token_of(name)}") }
+    }
+
+    set_disk_fault(:ok)
+    wait(1m)
+    _ = send("later", "HELLO sue {token_of("sue")}")
+    expect send("later", "CREW")
+      == ["OK 2", "tess away electrical,mechanical", "tom away mechanical"]
+  })
+}
+
 // This runs many times, each with a different fault inside `simulate`: a crash, a power loss, a
 // full disk or a failed sync, at each write and sync in turn.
 test "whatever fails, a confirmed message reaches the next technician, once" {
