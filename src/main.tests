@@ -314,13 +314,20 @@ test "a restart takes everyone off duty, whatever fails and whoever signs in aga
   with_call_in_hand(() => {
     _ = send("tess", "READY")
     if each(true, false) { power_loss() } else { send_sigterm() }
-    set_disk_fault(each(:ok, :full, :error, :slow(2s)), optional: true)
+    fault: scenarios.DiskFault = each(:ok, :full, :error, :slow(500ms))
+    set_disk_fault(fault, optional: true)
+    since = scenarios.checkpoint()
     start([])
     for name in ["tom", "tess"] {
       if each(true, false) { _ = send("{name} again", "HELLO {name} {token_of(name)}") }
     }
 
     set_disk_fault(:ok)
+    if fault is :error {
+      expect since.exit_codes() == [1]  // The relay won't start if it can't sync.
+      start([])
+    }
+
     wait(1m)
     _ = send("later", "HELLO sue {token_of("sue")}")
     expect send("later", "CREW")
