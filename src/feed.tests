@@ -40,6 +40,15 @@ test "a supervisor who falls behind still hears a safety call that has come and 
     == ["LOG 3 olga called saw safety", "LOG 3 olga canceled", "LOG 3 olga closed"]
 }
 
+test "a caller who falls behind still hears a call that they placed from another connection" {
+  var relay = factory(), olga = Feed(person("olga"))
+  expect olga.advance(relay.state).is_empty()
+  relay.run("olga", "CALL saw mechanical")
+  relay.run("sue", "DONE 1 use the other saw")
+  expect drain(edit olga, relay)
+    == ["LOG 1 olga called saw mechanical", "LOG 1 sue said use the other saw", "LOG 1 sue closed"]
+}
+
 test "a caller who cancels hears no more, unless they ask to" {
   var relay = factory(), olga = Feed(person("olga"))
   for name in ["olga", "omar"] { relay.run(name, "SAFETY saw") }
