@@ -7,9 +7,18 @@ import ./screen { Screen }
 
 type Who = tess | tom | tad
 type Speaker = sue | olga
-type Listener = tess | tom | tad | sue | olga
 type Small = Int where 0 <= it <= 8
 type Ticks = Int where 0 <= it <= 16
+
+// A connection. Olga sends nothing on her second.
+table Listener | person: Str {
+  tess         | "tess"
+  tom          | "tom"
+  tad          | "tad"
+  sue          | "sue"
+  olga         | "olga"
+  olga_too     | "olga"
+}
 
 // The station before a bin, and that bin.
 data Stage { tempo: Tempo, count: Small, room: Small }
@@ -59,7 +68,7 @@ fn Shift.new() -> Shift {
   skills["tess"] = [:electrical, :mechanical]
   skills["tom"] = [:mechanical]
 
-  screens = Map.of(Listener.all, each => (Text(each.name), Screen(each.name)))
+  screens = Map.of(Listener.all, each => (Text(each.name), Screen(each.person)))
   var shift = Shift { relay, model: Model(), skills, screens }
   for each in Listener.all { shift.resume(each.name) }
 
@@ -90,7 +99,10 @@ fn Shift.take_step(edit self, step: Step) {
     }
     :stall(listener) => _ = @stalled.add(listener.name)
     :resume(listener) => @resume(listener.name)
-    :cancel(id) => @close("olga", "CANCEL", id)
+    :cancel(id) => {
+      if @model.is_open(id) { _ = @owed.swap_remove(("olga_too", id)) }
+      @close("olga", "CANCEL", id)
+    }
     :ready(who) => @relay.run(who.name, "READY")
     :away(who) => @relay.run(who.name, "AWAY")
     :disconnect(who) => {
@@ -149,7 +161,7 @@ fn Shift.call(edit self, place: Where, trade: Trade, count: Count?) {
   expect @relay.send("olga", request) == "OK {id}"
   @model = next
   @screens["olga"].placed(id)
-  _ = @owed.add(("olga", id))
+  for name in ["olga", "olga_too"] { _ = @owed.add((name, id)) }
   if trade is :safety { _ = @owed.add(("sue", id)) }
 }
 
