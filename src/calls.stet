@@ -151,6 +151,7 @@ fn State.close_call(edit self, who: Name, id: CallId, now: Moment) {
 
   @catch_up(now)
   if @technician_on(id) is some(technician) { @duties.put(technician, :free(now)) }
+  @closed_as.put(id, @call(id))
   @calls.remove(id)
   @record(id, who, :closed, now)
   @archive(id)

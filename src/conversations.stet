@@ -75,10 +75,13 @@ pub fn State.say(edit self, person: Person, id: CallId, message: Message, now: M
   @record(id, person.name, :said(message), now)
 }
 
-// The safety calls that have closed since `calls_closed` was this, if they're still kept.
-pub fn State.safety_calls_closed_after(self, calls_closed: Int) -> List<CallId> {
-  ids = @closed.all().after(calls_closed).values()
-  ids.filter(id => @entries.get((id, 0))?.event is some(:called(_, :safety)))
+// The calls that have closed since `calls_closed` was this, if they're still kept, and that the
+// person would have heard as a caller or a supervisor.
+pub fn State.closed_calls_concerning(self, person: Person, calls_closed: Int) -> List<CallId> {
+  @closed.all().after(calls_closed).values().filter(id => {
+    call = @closed_as.get(id) else panic("a connection only asks about calls of this run")
+    call.callers.has(person.name) or (person.role is :supervisor and call.need is :safety)
+  })
 }
 
 // Keeps the conversation of a call that has just closed, and forgets the oldest to make room.
@@ -88,6 +91,7 @@ fn State.archive(edit self, id: CallId) {
     ..old self,
     entries: @entries,
     closed: @closed,
+    closed_as: @closed_as,
     calls_closed: @calls_closed,
   })
 
@@ -101,6 +105,7 @@ fn State.archive(edit self, id: CallId) {
   turn = @calls_closed - closed_calls_kept
   oldest = @closed.get(turn) else return
   @closed.remove(turn)
+  @closed_as.remove(oldest)
   forget(edit @entries, oldest)
 }
 

@@ -85,9 +85,9 @@ fn Feed.follow_concerns(edit self, state: State) -> Set<CallId> {
   concerns = state.calls_concerning(@person)
   for id in concerns { @follow(id) }
 
-  // A safety call may have opened and closed since a slow supervisor last looked.
-  if @person.role is :supervisor and @calls_closed is some(earlier) {
-    for id in state.safety_calls_closed_after(earlier) { @follow(id) }
+  // A call may have come and gone since a slow client last looked.
+  if @calls_closed is some(earlier) {
+    for id in state.closed_calls_concerning(@person, earlier) { @follow(id) }
   }
 
   @calls_closed = state.calls_closed

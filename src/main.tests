@@ -235,6 +235,20 @@ test "a supervisor whose connection has backed up still hears a safety call that
   })
 }
 
+test "a backed-up connection still hears of a closed call after the store has rolled back" {
+  with_call_in_hand(() => {
+    _ = send("screen", "HELLO olga {token_of("olga")}")
+    for _ in 0..100 { _ = send("olga", "SAY 1 {"x".repeat(1000)}") }
+    _ = send("olga", "SAFETY saw")
+    _ = send("sue", "DONE 2")
+    set_disk_fault(each(:full, :error))
+    expect send("omar", "SAFETY paint")[0].starts_with("ERR")
+    set_disk_fault(:ok)
+    wait(5s)
+    expect receive("screen").has("LOG 2 sue closed")
+  })
+}
+
 test "a technician who loses a call and gets it back while backed up is asked to answer again" {
   with_call_in_hand(() => {
     for _ in 0..100 { _ = send("olga", "SAY 1 {"x".repeat(1000)}") }

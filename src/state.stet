@@ -18,6 +18,8 @@ pub type State {
   pub readonly calls: store.Table<CallId, Call, store.InMemory, CallIndexes> = store.Table(),
   entries: store.Table<EntryKey, Entry> = store.Table(),
   closed: store.Table<Int, CallId> = store.Table(),  // in the order that they closed
+  // Each of those as it was when it closed, for the connections that were behind.
+  closed_as: store.Table<CallId, Call, store.Unsaved> = store.Table(),
   calls_placed: Int = 0,
   pub readonly calls_closed: Int = 0,
 }

@@ -38,4 +38,5 @@ test "the conversations of the last 1000 calls to close are kept" {
 
   expect [1, 2, 3].map(id => relay.state.has_conversation(CallId(id))) == [true, false, true]
   expect relay.state.entries.size() == 2 + 1000 * 2
+  expect relay.state.closed_as.size() == 1000
 }
