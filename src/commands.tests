@@ -225,6 +225,17 @@ test "a full conversation still hears a new caller and a technician's answer, an
   expect relay.talk_on(1).last_items(3) == ["omar: fire", "tom: coming", "sue: it's out"]
 }
 
+test "canceling and calling again doesn't get another message into a full conversation" {
+  var relay = factory()
+  relay.run("omar", "SAFETY saw")
+  relay.run("olga", "SAFETY saw")
+  for _ in 2..2000 { relay.run("olga", "SAY 1 help") }
+
+  relay.run("olga", "CANCEL 1")
+  expect relay.send("olga", "SAFETY saw one more") == "ERR too_much_talk"
+  expect relay.send("olga", "SAFETY saw") == "OK 1"
+}
+
 // ## Technicians
 
 test "a technician takes calls in order, passing over those that they aren't qualified for" {
