@@ -28,6 +28,35 @@ test "a technician can only have an open call that they're qualified for" {
   expect not is_allowed(state => state.connect("tess", CallId(2), Moment.epoch()))
 }
 
+type Caller = olga | omar
+type Move = call | call_with_message | say | cancel
+
+test "callers can only add three entries each to a full conversation, and can always ask for help" (
+  is_safety: Bool,
+  moves: List<(Caller, Move)>,
+) {
+  call = if is_safety { "SAFETY saw" } else { "CALL saw mechanical" }
+  var relay = factory()
+  relay.run("otto", call)
+  for _ in 1..2000 {
+    relay.state.record(first_call, "otto", :said("help"), relay.now)
+  }
+
+  var have_called = Set<Text>()
+  for (caller, move) in moves {
+    reply = relay.send(caller.name, match move {
+      :call => copy call
+      :call_with_message => "{call} help"
+      :say => "SAY 1 help"
+      :cancel => "CANCEL 1"
+    })
+
+    is_first = move is :call | :call_with_message and have_called.add(caller.name)
+    if move is :call or is_first { expect reply == "OK 1" }
+    expect relay.state.entries.size() <= 2000 + 3 * have_called.size
+  }
+}
+
 test "the conversations of the last 1000 calls to close are kept" {
   var relay = factory()
   relay.run("olga", "SAFETY press still open")
