@@ -52,4 +52,5 @@ SPEC.md is a short brief, so these were decided here. The owner may want to over
   milliseconds, up to 24 hours. A request may have 16 KB, and a message 1000 bytes.
 - Once 1000 calls are open, only safety calls can be opened.
 - Once a conversation has 2000 entries, the only messages that it takes are a new caller's first, a
-  technician's answer and a closing note.
+  technician's answer and a closing note. A caller who has canceled can call again with no message,
+  but only their first call and their first cancel are entered.

@@ -75,18 +75,24 @@ pub fn State.place_call(
       (old @calls).row(id) is some(call)
         and call.station == station
         and call.need is :safety
-        and call.callers.has(caller.name)
+        and (call.callers.has(caller.name)
+          or (old self).has_event(id, caller.name, :called(station, need)))
         and (old @entries).count_in(:under(id)) >= max_entries
     }
   }
 
-  id = @find_call(station, need) else @open_call(station, need, now)
+  found = @find_call(station, need)
+  id = found else @open_call(station, need, now)
   if not @call(id).callers.has(caller.name) {
     _ = @calls.update(id, call => call.callers.push(caller.name))
-    @record(id, caller.name, :called(station, need), now)
 
-    // A new caller is heard however long the conversation is.
-    if message is some(text) { @record(id, caller.name, :said(text), now) }
+    // A new caller is heard however long the conversation is, but not one who has come back.
+    if found is none or @has_room_for(id, caller.name, :called(station, need)) {
+      @record(id, caller.name, :called(station, need), now)
+      if message is some(text) { @record(id, caller.name, :said(text), now) }
+    } else if message is not none {
+      fail Refusal.too_much_talk
+    }
   } else if message is some(text) {
     @say(caller, id, text, now)
   }
@@ -128,7 +134,7 @@ pub fn State.withdraw(edit self, caller: Name, id: CallId, now: Moment) {
   var call = @call(id)
   _ = call.callers.remove(call.callers.find(caller) else fail Refusal.not_yours)
   @calls.put(id, call)
-  @record(id, caller, :canceled, now)
+  if @has_room_for(id, caller, :canceled) { @record(id, caller, :canceled, now) }
   if call.callers.is_empty() { @close_call(caller, id, now) }
 }
 

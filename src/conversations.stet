@@ -50,6 +50,23 @@ pub fn State.entries_from(self, id: CallId, first: Size, limit: Int) -> List<Ent
 
 pub fn State.has_conversation(self, id: CallId) -> Bool { @entries.has((id, 0)) }
 
+spec fn State.has_event(self, id: CallId, who: Name, event: Event) -> Bool {
+  any key: EntryKey {
+    key.0 == id and @entries.row(key) is some(entry) and entry.who == who and entry.event == event
+  }
+}
+
+fn State.has_recorded(self, id: CallId, who: Name, event: Event) -> Bool {
+  claim if result { @has_event(id, who, event) }
+
+  @entries.all().under(id).any(row => row.read(it => it.who == who and it.event == event))
+}
+
+// A full conversation takes each caller's coming and going once, so that they can't pad it out.
+fn State.has_room_for(self, id: CallId, caller: Name, event: Event) -> Bool {
+  @entries.count_under(id) < max_entries or not @has_recorded(id, caller, event)
+}
+
 pub fn State.say(edit self, person: Person, id: CallId, message: Message, now: Moment) {
   claim if succeeds { @follows_from(old self, now) }
 
