@@ -1,68 +1,15 @@
 // Runs the built relay at its limits, on real sockets: 200 stations, 1000 open calls, a safety call
 // at every station, a full conversation and 50 technicians. Then it kills the relay, and checks
 // that the next one carries on.
-//
-// It starts in an empty folder, with the program's path in PROGRAM and a free port in PORT.
 import exec
 import net
 import settings
-import server/listener
+import ./relay { check, Client, sign_in, start_relay }
 
 const crew_size = 50
 
-type Client { socket: net.Conn, connection: listener.Connection }
-
-fn token_of(name: Str) -> Text { "{name}-0123456789abcdef" }
-
-fn tokens_for(names: [Text]) -> Text { names.map(name => "{name}:{token_of(name)}").join(",") }
-
 fn station(i: Int) -> Text { "{i}".pad_start(32, 's') }
 fn skill(i: Int) -> Text { "{i}".pad_start(32, 'k') }
-
-fn start_relay(port: net.Port) -> exec.Child {
-  program = Env.get("PROGRAM") else panic("PROGRAM isn't set")
-  technicians = List.filled_by(crew_size, i => "tech{i}")
-  options = exec.Start {
-    output: :pipe,
-    error: :inherit,
-    env: [
-      exec.Variable { name: "SUPERVISORS", value: tokens_for(["sue"]) },
-      exec.Variable { name: "TECHNICIANS", value: tokens_for(technicians) },
-      exec.Variable { name: "OPERATORS", value: tokens_for(["olga"]) },
-    ],
-  }
-
-  command = exec.any_program(program, ["--listen", "127.0.0.1:{port}"])
-  :started(relay) = exec.start(command, options) else panic("the relay didn't start")
-  if Exec.stream(relay, :output)?.next() is none { panic("the relay didn't start") }
-  relay
-}
-
-fn sign_in(port: net.Port, name: Str) -> Client {
-  socket = net.connect("127.0.0.1", port)
-  connection = listener.wrap_outgoing(socket.id(), 60s)
-  var client = Client { socket, connection }
-  _ = client.ask("HELLO {name} {token_of(name)}")
-  client
-}
-
-// Skips lines until one starts with the prefix, and returns that one.
-fn Client.skip_to(edit self, prefix: Str) -> Text {
-  loop {
-    line = @connection.read_line(2048).utf8_lossy()
-    if line.starts_with(prefix) { return line }
-    if line.starts_with("ERR") { panic("the relay said {line}") }
-  }
-}
-
-fn Client.ask(edit self, request: Str) -> Text {
-  @connection.send("{request}\n")
-  @skip_to("OK")
-}
-
-fn check(got: Str, wanted: Str) {
-  if got != wanted { panic("expected {wanted}, but got {got}") }
-}
 
 fn fill_to_the_limits(port: net.Port) {
   var sue = sign_in(port, "sue"), olga = sign_in(port, "olga")
@@ -104,11 +51,12 @@ fn answer_calls(port: net.Port) {
 
 fn main() {
   port = settings.port("PORT") else panic("PORT isn't set")
-  first = start_relay(port)
+  technicians = List.filled_by(crew_size, i => "tech{i}")
+  first = start_relay(port, technicians)
   fill_to_the_limits(port)
   _ = exec.stop(first, :kill, 10s)
 
-  second = start_relay(port)
+  second = start_relay(port, technicians)
   answer_calls(port)
   if exec.stop(second, :term, 10s) is not :exited(0) { panic("the relay didn't stop cleanly") }
 }
