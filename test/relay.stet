@@ -11,7 +11,7 @@ fn token_of(name: Str) -> Text { "{name}-0123456789abcdef" }
 
 fn tokens_for(names: [Text]) -> Text { names.map(name => "{name}:{token_of(name)}").join(",") }
 
-// Sue is the supervisor, and Olga the operator.
+// Sue is the supervisor, and Olga and Omar are the operators.
 pub fn start_relay(
   port: net.Port,
   technicians: [Text],
@@ -21,7 +21,7 @@ pub fn start_relay(
   staff: List<exec.Variable> = [
     exec.Variable { name: "SUPERVISORS", value: tokens_for(["sue"]) },
     exec.Variable { name: "TECHNICIANS", value: tokens_for(technicians) },
-    exec.Variable { name: "OPERATORS", value: tokens_for(["olga"]) },
+    exec.Variable { name: "OPERATORS", value: tokens_for(["olga", "omar"]) },
   ]
   options = exec.Start { output: :pipe, error: :inherit, env: staff + more_settings }
 
@@ -51,6 +51,17 @@ pub fn Client.skip_to(edit self, prefix: Str) -> Text {
 pub fn Client.ask(edit self, request: Str) -> Text {
   @connection.send("{request}\n")
   @skip_to("OK")
+}
+
+// Returns false if the relay had no room to save it.
+pub fn Client.is_saved(edit self, request: Str) -> Bool {
+  @connection.send("{request}\n")
+  loop {
+    line = @connection.read_line(2048).utf8_lossy()
+    if line.starts_with("OK") { return true }
+    if line.starts_with("ERR not_saved") { return false }
+    if line.starts_with("ERR") { panic("the relay said {line}") }
+  }
 }
 
 pub fn check(got: Str, wanted: Str) {
