@@ -3,7 +3,7 @@ import exec
 import net
 import settings
 import tasks
-import ./relay { sign_in, start_relay }
+import ./relay { Client, sign_in, start_relay }
 
 const breakdowns = 40
 
@@ -16,13 +16,21 @@ fn open_breakdowns(port: net.Port) {
 
 // Talks on the breakdowns until not even a short message can be saved. Several connections share
 // each sync, which is faster.
-fn fill_memory(port: net.Port) {
-  _ = tasks.map_index(8, _ => {
-    var sue = sign_in(port, "sue"), sent = 0
+fn fill_memory(edit talkers: List<Client>) {
+  tasks.each(edit talkers, (_, sue) => {
+    var sent = 0
     for size in [1000, 1] {
       while sue.is_saved("SAY {1 + sent % breakdowns} {"m".repeat(size)}") { sent += 1 }
     }
   })
+}
+
+// Talk that's sent as a safety call mustn't use up the room that's kept for real ones.
+fn pester(edit sue: Client) {
+  request = "SAFETY s0 {"m".repeat(1000)}"
+  _ = sue.ask(request)
+  while sue.is_saved(request) {}
+  while sue.is_saved("CANCEL 41") and sue.is_saved(request) {}
 }
 
 fn main() {
@@ -30,10 +38,30 @@ fn main() {
   relay = start_relay(port, ["tom"], [exec.Variable { name: "STET_MEMORY", value: "64M" }])
   open_breakdowns(port)
 
+  var talkers = List<Client>()
+  for _ in 0..8 { talkers.push(sign_in(port, "sue")) }
+
   var olga = sign_in(port, "olga"), tom = sign_in(port, "tom")
-  _ = olga.ask("SAFETY s0")
-  _ = tom.ask("READY")
-  fill_memory(port)
-  _ = tom.ask("SAY 41 coming")
+  fill_memory(edit talkers)
+  _ = olga.ask("SAFETY s0 fire")
+  pester(edit talkers[0])
+
+  // Every kind of request that it takes to get a technician to a danger, and on to the next.
+  for (is_tom, request) in [
+    (true, "READY"),
+    (true, "SAY 41 coming"),
+    (false, "SAFETY s1 smoke"),
+    (true, "DONE 41 it's out"),
+    (false, "CANCEL 42"),
+    (true, "SAY 1 back to the breakdown"),
+    (false, "SAFETY s2"),
+    (false, "SAFETY s2"),  // It's safe to call twice.
+    (true, "SWITCH 43"),
+    (true, "AWAY"),
+  ] {
+    fill_memory(edit talkers)
+    _ = if is_tom { tom.ask(request) } else { olga.ask(request) }
+  }
+
   if exec.stop(relay, :term, 10s) is not :exited(0) { panic("the relay didn't stop cleanly") }
 }
