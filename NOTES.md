@@ -50,6 +50,9 @@ SPEC.md is a short brief, so these were decided here. The owner may want to over
   any conversation.
 - A line may have 200 stations, a bin 1,000,000 places, and a technician 32 skills. A pace is whole
   milliseconds, up to 24 hours. A request may have 16 KB, and a message 1000 bytes.
+- When memory or disk is short, a reserve is kept for each person's first report of a danger, a
+  technician's answer, and `READY`, `AWAY`, `SWITCH`, `CANCEL` and `DONE`. Anything else may get
+  `ERR not_saved`.
 - Once 1000 calls are open, only safety calls can be opened.
 - Once a conversation has 2000 entries, the only messages that it takes are a new caller's first, a
   technician's answer and a closing note. A caller who has canceled can call again with no message,

@@ -106,6 +106,12 @@ fn State.find_call(self, station: Name, need: Need) -> CallId? {
   id
 }
 
+// Whether they've placed or joined the station's open call for this need, even if they then
+// canceled.
+pub fn State.has_called(self, caller: Name, station: Name, need: Need) -> Bool {
+  @find_call(station, need) is some(id) and @has_recorded(id, caller, :called(station, need))
+}
+
 fn State.open_call(edit self, station: Name, need: Need, now: Moment) -> CallId {
   claim if succeeds { @follows_from(old self, now) }
   claim if succeeds { @has_caught_up(old self, now) }

@@ -16,6 +16,18 @@ fn may_send(role: Role, command: Command) -> Bool {
   }
 }
 
+// Whether it may use the store's reserve when memory or disk is short. That's kept for reporting a
+// danger and getting a technician to it, so mere talk mustn't use it up.
+pub fn is_essential(state: State, person: Person, command: Command) -> Bool {
+  match command {
+    :call(station, need, _, _) =>
+      need is :safety and not state.has_called(person.name, station, need)
+    :say(id, _) => state.owes_answer(person.name, id)
+    :ready | :away | :switch(_) | :cancel(_) | :done(_, _) => true
+    :qualify(_, _) | :describe(_) | :count(_, _) => false
+  }
+}
+
 // Returns the call that the sender has placed, if they placed one.
 pub fn run(edit state: State, person: Person, command: Command, now: Moment) -> CallId? {
   claim if succeeds and (old state).is_valid() {

@@ -152,13 +152,17 @@ fn State.connect(edit self, technician: Name, id: CallId, now: Moment) {
   @duties.put(technician, :busy(Job { call: id, joined, answer_by: now + time_to_answer }))
 }
 
+pub fn State.owes_answer(self, name: Name, id: CallId) -> Bool {
+  @job_of(name) is some(job) and job.call == id and job.answer_by is not none
+}
+
 // Returns whether this is the first that a call has heard from its technician.
 fn State.note_answer(edit self, name: Name, id: CallId) -> Bool {
   claim identical(self, State { ..old self, duties: @duties })
   claim @has_same_calls_as(old self)
 
   job = @job_of(name) else return false
-  if job.call != id or job.answer_by is none { return false }
+  if not @owes_answer(name, id) { return false }
   @duties.put(name, :busy(Job { ..job, answer_by: none }))
   true
 }

@@ -109,7 +109,7 @@ fn save(staff: Staff, person: Person, command: Command) -> CallId? {
   }
 
   database.change(rules.no_caller(), (state, tx) => {
-    if command is :call(_, :safety, _, _) { tx.allow_when_full() }
+    if commands.is_essential(state, person, command) { tx.allow_when_full() }
     commands.run(edit state, person, command, tx.now)
   })
 }
