@@ -60,6 +60,10 @@ pub fn State.place_call(
   now: Moment,
 ) -> CallId {
   claim if succeeds { @follows_from(old self, now) }
+  claim if succeeds and (old self).is_consistent() {
+    every id: CallId { @keeps_call(old self, id) }
+  }
+
   claim if succeeds {
     @calls.row(result) is some(call)
       and call.station == station
@@ -136,6 +140,7 @@ fn State.is_known_skill(self, skill: Name) -> Bool {
 // The call stays open as long as anyone else still wants help.
 pub fn State.withdraw(edit self, caller: Name, id: CallId, now: Moment) {
   claim if succeeds { @follows_from(old self, now) }
+  claim if succeeds { @calls.differs_only_at(old @calls, id) }
 
   var call = @call(id)
   _ = call.callers.remove(call.callers.find(caller) else fail Refusal.not_yours)
@@ -150,6 +155,7 @@ fn State.is_in_charge(self, person: Person, id: CallId) -> Bool {
 
 pub fn State.finish(edit self, person: Person, id: CallId, note: Message?, now: Moment) {
   claim if succeeds { @follows_from(old self, now) }
+  claim if succeeds { @calls.differs_only_at(old @calls, id) }
 
   if not @calls.has(id) { fail Refusal.no_call }
   if not @is_in_charge(person, id) { fail Refusal.not_yours }
@@ -160,6 +166,7 @@ pub fn State.finish(edit self, person: Person, id: CallId, note: Message?, now: 
 fn State.close_call(edit self, who: Name, id: CallId, now: Moment) {
   claim if succeeds and (old self).calls.row(id) is not none { @follows_from(old self, now) }
   claim if succeeds { @has_caught_up(old self, now) }
+  claim if succeeds { @calls.differs_only_at(old @calls, id) }
 
   @catch_up(now)
   if @technician_on(id) is some(technician) { @duties.put(technician, :free(now)) }

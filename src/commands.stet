@@ -43,6 +43,19 @@ pub fn run(edit state: State, person: Person, command: Command, now: Moment) -> 
     }
   }
 
+  // Nobody's call disappears, unless this is a DONE or a CANCEL of that very call.
+  claim if succeeds and (old state).is_valid() {
+    every id: CallId {
+      state.keeps_call(old state, id)
+        or (command is :cancel(named) | :done(named, _) and named == id)
+    }
+  }
+
+  // A bare safety call is accepted from anyone, for any station on the line.
+  claim if command is :call(station, :safety, [], none) and (old state).has_station(station) {
+    succeeds
+  }
+
   if not may_send(person.role, command) { fail Refusal.not_allowed }
 
   var placed: CallId? = none

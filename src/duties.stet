@@ -88,6 +88,8 @@ pub fn State.check_on_crew(edit self, gone: [Name], now: Moment) {
     }
   }
 
+  claim identical(@calls, old @calls)  // An interrupted call stays open.
+
   // Nothing is left waiting for a clock that was set back.
   claim @answers_are_due_soon(now)
   claim if @floor is some(floor) { floor.as_of <= now }

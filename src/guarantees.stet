@@ -135,6 +135,17 @@ pub spec fn State.is_valid(self) -> Bool { @is_consistent() and @nobody_waits_ne
 
 pub proof fn new_state_is_valid() { claim State.new().is_valid() }
 
+pub spec fn State.has_station(self, name: Name) -> Bool {
+  @floor is some(floor) and floor.line.has_station(name)
+}
+
+// If the call was open, it still is, for the same station and need.
+pub spec fn State.keeps_call(self, before: State, id: CallId) -> Bool {
+  if before.calls.row(id) is some(call) {
+    @calls.row(id) is some(kept) and kept.station == call.station and kept.need == call.need
+  }
+}
+
 // No entry has been changed, and only a closed call's have been removed.
 pub spec fn State.keeps_conversations(self, before: State) -> Bool {
   every key: EntryKey {
