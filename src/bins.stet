@@ -36,7 +36,12 @@ pub fn Bin.holding(count: Parts, capacity: Parts, work_per_part: Pace) -> Bin? {
   Bin { capacity, work_per_part, stock: count * work_per_part }
 }
 
-pub fn Bin.room(self) -> Work { @capacity * @work_per_part - @stock }
+pub fn Bin.room(self) -> Work {
+  // The claims about blocking all rely on this.
+  claim Bin { ..self, stock: @stock + result }.holds(@capacity)
+
+  @capacity * @work_per_part - @stock
+}
 
 // The number of parts, to the nearest one.
 pub fn Bin.count(self) -> Int {

@@ -73,7 +73,7 @@ pub fn State.place_call(
 
   // However many calls are open, a danger anywhere on the line can be reported. Only a caller who
   // has already reported it can be refused, for adding to a conversation that's full.
-  spec is_on_the_line = old @floor is some(floor) and floor.line.has_station(station)
+  spec is_on_the_line = (old self).has_station(station)
   claim if need is :safety and is_on_the_line and fails {
     message is not none and any id: CallId {
       (old @calls).row(id) is some(call)
