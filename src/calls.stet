@@ -49,6 +49,17 @@ pub fn State.calls_concerning(self, person: Person) -> Set<CallId> {
   ids
 }
 
+// Whether the station has a safety call that this person has placed, with a full conversation.
+pub spec fn State.is_reported_and_full(self, station: Name, caller: Name) -> Bool {
+  any id: CallId {
+    @calls.row(id) is some(call)
+      and call.station == station
+      and call.need is :safety
+      and (call.callers.has(caller) or @has_event(id, caller, :called(station, :safety)))
+      and @entries.count_in(:under(id)) >= max_entries
+  }
+}
+
 // Opens a call. If the station already has one for the same need, the caller joins that instead, so
 // it's safe to call twice.
 pub fn State.place_call(
@@ -73,16 +84,8 @@ pub fn State.place_call(
 
   // However many calls are open, a danger anywhere on the line can be reported. Only a caller who
   // has already reported it can be refused, for adding to a conversation that's full.
-  spec is_on_the_line = (old self).has_station(station)
-  claim if need is :safety and is_on_the_line and fails {
-    message is not none and any id: CallId {
-      (old @calls).row(id) is some(call)
-        and call.station == station
-        and call.need is :safety
-        and (call.callers.has(caller.name)
-          or (old self).has_event(id, caller.name, :called(station, need)))
-        and (old @entries).count_in(:under(id)) >= max_entries
-    }
+  claim if need is :safety and (old self).has_station(station) and fails {
+    message is not none and (old self).is_reported_and_full(station, caller.name)
   }
 
   found = @find_call(station, need)

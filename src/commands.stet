@@ -51,9 +51,11 @@ pub fn run(edit state: State, person: Person, command: Command, now: Moment) -> 
     }
   }
 
-  // A bare safety call is accepted from anyone, for any station on the line.
-  claim if command is :call(station, :safety, [], none) and (old state).has_station(station) {
-    succeeds
+  // Anyone can report a danger at any station on the line.
+  claim if command is :call(station, :safety, [], message)
+      and (old state).has_station(station)
+      and fails {
+    message is not none and (old state).is_reported_and_full(station, person.name)
   }
 
   if not may_send(person.role, command) { fail Refusal.not_allowed }
