@@ -14,8 +14,23 @@ SPEC.md is a short brief, so these were decided here. The owner may want to over
   other station ran from here on. So while one stoppage idles the slowest machine, the others' times
   to harm stand still.
 - **What about the bins that nobody has just counted?** They're forecast from their last counts, as
-  if the line ran day and night. So on a quiet line they drift to full before the slowest machine and
-  empty after it, which makes a time to harm hopeful until somebody counts them.
+  if the line ran day and night. So on a quiet line they drift to full before the slowest machine
+  and empty after it, which makes a time to harm hopeful until somebody counts them.
+- **Should a technician be sent to their own call?** They can be, like anyone else who is free. So a
+  free technician who sends `SAFETY` because they're hurt may be the only one sent, though
+  supervisors hear it too. The alternative is to pass over a call's own callers.
+- **Should a badly written safety call get in anyway?** It's refused, with the reason, if its
+  message is over 1000 bytes, if the station is misspelled or followed by a tab, or if there's no
+  line yet. The alternative is to cut the message short, and to take a call for an unknown station.
+- **Should one person's use be limited?** It isn't. Whoever has a token can fill every conversation,
+  which is over 4 GB of memory, hold any number of connections, or push out the closed conversations
+  by placing and canceling 1000 calls. A technician can make a full conversation longer without
+  limit, by leaving, coming back and answering. While memory is full, breakdowns can't be reported.
+  The alternative is a quota for each person, with the conversations on disk.
+- **Should time go by the wall clock?** It does, so that a forecast carries across a restart.
+  Setting the clock forward runs the forecast ahead, and takes a technician who hasn't answered yet
+  off duty. Setting it back rewinds the forecast, as far as when the bins were last saved. The
+  alternative is a steady clock, with the wall clock used only for `LOG` lines and restarts.
 
 ## Rules that must always hold
 1. No technician is sent to another kind of call while a safety call is waiting.
@@ -34,12 +49,15 @@ SPEC.md is a short brief, so these were decided here. The owner may want to over
 - Of the qualified technicians who are free, a call goes to the one with the fewest skills, and then
   to the one who has been free the longest.
 - A worse call is a safety call, or one with less time to harm. It's suggested to every qualified
-  technician who has a milder one, and the first to switch gets it. Nobody is moved without agreeing.
+  technician who has a milder one, and the first to switch gets it. Nobody is moved without
+  agreeing.
 - A call is interrupted when its technician switches, goes away, loses the skill, doesn't answer, or
   has no connection left. It keeps its number, so it still wins ties against later calls.
 - Switching to a call counts as answering it.
 - A restart takes every technician off duty, and their calls go back in the queue.
 - Whoever signs in is sent the whole conversation of each open call that they would hear.
+- A connection that falls behind still gets the calls that closed meanwhile. It may miss one that
+  its person canceled from another connection, or had only as its technician.
 - The line can be described again while calls are open, if their stations stay on it.
 - Counts are shown to the nearest part, and times to harm to the nearest second. Calls are ordered
   by the millisecond.

@@ -115,8 +115,9 @@ slowest machine itself has no time at all. NOTES.md has the finer rules.
 - A forecast never has a bin below empty or above its capacity, however far ahead it looks. Each bin
   gains just what the station before it can make in that time, and loses what the next can take.
 - A forecast starts from the saved bins and the time that they were saved, and stops just the
-  stations that have open calls. The bins are saved again whenever a station stops or starts, so
-  neither is backdated.
+  stations that have open calls. Whenever a station stops or starts, the bins are saved again with
+  that time. Opening or closing a call saves them as they're forecast for then, so neither is
+  backdated.
 - The time to harm is exact. In that forecast, the slowest machines work without a pause for just as
   long as no stopped station has run out of time, and until then each time counts down with the
   clock.
@@ -134,8 +135,11 @@ slowest machine itself has no time at all. NOTES.md has the finer rules.
 - After each command, and each of the relay's own once-a-second rounds, nobody has just been given a
   call while one that's ahead of it, and that they could take, is left waiting. A technician has a
   suggestion exactly when they could take a worse call that's waiting, and it's the first such call.
-- However many calls are open, a safety call is accepted for any station on the line. Only someone
-  who has already placed it can be refused, for adding to a conversation that's full.
+- However many calls are open, a well-formed safety call is accepted for any station on the line.
+  Only someone who has already placed it can be refused, for adding to a conversation that's full.
+- A call stays open until a `DONE` or a `CANCEL` that names it.
+- After each round, whatever the clock has done, no technician's answer is overdue or more than two
+  minutes off, and the forecast isn't waiting for a time in the future.
 
 **Conversations**
 
@@ -143,8 +147,8 @@ slowest machine itself has no time at all. NOTES.md has the finer rules.
 - Only a call's callers, its technician and supervisors can `SAY` anything on it. Until its
   conversation is full, what they say is accepted, and goes at the end.
 - A technician's feed announces a new call, and starts its conversation from the beginning. It skips
-  no entry, and has nothing to send only when it has sent them all. That they're in order, and not
-  repeated, is only tested.
+  no entry, and has nothing to send only when it has sent them all. That they're in order and not
+  repeated, and that a call which was lost and given back counts as new, is only tested.
 
 **Where the proofs stop.** They start from a request that has been parsed, and end at the saved rows
 and the feed's notices. They take the store's word for how its tables work, and say nothing of a
@@ -159,11 +163,13 @@ for it.
 
 - Parsing, sign-in, the other permissions and limits, that each request is carried out with the
   station, counts and time that it came with, and the text of replies and notices.
-- Which of several free technicians gets a call, that a suggested `SWITCH` is accepted, and noticing
-  that a technician has gone or hasn't answered.
+- Which of several free technicians gets a call, that a suggested `SWITCH` is accepted, that `DONE`,
+  `CANCEL`, `AWAY` and `QUALIFY` take effect, and that a technician who has gone or hasn't answered
+  is taken off duty.
 - Telling technicians of suggestions, and what callers, followers and supervisors hear.
 - That confirmed messages survive crashes, power failures and a full disk, and that people who act
   at the same moment don't get in each other's way.
+- That a danger can still be reported and answered when memory is full.
 
 Random shifts compare the replies, the bins and the queue with a slow model, which finds each time
 to harm by stopping the station and watching. After every step they check the rules in NOTES.md
