@@ -296,6 +296,7 @@ pub fn time_to_harm_is_true(
     only_stoppages_idle(line, is_stopped, ms, i)
   }
 
+  // The stopped station does nothing, so the bins show all that the others do.
   prove line.work(is_stopped, ms, stopped) == 0
   prove every i in 0..times.size {
     work_seen(line, forecast, stopped, i) == line.work(is_stopped, ms, i)
