@@ -153,3 +153,74 @@ test "a technician is told of the worst call that they should break off for, whi
   relay.run("omar", "SAFETY press")
   expect drain(edit tom, relay) == []
 }
+
+// ## A technician who reports a danger
+
+test "a free technician who reports a danger goes off duty, and another is sent" {
+  var relay = factory(), tom = Feed(person("tom")), tess = Feed(person("tess"))
+  for name in ["tom", "tess"] { relay.run(name, "READY") }
+  expect drain(edit tom, relay) + drain(edit tess, relay) == ["DUTY on", "DUTY on"]
+
+  expect relay.send("tom", "SAFETY saw my hand is caught") == "OK 1"
+  log: List<Text> = [
+    "LOG 1 tom called saw safety",
+    "LOG 1 tom said my hand is caught",
+    "LOG 1 tess joined",
+  ]
+  expect drain(edit tom, relay) == ["DUTY off"] + log
+  expect drain(edit tess, relay) == ["CONNECTED 1 saw safety 600s"] + log
+
+  relay.run("tom", "SAY 1 please hurry")
+  expect drain(edit tess, relay) == ["LOG 1 tom said please hurry"]
+  expect relay.list("CREW") == ["tess call=1 electrical,mechanical", "tom away mechanical"]
+
+  // That wasn't her answer.
+  relay.wait(2m)
+  expect drain(edit tess, relay) == ["LOG 1 tess left silent", "RELEASED 1", "DUTY off"]
+}
+
+test "a technician who reports a danger gives up their breakdown, and READY brings them back" {
+  var relay = factory(), tom = Feed(person("tom")), tess = Feed(person("tess"))
+  relay.run("tom", "READY")
+  relay.run("olga", "CALL drill mechanical the bit snapped")
+  expect drain(edit tom, relay).has("CONNECTED 1 drill mechanical 240s")
+
+  expect relay.send("tom", "SAFETY drill I cut my arm") == "OK 2"
+  expect drain(edit tom, relay) == [
+    "LOG 1 tom left away",
+    "RELEASED 1",
+    "DUTY off",
+    "LOG 2 tom called drill safety",
+    "LOG 2 tom said I cut my arm",
+  ]
+  expect relay.list("QUEUE") == ["2 drill safety 240s waiting", "1 drill mechanical 240s waiting"]
+
+  for name in ["tom", "tess"] { relay.run(name, "READY") }
+  expect drain(edit tom, relay)[..2] == ["DUTY on", "CONNECTED 2 drill safety 240s"]
+  expect drain(edit tess, relay)[1..4] == [
+    "CONNECTED 1 drill mechanical 240s",
+    "LOG 1 olga called drill mechanical",
+    "LOG 1 olga said the bit snapped",
+  ]
+}
+
+test "a technician keeps a safety call when they report another danger, but not that one" {
+  var relay = factory(), tom = Feed(person("tom"))
+  for name in ["tom", "tess"] { relay.run(name, "READY") }
+  relay.run("olga", "SAFETY saw the guard is off")
+  _ = drain(edit tom, relay)
+
+  expect relay.send("tom", "SAFETY paint fumes") == "OK 2"
+  expect drain(edit tom, relay)
+    == ["LOG 2 tom called paint safety", "LOG 2 tom said fumes", "LOG 2 tess joined"]
+
+  expect relay.send("tom", "SAFETY saw now I'm hurt too") == "OK 1"
+  expect drain(edit tom, relay) == [
+    "LOG 1 tom called saw safety",
+    "LOG 1 tom said now I'm hurt too",
+    "LOG 1 tom left away",
+    "RELEASED 1",
+    "DUTY off",
+  ]
+  expect relay.list("QUEUE") == ["1 saw safety 600s waiting", "2 paint safety 180s with tess"]
+}
