@@ -1,5 +1,6 @@
 // The commands that write. Each one edits a draft of the State, which is discarded if the command
 // is refused, so a command doesn't have to undo its earlier edits.
+import ./names { Name }
 import ./protocol { Command }
 import ./refusal { Refusal }
 import ./staff { Person, Role }
@@ -56,6 +57,29 @@ pub fn run(edit state: State, person: Person, command: Command, now: Moment) -> 
       and (old state).has_station(station)
       and fails {
     message is not none and (old state).is_reported_and_full(station, person.name)
+  }
+
+  // Reporting a danger never makes anyone that call's technician, or leaves them so.
+  claim if succeeds and (old state).is_valid() and command is :call(_, :safety, _, _) {
+    result is some(id) and state.call_of(person.name) != some(id)
+  }
+
+  // They go off duty, unless they have a different safety call, which they keep.
+  spec held = (old state).call_of(person.name)
+  claim if succeeds and (old state).is_valid() and command is :call(_, :safety, _, _) {
+    if (old state).is_safety_call(held) and held != result {
+      state.call_of(person.name) == held
+    } else {
+      not state.is_on_duty(person.name)
+    }
+  }
+
+  // No other call changes anyone's duty.
+  claim if succeeds and command is :call(_, need, _, _) {
+    every name: Name {
+      state.is_on_duty(name) == (old state).is_on_duty(name)
+        or (need is :safety and name == person.name)
+    }
   }
 
   if not may_send(person.role, command) { fail Refusal.not_allowed }

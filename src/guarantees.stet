@@ -14,6 +14,8 @@ spec fn State.deadline_for(self, technician: Name) -> Moment? {
   if @duties.row(technician) is some(:busy(job)) { job.answer_by } else { none }
 }
 
+pub spec fn State.is_on_duty(self, technician: Name) -> Bool { @duties.row(technician) is not none }
+
 spec fn State.is_free(self, technician: Name) -> Bool { @duties.row(technician) is some(:free(_)) }
 
 spec fn State.is_waiting(self, id: CallId) -> Bool {
@@ -195,7 +197,7 @@ spec fn State.sends_nobody_since(self, before: State) -> Bool {
   }
 }
 
-spec fn State.is_safety_call(self, id: CallId?) -> Bool {
+pub spec fn State.is_safety_call(self, id: CallId?) -> Bool {
   id is some(known) and @calls.row(known) is some(call) and call.need is :safety
 }
 

@@ -18,7 +18,7 @@ pub table Tempo | seconds: Int {
 
 pub data Machine { place: Where, tempo: Tempo }
 pub data Store { sixths: Int, capacity: Int }
-pub data OpenCall { id: Int, place: Where, trade: Trade }
+pub data OpenCall { id: Int, place: Where, trade: Trade, callers: List<Text> }
 
 pub data Model {
   machines: List<Machine>,
@@ -96,17 +96,26 @@ pub fn Model.count(edit self, place: Where, is_input: Bool, count: Int) -> Text?
 }
 
 // Returns the number of the call, which may have been open already.
-pub fn Model.call(edit self, place: Where, trade: Trade) -> Int {
-  if @calls.first_where(call => call.place == place and call.trade == trade) is some(call) {
+pub fn Model.call(edit self, caller: Str, place: Where, trade: Trade) -> Int {
+  if edit @calls.first_where(call => call.place == place and call.trade == trade) is some(call) {
+    _ = call.callers.push_unique(caller)
     return call.id
   }
 
   @calls_placed += 1
-  @calls.push(OpenCall { id: @calls_placed, place, trade })
+  @calls.push(OpenCall { id: @calls_placed, place, trade, callers: [caller] })
   @calls_placed
 }
 
 pub fn Model.is_open(self, id: Int) -> Bool { @calls.any(call => call.id == id) }
+
+pub fn Model.callers_of(self, id: Int) -> List<Text> {
+  @calls.first_where(call => call.id == id)?.callers else []
+}
+
+pub fn Model.is_danger(self, id: Int?) -> Bool {
+  @calls.any(call => some(call.id) == id and call.trade is :safety)
+}
 
 pub fn Model.close(edit self, id: Int) { @calls.retain(call => call.id != id) }
 

@@ -19,8 +19,11 @@ pub fn Screen.placed(edit self, id: Int) { @feed.follow(CallId(id)) }
 
 pub fn Screen.follow(edit self, id: Int) {
   @feed.replay(CallId(id))
-  _ = @heard.swap_remove(id)
+  @forget(id)
 }
+
+// The call's conversation is about to be sent from its start.
+pub fn Screen.forget(edit self, id: Int) { _ = @heard.swap_remove(id) }
 
 pub fn Screen.answered(edit self) { @was_asked_to_answer = false }
 
@@ -53,7 +56,7 @@ fn Screen.show(edit self, words: [Str]) {
       expect @is_on_duty and @call is none
       @call = id
       @was_asked_to_answer = true
-      _ = @heard.swap_remove(id)
+      @forget(id)
     }
     "RELEASED" => {
       expect @call == some(id)

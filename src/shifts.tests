@@ -29,6 +29,7 @@ data Layout { stages: [Stage; 4], first: Where, left_out: Where? }
 type Step =
   | call(Where, Trade)
   | call_with_count(Where, Trade, Count)
+  | technician_calls(Who, Where, Trade)
   | count(Where, Count)
   | describe(Layout)
   | say(Speaker, Small)
@@ -37,7 +38,7 @@ type Step =
   | follow(Who, Small)
   | stall(Listener)  // Their connection is slow, so their feed waits.
   | resume(Listener)
-  | cancel(Small)
+  | cancel(Small)  // by each of its callers
   | ready(Who)
   | away(Who)
   | disconnect(Who)
@@ -79,9 +80,10 @@ fn Shift.new() -> Shift {
 
 fn Shift.take_step(edit self, step: Step) {
   match step {
-    :call(place, trade) => @call(place, trade, none)
+    :call(place, trade) => _ = @call("olga", place, trade, none)
     :call_with_count(place, trade, count) =>
-      @call(place, trade, if trade is :safety { none } else { count })
+      _ = @call("olga", place, trade, if trade is :safety { none } else { count })
+    :technician_calls(who, place, trade) => @technician_calls(who, place, trade)
     :count(place, count) => {
       refusal = @model.count(place, count.is_input, count.parts)
       @expect_reply("olga", "COUNT {place.name} {count.word()}", refusal)
@@ -101,7 +103,10 @@ fn Shift.take_step(edit self, step: Step) {
     :resume(listener) => @resume(listener.name)
     :cancel(id) => {
       if @model.is_open(id) { _ = @owed.swap_remove(("olga_too", id)) }
-      @close("olga", "CANCEL", id)
+      callers = @model.callers_of(id)
+      for name in callers { @expect_reply(name, "CANCEL {id}", none) }
+      if callers.is_empty() { @expect_reply("olga", "CANCEL {id}", "no_call") }
+      @model.close(id)
     }
     :ready(who) => @relay.run(who.name, "READY")
     :away(who) => @relay.run(who.name, "AWAY")
@@ -110,7 +115,10 @@ fn Shift.take_step(edit self, step: Step) {
       @screens[who.name] = Screen(who.name)
       @owed.retain(((name, _)) => name != who.name)
     }
-    :done(who) => if @look(who).call is some(id) { @close(who.name, "DONE", id) }
+    :done(who) => if @look(who).call is some(id) {
+      @expect_reply(who.name, "DONE {id}", none)
+      @model.close(id)
+    }
     :switch(who) => if @look(who).suggestion is some(id) { @relay.run(who.name, "SWITCH {id}") }
     :retrain(who, trade) => {
       refusal: Text? = if trade is :safety { "not_a_skill" } else { none }
@@ -139,7 +147,8 @@ fn Shift.expect_reply(edit self, name: Str, request: Str, refusal: Text?) {
   expect @relay.send(name, request) == if refusal is some(word) { "ERR {word}" } else { "OK" }
 }
 
-fn Shift.call(edit self, place: Where, trade: Trade, count: Count?) {
+// Returns the call's number, unless it was refused.
+fn Shift.call(edit self, name: Str, place: Where, trade: Trade, count: Count?) -> Int? {
   request = if trade is :safety {
     "SAFETY {place.name}"
   } else {
@@ -147,22 +156,49 @@ fn Shift.call(edit self, place: Where, trade: Trade, count: Count?) {
   }
 
   var next = copy @model
-  if next.position_of(place) is none { return @expect_reply("olga", request, "no_station") }
+  if next.position_of(place) is none { return @refused_call(name, request, "no_station") }
   if count is some(counted) and next.count(place, counted.is_input, counted.parts) is some(word) {
-    return @expect_reply("olga", request, word)
+    return @refused_call(name, request, word)
   }
 
-  id = next.call(place, trade)
+  id = next.call(name, place, trade)
   is_answerable = trade is :safety or @skills.any((_, trades) => trades.has(trade))
   if not is_answerable and not @model.is_open(id) {
-    return @expect_reply("olga", request, "no_skill")
+    return @refused_call(name, request, "no_skill")
   }
 
-  expect @relay.send("olga", request) == "OK {id}"
+  expect @relay.send(name, request) == "OK {id}"
   @model = next
-  @screens["olga"].placed(id)
-  for name in ["olga", "olga_too"] { _ = @owed.add((name, id)) }
-  if trade is :safety { _ = @owed.add(("sue", id)) }
+  @screens[name].placed(id)
+  for each in Listener.all {
+    if each.person == name or (each is :sue and trade is :safety) { _ = @owed.add((each.name, id)) }
+  }
+
+  id
+}
+
+fn Shift.refused_call(edit self, name: Str, request: Str, word: Str) -> Int? {
+  @expect_reply(name, request, word)
+  none
+}
+
+fn Shift.technician_calls(edit self, who: Who, place: Where, trade: Trade) {
+  before = @look(who)
+  heard = @model.calls.map(call => call.id).filter(id => {
+    before.call == some(id) or @owed.has((who.name, id)) or @model.callers_of(id).has(who.name)
+  })
+
+  placed = @call(who.name, place, trade, none)
+  if placed is some(id) and not heard.has(id) { @screens[who.name].forget(id) }
+
+  after = @look(who)
+  is_needed_elsewhere = @model.is_danger(before.call) and before.call != placed
+  if @model.is_danger(placed) and not is_needed_elsewhere {
+    expect not after.is_on_duty and after.call is none
+  } else {
+    expect after.is_on_duty == before.is_on_duty
+    if before.call is not none { expect after.call == before.call }
+  }
 }
 
 fn Shift.describe(edit self, layout: Layout) {
@@ -182,13 +218,14 @@ fn Shift.describe(edit self, layout: Layout) {
 
 fn Shift.say(edit self, name: Str, id: Int) {
   text = "line {@said.get(id)?.size else 0}"
-  @expect_reply(name, "SAY {id} {text}", if @model.is_open(id) { none } else { "no_call" })
-  if @model.is_open(id) { @said.get_or_insert(id, []).push("{name}: {text}") }
-}
+  request = "SAY {id} {text}"
+  if not @model.is_open(id) { return @expect_reply(name, request, "no_call") }
+  if name == "olga" and not @model.callers_of(id).has(name) {
+    return @expect_reply(name, request, "not_yours")
+  }
 
-fn Shift.close(edit self, name: Str, verb: Str, id: Int) {
-  @expect_reply(name, "{verb} {id}", if @model.is_open(id) { none } else { "no_call" })
-  @model.close(id)
+  @expect_reply(name, request, none)
+  @said.get_or_insert(id, []).push("{name}: {text}")
 }
 
 // ## Checking the rules
