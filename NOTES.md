@@ -16,9 +16,6 @@ SPEC.md is a short brief, so these were decided here. The owner may want to over
 - **What about the bins that nobody has just counted?** They're forecast from their last counts, as
   if the line ran day and night. So on a quiet line they drift to full before the slowest machine
   and empty after it, which makes a time to harm hopeful until somebody counts them.
-- **Should a technician be sent to their own call?** They can be, like anyone else who is free. So a
-  free technician who sends `SAFETY` because they're hurt may be the only one sent, though
-  supervisors hear it too. The alternative is to pass over a call's own callers.
 - **Should a badly written safety call get in anyway?** It's refused, with the reason, if its
   message is over 1000 bytes, if the station is misspelled or followed by a tab, or if there's no
   line yet. The alternative is to cut the message short, and to take a call for an unknown station.
@@ -42,6 +39,7 @@ SPEC.md is a short brief, so these were decided here. The owner may want to over
 5. Whoever takes over an interrupted call gets everything that was said on it.
 6. I'm only sent a technician who is qualified, and I don't wait while one is free.
 7. A technician has one call at a time, and is told when a worse one is waiting for them.
+8. Reporting a danger never makes me, or leaves me, that call's technician.
 
 ## Other rules
 - A call for a station and need that already has one joins that call.
@@ -53,6 +51,9 @@ SPEC.md is a short brief, so these were decided here. The owner may want to over
   agreeing.
 - A call is interrupted when its technician switches, goes away, loses the skill, doesn't answer, or
   has no connection left. It keeps its number, so it still wins ties against later calls.
+- A technician whose `SAFETY` is accepted goes off duty as by `AWAY`, unless they have a different
+  safety call. After `READY`, or when that other call closes, they can be sent like anyone, even to
+  the call that they placed. `CALL` changes nobody's duty.
 - Switching to a call counts as answering it.
 - A restart takes every technician off duty, and their calls go back in the queue.
 - Whoever signs in is sent the whole conversation of each open call that they would hear.

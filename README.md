@@ -101,6 +101,12 @@ These lines can arrive at any time, except inside a listing:
 | `WITHDRAWN call` | That suggestion no longer stands |
 | `BYE why` | The relay is closing the connection |
 
+## Reporting a danger
+
+A technician who sends `SAFETY` may be hurt, so they go off duty, as by `AWAY`, and somebody else is
+sent. They hear the call and speak on it as its caller, until `READY` brings them back. Only a
+technician who has a different safety call stays on duty, and keeps that call.
+
 ## How a stoppage is timed
 
 Parts flow evenly, and each station works at its own pace unless it's stopped, starved or blocked.

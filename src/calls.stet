@@ -75,6 +75,8 @@ pub fn State.place_call(
     every id: CallId { @keeps_call(old self, id) }
   }
 
+  claim if succeeds { @has_same_calls_as(old self) }
+
   claim if succeeds {
     @calls.row(result) is some(call)
       and call.station == station
@@ -104,6 +106,34 @@ pub fn State.place_call(
     @say(caller, id, text, now)
   }
 
+  id
+}
+
+pub fn State.report_danger(
+  edit self,
+  caller: Person,
+  station: Name,
+  message: Message?,
+  now: Moment,
+) -> CallId {
+  claim if succeeds { @follows_from(old self, now) }
+  claim if succeeds and (old self).is_consistent() {
+    @has_stood_down(old self, caller.name, result)
+      and every id: CallId { @keeps_call(old self, id) }
+  }
+
+  claim if succeeds {
+    every name: Name {
+      name == caller.name or @is_on_duty(name) == (old self).is_on_duty(name)
+    }
+  }
+
+  claim if (old self).has_station(station) and fails {
+    message is not none and (old self).is_reported_and_full(station, caller.name)
+  }
+
+  id = @place_call(caller, station, :safety, message, now)
+  @stand_down(caller.name, id, now)
   id
 }
 

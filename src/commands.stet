@@ -13,7 +13,7 @@ fn may_send(role: Role, command: Command) -> Bool {
     :qualify(_, _) | :describe(_) => role is :supervisor
     :ready | :away | :switch(_) => role is :technician
     :done(_, _) => role is not :operator
-    :count(_, _) | :call(_, _, _, _) | :say(_, _) | :cancel(_) => true
+    :count(_, _) | :call(_, _, _, _) | :safety(_, _) | :say(_, _) | :cancel(_) => true
   }
 }
 
@@ -21,11 +21,10 @@ fn may_send(role: Role, command: Command) -> Bool {
 // danger and getting a technician to it, so mere talk mustn't use it up.
 pub fn is_essential(state: State, person: Person, command: Command) -> Bool {
   match command {
-    :call(station, need, _, _) =>
-      need is :safety and not state.has_called(person.name, station, need)
+    :safety(station, _) => not state.has_called(person.name, station, :safety)
     :say(id, _) => state.owes_answer(person.name, id)
     :ready | :away | :switch(_) | :cancel(_) | :done(_, _) => true
-    :qualify(_, _) | :describe(_) | :count(_, _) => false
+    :qualify(_, _) | :describe(_) | :count(_, _) | :call(_, _, _, _) => false
   }
 }
 
@@ -53,32 +52,25 @@ pub fn run(edit state: State, person: Person, command: Command, now: Moment) -> 
   }
 
   // Anyone can report a danger at any station on the line.
-  claim if command is :call(station, :safety, [], message)
-      and (old state).has_station(station)
-      and fails {
+  claim if command is :safety(station, message) and (old state).has_station(station) and fails {
     message is not none and (old state).is_reported_and_full(station, person.name)
   }
 
   // Reporting a danger never makes anyone that call's technician, or leaves them so.
-  claim if succeeds and (old state).is_valid() and command is :call(_, :safety, _, _) {
+  claim if succeeds and (old state).is_valid() and command is :safety(_, _) {
     result is some(id) and state.call_of(person.name) != some(id)
   }
 
   // They go off duty, unless they have a different safety call, which they keep.
-  spec held = (old state).call_of(person.name)
-  claim if succeeds and (old state).is_valid() and command is :call(_, :safety, _, _) {
-    if (old state).is_safety_call(held) and held != result {
-      state.call_of(person.name) == held
-    } else {
-      not state.is_on_duty(person.name)
-    }
+  claim if succeeds and (old state).is_valid() and command is :safety(_, _) {
+    result is some(id) and state.has_stood_down(old state, person.name, id)
   }
 
-  // No other call changes anyone's duty.
-  claim if succeeds and command is :call(_, need, _, _) {
+  // Apart from that, no call puts anyone on duty or takes them off.
+  claim if succeeds and command is :call(_, _, _, _) | :safety(_, _) {
     every name: Name {
       state.is_on_duty(name) == (old state).is_on_duty(name)
-        or (need is :safety and name == person.name)
+        or (command is :safety(_, _) and name == person.name)
     }
   }
 
@@ -89,10 +81,11 @@ pub fn run(edit state: State, person: Person, command: Command, now: Moment) -> 
     :qualify(technician, skills) => state.qualify(technician, skills, now)
     :describe(line) => state.set_line(line, now)
     :count(station, counts) => state.recount(station, counts, now)
-    :call(station, need, counts, message) => {
+    :call(station, skill, counts, message) => {
       state.recount(station, counts, now)
-      placed = state.place_call(person, station, need, message, now)
+      placed = state.place_call(person, station, :skill(skill), message, now)
     }
+    :safety(station, message) => placed = state.report_danger(person, station, message, now)
     :say(id, message) => state.say(person, id, message, now)
     :ready => state.start_duty(person.name, now)
     :away => state.end_duty(person.name, :away, now)

@@ -72,6 +72,22 @@ pub fn State.end_duty(edit self, technician: Name, why: Interruption, now: Momen
   @duties.remove(technician)
 }
 
+// Someone who has reported a danger may be hurt, so they go off duty, unless they're seeing to
+// another.
+fn State.stand_down(edit self, caller: Name, reported: CallId, now: Moment) {
+  claim identical(self, State { ..old self, duties: @duties, entries: @entries })
+  claim @duties.differs_only_at(old @duties, caller)
+  claim @has_stood_down(old self, caller, reported)
+  claim if (old self).is_consistent() {
+    @is_consistent() and @only_adds_entries(old self) and @sends_nobody_since(old self)
+  }
+
+  is_needed_elsewhere = @job_of(caller) is some(job)
+    and job.call != reported
+    and @calls.get(job.call)?.need == some(:safety)
+  if not is_needed_elsewhere { @end_duty(caller, :away, now) }
+}
+
 // Ends the duty of the technicians who have gone or haven't answered, so that their calls pass to
 // others. If the clock has been set back, it starts the saved times again from now.
 pub fn State.check_on_crew(edit self, gone: [Name], now: Moment) {

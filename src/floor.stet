@@ -47,6 +47,7 @@ pub fn State.set_line(edit self, take line: Line, now: Moment) {
 
 // Takes what was counted at a station. Its other bins are left to the forecast.
 pub fn State.recount(edit self, station: Name, counts: [(Side, Parts)], now: Moment) {
+  claim identical(self, State { ..old self, floor: @floor })
   claim if succeeds { @follows_from(old self, now) }
   claim if (old self).line_at(now) returns forecast {
     match forecast.position_of(station) {

@@ -197,8 +197,19 @@ spec fn State.sends_nobody_since(self, before: State) -> Bool {
   }
 }
 
-pub spec fn State.is_safety_call(self, id: CallId?) -> Bool {
+spec fn State.is_safety_call(self, id: CallId?) -> Bool {
   id is some(known) and @calls.row(known) is some(call) and call.need is :safety
+}
+
+// Whether someone who has reported this danger is off duty, or else still has the different safety
+// call that they had.
+pub spec fn State.has_stood_down(self, before: State, name: Name, reported: CallId) -> Bool {
+  held = before.call_of(name)
+  if before.is_safety_call(held) and held != some(reported) {
+    @call_of(name) == held
+  } else {
+    not @is_on_duty(name)
+  }
 }
 
 // While someone in danger waits, nobody is free or is sent to a breakdown, and whoever has one is

@@ -5,7 +5,7 @@ import ./line { BinDescription, Line, Side, Station }
 import ./names { Name }
 import ./refusal { Refusal }
 import ./state { max_skills, Message }
-import ./triage { CallId, Need }
+import ./triage { CallId }
 
 pub type Request = query(Query) | command(Command) | follow(CallId) | quit
 
@@ -15,7 +15,8 @@ pub type Command =
   | qualify(technician: Name, skills: List<Name>)
   | describe(Line)
   | count(station: Name, counts: Counts)
-  | call(station: Name, need: Need, counts: Counts, message: Message?)
+  | call(station: Name, skill: Name, counts: Counts, message: Message?)
+  | safety(station: Name, message: Message?)
   | say(CallId, Message)
   | ready
   | away
@@ -31,10 +32,9 @@ pub fn parse(text: Str) -> Request {
     "QUALIFY" => :command(:qualify(words.name(), parse_skills(edit words)))
     "LINE" => :command(:describe(parse_line(edit words)))
     "COUNT" => :command(:count(words.name(), parse_counts(edit words)))
-    "CALL" => :command(
-      :call(words.name(), :skill(words.skill()), parse_counts(edit words), words.message())
-    )
-    "SAFETY" => :command(:call(words.name(), :safety, [], words.message()))
+    "CALL" =>
+      :command(:call(words.name(), words.skill(), parse_counts(edit words), words.message()))
+    "SAFETY" => :command(:safety(words.name(), words.message()))
     "SAY" => :command(:say(words.call_id(), words.message() else fail Refusal.bad_message))
     "CANCEL" => :command(:cancel(words.call_id()))
     "DONE" => :command(:done(words.call_id(), words.message()))
