@@ -224,3 +224,37 @@ test "a technician keeps a safety call when they report another danger, but not 
   ]
   expect relay.list("QUEUE") == ["1 saw safety 600s waiting", "2 paint safety 180s with tess"]
 }
+
+// ## Hurried safety calls
+
+test "a safety call may have capitals, punctuation and tabs" {
+  var relay = factory(), sue = Feed(person("sue"))
+  expect relay.send("olga", "SAFETY Saw, hand caught") == "OK 1"
+  expect relay.send("omar", "safety!\tSAW\thurry") == "OK 1"
+  expect drain(edit sue, relay) == [
+    "LOG 1 olga called saw safety",
+    "LOG 1 olga said hand caught",
+    "LOG 1 omar called saw safety",
+    "LOG 1 omar said hurry",
+  ]
+}
+
+test "a long safety message is cut to the whole characters that fit" {
+  var relay = factory()
+  expect relay.send("olga", "SAFETY saw {"x".repeat(999)}é!") == "OK 1"
+  expect relay.talk_on(1) == ["olga: {"x".repeat(999)}"]
+}
+
+test "other requests have to be written exactly" {
+  var relay = factory()
+  (request, reply) = each(
+    ("CALL Saw mechanical", "ERR bad_name"),
+    ("CALL ? mechanical", "ERR bad_name"),
+    ("CALL saw, mechanical", "ERR bad_name"),
+    ("CALL saw\tmechanical", "ERR bad_name"),
+    ("CALL\tsaw mechanical", "ERR unknown_command"),
+    ("CALL! saw mechanical", "ERR unknown_command"),
+    ("CALL saw mechanical {"x".repeat(999)}é!", "ERR bad_message"),
+  )
+  expect relay.send("olga", request) == reply
+}
