@@ -1,0 +1,56 @@
+// Safety calls, as people might type them.
+import ./harness { factory }
+import ./model { Where }
+
+table Mark    | text: Str {
+  comma       | ","
+  period      | "."
+  colon       | ":"
+  semicolon   | ";"
+  exclamation | "!"
+  question    | "?"
+}
+
+// How a word is typed, and the gap after it.
+data Typing { capitals: [Bool; 6], marks: List<Mark>, is_tab: Bool, more_tabs: List<Bool> }
+
+fn Typing.of(self, word: Str) -> Text {
+  letters = List.filled_by(word.size, i => {
+    if @capitals[i] { word[i..i + 1].upper_ascii() } else { copy word[i..i + 1] }
+  })
+
+  gap = ([@is_tab] + @more_tabs).map(is_tab => if is_tab { "\t" } else { " " })
+  letters.join("") + @marks.map(mark => mark.text).join("") + gap.join("")
+}
+
+// Any text, often with its 1000th byte close to a character's edge.
+data Cry { lead: Lead, text: Text }
+
+type Lead = Int where 0 <= it <= 1004
+
+fn Cry.typed(self) -> Text { "x".repeat(@lead) + @text + "é€😀" }
+
+// What a conversation should have of this text from Olga.
+fn kept_of(text: Str) -> List<Text> {
+  var kept = ""
+  for char in text.chars {
+    shown = if char.is_unsafe_to_print() { ' ' } else { char }
+    if kept.size + shown.utf8_size() > 1000 { break }
+    if shown != ' ' or not kept.is_empty() { kept.push_char(shown) }
+  }
+
+  if kept.is_empty() { [] } else { ["olga: {kept}"] }
+}
+
+test "a safety call reaches its station with all that fits of its message, however it's typed" (
+  verb: Typing,
+  station: Typing,
+  place: Where,
+  cry: Cry?,
+) {
+  var relay = factory()
+  message = cry?.typed() else ""
+  expect relay.send("olga", "{verb.of("safety")}{station.of(place.name)}{message}") == "OK 1"
+  expect relay.list("QUEUE")[0].starts_with("1 {place.name} safety ")
+  expect relay.talk_on(1) == kept_of(message)
+}
