@@ -16,9 +16,9 @@ SPEC.md is a short brief, so these were decided here. The owner may want to over
 - **What about the bins that nobody has just counted?** They're forecast from their last counts, as
   if the line ran day and night. So on a quiet line they drift to full before the slowest machine
   and empty after it, which makes a time to harm hopeful until somebody counts them.
-- **Should a badly written safety call get in anyway?** It's refused, with the reason, if its
-  message is over 1000 bytes, if the station is misspelled or followed by a tab, or if there's no
-  line yet. The alternative is to cut the message short, and to take a call for an unknown station.
+- **Should a badly written safety call get in anyway?** It's refused, with the reason, if the
+  station is misspelled, or if there's no line yet. The alternative is to take a call for an unknown
+  station.
 - **Should one person's use be limited?** It isn't. Whoever has a token can fill every conversation,
   which is over 4 GB of memory, hold any number of connections, or push out the closed conversations
   by placing and canceling 1000 calls. A technician can make a full conversation longer without

@@ -103,6 +103,10 @@ These lines can arrive at any time, except inside a listing:
 
 ## Reporting a danger
 
+People type badly in an emergency. So in a `SAFETY` request a tab separates words as a space does.
+Capitals, and any of `,.:;!?` at the end, are ignored in the word `SAFETY` and in the word after it.
+A message over 1000 bytes is cut to the whole characters that fit. Other requests get none of this.
+
 A technician who sends `SAFETY` may be hurt, so they go off duty, as by `AWAY`, and somebody else is
 sent. They hear the call and speak on it as its caller, until `READY` brings them back. Only a
 technician who has a different safety call stays on duty, and keeps that call.

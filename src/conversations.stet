@@ -4,8 +4,9 @@ part of state
 
 const max_entries = 2000  // A conversation this long takes no more talk.
 const closed_calls_kept = 1000
+pub const max_message_size = 1000
 
-pub type Message = Text where 1 <= it.size <= 1000
+pub type Message = Text where 1 <= it.size <= max_message_size
 
 pub type Event =
   | called(station: Name, need: Need)

@@ -4,7 +4,7 @@ import ./bins { Pace, Parts }
 import ./line { BinDescription, Line, Side, Station }
 import ./names { Name }
 import ./refusal { Refusal }
-import ./state { max_skills, Message }
+import ./state { max_message_size, max_skills, Message }
 import ./triage { CallId }
 
 pub type Request = query(Query) | command(Command) | follow(CallId) | quit
@@ -27,6 +27,9 @@ pub type Command =
 pub type Counts = List<(Side, Parts)>
 
 pub fn parse(text: Str) -> Request {
+  (verb, rest) = hurried_word(text)
+  if verb == "safety" { return :command(parse_safety(rest)) }
+
   var words = Words { rest: text }
   request: Request = match words.next().upper_ascii() {
     "QUALIFY" => :command(:qualify(words.name(), parse_skills(edit words)))
@@ -34,7 +37,6 @@ pub fn parse(text: Str) -> Request {
     "COUNT" => :command(:count(words.name(), parse_counts(edit words)))
     "CALL" =>
       :command(:call(words.name(), words.skill(), parse_counts(edit words), words.message()))
-    "SAFETY" => :command(:safety(words.name(), words.message()))
     "SAY" => :command(:say(words.call_id(), words.message() else fail Refusal.bad_message))
     "CANCEL" => :command(:cancel(words.call_id()))
     "DONE" => :command(:done(words.call_id(), words.message()))
@@ -51,6 +53,38 @@ pub fn parse(text: Str) -> Request {
 
   if not words.is_empty() { fail Refusal.bad_arguments }
   request
+}
+
+// Reads what follows SAFETY.
+fn parse_safety(text: Str) -> Command {
+  (word, rest) = hurried_word(text)
+  :safety(Name.of(word) else fail Refusal.bad_name, cut_to_fit(rest))
+}
+
+const gaps = ascii_set(" \t")
+const punctuation = ascii_set(",.:;!?")
+
+// Returns the first word, without its capitals or the punctuation at its end, and what follows it.
+fn hurried_word(text: Str) -> (Text, Str) {
+  (word, rest) = text.trim_start().cut_in(gaps)
+  (word.trim_end_chars(punctuation).lower_ascii(), rest else "")
+}
+
+// Returns none if there's no message.
+fn cut_to_fit(text: Str) -> Message? {
+  kept = printable(text)
+  if kept.is_empty() { none } else { Message(kept.first_bytes(max_message_size)) }
+}
+
+// A control character becomes a space, since it could make a message pass for someone else's, and
+// refusing it could hold up a safety call.
+fn printable(text: Str) -> Text {
+  var kept = ""
+  for char in text.chars {
+    kept.push_char(if char.is_unsafe_to_print() { ' ' } else { char })
+  }
+
+  kept.trim()
 }
 
 fn parse_skills(edit words: Words) -> List<Name> {
@@ -134,15 +168,10 @@ fn Words.skill(edit self) -> Name {
 
 fn Words.call_id(edit self) -> CallId { CallId(@next().parse_digits(10) else fail Refusal.no_call) }
 
-// Takes the rest of the line, if there is any. A control character becomes a space, since it could
-// make a message pass for someone else's, and refusing it could hold up a safety call.
+// Takes the rest of the line, if there is any.
 fn Words.message(edit self) -> Message? {
-  var text = ""
-  for char in @rest.chars {
-    text.push_char(if char.is_unsafe_to_print() { ' ' } else { char })
-  }
-
+  text = printable(@rest)
   @rest = ""
-  if text.is_blank() { return none }
-  some(Message.of(text.trim()) else fail Refusal.bad_message)
+  if text.is_empty() { return none }
+  some(Message.of(text) else fail Refusal.bad_message)
 }
