@@ -245,6 +245,34 @@ test "a long safety message is cut to the whole characters that fit" {
   expect relay.talk_on(1) == ["olga: {"x".repeat(999)}"]
 }
 
+test "a danger at no known station takes its turn among the safety calls, and stops nothing" {
+  var relay = factory(), sue = Feed(person("sue")), tom = Feed(person("tom"))
+  relay.run("tom", "READY")
+  relay.run("olga", "CALL press mechanical jammed")
+  expect drain(edit tom, relay).has("CONNECTED 1 press mechanical 0s")
+
+  expect relay.send("omar", "SAFETY man down by the saw") == "OK 2"
+  expect drain(edit sue, relay)
+    == ["LOG 2 omar called ? safety", "LOG 2 omar said man down by the saw"]
+  expect drain(edit tom, relay) == ["SUGGEST 2 ? safety none"]
+
+  expect relay.send("olga", "SAFETY drill sparks") == "OK 3"
+  expect relay.send("olga", "SAFETY") == "OK 4"
+  expect relay.send("omar", "SAFETY sawe he isn't moving") == "OK 2"
+  expect relay.talk_on(2) == ["omar: man down by the saw", "omar: sawe he isn't moving"]
+  expect relay.talk_on(4) == []
+  expect relay.list("QUEUE") == [
+    "2 ? safety none waiting",
+    "3 drill safety 240s waiting",
+    "4 ? safety none waiting",
+    "1 press mechanical 0s with tom",
+  ]
+
+  forecast = relay.list("FORECAST")
+  expect forecast.has("station saw 20s running 600s")
+  expect forecast.has("station paint 30s running 180s")
+}
+
 test "other requests have to be written exactly" {
   var relay = factory()
   (request, reply) = each(

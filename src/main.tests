@@ -116,6 +116,32 @@ test "the skills of a technician who has left can be cleared, so that no call wa
   })
 }
 
+test "a danger can be reported before there's a line, and its call survives a restart" {
+  with_server(() => {
+    _ = sign_in("olga")
+    expect send("olga", "SAFETY fire by the door")[0] == "OK 1"
+    if each(true, false) { power_loss() } else { send_sigterm() }
+    start([])
+
+    for name in ["tom", "sue", "olga"] { _ = send("{name} again", "HELLO {name} {token_of(name)}") }
+    expect send("tom again", "READY") == [
+      "OK",
+      "DUTY on",
+      "CONNECTED 1 ? safety none",
+      "LOG 1 olga called ? safety",
+      "LOG 1 olga said fire by the door",
+      "LOG 1 tom joined",
+    ]
+
+    for name in ["sue", "olga"] { _ = receive("{name} again") }
+    expect send("sue again", "LINE saw 20s 6/10 drill 30s") == ["OK"]
+    expect send("sue again", "QUEUE") == ["OK 1", "1 ? safety none with tom"]
+    expect send("tom again", "DONE 1")[0] == "OK"
+    expect receive("olga again") == ["LOG 1 tom closed"]
+    expect send("olga again", "SAFETY") == ["OK 2", "LOG 2 olga called ? safety"]
+  })
+}
+
 test "what's said on a call is pushed to those who are on it or follow it" {
   with_factory(() => {
     expect send("olga", "SAFETY saw loose guard")
