@@ -51,8 +51,8 @@ pub fn run(edit state: State, person: Person, command: Command, now: Moment) -> 
     }
   }
 
-  // Anyone can report a danger at any station on the line.
-  claim if command is :safety(station, message) and (old state).has_station(station) and fails {
+  // Anyone can report a danger, wherever it is, and whether or not there's a line.
+  claim if command is :safety(station, message) and fails {
     message is not none and (old state).is_reported_and_full(station, person.name)
   }
 

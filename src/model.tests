@@ -18,7 +18,7 @@ pub table Tempo | seconds: Int {
 
 pub data Machine { place: Where, tempo: Tempo }
 pub data Store { sixths: Int, capacity: Int }
-pub data OpenCall { id: Int, place: Where, trade: Trade, callers: List<Text> }
+pub data OpenCall { id: Int, place: Where?, trade: Trade, callers: List<Text> }
 
 pub data Model {
   machines: List<Machine>,
@@ -61,7 +61,7 @@ fn run_tick(machines: [Machine], edit stores: List<Store>, stopped: [Where]) -> 
 }
 
 pub fn Model.wait(edit self, ticks: Int) {
-  stopped = @calls.map(call => call.place)
+  stopped = @calls.filter_map(call => call.place)
   for _ in 0..ticks { _ = run_tick(@machines, edit @stores, stopped) }
 }
 
@@ -95,11 +95,16 @@ pub fn Model.count(edit self, place: Where, is_input: Bool, count: Int) -> Text?
   none
 }
 
-// Returns the number of the call, which may have been open already.
-pub fn Model.call(edit self, caller: Str, place: Where, trade: Trade) -> Int {
-  if edit @calls.first_where(call => call.place == place and call.trade == trade) is some(call) {
-    _ = call.callers.push_unique(caller)
-    return call.id
+// Returns the number of the call, which may have been open already. A call with no place is its
+// caller's alone.
+pub fn Model.call(edit self, caller: Str, place: Where?, trade: Trade) -> Int {
+  for edit call in @calls {
+    if call.place == place
+        and call.trade == trade
+        and (place is not none or call.callers.has(caller)) {
+      _ = call.callers.push_unique(caller)
+      return call.id
+    }
   }
 
   @calls_placed += 1
@@ -134,7 +139,12 @@ pub fn Model.description(self) -> Text {
 pub fn Model.forecast(self) -> List<Text> {
   var lines = List<Text>()
   for i, machine in @machines {
-    status = if @calls.any(call => call.place == machine.place) { "stopped" } else { "running" }
+    status = if @calls.any(call => call.place == some(machine.place)) {
+      "stopped"
+    } else {
+      "running"
+    }
+
     seconds = @seconds_to_harm(machine.place)
     lines.push("station {machine.place.name} {machine.tempo.seconds}s {status} {seconds}s")
     if @stores.get(i) is some(store) { lines.push("bin {(store.sixths + 3) / 6}/{store.capacity}") }
@@ -146,10 +156,12 @@ pub fn Model.forecast(self) -> List<Text> {
 // What QUEUE should list, up to who has each call. Two times that differ do so by over a second, so
 // rounding them can't make a tie.
 pub fn Model.queue(self) -> List<Text> {
-  timed = @calls.map(call => (call, @seconds_to_harm(call.place)))
-  dangers = timed.filter(((call, _)) => call.trade is :safety)
-  breakdowns = timed.filter(((call, _)) => call.trade is not :safety)
-  (dangers + breakdowns.sorted_by(((_, seconds)) => seconds)).map(
-    ((call, seconds)) => "{call.id} {call.place.name} {call.trade.name} {seconds}s"
-  )
+  dangers = @calls.filter(call => call.trade is :safety)
+  breakdowns = @calls
+    .filter(call => call.trade is not :safety)
+    .sorted_by(call => @seconds_to_harm(call.place else panic("a breakdown has a place")))
+  (dangers + breakdowns).map(call => match call.place {
+    some(place) => "{call.id} {place.name} {call.trade.name} {@seconds_to_harm(place)}s"
+    none => "{call.id} ? safety none"
+  })
 }

@@ -1,5 +1,5 @@
 // Safety calls, as people might type them.
-import ./harness { factory }
+import ./harness { factory, Factory }
 import ./model { Where }
 
 table Mark    | text: Str {
@@ -53,4 +53,40 @@ test "a safety call reaches its station with all that fits of its message, howev
   expect relay.send("olga", "{verb.of("safety")}{station.of(place.name)}{message}") == "OK 1"
   expect relay.list("QUEUE")[0].starts_with("1 {place.name} safety ")
   expect relay.talk_on(1) == kept_of(message)
+}
+
+// Words that are nearly a station's name, and others that people might put in its place.
+table NearMiss | text: Str {
+  misspelled   | "sawe"
+  run_on       | "saw,drill"
+  bracketed    | "(saw)"
+  late         | "the saw"
+  unknown      | "?"
+  accented     | "sàw"
+  too_long     | "the-place-by-the-door-to-the-loading-dock"
+}
+
+test "a safety call for no known station gets in, with all that fits of what follows SAFETY" (
+  verb: Typing,
+  place: NearMiss,
+  cry: Cry,
+  has_line: Bool,
+) {
+  var relay = if has_line { factory() } else { Factory() }
+  text = "{place.text} {cry.typed()}"
+  expect relay.send("olga", verb.of("safety") + text) == "OK 1"
+  expect relay.list("QUEUE") == ["1 ? safety none waiting"]
+  expect relay.talk_on(1) == kept_of(text)
+}
+
+test "whatever follows SAFETY, a technician is sent and can close the call" (
+  texts: List<Text>,
+  has_line: Bool,
+) {
+  var relay = if has_line { factory() } else { Factory() }
+  relay.run("tom", "READY")
+  for i, text in texts {
+    expect relay.send("olga", "SAFETY {text}") == "OK {i + 1}"
+    relay.run("tom", "DONE {i + 1}")
+  }
 }

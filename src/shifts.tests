@@ -30,6 +30,7 @@ type Step =
   | call(Where, Trade)
   | call_with_count(Where, Trade, Count)
   | technician_calls(Who, Where, Trade)
+  | cry(Who?)  // a bare SAFETY, from Olga or a technician
   | count(Where, Count)
   | describe(Layout)
   | say(Speaker, Small)
@@ -84,6 +85,8 @@ fn Shift.take_step(edit self, step: Step) {
     :call_with_count(place, trade, count) =>
       _ = @call("olga", place, trade, if trade is :safety { none } else { count })
     :technician_calls(who, place, trade) => @technician_calls(who, place, trade)
+    :cry(none) => _ = @call("olga", none, :safety, none)
+    :cry(some(who)) => @technician_calls(who, none, :safety)
     :count(place, count) => {
       refusal = @model.count(place, count.is_input, count.parts)
       @expect_reply("olga", "COUNT {place.name} {count.word()}", refusal)
@@ -148,17 +151,21 @@ fn Shift.expect_reply(edit self, name: Str, request: Str, refusal: Text?) {
 }
 
 // Returns the call's number, unless it was refused.
-fn Shift.call(edit self, name: Str, place: Where, trade: Trade, count: Count?) -> Int? {
+fn Shift.call(edit self, name: Str, named: Where?, trade: Trade, count: Count?) -> Int? {
+  word = named?.name else ""
   request = if trade is :safety {
-    "SAFETY {place.name}"
+    "SAFETY {word}"
   } else {
-    "CALL {place.name} {trade.name} {count.map(each => each.word()) else ""}"
+    "CALL {word} {trade.name} {count.map(each => each.word()) else ""}"
   }
 
   var next = copy @model
-  if next.position_of(place) is none { return @refused_call(name, request, "no_station") }
-  if count is some(counted) and next.count(place, counted.is_input, counted.parts) is some(word) {
-    return @refused_call(name, request, word)
+  place = if named is some(it) and next.position_of(it) is not none { named } else { none }
+  if trade is not :safety {
+    station = place else return @refused_call(name, request, "no_station")
+    if count is some(it) and next.count(station, it.is_input, it.parts) is some(refusal) {
+      return @refused_call(name, request, refusal)
+    }
   }
 
   id = next.call(name, place, trade)
@@ -169,6 +176,7 @@ fn Shift.call(edit self, name: Str, place: Where, trade: Trade, count: Count?) -
 
   expect @relay.send(name, request) == "OK {id}"
   @model = next
+  if place is none and named is not none { @said.get_or_insert(id, []).push("{name}: {word}") }
   @screens[name].placed(id)
   for each in Listener.all {
     if each.person == name or (each is :sue and trade is :safety) { _ = @owed.add((each.name, id)) }
@@ -182,7 +190,7 @@ fn Shift.refused_call(edit self, name: Str, request: Str, word: Str) -> Int? {
   none
 }
 
-fn Shift.technician_calls(edit self, who: Who, place: Where, trade: Trade) {
+fn Shift.technician_calls(edit self, who: Who, place: Where?, trade: Trade) {
   before = @look(who)
   heard = @model.calls.map(call => call.id).filter(id => {
     before.call == some(id) or @owed.has((who.name, id)) or @model.callers_of(id).has(who.name)
@@ -211,7 +219,7 @@ fn Shift.describe(edit self, layout: Layout) {
   }
 
   _ = next.stores.pop()  // The last station has no bin after it.
-  is_in_use = @model.calls.any(call => layout.left_out == some(call.place))
+  is_in_use = @model.calls.any(call => call.place is not none and call.place == layout.left_out)
   @expect_reply("sue", "LINE {next.description()}", if is_in_use { "station_in_use" } else { none })
   if not is_in_use { @model = next }
 }
@@ -231,7 +239,7 @@ fn Shift.say(edit self, name: Str, id: Int) {
 // ## Checking the rules
 
 // A line of QUEUE.
-data Row { id: Int, need: Text, seconds: Int, technician: Text? }
+data Row { id: Int, need: Text, seconds: Int?, technician: Text? }
 
 // Returns the queue, once it has been checked against the model's.
 fn Shift.rows(edit self) -> List<Row> {
@@ -243,14 +251,15 @@ fn Shift.rows(edit self) -> List<Row> {
     Row {
       id: words[0].to_int() else panic("no id"),
       need: words[2],
-      seconds: words[3].trim_suffix("s").to_int() else panic("no time"),
+      seconds: words[3].trim_suffix("s").to_int(),
       technician: words.get(5).map(name => copy name),
     }
   })
 }
 
 fn is_worse(a: Row, b: Row) -> Bool {
-  b.need != "safety" and (a.need == "safety" or a.seconds < b.seconds)
+  if a.need == "safety" or b.need == "safety" { return b.need != "safety" }
+  (a.seconds else panic("no time")) < (b.seconds else panic("no time"))
 }
 
 fn is_ahead(a: Row, b: Row) -> Bool { is_worse(a, b) or (not is_worse(b, a) and a.id < b.id) }
