@@ -16,9 +16,6 @@ SPEC.md is a short brief, so these were decided here. The owner may want to over
 - **What about the bins that nobody has just counted?** They're forecast from their last counts, as
   if the line ran day and night. So on a quiet line they drift to full before the slowest machine
   and empty after it, which makes a time to harm hopeful until somebody counts them.
-- **Should a badly written safety call get in anyway?** It's refused, with the reason, if the
-  station is misspelled, or if there's no line yet. The alternative is to take a call for an unknown
-  station.
 - **Should one person's use be limited?** It isn't. Whoever has a token can fill every conversation,
   which is over 4 GB of memory, hold any number of connections, or push out the closed conversations
   by placing and canceling 1000 calls. A technician can make a full conversation longer without
@@ -40,9 +37,13 @@ SPEC.md is a short brief, so these were decided here. The owner may want to over
 6. I'm only sent a technician who is qualified, and I don't wait while one is free.
 7. A technician has one call at a time, and is told when a worse one is waiting for them.
 8. Reporting a danger never makes me, or leaves me, that call's technician.
+9. My `SAFETY` is never refused for how I wrote the place or the message, within 16 KB, or for want
+   of a line.
+10. A danger at no known station comes before every breakdown, and changes no forecast.
 
 ## Other rules
-- A call for a station and need that already has one joins that call.
+- A call for a station and need that already has one joins that call. A `?` call is only
+  joined by the person who placed it, and stays `?` whatever line is described later.
 - A call for a skill that no technician has is refused. If those who have it are off duty, it waits.
 - Of the qualified technicians who are free, a call goes to the one with the fewest skills, and then
   to the one who has been free the longest.

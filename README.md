@@ -76,7 +76,7 @@ listing is `OK n` and then n lines. A refused request changes nothing, except th
 | `LINE station pace count/capacity station pace …` | a supervisor | Describes the line, first station to last |
 | `QUALIFY technician skill …` | a supervisor | Replaces a technician's skills |
 | `CALL station skill [in=N] [out=N] [message]` | anyone | Reports a stoppage, with the counts of the station's two bins. The reply is `OK call` |
-| `SAFETY station [message]` | anyone | Reports a danger. The reply is `OK call` |
+| `SAFETY [station] [message]` | anyone | Reports a danger, as described below. The reply is `OK call` |
 | `COUNT station [in=N] [out=N]` | anyone | Corrects the counts, which are otherwise forecast |
 | `SAY call message` | its callers, its technician or a supervisor | Speaks on a call |
 | `CANCEL call` | its callers | Leaves a call, which closes when its last caller has left |
@@ -106,6 +106,15 @@ These lines can arrive at any time, except inside a listing:
 People type badly in an emergency. So in a `SAFETY` request a tab separates words as a space does.
 Capitals, and any of `,.:;!?` at the end, are ignored in the word `SAFETY` and in the word after it.
 A message over 1000 bytes is cut to the whole characters that fit. Other requests get none of this.
+
+If the word after `SAFETY` is then a station's name, the call is for that station. **The relay
+guesses no further.** If that word is misspelled, is anything else or is missing, or if there's no
+line yet, the call's place is `?`, and all the text after `SAFETY` is its message. So
+`SAFETY man down by the saw` is a `?` call, and doesn't stop the saw.
+
+A `?` call is a safety call like any other, and takes its turn among them by arrival. It stops no
+station, and its time to harm is shown as `none`, as in `CONNECTED 2 ? safety none`. Your repeats
+join your own `?` call, but different people's are separate, since they may be different dangers.
 
 A technician who sends `SAFETY` may be hurt, so they go off duty, as by `AWAY`, and somebody else is
 sent. They hear the call and speak on it as its caller, until `READY` brings them back. Only a

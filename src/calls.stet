@@ -1,10 +1,11 @@
 // The open calls. A station is stopped while it has one.
 part of state
 
-// Safety calls aren't limited by this, since a station can only have one.
+// Safety calls aren't limited by this, since there's at most one for each station and each person.
 const max_open_calls = 1000
 
-pub data Call { station: Name, need: Need, callers: List<Name> }
+// A danger may be at no known station. Its call then stops nothing, and is its one caller's.
+pub data Call { station: Name?, need: Need, callers: List<Name> }
 
 pub data CallIndexes {
   station: store.Index<Text>,
@@ -15,10 +16,10 @@ pub data CallIndexes {
 pub CallIndexes is store.Indexes<CallId, Call> {
   fn add_keys(edit self, _id: CallId, call: Call) {
     claim every key: Text {
-      @station.has(key) == ((old @station).has(key) or key == call.station)
+      @station.has(key) == ((old @station).has(key) or key == place_word(call.station))
     }
 
-    @station.add(call.station)
+    @station.add(place_word(call.station))
     @need.add(call.need.word())
     for name in call.callers { @caller.add(name) }
   }
@@ -26,11 +27,13 @@ pub CallIndexes is store.Indexes<CallId, Call> {
 
 pub fn State.call(self, id: CallId) -> Call { @calls.get(id) else fail Refusal.no_call }
 
-spec fn State.has_call_at(self, station: Str) -> Bool {
-  any id: CallId { @calls.row(id) is some(call) and call.station == station }
+spec fn State.has_call_at(self, station: Name) -> Bool {
+  any id: CallId {
+    @calls.row(id) is some(call) and call.station == some(station)
+  }
 }
 
-pub fn State.is_stopped(self, station: Str) -> Bool {
+pub fn State.is_stopped(self, station: Name) -> Bool {
   claim result == @has_call_at(station)
 
   @calls.count_by(it => it.station, station) > 0
@@ -49,8 +52,8 @@ pub fn State.calls_concerning(self, person: Person) -> Set<CallId> {
   ids
 }
 
-// Whether the station has a safety call that this person has placed, with a full conversation.
-pub spec fn State.is_reported_and_full(self, station: Name, caller: Name) -> Bool {
+// Whether this person has placed an open safety call for the place, whose conversation is full.
+pub spec fn State.is_reported_and_full(self, station: Name?, caller: Name) -> Bool {
   any id: CallId {
     @calls.row(id) is some(call)
       and call.station == station
@@ -60,16 +63,21 @@ pub spec fn State.is_reported_and_full(self, station: Name, caller: Name) -> Boo
   }
 }
 
+spec fn State.is_a_place(self, station: Name?) -> Bool {
+  if station is some(name) { @has_station(name) }
+}
+
 // Opens a call. If the station already has one for the same need, the caller joins that instead, so
-// it's safe to call twice.
+// it's safe to call twice. With no station, they only join a call of their own.
 pub fn State.place_call(
   edit self,
   caller: Person,
-  station: Name,
+  station: Name?,
   need: Need,
   message: Message?,
   now: Moment,
 ) -> CallId {
+  proved require station is not none or need is :safety
   claim if succeeds { @follows_from(old self, now) }
   claim if succeeds and (old self).is_consistent() {
     every id: CallId { @keeps_call(old self, id) }
@@ -77,20 +85,25 @@ pub fn State.place_call(
 
   claim if succeeds { @has_same_calls_as(old self) }
 
-  claim if succeeds {
-    @calls.row(result) is some(call)
-      and call.station == station
-      and call.need == need
-      and call.callers.has(caller.name)
+  claim if succeeds { @is_calling(caller.name, result, station, need) }
+  claim if succeeds and station is none { @has_same_forecast_as(old self) }
+
+  // At no known station, they join their own call if they have one, and never anyone else's.
+  claim if succeeds and station is none {
+    if any id: CallId { (old self).is_calling(caller.name, id, none, need) } {
+      (old self).is_calling(caller.name, result, none, need)
+    } else {
+      (old @calls).row(result) is none
+    }
   }
 
-  // However many calls are open, a danger anywhere on the line can be reported. Only a caller who
-  // has already reported it can be refused, for adding to a conversation that's full.
-  claim if need is :safety and (old self).has_station(station) and fails {
+  // However many calls are open, a danger on the line or at no known station can be reported. Only
+  // a caller who has already reported it can be refused, for adding to a conversation that's full.
+  claim if need is :safety and (old self).is_a_place(station) and fails {
     message is not none and (old self).is_reported_and_full(station, caller.name)
   }
 
-  found = @find_call(station, need)
+  found = @find_call(caller.name, station, need)
   id = found else @open_call(station, need, now)
   if not @call(id).callers.has(caller.name) {
     _ = @calls.update(id, call => call.callers.push(caller.name))
@@ -112,7 +125,7 @@ pub fn State.place_call(
 pub fn State.report_danger(
   edit self,
   caller: Person,
-  station: Name,
+  station: Name?,
   message: Message?,
   now: Moment,
 ) -> CallId {
@@ -128,7 +141,9 @@ pub fn State.report_danger(
     }
   }
 
-  claim if (old self).has_station(station) and fails {
+  claim if succeeds { @is_calling(caller.name, result, station, :safety) }
+  claim if succeeds and station is none { @has_same_forecast_as(old self) }
+  claim if (old self).is_a_place(station) and fails {
     message is not none and (old self).is_reported_and_full(station, caller.name)
   }
 
@@ -137,29 +152,45 @@ pub fn State.report_danger(
   id
 }
 
-fn State.find_call(self, station: Name, need: Need) -> CallId? {
-  at_station = @calls.all_with_key(it => it.station, station).to_list()
-  (id, _) = try at_station.first_where(((_, call)) => call.need == need)
+spec fn State.would_join(self, caller: Name, id: CallId, station: Name?, need: Need) -> Bool {
+  @calls.row(id) is some(call)
+    and call.station == station
+    and call.need == need
+    and (station is not none or call.callers.has(caller))
+}
+
+fn State.find_call(self, caller: Name, station: Name?, need: Need) -> CallId? {
+  claim match result {
+    some(id) => @would_join(caller, id, station, need)
+    none => every id: CallId { not @would_join(caller, id, station, need) }
+  }
+
+  at_station = @calls.all_with_key(it => it.station, place_word(station)).to_list()
+  (id, _) = try at_station.first_where(
+    ((_, call)) => call.need == need and (station is not none or call.callers.has(caller))
+  )
   id
 }
 
-// Whether they've placed or joined the station's open call for this need, even if they then
+// Whether they've placed or joined the open call for this place and need, even if they then
 // canceled.
-pub fn State.has_called(self, caller: Name, station: Name, need: Need) -> Bool {
-  @find_call(station, need) is some(id) and @has_recorded(id, caller, :called(station, need))
+pub fn State.has_called(self, caller: Name, station: Name?, need: Need) -> Bool {
+  @find_call(caller, station, need) is some(id)
+    and @has_recorded(id, caller, :called(station, need))
 }
 
-fn State.open_call(edit self, station: Name, need: Need, now: Moment) -> CallId {
+fn State.open_call(edit self, station: Name?, need: Need, now: Moment) -> CallId {
+  proved require station is not none or need is :safety
   claim if succeeds { @follows_from(old self, now) }
-  claim if succeeds { @has_caught_up(old self, now) }
+  claim if succeeds and station is not none { @has_caught_up(old self, now) }
 
-  if @line_at(now).position_of(station) is none { fail Refusal.no_station }
+  if station is some(name) and not @is_on_the_line(name) { fail Refusal.no_station }
   if need is :skill(skill) {
     if not @is_known_skill(skill) { fail Refusal.no_skill }
     if @calls.size() >= max_open_calls { fail Refusal.too_many_calls }
   }
 
-  @catch_up(now)
+  if station is not none { @catch_up(now) }
   @calls_placed += 1
   id = CallId(@calls_placed)
   @calls.insert(id, Call { station, need, callers: [] })
@@ -174,11 +205,13 @@ fn State.is_known_skill(self, skill: Name) -> Bool {
 pub fn State.withdraw(edit self, caller: Name, id: CallId, now: Moment) {
   claim if succeeds { @follows_from(old self, now) }
   claim if succeeds { @calls.differs_only_at(old @calls, id) }
+  claim if succeeds and (old self).has_no_station(id) { @has_same_forecast_as(old self) }
 
   var call = @call(id)
   _ = call.callers.remove(call.callers.find(caller) else fail Refusal.not_yours)
   @calls.put(id, call)
   if @has_room_for(id, caller, :canceled) { @record(id, caller, :canceled, now) }
+  prove @follows_from(old self, now)
   if call.callers.is_empty() { @close_call(caller, id, now) }
 }
 
@@ -189,6 +222,7 @@ fn State.is_in_charge(self, person: Person, id: CallId) -> Bool {
 pub fn State.finish(edit self, person: Person, id: CallId, note: Message?, now: Moment) {
   claim if succeeds { @follows_from(old self, now) }
   claim if succeeds { @calls.differs_only_at(old @calls, id) }
+  claim if succeeds and (old self).has_no_station(id) { @has_same_forecast_as(old self) }
 
   if not @calls.has(id) { fail Refusal.no_call }
   if not @is_in_charge(person, id) { fail Refusal.not_yours }
@@ -198,12 +232,19 @@ pub fn State.finish(edit self, person: Person, id: CallId, note: Message?, now: 
 
 fn State.close_call(edit self, who: Name, id: CallId, now: Moment) {
   claim if succeeds and (old self).calls.row(id) is not none { @follows_from(old self, now) }
-  claim if succeeds { @has_caught_up(old self, now) }
   claim if succeeds { @calls.differs_only_at(old @calls, id) }
+  claim if succeeds {
+    if (old self).has_no_station(id) {
+      @has_same_forecast_as(old self)
+    } else {
+      @has_caught_up(old self, now)
+    }
+  }
 
-  @catch_up(now)
+  call = @call(id)
+  if call.station is not none { @catch_up(now) }
   if @technician_on(id) is some(technician) { @duties.put(technician, :free(now)) }
-  @closed_as.put(id, @call(id))
+  @closed_as.put(id, call)
   @calls.remove(id)
   @record(id, who, :closed, now)
   @archive(id)
@@ -211,18 +252,27 @@ fn State.close_call(edit self, who: Name, id: CallId, now: Moment) {
 
 // Whether the ticket is an open call's, with the time to harm of its own station on this line.
 spec fn State.is_ticket(self, ticket: Ticket, line: Line) -> Bool {
-  @calls.row(ticket.id) is some(call)
-    and ticket.station == call.station
-    and ticket.need == call.need
-    and any position, station in line.stations {
-      station.name == call.station and line.is_time_to_harm(position, ticket.time_to_harm)
+  @names_call(ticket)
+    and if ticket.time_to_harm is some(ms) {
+      any position, station in line.stations {
+        ticket.station == some(station.name) and line.is_time_to_harm(position, ms)
+      }
     }
 }
 
+// Whether the ticket is an open call's, and has a time to harm just if that has a station.
+spec fn State.names_call(self, ticket: Ticket) -> Bool {
+  @calls.row(ticket.id) is some(call)
+    and ticket.station == call.station
+    and ticket.need == call.need
+    and (ticket.time_to_harm is none) == (call.station is none)
+}
+
+// Only a danger may be at no known station.
 spec fn State.calls_are_on_the_line(self) -> Bool {
   every id: CallId {
     if @calls.row(id) is some(call) {
-      @floor is some(floor) and floor.line.has_station(call.station)
+      if call.station is some(name) { @has_station(name) } else { call.need is :safety }
     }
   }
 }
@@ -239,9 +289,7 @@ pub fn State.queue(self, now: Moment) -> List<Ticket> {
   }
 
   claim triage.has_no_repeats(result)
-  claim every ticket in result {
-    @calls.row(ticket.id) is some(call) and ticket.need == call.need
-  }
+  claim every ticket in result { @names_call(ticket) }
 
   // Each has its own station's time to harm, by the forecast for now.
   claim if @line_at(now) returns line {
@@ -253,19 +301,22 @@ pub fn State.queue(self, now: Moment) -> List<Ticket> {
   }
 
   if @calls.size() == 0 { return [] }
-  line = @line_at(now) catch _ { panic("there are calls, so there's a line") }
+  var tickets = @tickets_at(none, none)
+  if @floor is none { return triage.in_order(tickets) }
+  line = @line_at(now) catch _ { panic("there's a line") }
 
-  var tickets = List<Ticket>()
   for position, station in line.stations {
     invariant every ticket in tickets { @is_ticket(ticket, line) }
     invariant every ticket in tickets {
-      any i in 0..position { line.stations[i].name == ticket.station }
+      ticket.station is none
+        or any i in 0..position { ticket.station == some(line.stations[i].name) }
     }
 
     invariant triage.has_no_repeats(tickets)
     invariant every id: CallId {
       if @calls.row(id) is some(call)
-          and (any i in 0..position { line.stations[i].name == call.station }) {
+          and (call.station is none
+            or any i in 0..position { call.station == some(line.stations[i].name) }) {
         any ticket in tickets { ticket.id == id }
       }
     }
@@ -278,7 +329,7 @@ pub fn State.queue(self, now: Moment) -> List<Ticket> {
   triage.in_order(tickets)
 }
 
-fn State.tickets_at(self, station: Name, time_to_harm: Int) -> List<Ticket> {
+fn State.tickets_at(self, station: Name?, time_to_harm: Int?) -> List<Ticket> {
   claim every ticket in result {
     @calls.row(ticket.id) is some(call)
       and call.station == station
@@ -293,16 +344,18 @@ fn State.tickets_at(self, station: Name, time_to_harm: Int) -> List<Ticket> {
 
   claim triage.has_no_repeats(result)
 
-  at_station = @calls.all_with_key(it => it.station, station).to_list()
+  at_station = @calls.all_with_key(it => it.station, place_word(station)).to_list()
   at_station.map(((id, call)) => Ticket { id, station, need: call.need, time_to_harm })
 }
 
 pub fn State.ticket(self, id: CallId, now: Moment) -> Ticket {
-  claim result.id == id
+  claim result.id == id and @names_call(result)
   claim if @line_at(now) returns line { @is_ticket(result, line) }
 
   call = @calls.get(id) else panic("the call is open")
-  line = @line_at(now) catch _ { panic("there are calls, so there's a line") }
-  position = line.position_of(call.station) else panic("a call's station stays on the line")
-  Ticket { id, station: call.station, need: call.need, time_to_harm: line.time_to_harm(position) }
+  station = call.station
+    else return Ticket { id, station: none, need: call.need, time_to_harm: none }
+  line = @line_at(now) catch _ { panic("the call has a station, so there's a line") }
+  position = line.position_of(station) else panic("a call's station stays on the line")
+  Ticket { id, station, need: call.need, time_to_harm: line.time_to_harm(position) }
 }

@@ -1,10 +1,10 @@
 // The commands that write. Each one edits a draft of the State, which is discarded if the command
 // is refused, so a command doesn't have to undo its earlier edits.
 import ./names { Name }
-import ./protocol { Command }
+import ./protocol { Command, Report }
 import ./refusal { Refusal }
 import ./staff { Person, Role }
-import ./state { order_survives_settling, State }
+import ./state { Message, order_survives_settling, State }
 import ./triage { CallId }
 
 // What a person may do to a particular call is up to the State.
@@ -13,7 +13,7 @@ fn may_send(role: Role, command: Command) -> Bool {
     :qualify(_, _) | :describe(_) => role is :supervisor
     :ready | :away | :switch(_) => role is :technician
     :done(_, _) => role is not :operator
-    :count(_, _) | :call(_, _, _, _) | :safety(_, _) | :say(_, _) | :cancel(_) => true
+    :count(_, _) | :call(_, _, _, _) | :safety(_) | :say(_, _) | :cancel(_) => true
   }
 }
 
@@ -21,10 +21,25 @@ fn may_send(role: Role, command: Command) -> Bool {
 // danger and getting a technician to it, so mere talk mustn't use it up.
 pub fn is_essential(state: State, person: Person, command: Command) -> Bool {
   match command {
-    :safety(station, _) => not state.has_called(person.name, station, :safety)
+    :safety(report) => not state.has_called(person.name, locate(state, report).0, :safety)
     :say(id, _) => state.owes_answer(person.name, id)
     :ready | :away | :switch(_) | :cancel(_) | :done(_, _) => true
     :qualify(_, _) | :describe(_) | :count(_, _) | :call(_, _, _, _) => false
+  }
+}
+
+// Returns the station that a danger is at, if it's known, and what was said about it.
+fn locate(state: State, report: Report) -> (Name?, Message?) {
+  claim if report.first_word is some(name) and state.has_station(name) {
+    result == (report.first_word, report.after_first_word)
+  } else {
+    result.0 is none and result.1 == report.whole
+  }
+
+  if report.first_word is some(name) and state.is_on_the_line(name) {
+    (name, report.after_first_word)
+  } else {
+    (none, report.whole)
   }
 }
 
@@ -52,25 +67,38 @@ pub fn run(edit state: State, person: Person, command: Command, now: Moment) -> 
   }
 
   // Anyone can report a danger, wherever it is, and whether or not there's a line.
-  claim if command is :safety(station, message) and fails {
-    message is not none and (old state).is_reported_and_full(station, person.name)
+  claim if command is :safety(report) and locate(old state, report) is (station, message) {
+    if fails {
+      message is not none and (old state).is_reported_and_full(station, person.name)
+    } else {
+      result is some(id) and state.is_calling(person.name, id, station, :safety)
+    }
+  }
+
+  // A danger at no known station changes no forecast, when it's reported or when its call closes.
+  claim if succeeds and command is :safety(report) and locate(old state, report).0 is none {
+    state.has_same_forecast_as(old state)
+  }
+
+  claim if succeeds and command is :cancel(id) | :done(id, _) and (old state).has_no_station(id) {
+    state.has_same_forecast_as(old state)
   }
 
   // Reporting a danger never makes anyone that call's technician, or leaves them so.
-  claim if succeeds and (old state).is_valid() and command is :safety(_, _) {
+  claim if succeeds and (old state).is_valid() and command is :safety(_) {
     result is some(id) and state.call_of(person.name) != some(id)
   }
 
   // They go off duty, unless they have a different safety call, which they keep.
-  claim if succeeds and (old state).is_valid() and command is :safety(_, _) {
+  claim if succeeds and (old state).is_valid() and command is :safety(_) {
     result is some(id) and state.has_stood_down(old state, person.name, id)
   }
 
   // Apart from that, no call puts anyone on duty or takes them off.
-  claim if succeeds and command is :call(_, _, _, _) | :safety(_, _) {
+  claim if succeeds and command is :call(_, _, _, _) | :safety(_) {
     every name: Name {
       state.is_on_duty(name) == (old state).is_on_duty(name)
-        or (command is :safety(_, _) and name == person.name)
+        or (command is :safety(_) and name == person.name)
     }
   }
 
@@ -85,7 +113,10 @@ pub fn run(edit state: State, person: Person, command: Command, now: Moment) -> 
       state.recount(station, counts, now)
       placed = state.place_call(person, station, :skill(skill), message, now)
     }
-    :safety(station, message) => placed = state.report_danger(person, station, message, now)
+    :safety(report) => {
+      (station, message) = locate(state, report)
+      placed = state.report_danger(person, station, message, now)
+    }
     :say(id, message) => state.say(person, id, message, now)
     :ready => state.start_duty(person.name, now)
     :away => state.end_duty(person.name, :away, now)

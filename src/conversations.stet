@@ -9,7 +9,7 @@ pub const max_message_size = 1000
 pub type Message = Text where 1 <= it.size <= max_message_size
 
 pub type Event =
-  | called(station: Name, need: Need)
+  | called(station: Name?, need: Need)
   | said(Message)
   | joined
   | left(Interruption)

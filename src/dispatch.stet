@@ -1,6 +1,6 @@
 // Who is sent to which call.
 import ./names { Name }
-import ./triage { comes_before, Need, Ticket }
+import ./triage { comes_before, harms_sooner, Need, Ticket }
 
 pub data Candidate { name: Name, skills: List<Name>, free_since: Moment }
 pub data Match { ticket: Ticket, technician: Candidate }
@@ -55,7 +55,7 @@ pub fn next_match(waiting: [Ticket], free: [Candidate]) -> Match? {
 
 // A call that's only earlier isn't worth breaking off for.
 pub spec fn is_worse(a: Ticket, b: Ticket) -> Bool {
-  b.need is not :safety and (a.need is :safety or a.time_to_harm < b.time_to_harm)
+  b.need is not :safety and (a.need is :safety or harms_sooner(a, b))
 }
 
 // Returns the call that a technician with these skills should break off their current one for.
@@ -80,5 +80,5 @@ pub fn worse_call(waiting: [Ticket], skills: [Name], current: Ticket) -> Ticket?
   if current.need is :safety { return none }
   first =
     try waiting.filter(ticket => is_qualified(skills, ticket.need)).min_by(each => each.rank())
-  if first.need is :safety or first.time_to_harm < current.time_to_harm { first } else { none }
+  if first.need is :safety or first.time_left() < current.time_left() { first } else { none }
 }

@@ -4,7 +4,7 @@ import time
 import ./queries
 import ./staff { Person }
 import ./state { Entry, State }
-import ./triage { CallId }
+import ./triage { CallId, place_word }
 
 // A long conversation is sent this many entries at a time.
 const batch_size = 100
@@ -205,7 +205,7 @@ fn notice_text(notice: Notice, state: State, now: Moment) -> Text {
 
 fn event_text(event: state.Event) -> Text {
   match event {
-    :called(station, need) => "called {station} {need.word()}"
+    :called(station, need) => "called {place_word(station)} {need.word()}"
     :said(message) => "said {message}"
     :joined => "joined"
     :left(why) => "left {why.name}"

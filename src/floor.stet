@@ -14,6 +14,12 @@ spec fn State.forecasts(self, line: Line, time: Moment) -> Bool {
   )
 }
 
+pub fn State.is_on_the_line(self, station: Name) -> Bool {
+  claim result == @has_station(station)
+
+  @floor is some(floor) and floor.line.position_of(station) is not none
+}
+
 // The line as it will be at this time, if no station stops or starts until then.
 pub fn State.line_at(self, time: Moment) -> Line {
   claim if @floor is none { fails } else { succeeds and @forecasts(result, time) }
@@ -35,11 +41,14 @@ fn State.catch_up(edit self, now: Moment) { @floor = Floor { line: @line_at(now)
 
 pub fn State.set_line(edit self, take line: Line, now: Moment) {
   claim if succeeds { @follows_from(old self, now) }
-  claim succeeds == every (_, call) in @calls.entries() { (old line).has_station(call.station) }
+  claim succeeds == every (_, call) in @calls.entries() {
+    if call.station is some(name) { (old line).has_station(name) }
+  }
+
   claim if succeeds { @floor == some(Floor { line: old line, as_of: now }) }
 
   for call in @calls.all().values() {
-    if line.position_of(call.station) is none { fail Refusal.station_in_use }
+    if call.station is some(name) and line.position_of(name) is none { fail Refusal.station_in_use }
   }
 
   @floor = Floor { line, as_of: now }

@@ -141,6 +141,18 @@ pub spec fn State.has_station(self, name: Name) -> Bool {
   @floor is some(floor) and floor.line.has_station(name)
 }
 
+// Whether the call is open, for this station and need, and they're one of its callers.
+pub spec fn State.is_calling(self, name: Name, id: CallId, station: Name?, need: Need) -> Bool {
+  @calls.row(id) is some(call)
+    and call.station == station
+    and call.need == need
+    and call.callers.has(name)
+}
+
+pub spec fn State.has_no_station(self, id: CallId) -> Bool {
+  @calls.row(id) is some(call) and call.station is none
+}
+
 // If the call was open, it still is, for the same station and need.
 pub spec fn State.keeps_call(self, before: State, id: CallId) -> Bool {
   if before.calls.row(id) is some(call) {
@@ -167,9 +179,12 @@ spec fn State.only_adds_entries(self, before: State) -> Bool {
 
 // The forecast runs on from an earlier moment only while the same stations are stopped.
 pub spec fn State.backdates_nothing(self, before: State, now: Moment) -> Bool {
-  @floor?.as_of == some(now)
-    or (identical(@floor, before.floor)
-      and every station: Name { @has_call_at(station) == before.has_call_at(station) })
+  @floor?.as_of == some(now) or @has_same_forecast_as(before)
+}
+
+pub spec fn State.has_same_forecast_as(self, before: State) -> Bool {
+  identical(@floor, before.floor)
+    and every station: Name { @has_call_at(station) == before.has_call_at(station) }
 }
 
 // Whatever the clock has done, nobody's answer is overdue or more than two minutes off.

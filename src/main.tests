@@ -138,7 +138,8 @@ test "a danger can be reported before there's a line, and its call survives a re
     expect send("sue again", "QUEUE") == ["OK 1", "1 ? safety none with tom"]
     expect send("tom again", "DONE 1")[0] == "OK"
     expect receive("olga again") == ["LOG 1 tom closed"]
-    expect send("olga again", "SAFETY") == ["OK 2", "LOG 2 olga called ? safety"]
+    expect send("olga again", "SAFETY")
+      == ["OK 2", "LOG 2 olga called ? safety", "LOG 2 tom joined"]
   })
 }
 

@@ -16,7 +16,7 @@ pub type Command =
   | describe(Line)
   | count(station: Name, counts: Counts)
   | call(station: Name, skill: Name, counts: Counts, message: Message?)
-  | safety(station: Name, message: Message?)
+  | safety(Report)
   | say(CallId, Message)
   | ready
   | away
@@ -26,9 +26,12 @@ pub type Command =
 
 pub type Counts = List<(Side, Parts)>
 
+// What follows SAFETY. Whether it begins with a station depends on the line when it's run.
+pub data Report { first_word: Name?, after_first_word: Message?, whole: Message? }
+
 pub fn parse(text: Str) -> Request {
   (verb, rest) = hurried_word(text)
-  if verb == "safety" { return :command(parse_safety(rest)) }
+  if verb == "safety" { return :command(:safety(parse_report(rest))) }
 
   var words = Words { rest: text }
   request: Request = match words.next().upper_ascii() {
@@ -55,10 +58,11 @@ pub fn parse(text: Str) -> Request {
   request
 }
 
-// Reads what follows SAFETY.
-fn parse_safety(text: Str) -> Command {
+fn parse_report(text: Str) -> Report {
+  claim succeeds  // However it's written, it isn't refused.
+
   (word, rest) = hurried_word(text)
-  :safety(Name.of(word) else fail Refusal.bad_name, cut_to_fit(rest))
+  Report { first_word: Name.of(word), after_first_word: cut_to_fit(rest), whole: cut_to_fit(text) }
 }
 
 const gaps = ascii_set(" \t")

@@ -1,7 +1,7 @@
 // The commands that only read. Anyone who has signed in may send them.
 import ./protocol { Query }
 import ./state { State }
-import ./triage { Ticket }
+import ./triage { place_word, Ticket }
 
 // Returns the reply, which is "OK", a number of lines, and then those lines.
 pub fn run(state: State, query: Query, now: Moment) -> Text {
@@ -47,7 +47,8 @@ fn forecast(state: State, time: Moment) -> List<Text> {
 }
 
 pub fn ticket_text(ticket: Ticket) -> Text {
-  "{ticket.id} {ticket.station} {ticket.need.word()} {seconds(ticket.time_to_harm)}"
+  time_to_harm = ticket.time_to_harm.map(ms => seconds(ms)) else "none"
+  "{ticket.id} {place_word(ticket.station)} {ticket.need.word()} {time_to_harm}"
 }
 
 // To the nearest second. Calls are ordered by the millisecond.

@@ -9,7 +9,7 @@ import ./line { Line, Side }
 import ./names { Name }
 import ./refusal { Refusal }
 import ./staff { Person }
-import ./triage { CallId, comes_before, Need, Ticket }
+import ./triage { CallId, comes_before, Need, place_word, Ticket }
 
 pub type State {
   floor: Floor? = none,

@@ -13,8 +13,17 @@ pub fn Need.word(self) -> Text {
   }
 }
 
-// An open call, as it stands at one moment. Its time to harm is in milliseconds.
-pub data Ticket { id: CallId, station: Name, need: Need, time_to_harm: Int }
+// A danger at no known station is at "?", which can't be a station's name.
+pub fn place_word(station: Name?) -> Text { station else "?" }
+
+// An open call, as it stands at one moment. Its time to harm is in milliseconds. A danger at no
+// known station has none.
+pub data Ticket { id: CallId, station: Name?, need: Need, time_to_harm: Int? }
+  where need is :safety or time_to_harm is not none
+
+pub spec fn harms_sooner(a: Ticket, b: Ticket) -> Bool {
+  a.time_to_harm is some(a_ms) and b.time_to_harm is some(b_ms) and a_ms < b_ms
+}
 
 // The order as SPEC.md gives it.
 pub spec fn comes_before(a: Ticket, b: Ticket) -> Bool {
@@ -22,14 +31,17 @@ pub spec fn comes_before(a: Ticket, b: Ticket) -> Bool {
     b.need is not :safety or a.id < b.id
   } else {
     b.need is not :safety
-      and (a.time_to_harm < b.time_to_harm or (a.time_to_harm == b.time_to_harm and a.id < b.id))
+      and (harms_sooner(a, b) or (a.time_to_harm == b.time_to_harm and a.id < b.id))
   }
 }
 
 // The lower this is, the sooner a call is taken.
 pub fn Ticket.rank(self) -> (Int, Int, Int) {
-  if @need is :safety { (0, 0, Int(@id)) } else { (1, @time_to_harm, Int(@id)) }
+  if @need is :safety { (0, 0, Int(@id)) } else { (1, @time_left(), Int(@id)) }
 }
+
+// A breakdown's time to harm.
+pub fn Ticket.time_left(self) -> Int { @time_to_harm else panic("a breakdown stops a station") }
 
 pub spec fn has_no_repeats(tickets: [Ticket]) -> Bool { tickets.all_distinct(ticket => ticket.id) }
 
