@@ -174,6 +174,7 @@ test "a safety call is taken even when the queue is full" {
 
   expect relay.send("olga", "CALL s31 k31") == "ERR too_many_calls"
   expect relay.send("olga", "SAFETY s31") == "OK 1001"
+  expect relay.send("olga", "SAFETY man down") == "OK 1002"
 }
 
 // ## Conversations
@@ -234,6 +235,16 @@ test "canceling and calling again doesn't get another message into a full conver
   relay.run("olga", "CANCEL 1")
   expect relay.send("olga", "SAFETY saw one more") == "ERR too_much_talk"
   expect relay.send("olga", "SAFETY saw") == "OK 1"
+}
+
+test "a full conversation at no known station takes no more talk, and holds up nobody else" {
+  var relay = factory()
+  relay.run("olga", "SAFETY")
+  for _ in 1..2000 { relay.run("olga", "SAFETY help") }
+
+  expect relay.send("olga", "SAFETY help") == "ERR too_much_talk"
+  expect relay.send("olga", "SAFETY") == "OK 1"
+  expect relay.send("omar", "SAFETY help") == "OK 2"
 }
 
 // ## Technicians
@@ -328,6 +339,17 @@ test "when two technicians drop out in one round, both of their calls pass on" {
   relay.wait(1s, ["tess", "tom"])
   expect relay.list("QUEUE")
     == ["2 press mechanical 0s with tad", "1 saw mechanical 600s with tina"]
+}
+
+test "a technician who is sent to their own call leaves it again by repeating their report" {
+  var relay = factory()
+  request = each("SAFETY saw", "SAFETY saw it's worse", "SAFETY", "SAFETY it's worse")
+  relay.run("tom", request)
+  for name in ["tom", "tess"] { relay.run(name, "READY") }
+  expect relay.list("CREW") == ["tess free electrical,mechanical", "tom call=1 mechanical"]
+
+  expect relay.send("tom", request) == "OK 1"
+  expect relay.list("CREW") == ["tess call=1 electrical,mechanical", "tom away mechanical"]
 }
 
 test "switching to a call answers it" {

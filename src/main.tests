@@ -203,6 +203,32 @@ test "when everyone acts at once, each call gets one technician" {
   })
 }
 
+test "a technician who reports a danger just as another does is never left on it" {
+  with_factory(() => {
+    requests = [("tess", "READY"), ("tom", "SAFETY saw I'm caught"), ("olga", "SAFETY saw he is")]
+    _ = send("tom", "READY")
+    _ = simulate(only: [], () => tasks.map(requests, ((name, line)) => send(name, line)))
+    expect send("omar", "CREW")
+      == ["OK 2", "tess call=1 electrical,mechanical", "tom away mechanical"]
+  })
+}
+
+test "a danger gets in just as its station is taken off the line" {
+  with_factory(() => {
+    (described, reported) = simulate(
+      only: [],
+      () => tasks.all(() => send("sue", "LINE press 1m"), () => send("olga", "SAFETY saw fire")),
+    )
+
+    if described[0] == "OK" {
+      expect reported == ["OK 1", "LOG 1 olga called ? safety", "LOG 1 olga said saw fire"]
+    } else {
+      expect described.any(line => line.starts_with("ERR station_in_use"))
+      expect reported == ["OK 1", "LOG 1 olga called saw safety", "LOG 1 olga said fire"]
+    }
+  })
+}
+
 // ## Interruptions
 
 // Tom has call 1, and has spoken on it.

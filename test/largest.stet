@@ -1,6 +1,6 @@
 // Runs the built relay at its limits, on real sockets: 200 stations, 1000 open calls, a safety call
 // at every station, a full conversation and 50 technicians. Then it kills the relay, and checks
-// that the next one carries on.
+// that the next one carries on, and takes the longest safety calls.
 import exec
 import net
 import settings
@@ -47,6 +47,13 @@ fn answer_calls(port: net.Port) {
 
   for _ in 0..1999 { _ = crew[0].skip_to("LOG 1001") }
   if not crew[0].skip_to("LOG 1001").ends_with("olga said last words") { panic("a line was lost") }
+
+  // Each reports another danger, and then is hurt on their own call.
+  for i in 0..crew_size {
+    check(crew[i].ask("SAFETY ".pad_end(16 << 10, 'm')), "OK {1201 + i}")
+    check(crew[i].ask("SAFETY {station(199 - i)} ".pad_end(16 << 10, 'm')), "OK {1001 + i}")
+    _ = crew[i].skip_to("DUTY off")
+  }
 }
 
 fn main() {

@@ -63,5 +63,15 @@ fn main() {
     _ = if is_tom { tom.ask(request) } else { olga.ask(request) }
   }
 
+  // The same goes for dangers at no known station, and for a technician who is hurt.
+  fill_memory(edit talkers)
+  repeat = "SAFETY {"m".repeat(1000)}"
+  _ = talkers[0].ask(repeat)
+  while talkers[0].is_saved(repeat) {}
+  _ = olga.ask("SAFETY man down")
+  _ = tom.ask("READY")
+  _ = tom.ask("SAFETY s2 now I'm hurt")
+  _ = tom.skip_to("DUTY off")
+
   if exec.stop(relay, :term, 10s) is not :exited(0) { panic("the relay didn't stop cleanly") }
 }
