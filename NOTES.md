@@ -1,30 +1,7 @@
 # Notes
 
 ## Open questions
-SPEC.md is a short brief, so these were decided here. The owner may want to overrule them.
-
-- **Who is qualified for a safety call?** Every technician, so that a safety call never waits for a
-  particular trade. Any other call names the skill that it needs.
-- **In what order are two safety calls taken?** The earliest first, whatever their times to harm.
-- **Does a safety call stop its station?** Yes. A station counts as stopped while it has any open
-  call.
-- **What if several machines are equally the slowest?** They all count, and a stoppage does harm as
-  soon as it idles any of them.
-- **How is a stoppage timed while others are open?** From the bins as they stand now, as if every
-  other station ran from here on. So while one stoppage idles the slowest machine, the others' times
-  to harm stand still.
-- **What about the bins that nobody has just counted?** They're forecast from their last counts, as
-  if the line ran day and night. So on a quiet line they drift to full before the slowest machine
-  and empty after it, which makes a time to harm hopeful until somebody counts them.
-- **Should one person's use be limited?** It isn't. Whoever has a token can fill every conversation,
-  which is over 4 GB of memory, hold any number of connections, or push out the closed conversations
-  by placing and canceling 1000 calls. A technician can make a full conversation longer without
-  limit, by leaving, coming back and answering. While memory is full, breakdowns can't be reported.
-  The alternative is a quota for each person, with the conversations on disk.
-- **Should time go by the wall clock?** It does, so that a forecast carries across a restart.
-  Setting the clock forward runs the forecast ahead, and takes a technician who hasn't answered yet
-  off duty. Setting it back rewinds the forecast, as far as when the bins were last saved. The
-  alternative is a steady clock, with the wall clock used only for `LOG` lines and restarts.
+None.
 
 ## Rules that must always hold
 1. No technician is sent to another kind of call while a safety call is waiting.
@@ -42,6 +19,16 @@ SPEC.md is a short brief, so these were decided here. The owner may want to over
 10. A danger at no known station comes before every breakdown, and changes no forecast.
 
 ## Other rules
+- Every technician is qualified for a safety call. Any other call names the skill that it needs.
+- Of two safety calls, the earlier is taken first, whatever their times to harm.
+- A station counts as stopped while it has any open call, including a safety call.
+- If several machines are equally the slowest, they all count, and a stoppage does harm as soon as
+  it idles any of them.
+- A stoppage is timed from the bins as they stand now, as if every other station ran from here on.
+  So while one stoppage idles the slowest machine, the others' times to harm stand still.
+- Bins that nobody has just counted are forecast from their last counts, as if the line ran day and
+  night. So on a quiet line they drift to full before the slowest machine and empty after it, which
+  makes a time to harm hopeful until somebody counts them.
 - A call for a station and need that already has one joins that call. A `?` call is only
   joined by the person who placed it, and stays `?` whatever line is described later.
 - A call for a skill that no technician has is refused. If those who have it are off duty, it waits.
@@ -63,16 +50,22 @@ SPEC.md is a short brief, so these were decided here. The owner may want to over
 - The line can be described again while calls are open, if their stations stay on it.
 - Counts are shown to the nearest part, and times to harm to the nearest second. Calls are ordered
   by the millisecond.
-- If the relay's clock is set back to before the bins were last saved, the forecast runs on from
-  them as they were saved. A technician is left with at most two minutes to answer.
+- Time goes by the wall clock, so a forecast carries across a restart. Setting the clock back
+  rewinds the forecast, as far as when the bins were last saved, and it runs on from there. A
+  technician is left with at most two minutes to answer.
 - A control character in a message becomes a space.
 - The conversations of the last 1000 calls to close are kept, and anyone who has signed in may read
   any conversation.
 - A line may have 200 stations, a bin 1,000,000 places, and a technician 32 skills. A pace is whole
   milliseconds, up to 24 hours. A request may have 16 KB, and a message 1000 bytes.
+- There are no quotas. Whoever has a token can fill every conversation, hold any number of
+  connections, or push out the closed conversations by placing and canceling 1000 calls. A
+  technician can make a full conversation longer without limit, by leaving, coming back and
+  answering.
 - When memory or disk is short, a reserve is kept for each person's first report of a danger, a
   technician's answer, and `READY`, `AWAY`, `SWITCH`, `CANCEL` and `DONE`. Anything else may get
-  `ERR not_saved`.
+  `ERR not_saved`. A report that opens a new call is always a first report, so opening and closing
+  about 1000 long ones can use the reserve up.
 - Once 1000 calls are open, only safety calls can be opened.
 - Once a conversation has 2000 entries, the only messages that it takes are a new caller's first, a
   technician's answer and a closing note. A caller who has canceled can call again with no message,

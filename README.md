@@ -19,6 +19,14 @@ Each variable lists `name:token` pairs. For real use, make each token with `open
 Nothing is encrypted, so keep the relay on a network that you trust. The line, the skills, the calls
 and their conversations are saved in the data folder.
 
+**Give tokens only to people you trust.** There are no quotas, so one person can fill the relay's
+memory, with over 4 GB of talk. While it's full, breakdowns can't be reported. A reserve is kept for
+safety calls, but someone who keeps opening and canceling those can use that up too.
+
+**Time goes by the machine's clock.** Setting it forward runs the forecast ahead by that much, as if
+the time had passed, so have the bins counted again. It also uses up the two minutes of a technician
+who hasn't answered yet, who then goes off duty.
+
 ## A first call
 
 Run `nc 127.0.0.1 7400` in three terminals, and type the lines marked `>`. The supervisor gives each
