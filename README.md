@@ -143,8 +143,9 @@ slowest machine itself has no time at all. NOTES.md has the finer rules.
   gains just what the station before it can make in that time, and loses what the next can take.
 - A forecast starts from the saved bins and the time that they were saved, and stops just the
   stations that have open calls. Whenever a station stops or starts, the bins are saved again with
-  that time. Opening or closing a call saves them as they're forecast for then, so neither is
-  backdated.
+  that time. Opening or closing a station's call saves them as they're forecast for then, so neither
+  is backdated.
+- Placing, joining or closing a `?` call changes no forecast.
 - The time to harm is exact. In that forecast, the slowest machines work without a pause for just as
   long as no stopped station has run out of time, and until then each time counts down with the
   clock.
@@ -153,8 +154,8 @@ slowest machine itself has no time at all. NOTES.md has the finer rules.
 
 **Who gets help**
 
-- The queue has every open call once, with its own station's time to harm. Safety calls come first,
-  and the others go by time to harm. Ties, and safety calls, go by arrival.
+- The queue has every open call once, with its own station's time to harm, or none for a `?` call.
+  Safety calls come first, and the others go by time to harm. Ties, and safety calls, go by arrival.
 - After every change, no call waits while a qualified technician is free. A call has at most one
   technician, and they're qualified for it.
 - While a safety call waits, nobody is sent to a breakdown, and everyone who has a breakdown has a
@@ -162,8 +163,13 @@ slowest machine itself has no time at all. NOTES.md has the finer rules.
 - After each command, and each of the relay's own once-a-second rounds, nobody has just been given a
   call while one that's ahead of it, and that they could take, is left waiting. A technician has a
   suggestion exactly when they could take a worse call that's waiting, and it's the first such call.
-- However many calls are open, a well-formed safety call is accepted for any station on the line.
-  Only someone who has already placed it can be refused, for adding to a conversation that's full.
+- However many calls are open, and whether or not there's a line, a safety call is accepted. It's
+  for the station that it names if that's on the line, and otherwise for `?`. Only someone who has
+  already placed it can be refused, for adding to a conversation that's full. Finding the station's
+  name and the message in what was typed is only tested.
+- Once a `SAFETY` is accepted, its sender isn't that call's technician. They're off duty, unless
+  they had a different safety call, which they keep. Apart from that, neither `SAFETY` nor `CALL`
+  puts anyone on duty or takes them off.
 - A call stays open until a `DONE` or a `CANCEL` that names it.
 - After each round, whatever the clock has done, no technician's answer is overdue or more than two
   minutes off, and the forecast isn't waiting for a time in the future.
@@ -193,6 +199,7 @@ for it.
 - Which of several free technicians gets a call, that a suggested `SWITCH` is accepted, that `DONE`,
   `CANCEL`, `AWAY` and `QUALIFY` take effect, and that a technician who has gone or hasn't answered
   is taken off duty.
+- That a person's repeats reach their own `?` call and nobody else's.
 - Telling technicians of suggestions, and what callers, followers and supervisors hear.
 - That confirmed messages survive crashes, power failures and a full disk, and that people who act
   at the same moment don't get in each other's way.
