@@ -63,6 +63,7 @@ pub spec fn State.is_reported_and_full(self, station: Name?, caller: Name) -> Bo
   }
 }
 
+// Whether it's a station on the line, or no station at all.
 spec fn State.is_a_place(self, station: Name?) -> Bool {
   if station is some(name) { @has_station(name) }
 }
@@ -84,7 +85,6 @@ pub fn State.place_call(
   }
 
   claim if succeeds { @has_same_calls_as(old self) }
-
   claim if succeeds { @is_calling(caller.name, result, station, need) }
   claim if succeeds and station is none { @has_same_forecast_as(old self) }
 
@@ -122,6 +122,7 @@ pub fn State.place_call(
   id
 }
 
+// Places a safety call, and takes a technician who placed it off duty.
 pub fn State.report_danger(
   edit self,
   caller: Person,
