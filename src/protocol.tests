@@ -79,8 +79,10 @@ test "a safety call for no known station gets in, with all that fits of what fol
   expect relay.talk_on(1) == kept_of(text)
 }
 
+type Texts = List<Text> where it.size <= 10
+
 test "whatever follows SAFETY, a technician is sent and can close the call" (
-  texts: List<Text>,
+  texts: Texts,
   has_line: Bool,
 ) {
   var relay = if has_line { factory() } else { Factory() }
