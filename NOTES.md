@@ -5,23 +5,28 @@ None.
 
 ## Rules that must always hold
 1. No technician is sent to another kind of call while a safety call is waiting.
-2. Other calls are taken in order of how soon they will idle the slowest machine, and of two that
-   tie, the one that called first.
+2. Other waiting calls are taken in order of how soon they will idle the slowest machine, and of two
+   that tie, the one that called first.
 3. The time to harm is true: by the forecast, the slowest machine keeps working for exactly that
    long.
 4. A forecast never shows a bin below empty or above full.
 5. Whoever takes over an interrupted call gets everything that was said on it.
-6. I'm only sent a technician who is qualified, and I don't wait while one is free.
+6. I'm only sent a technician who is qualified, and unless my call is held, I don't wait while one
+   is free.
 7. A technician has one call at a time, and is told when a worse one is waiting for them.
 8. Reporting a danger never makes me, or leaves me, that call's technician.
 9. My `SAFETY` is never refused for how I wrote the place or the message, within 16 KB, or for want
    of a line.
 10. A danger at no known station comes before every breakdown, and changes no forecast.
+11. Nobody is sent to a held call or asked to break off for one, and every hold ends by its time.
+12. Passing, holding or resuming a call keeps its number, callers and conversation, and changes no
+    forecast.
+13. A safety call is never held or passed.
 
 ## Other rules
 - Every technician is qualified for a safety call. Any other call names the skill that it needs.
 - Of two safety calls, the earlier is taken first, whatever their times to harm.
-- A station counts as stopped while it has any open call, including a safety call.
+- A station counts as stopped while it has any open call, including a safety call or a held one.
 - If several machines are equally the slowest, they all count, and a stoppage does harm as soon as
   it idles any of them.
 - A stoppage is timed from the bins as they stand now, as if every other station ran from here on.
@@ -31,14 +36,23 @@ None.
   makes a time to harm hopeful until somebody counts them.
 - A call for a station and need that already has one joins that call. A `?` call is only
   joined by the person who placed it, and stays `?` whatever line is described later.
-- A call for a skill that no technician has is refused. If those who have it are off duty, it waits.
-- Of the qualified technicians who are free, a call goes to the one with the fewest skills, and then
-  to the one who has been free the longest.
+- A call for a skill that no technician has is refused, and so is a pass to one. If those who have
+  it are off duty, it waits.
+- Of the qualified technicians who are free, a call goes to the one that a hold released from it,
+  then to the one with the fewest skills, and then to the one who has been free the longest. A
+  released technician comes first only until the call is next given to anyone, even by `SWITCH`.
+  Until then, a pass, another hold or a restart doesn't change that.
+- A `PASS` or `HOLD` that's well formed gets the first refusal that applies of `not_allowed`,
+  `no_call`, `not_yours`, `safety_call`, `already_called`, `no_skill` and `too_much_talk`.
+- A held call has no technician, so only a supervisor can pass it, hold it again or send `DONE`.
+- A suggestion of a call that's passed still stands for those who have the new skill, and isn't sent
+  again.
 - A worse call is a safety call, or one with less time to harm. It's suggested to every qualified
   technician who has a milder one, and the first to switch gets it. Nobody is moved without
   agreeing.
 - A call is interrupted when its technician switches, goes away, loses the skill, doesn't answer, or
-  has no connection left. It keeps its number, so it still wins ties against later calls.
+  has no connection left, and when it's passed or held. It keeps its number, so it still wins ties
+  against later calls.
 - A technician whose `SAFETY` is accepted goes off duty as by `AWAY`, unless they have a different
   safety call. After `READY`, or when that other call closes, they can be sent like anyone, even to
   the call that they placed. `CALL` changes nobody's duty.
@@ -52,7 +66,8 @@ None.
   by the millisecond.
 - Time goes by the wall clock, so a forecast carries across a restart. Setting the clock back
   rewinds the forecast, as far as when the bins were last saved, and it runs on from there. A
-  technician is left with at most two minutes to answer.
+  technician is left with at most two minutes to answer, and a hold with at most the time that it
+  was given. Setting it forward uses up a hold's time.
 - A control character in a message becomes a space.
 - The conversations of the last 1000 calls to close are kept, and anyone who has signed in may read
   any conversation.
@@ -61,12 +76,14 @@ None.
 - There are no quotas. Whoever has a token can fill every conversation, hold any number of
   connections, or push out the closed conversations by placing and canceling 1000 calls. A
   technician can make a full conversation longer without limit, by leaving, coming back and
-  answering.
+  answering, or by passing or holding its call.
 - When memory or disk is short, a reserve is kept for each person's first report of a danger, a
   technician's answer, and `READY`, `AWAY`, `SWITCH`, `CANCEL` and `DONE`. Anything else may get
   `ERR not_saved`. A report that opens a new call is always a first report, so opening and closing
-  about 1000 long ones can use the reserve up.
+  about 1000 long ones can use the reserve up. `PASS`, `HOLD` and `RESUME` can't use it, but a hold
+  still ends by its time.
 - Once 1000 calls are open, only safety calls can be opened.
 - Once a conversation has 2000 entries, the only messages that it takes are a new caller's first, a
   technician's answer and a closing note. A caller who has canceled can call again with no message,
-  but only their first call and their first cancel are entered.
+  but only their first call and their first cancel are entered, even if the call has been passed since.
+  The message of a `PASS` or `HOLD` doesn't count as an answer.
