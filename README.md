@@ -89,6 +89,7 @@ listing is `OK n` and then n lines. A refused request changes nothing, except th
 | `SAY call message` | its callers, its technician or a supervisor | Speaks on a call |
 | `CANCEL call` | its callers | Leaves a call, which closes when its last caller has left |
 | `DONE call [message]` | its technician or a supervisor | Closes a call |
+| `PASS call skill [message]` | its technician or a supervisor | Changes the skill that a call needs, and releases its technician |
 | `READY`, `AWAY` | a technician | Goes on duty, or off |
 | `SWITCH call` | a technician | Breaks off for the call that's suggested |
 | `FOLLOW call` | anyone | Sends a conversation from its start, and on until the call closes |
@@ -101,7 +102,7 @@ These lines can arrive at any time, except inside a listing:
 
 | Notice | Meaning |
 |-|-|
-| `LOG call time name event` | The event is `called station need`, `said message`, `joined`, `left why`, `canceled` or `closed`. You hear the calls that you placed, have or follow, and supervisors hear every safety call |
+| `LOG call time name event` | The event is `called station need`, `said message`, `joined`, `left why`, `passed skill`, `canceled` or `closed`. You hear the calls that you placed, have or follow, and supervisors hear every safety call |
 | `DUTY on`, `DUTY off` | You're on duty, or no longer are |
 | `CONNECTED call station need time-to-harm` | The call is yours, and its whole conversation follows. **Answer with `SAY` within two minutes,** or you go off duty and it passes on |
 | `RELEASED call` | It's no longer yours, and any suggestion has lapsed |
@@ -127,6 +128,16 @@ join your own `?` call, but different people's are separate, since they may be d
 A technician who sends `SAFETY` may be hurt, so they go off duty, as by `AWAY`, and somebody else is
 sent. They hear the call and speak on it as its caller, until `READY` brings them back. Only a
 technician who has a different safety call stays on duty, and keeps that call.
+
+## Passing and holding a call
+
+When a fault turns out to be another trade's, `PASS 1 electrical the motor is dead` puts the call
+back in the queue under that skill, with its number, callers and conversation. Its technician is
+free from then, and may get it again if they have the skill. A `CALL` for the old skill opens a new
+call. A pass is refused if the station already has a call for the new skill, or nobody has that
+skill.
+
+A safety call can't be passed.
 
 ## How a stoppage is timed
 

@@ -220,6 +220,38 @@ fn State.is_in_charge(self, person: Person, id: CallId) -> Bool {
   person.role is :supervisor or @technician_on(id) == some(person.name)
 }
 
+// Returns a call that this person may pass or hold.
+fn State.breakdown_under(self, person: Person, id: CallId) -> Call {
+  call = @call(id)
+  if not @is_in_charge(person, id) { fail Refusal.not_yours }
+  if call.need is :safety { fail Refusal.safety_call }
+  call
+}
+
+// Changes the skill that a call needs, and takes its technician off it.
+pub fn State.pass(
+  edit self,
+  person: Person,
+  id: CallId,
+  skill: Name,
+  message: Message?,
+  now: Moment,
+) {
+  claim if succeeds { @follows_from(old self, now) }
+
+  call = @breakdown_under(person, id)
+  if @find_call(person.name, call.station, :skill(skill)) is not none {
+    fail Refusal.already_called
+  }
+
+  if not @is_known_skill(skill) { fail Refusal.no_skill }
+
+  @remark(person.name, id, message, now)
+  @record(id, person.name, :passed(skill), now)
+  if @technician_on(id) is some(technician) { @interrupt(technician, :passed, now) }
+  @calls.put(id, Call { ..call, need: :skill(skill) })
+}
+
 pub fn State.finish(edit self, person: Person, id: CallId, note: Message?, now: Moment) {
   claim if succeeds { @follows_from(old self, now) }
   claim if succeeds { @calls.differs_only_at(old @calls, id) }

@@ -12,7 +12,7 @@ fn may_send(role: Role, command: Command) -> Bool {
   match command {
     :qualify(_, _) | :describe(_) => role is :supervisor
     :ready | :away | :switch(_) => role is :technician
-    :done(_, _) => role is not :operator
+    :done(_, _) | :pass(_, _, _) => role is not :operator
     :count(_, _) | :call(_, _, _, _) | :safety(_) | :say(_, _) | :cancel(_) => true
   }
 }
@@ -25,6 +25,7 @@ pub fn is_essential(state: State, person: Person, command: Command) -> Bool {
     :say(id, _) => state.owes_answer(person.name, id)
     :ready | :away | :switch(_) | :cancel(_) | :done(_, _) => true
     :qualify(_, _) | :describe(_) | :count(_, _) | :call(_, _, _, _) => false
+    :pass(_, _, _) => false
   }
 }
 
@@ -123,6 +124,7 @@ pub fn run(edit state: State, person: Person, command: Command, now: Moment) -> 
     :switch(id) => state.switch(person.name, id, now)
     :cancel(id) => state.withdraw(person.name, id, now)
     :done(id, note) => state.finish(person, id, note, now)
+    :pass(id, skill, message) => state.pass(person, id, skill, message, now)
   }
 
   spec unsettled = state

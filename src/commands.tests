@@ -70,6 +70,7 @@ test "a command is refused to just the roles that README.md doesn't give it to" 
     ("SAY 1 hello", "sue tom olga"),
     ("CANCEL 1", "sue tom olga"),
     ("DONE 1", "sue tom"),
+    ("PASS 1 electrical", "sue tom"),
     ("READY", "tom"),
     ("AWAY", "tom"),
     ("SWITCH 2", "tom"),
@@ -360,4 +361,61 @@ test "switching to a call answers it" {
   relay.run("tom", "SWITCH 2")
   relay.wait(1h)
   expect relay.list("CREW")[1] == "tom call=2 mechanical"
+}
+
+// ## Passing and holding
+
+// Tom has call 1, call 2 is the drill's too, and call 3 is a safety call.
+test "a request to pass or hold a call that's refused logs nothing, and moves nobody" {
+  var relay = factory()
+  relay.run("tom", "READY")
+  for request in ["CALL drill mechanical", "CALL drill electrical", "SAFETY paint fumes"] {
+    relay.run("olga", request)
+  }
+
+  (name, request, reply) = each(
+    ("tom", "PASS 1 electrical", "ERR already_called"),
+    ("tom", "PASS 1 mechanical", "ERR already_called"),
+    ("tom", "PASS 1 welding it's cracked", "ERR no_skill"),
+    ("tom", "PASS 1 safety", "ERR not_a_skill"),
+    ("tom", "PASS 1", "ERR bad_arguments"),
+    ("tom", "PASS 2 welding", "ERR not_yours"),
+    ("tom", "PASS 3 mechanical", "ERR not_yours"),
+    ("olga", "PASS 1 welding", "ERR not_allowed"),
+    ("sue", "PASS 3 mechanical", "ERR safety_call"),
+    ("sue", "PASS 4 mechanical", "ERR no_call"),
+  )
+  expect relay.send(name, request) == reply
+  expect [1, 2, 3].map(id => relay.events_on(id).size) == [2, 1, 2]
+  expect relay.list("CREW")[1] == "tom call=1 mechanical"
+}
+
+test "a technician whose call is passed has only been free since then" {
+  var relay = factory()
+  relay.run("sue", "QUALIFY tad mechanical")
+  relay.run("tad", "READY")
+  relay.run("olga", "CALL drill mechanical")
+  relay.run("tom", "READY")
+  relay.now += 1s
+  relay.run("sue", "PASS 1 electrical")
+  relay.run("olga", "CALL saw mechanical")
+  expect relay.list("CREW")
+    == ["tad free mechanical", "tess away electrical,mechanical", "tom call=2 mechanical"]
+}
+
+// Olga and Omar have placed call 1, and Tom has yet to answer it.
+fn factory_with_full_conversation() -> Factory {
+  var relay = factory()
+  relay.run("tom", "READY")
+  for name in ["olga", "omar"] { relay.run(name, "CALL saw mechanical") }
+  for _ in 3..2000 { relay.run("olga", "SAY 1 help") }
+
+  relay
+}
+
+test "a full conversation takes a pass, but not its message" {
+  var relay = factory_with_full_conversation()
+  expect relay.send(each("tom", "sue"), "PASS 1 electrical it's the motor") == "ERR too_much_talk"
+  relay.run("tom", "PASS 1 electrical")
+  expect relay.events_on(1)[2000..] == [:passed("electrical"), :left(:passed)]
 }

@@ -15,9 +15,10 @@ pub type Event =
   | left(Interruption)
   | canceled
   | closed
+  | passed(skill: Name)
 
 // Why a technician left a call before it was done.
-pub type Interruption = switched | away | disconnected | silent | unqualified
+pub type Interruption = switched | away | disconnected | silent | unqualified | passed
 
 pub data Entry { at: Moment, who: Name, event: Event }
 
@@ -91,6 +92,13 @@ pub fn State.say(edit self, person: Person, id: CallId, message: Message, now: M
   is_answer = @note_answer(person.name, id)
   if not is_answer and @entries.count_under(id) >= max_entries { fail Refusal.too_much_talk }
   @record(id, person.name, :said(message), now)
+}
+
+// Enters the message that came with a command, if one did. It never counts as an answer.
+fn State.remark(edit self, who: Name, id: CallId, message: Message?, now: Moment) {
+  text = message else return
+  if @entries.count_under(id) >= max_entries { fail Refusal.too_much_talk }
+  @record(id, who, :said(text), now)
 }
 
 // The calls that have closed since `calls_closed` was this, if they're still kept, and that the

@@ -209,6 +209,7 @@ fn event_text(event: state.Event) -> Text {
     :said(message) => "said {message}"
     :joined => "joined"
     :left(why) => "left {why.name}"
+    :passed(skill) => "passed {skill}"
     :canceled => "canceled"
     :closed => "closed"
   }

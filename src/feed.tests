@@ -286,3 +286,61 @@ test "other requests have to be written exactly" {
   )
   expect relay.send("olga", request) == reply
 }
+
+// ## Passing and holding
+
+test "a call that's passed frees its technician, and reaches the other trade with all that was said" {
+  var relay = factory(), olga = Feed(person("olga"))
+  var tom = Feed(person("tom")), tess = Feed(person("tess"))
+  relay.run("tom", "READY")
+  relay.run("olga", "CALL drill mechanical it won't start")
+  expect relay.send("omar", "CALL saw mechanical") == "OK 2"
+  expect drain(edit tom, relay).has("CONNECTED 1 drill mechanical 240s")
+  earlier = drain(edit olga, relay)
+  expect earlier[0] == "LOG 1 olga called drill mechanical"
+
+  expect relay.send("tom", "PASS 1 electrical the motor is dead") == "OK"
+  log: List<Text> = [
+    "LOG 1 tom said the motor is dead",
+    "LOG 1 tom passed electrical",
+    "LOG 1 tom left passed",
+  ]
+  expect drain(edit tom, relay)[..5] == log + ["RELEASED 1", "CONNECTED 2 saw mechanical 600s"]
+  expect drain(edit olga, relay) == log
+  expect relay.list("QUEUE")
+    == ["1 drill electrical 240s waiting", "2 saw mechanical 600s with tom"]
+
+  relay.run("tess", "READY")
+  expect drain(edit tess, relay)
+    == ["DUTY on", "CONNECTED 1 drill electrical 240s"] + earlier + log + ["LOG 1 tess joined"]
+  expect relay.send("omar", "CALL drill electrical") == "OK 1"
+  expect relay.send("omar", "CALL drill mechanical") == "OK 3"
+}
+
+test "a technician who passes a call to a skill of their own may get it again" {
+  var relay = factory(), tess = Feed(person("tess"))
+  relay.run("tess", "READY")
+  relay.run("olga", "CALL drill mechanical")
+  expect drain(edit tess, relay).has("CONNECTED 1 drill mechanical 240s")
+
+  expect relay.send("tess", "PASS 1 electrical") == "OK"
+  log: List<Text> = ["LOG 1 tess passed electrical", "LOG 1 tess left passed", "LOG 1 tess joined"]
+  expect drain(edit tess, relay)
+    == log
+      + ["RELEASED 1", "CONNECTED 1 drill electrical 240s"]
+      + ["LOG 1 olga called drill mechanical", "LOG 1 tess joined"]
+      + log
+}
+
+test "a call that's passed stays suggested only to those who have its new skill" {
+  var relay = factory(), tom = Feed(person("tom")), tess = Feed(person("tess"))
+  for name in ["tom", "tess"] { relay.run(name, "READY") }
+  for station in ["saw", "drill", "press"] { relay.run("olga", "CALL {station} mechanical") }
+  _ = drain(edit tom, relay) + drain(edit tess, relay)
+
+  relay.run("sue", "PASS 3 electrical")
+  expect drain(edit tom, relay) == ["WITHDRAWN 3"]
+  expect drain(edit tess, relay) == []
+  relay.run("tess", "SWITCH 3")
+  expect drain(edit tess, relay).has("CONNECTED 3 press electrical 0s")
+}

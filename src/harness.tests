@@ -5,7 +5,7 @@ import ./names { Name }
 import ./protocol
 import ./queries
 import ./staff { Person }
-import ./state { State }
+import ./state { Event, State }
 import ./triage { CallId }
 
 pub type Factory { pub state: State, pub now: Moment }
@@ -80,6 +80,10 @@ pub fn Factory.list(edit self, query: Str) -> List<Text> {
 
 pub fn Factory.bins(edit self, query: Str) -> Text {
   @list(query).filter(line => line.starts_with("bin ")).map(line => copy line[4..]).join(" ")
+}
+
+pub fn Factory.events_on(self, id: Int) -> List<Event> {
+  @state.entries_from(CallId(id), 0, 10_000).map(entry => entry.event)
 }
 
 // Everything that was said on a call, with who said it.

@@ -122,6 +122,26 @@ pub fn Model.is_danger(self, id: Int?) -> Bool {
   @calls.any(call => some(call.id) == id and call.trade is :safety)
 }
 
+// Returns the refusal's word if the call can't be passed or held.
+pub fn Model.why_not_movable(self, id: Int) -> Text? {
+  if not @is_open(id) { "no_call" } else if @is_danger(id) { "safety_call" } else { none }
+}
+
+// Returns the refusal's word if the call can't be passed to that trade.
+pub fn Model.pass(edit self, id: Int, trade: Trade, is_anyones: Bool) -> Text? {
+  if trade is :safety { return "not_a_skill" }
+  if @why_not_movable(id) is some(refusal) { return refusal }
+
+  at = @calls.find_where(call => call.id == id) else panic("the call is open")
+  if @calls.any(call => call.place == @calls[at].place and call.trade == trade) {
+    return "already_called"
+  }
+
+  if not is_anyones { return "no_skill" }
+  @calls[at].trade = trade
+  none
+}
+
 pub fn Model.close(edit self, id: Int) { @calls.retain(call => call.id != id) }
 
 // What follows LINE in the request that describes this line.

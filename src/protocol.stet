@@ -23,6 +23,7 @@ pub type Command =
   | switch(CallId)
   | cancel(CallId)
   | done(CallId, Message?)
+  | pass(CallId, skill: Name, message: Message?)
 
 pub type Counts = List<(Side, Parts)>
 
@@ -43,6 +44,7 @@ pub fn parse(text: Str) -> Request {
     "SAY" => :command(:say(words.call_id(), words.message() else fail Refusal.bad_message))
     "CANCEL" => :command(:cancel(words.call_id()))
     "DONE" => :command(:done(words.call_id(), words.message()))
+    "PASS" => :command(:pass(words.call_id(), words.skill(), words.message()))
     "READY" => :command(:ready)
     "AWAY" => :command(:away)
     "SWITCH" => :command(:switch(words.call_id()))

@@ -25,6 +25,8 @@ pub table Refusal   | explanation: Str {
   bad_message       | "a message is 1 to 1000 bytes"
   too_much_talk     | "the call is still open, but its conversation is full"
   not_suggested     | "you aren't being asked to break off for that call"
+  already_called    | "the station already has an open call for that skill"
+  safety_call       | "a safety call can't be passed or held"
   not_saved         | "the relay could not save that, so nothing happened"
   unsure            | "the relay may or may not have saved that"
 }

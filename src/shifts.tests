@@ -45,8 +45,12 @@ type Step =
   | disconnect(Who)
   | done(Who)
   | switch(Who)
+  | pass(Mover, Trade)
   | retrain(Who, Trade)
   | wait(Ticks)
+
+// Who passes or holds which call.
+type Mover = technician(Who) | sue(call: Small)
 
 data Count { is_input: Bool, parts: Small }
 
@@ -123,6 +127,11 @@ fn Shift.take_step(edit self, step: Step) {
       @model.close(id)
     }
     :switch(who) => if @look(who).suggestion is some(id) { @relay.run(who.name, "SWITCH {id}") }
+    :pass(mover, trade) => if @sender_and_call(mover) is some((name, id)) {
+      refusal = @model.pass(id, trade, @skills.any((_, trades) => trades.has(trade)))
+      @expect_reply(name, "PASS {id} {trade.name} over to you", refusal)
+      if refusal is none { @said.get_or_insert(id, []).push("{name}: over to you") }
+    }
     :retrain(who, trade) => {
       refusal: Text? = if trade is :safety { "not_a_skill" } else { none }
       @expect_reply("sue", "QUALIFY {who.name} {trade.name}", refusal)
@@ -144,6 +153,14 @@ fn Shift.resume(edit self, name: Str) {
 fn Shift.look(edit self, who: Who) -> Screen {
   @resume(who.name)
   @screens[who.name]
+}
+
+// Returns none for a technician who has no call.
+fn Shift.sender_and_call(edit self, mover: Mover) -> (Text, Int)? {
+  match mover {
+    :technician(who) => (Text(who.name), try @look(who).call)
+    :sue(id) => ("sue", id)
+  }
 }
 
 fn Shift.expect_reply(edit self, name: Str, request: Str, refusal: Text?) {
@@ -280,7 +297,10 @@ fn Shift.check_technician(self, crew_line: Str, before: [Row], after: [Row]) {
     expect words[1] == "call={current.id}"
     expect skills.has(current.need)
 
-    is_new = not before.any(row => row.id == current.id and row.technician == some(name))
+    is_new = not before.any(row => {
+      row.id == current.id and row.need == current.need and row.technician == some(name)
+    })
+
     if is_new { expect not could_take.any(row => is_ahead(row, current)) }
   }
 
