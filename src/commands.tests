@@ -419,3 +419,15 @@ test "a full conversation takes a pass, but not its message" {
   relay.run("tom", "PASS 1 electrical")
   expect relay.events_on(1)[2000..] == [:passed("electrical"), :left(:passed)]
 }
+
+test "a caller who comes back to a full conversation isn't new to it because it has been passed" {
+  var relay = factory_with_full_conversation()
+  relay.run("olga", "CANCEL 1")
+  relay.run("tom", "PASS 1 electrical")
+  size = relay.events_on(1).size
+
+  expect relay.send("olga", "CALL saw electrical one more") == "ERR too_much_talk"
+  expect relay.send("olga", "CALL saw electrical") == "OK 1"
+  expect relay.events_on(1).size == size
+  expect relay.send("otto", "CALL saw electrical I'm new here") == "OK 1"
+}

@@ -58,10 +58,17 @@ spec fn State.has_event(self, id: CallId, who: Name, event: Event) -> Bool {
   }
 }
 
-fn State.has_recorded(self, id: CallId, who: Name, event: Event) -> Bool {
-  claim if result { @has_event(id, who, event) }
+// Calling for one skill is the same as calling for another, since the call may have been passed.
+fn is_repeat_of(event: Event, earlier: Event) -> Bool {
+  event == earlier or (event is :called(_, :skill(_)) and earlier is :called(_, :skill(_)))
+}
 
-  @entries.all().under(id).any(row => row.read(it => it.who == who and it.event == event))
+fn State.has_recorded(self, id: CallId, who: Name, event: Event) -> Bool {
+  claim if result and event is not :called(_, :skill(_)) { @has_event(id, who, event) }
+
+  @entries.all()
+    .under(id)
+    .any(row => row.read(it => it.who == who and is_repeat_of(event, it.event)))
 }
 
 // A full conversation takes each caller's coming and going once, so that they can't pad it out.
