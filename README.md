@@ -90,10 +90,12 @@ listing is `OK n` and then n lines. A refused request changes nothing, except th
 | `CANCEL call` | its callers | Leaves a call, which closes when its last caller has left |
 | `DONE call [message]` | its technician or a supervisor | Closes a call |
 | `PASS call skill [message]` | its technician or a supervisor | Changes the skill that a call needs, and releases its technician |
+| `HOLD call time [message]` | its technician or a supervisor | Sets a call aside for 1s to 168h, and releases its technician |
+| `RESUME call` | anyone | Ends a hold |
 | `READY`, `AWAY` | a technician | Goes on duty, or off |
 | `SWITCH call` | a technician | Breaks off for the call that's suggested |
 | `FOLLOW call` | anyone | Sends a conversation from its start, and on until the call closes |
-| `QUEUE` | anyone | Lists the open calls in order: `call station need time-to-harm`, then `waiting` or `with name` |
+| `QUEUE` | anyone | Lists the open calls in order: `call station need time-to-harm`, then `waiting`, `with name` or `held time-left` |
 | `FORECAST [time]` | anyone | Lists the line now, or that far ahead if no call opens or closes: `station name pace running\|stopped time-to-harm` and `bin count/capacity` |
 | `CREW` | anyone | Lists the technicians: `name away\|free\|call=N skill,skill` |
 | `QUIT` | anyone | Disconnects |
@@ -102,7 +104,7 @@ These lines can arrive at any time, except inside a listing:
 
 | Notice | Meaning |
 |-|-|
-| `LOG call time name event` | The event is `called station need`, `said message`, `joined`, `left why`, `passed skill`, `canceled` or `closed`. You hear the calls that you placed, have or follow, and supervisors hear every safety call |
+| `LOG call time name event` | The event is `called station need`, `said message`, `joined`, `left why`, `passed skill`, `held time`, `resumed`, `canceled` or `closed`. You hear the calls that you placed, have or follow, and supervisors hear every safety call |
 | `DUTY on`, `DUTY off` | You're on duty, or no longer are |
 | `CONNECTED call station need time-to-harm` | The call is yours, and its whole conversation follows. **Answer with `SAY` within two minutes,** or you go off duty and it passes on |
 | `RELEASED call` | It's no longer yours, and any suggestion has lapsed |
@@ -137,7 +139,13 @@ free from then, and may get it again if they have the skill. A `CALL` for the ol
 call. A pass is refused if the station already has a call for the new skill, or nobody has that
 skill.
 
-A safety call can't be passed.
+When a call has to wait for a part, `HOLD 1 20m seal on order` sets it aside and frees its
+technician. It stays open and its station stays stopped, but it's given and suggested to nobody.
+People can still speak on it, join it, cancel it, close it and pass it, and another `HOLD` starts
+its time again. After `RESUME` it waits like any other call, with its old number.
+
+A safety call can't be passed or held. A full conversation takes these commands, but no message with
+them.
 
 ## How a stoppage is timed
 

@@ -279,6 +279,7 @@ fn State.close_call(edit self, who: Name, id: CallId, now: Moment) {
   if @technician_on(id) is some(technician) { @duties.put(technician, :free(now)) }
   @closed_as.put(id, call)
   @calls.remove(id)
+  @holds.remove(id)
   @record(id, who, :closed, now)
   @archive(id)
 }

@@ -12,8 +12,8 @@ fn may_send(role: Role, command: Command) -> Bool {
   match command {
     :qualify(_, _) | :describe(_) => role is :supervisor
     :ready | :away | :switch(_) => role is :technician
-    :done(_, _) | :pass(_, _, _) => role is not :operator
-    :count(_, _) | :call(_, _, _, _) | :safety(_) | :say(_, _) | :cancel(_) => true
+    :done(_, _) | :pass(_, _, _) | :hold(_, _, _) => role is not :operator
+    :count(_, _) | :call(_, _, _, _) | :safety(_) | :say(_, _) | :cancel(_) | :resume(_) => true
   }
 }
 
@@ -25,7 +25,7 @@ pub fn is_essential(state: State, person: Person, command: Command) -> Bool {
     :say(id, _) => state.owes_answer(person.name, id)
     :ready | :away | :switch(_) | :cancel(_) | :done(_, _) => true
     :qualify(_, _) | :describe(_) | :count(_, _) | :call(_, _, _, _) => false
-    :pass(_, _, _) => false
+    :pass(_, _, _) | :hold(_, _, _) | :resume(_) => false
   }
 }
 
@@ -125,6 +125,8 @@ pub fn run(edit state: State, person: Person, command: Command, now: Moment) -> 
     :cancel(id) => state.withdraw(person.name, id, now)
     :done(id, note) => state.finish(person, id, note, now)
     :pass(id, skill, message) => state.pass(person, id, skill, message, now)
+    :hold(id, length, message) => state.hold(person, id, length, message, now)
+    :resume(id) => state.resume(person.name, id, now)
   }
 
   spec unsettled = state

@@ -71,6 +71,7 @@ test "a command is refused to just the roles that README.md doesn't give it to" 
     ("CANCEL 1", "sue tom olga"),
     ("DONE 1", "sue tom"),
     ("PASS 1 electrical", "sue tom"),
+    ("HOLD 1 5m", "sue tom"),
     ("READY", "tom"),
     ("AWAY", "tom"),
     ("SWITCH 2", "tom"),
@@ -384,20 +385,34 @@ test "a request to pass or hold a call that's refused logs nothing, and moves no
     ("olga", "PASS 1 welding", "ERR not_allowed"),
     ("sue", "PASS 3 mechanical", "ERR safety_call"),
     ("sue", "PASS 4 mechanical", "ERR no_call"),
+    ("tom", "HOLD 1 0s", "ERR bad_time"),
+    ("tom", "HOLD 1 999ms", "ERR bad_time"),
+    ("tom", "HOLD 1 168h1ms", "ERR bad_time"),
+    ("tom", "HOLD 1 169h", "ERR bad_time"),
+    ("tom", "HOLD 1 seal on order", "ERR bad_time"),
+    ("tom", "HOLD 1", "ERR bad_arguments"),
+    ("tom", "HOLD 1 5m {"x".repeat(1001)}", "ERR bad_message"),
+    ("tom", "HOLD 2 5m", "ERR not_yours"),
+    ("olga", "HOLD 1 5m", "ERR not_allowed"),
+    ("sue", "HOLD 3 5m", "ERR safety_call"),
+    ("sue", "HOLD 4 5m", "ERR no_call"),
+    ("tom", "RESUME 1", "ERR not_held"),
+    ("olga", "RESUME 3", "ERR not_held"),
+    ("olga", "RESUME 4", "ERR no_call"),
   )
   expect relay.send(name, request) == reply
   expect [1, 2, 3].map(id => relay.events_on(id).size) == [2, 1, 2]
   expect relay.list("CREW")[1] == "tom call=1 mechanical"
 }
 
-test "a technician whose call is passed has only been free since then" {
+test "a technician whose call is passed or held has only been free since then" {
   var relay = factory()
   relay.run("sue", "QUALIFY tad mechanical")
   relay.run("tad", "READY")
   relay.run("olga", "CALL drill mechanical")
   relay.run("tom", "READY")
   relay.now += 1s
-  relay.run("sue", "PASS 1 electrical")
+  relay.run("sue", each("PASS 1 electrical", "HOLD 1 1h"))
   relay.run("olga", "CALL saw mechanical")
   expect relay.list("CREW")
     == ["tad free mechanical", "tess away electrical,mechanical", "tom call=2 mechanical"]
@@ -420,6 +435,14 @@ test "a full conversation takes a pass, but not its message" {
   expect relay.events_on(1)[2000..] == [:passed("electrical"), :left(:passed)]
 }
 
+test "a full conversation takes a hold and its end, but not its message" {
+  var relay = factory_with_full_conversation()
+  expect relay.send(each("tom", "sue"), "HOLD 1 5m seal on order") == "ERR too_much_talk"
+  relay.run("tom", "HOLD 1 5m")
+  relay.run("olga", "RESUME 1")
+  expect relay.events_on(1)[2000..] == [:held(5m), :left(:held), :resumed, :joined]
+}
+
 test "a caller who comes back to a full conversation isn't new to it because it has been passed" {
   var relay = factory_with_full_conversation()
   relay.run("olga", "CANCEL 1")
@@ -430,4 +453,41 @@ test "a caller who comes back to a full conversation isn't new to it because it 
   expect relay.send("olga", "CALL saw electrical") == "OK 1"
   expect relay.events_on(1).size == size
   expect relay.send("otto", "CALL saw electrical I'm new here") == "OK 1"
+}
+
+test "a held call takes talk and callers as a waiting one does, until anyone resumes it" {
+  var relay = factory()
+  relay.run("tom", "READY")
+  relay.run("olga", "CALL drill mechanical")
+  relay.run("tom", "HOLD 1 1h")
+  expect relay.send("omar", "CALL drill mechanical any news") == "OK 1"
+  relay.run("olga", "SAY 1 not yet")
+  expect relay.send("tom", each("SAY 1 soon", "DONE 1", "HOLD 1 2h")) == "ERR not_yours"
+  expect relay.list("QUEUE") == ["1 drill mechanical 240s held 3600s"]
+
+  expect relay.send(each("sue", "tess", "otto"), "RESUME 1") == "OK"
+  expect relay.list("QUEUE") == ["1 drill mechanical 240s with tom"]
+  expect relay.talk_on(1) == ["omar: any news", "olga: not yet"]
+}
+
+test "a hold's time left is shown to the nearest second, and is within what it was given" {
+  var relay = factory()
+  relay.run("olga", "CALL press mechanical")
+  (given, passed, shown) = each(
+    ("1s", 0s, "1s"),
+    ("168h", 0s, "604800s"),
+    ("1.5s", 0s, "2s"),
+    ("1m", 501ms, "59s"),
+    ("1m", 62s, "0s"),
+    ("1m", -1h, "60s"),
+  )
+  relay.run("sue", "HOLD 1 {given}")
+  relay.now += passed
+  expect relay.list("QUEUE") == ["1 press mechanical 0s held {shown}"]
+}
+
+test "passing, holding and resuming never use the store's reserve" {
+  :command(command) =
+    protocol.parse(each("PASS 1 electrical", "HOLD 1 5m", "RESUME 1")) else panic("it's a command")
+  expect not is_essential(factory_with_full_conversation().state, harness.person("tom"), command)
 }

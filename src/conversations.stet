@@ -16,9 +16,11 @@ pub type Event =
   | canceled
   | closed
   | passed(skill: Name)
+  | held(HoldTime)
+  | resumed
 
 // Why a technician left a call before it was done.
-pub type Interruption = switched | away | disconnected | silent | unqualified | passed
+pub type Interruption = switched | away | disconnected | silent | unqualified | passed | held
 
 pub data Entry { at: Moment, who: Name, event: Event }
 

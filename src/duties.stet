@@ -285,7 +285,8 @@ fn State.connect_calls(edit self, queue: [Ticket], now: Moment) -> List<Ticket> 
     every ticket in queue { not (@is_free(name) and @could_take(name, ticket.id)) }
   }
 
-  var waiting = queue.filter(ticket => @technician_on(ticket.id) is none)
+  var waiting =
+    queue.filter(ticket => @technician_on(ticket.id) is none and not @holds.has(ticket.id))
   var free = @free_technicians()
   while dispatch.next_match(waiting, free) is some(found) {
     invariant @lists_waiting(waiting, queue)

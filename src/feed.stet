@@ -210,6 +210,8 @@ fn event_text(event: state.Event) -> Text {
     :joined => "joined"
     :left(why) => "left {why.name}"
     :passed(skill) => "passed {skill}"
+    :held(length) => "held {queries.seconds(length.ms())}"
+    :resumed => "resumed"
     :canceled => "canceled"
     :closed => "closed"
   }

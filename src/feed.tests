@@ -344,3 +344,63 @@ test "a call that's passed stays suggested only to those who have its new skill"
   relay.run("tess", "SWITCH 3")
   expect drain(edit tess, relay).has("CONNECTED 3 press electrical 0s")
 }
+
+test "holding a call frees its technician, who isn't asked to break off for it until it's resumed" {
+  var relay = factory(), tom = Feed(person("tom"))
+  relay.run("tom", "READY")
+  relay.run("olga", "CALL press mechanical leaking")
+  expect relay.send("omar", "CALL paint mechanical") == "OK 2"
+  expect drain(edit tom, relay).has("CONNECTED 1 press mechanical 0s")
+
+  expect relay.send("tom", "HOLD 1 20m seal on order") == "OK"
+  log: List<Text> = ["LOG 1 tom said seal on order", "LOG 1 tom held 1200s", "LOG 1 tom left held"]
+  expect drain(edit tom, relay)
+    == log + [
+      "RELEASED 1",
+      "CONNECTED 2 paint mechanical 180s",
+      "LOG 2 omar called paint mechanical",
+      "LOG 2 tom joined",
+    ]
+  expect relay.list("QUEUE")
+    == ["1 press mechanical 0s held 1200s", "2 paint mechanical 180s with tom"]
+  expect relay.list("FORECAST").has("station press 60s stopped 0s")
+
+  expect relay.send("omar", "RESUME 1") == "OK"
+  expect drain(edit tom, relay) == ["SUGGEST 1 press mechanical 0s"]
+}
+
+test "a supervisor can hold a call that's suggested, hold it again and pass it" {
+  var relay = factory(), tom = Feed(person("tom")), omar = Feed(person("omar"))
+  relay.run("tom", "READY")
+  relay.run("olga", "CALL saw mechanical")
+  relay.run("omar", "CALL press mechanical")
+  expect drain(edit tom, relay).has("SUGGEST 2 press mechanical 0s")
+  _ = drain(edit omar, relay)
+
+  relay.run("sue", "HOLD 2 1h")
+  expect drain(edit omar, relay) == ["LOG 2 sue held 3600s"]
+  expect drain(edit tom, relay) == ["WITHDRAWN 2"]
+  expect relay.send("tom", "SWITCH 2") == "ERR not_suggested"
+
+  for request in ["HOLD 2 10m", "PASS 2 electrical"] { relay.run("sue", request) }
+  expect relay.list("QUEUE")
+    == ["2 press electrical 0s held 600s", "1 saw mechanical 600s with tom"]
+
+  relay.run("omar", "CANCEL 2")
+  expect drain(edit omar, relay).last() == some("LOG 2 omar closed")
+  expect relay.send("omar", "RESUME 2") == "ERR no_call"
+  expect relay.state.holds.size() == 0
+}
+
+test "a danger at a station whose call is held gets help, and the station stays stopped" {
+  var relay = factory(), tom = Feed(person("tom"))
+  relay.run("tom", "READY")
+  relay.run("olga", "CALL drill mechanical")
+  relay.run("tom", "HOLD 1 1h")
+  relay.run("omar", "SAFETY drill oil on the floor")
+  expect drain(edit tom, relay).has("CONNECTED 2 drill safety 240s")
+
+  relay.run("tom", "DONE 2")
+  expect relay.list("CREW")[1] == "tom free mechanical"
+  expect relay.list("FORECAST").has("station drill 30s stopped 240s")
+}

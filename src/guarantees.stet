@@ -18,8 +18,12 @@ pub spec fn State.is_on_duty(self, technician: Name) -> Bool { @duties.row(techn
 
 spec fn State.is_free(self, technician: Name) -> Bool { @duties.row(technician) is some(:free(_)) }
 
+spec fn State.is_held(self, id: CallId) -> Bool { @holds.row(id) is not none }
+
 spec fn State.is_waiting(self, id: CallId) -> Bool {
-  @calls.row(id) is not none and every name: Name { @call_of(name) != some(id) }
+  @calls.row(id) is not none
+    and not @is_held(id)
+    and every name: Name { @call_of(name) != some(id) }
 }
 
 // Whether the call is open, and is a safety call or needs a skill that the technician has.

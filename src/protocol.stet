@@ -4,7 +4,7 @@ import ./bins { Pace, Parts }
 import ./line { BinDescription, Line, Side, Station }
 import ./names { Name }
 import ./refusal { Refusal }
-import ./state { max_message_size, max_skills, Message }
+import ./state { HoldTime, max_message_size, max_skills, Message }
 import ./triage { CallId }
 
 pub type Request = query(Query) | command(Command) | follow(CallId) | quit
@@ -24,6 +24,8 @@ pub type Command =
   | cancel(CallId)
   | done(CallId, Message?)
   | pass(CallId, skill: Name, message: Message?)
+  | hold(CallId, HoldTime, Message?)
+  | resume(CallId)
 
 pub type Counts = List<(Side, Parts)>
 
@@ -45,6 +47,8 @@ pub fn parse(text: Str) -> Request {
     "CANCEL" => :command(:cancel(words.call_id()))
     "DONE" => :command(:done(words.call_id(), words.message()))
     "PASS" => :command(:pass(words.call_id(), words.skill(), words.message()))
+    "HOLD" => :command(:hold(words.call_id(), parse_hold_time(words.next()), words.message()))
+    "RESUME" => :command(:resume(words.call_id()))
     "READY" => :command(:ready)
     "AWAY" => :command(:away)
     "SWITCH" => :command(:switch(words.call_id()))
@@ -141,6 +145,10 @@ fn parse_time(word: Str) -> Duration {
   duration = time.parse_duration(word) else fail Refusal.bad_time
   if duration < 0s { fail Refusal.bad_time }
   duration
+}
+
+fn parse_hold_time(word: Str) -> HoldTime {
+  HoldTime.of(parse_time(word)) else fail Refusal.bad_time
 }
 
 fn parse_pace(word: Str) -> Pace {

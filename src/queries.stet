@@ -28,7 +28,14 @@ fn crew(state: State) -> List<Text> {
 
 fn queue(state: State, now: Moment) -> List<Text> {
   state.queue(now).map(ticket => {
-    status = if state.technician_on(ticket.id) is some(name) { "with {name}" } else { "waiting" }
+    status = if state.technician_on(ticket.id) is some(name) {
+      "with {name}"
+    } else if state.holds.get(ticket.id) is some(hold) {
+      "held {seconds(hold.time_left(now).ms())}"
+    } else {
+      "waiting"
+    }
+
     "{ticket_text(ticket)} {status}"
   })
 }
@@ -52,4 +59,4 @@ pub fn ticket_text(ticket: Ticket) -> Text {
 }
 
 // To the nearest second. Calls are ordered by the millisecond.
-fn seconds(ms: Int) -> Text { "{(ms + 500) / 1000}s" }
+pub fn seconds(ms: Int) -> Text { "{(ms + 500) / 1000}s" }

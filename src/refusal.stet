@@ -11,7 +11,7 @@ pub table Refusal   | explanation: Str {
   same_name         | "two stations have the same name"
   overfull          | "the bin doesn't hold that many"
   no_bin            | "the station has no bin on that side"
-  bad_time          | "a time is written like 45s, 1.5s or 2m30s"
+  bad_time          | "a time is written like 45s, 1.5s or 2m30s, and a hold's is from 1s to 168h"
   bad_pace          | "a pace is whole milliseconds, from 1ms to 24h"
   bad_count         | "a count is a whole number up to 1000000, as in in=12 or 12/40"
   no_line           | "no supervisor has described the line yet"
@@ -27,6 +27,7 @@ pub table Refusal   | explanation: Str {
   not_suggested     | "you aren't being asked to break off for that call"
   already_called    | "the station already has an open call for that skill"
   safety_call       | "a safety call can't be passed or held"
+  not_held          | "the call isn't held"
   not_saved         | "the relay could not save that, so nothing happened"
   unsure            | "the relay may or may not have saved that"
 }

@@ -1,5 +1,5 @@
 // The stored data, and the rules that every change to it has to follow.
-part calls, conversations, duties, floor, guarantees
+part calls, conversations, duties, floor, guarantees, holds
 
 import server/saved_state
 import server/store
@@ -16,6 +16,7 @@ pub type State {
   pub readonly qualifications: store.Table<Name, Qualifications> = store.Table(),  // by technician
   pub readonly duties: store.Table<Name, Duty, store.InMemory, DutyIndexes> = store.Table(),
   pub readonly calls: store.Table<CallId, Call, store.InMemory, CallIndexes> = store.Table(),
+  pub readonly holds: store.Table<CallId, Hold> = store.Table(),
   entries: store.Table<EntryKey, Entry> = store.Table(),
   closed: store.Table<Int, CallId> = store.Table(),  // in the order that they closed
   // Each of those as it was when it closed, for the connections that were behind.
