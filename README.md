@@ -25,7 +25,8 @@ safety calls, but someone who keeps opening and canceling those can use that up 
 
 **Time goes by the machine's clock.** Setting it forward runs the forecast ahead by that much, as if
 the time had passed, so have the bins counted again. It also uses up the two minutes of a technician
-who hasn't answered yet, who then goes off duty.
+who hasn't answered yet, who then goes off duty, and the time of every hold. Setting it back leaves a
+hold with at most the time that it was given.
 
 ## A first call
 
@@ -104,7 +105,7 @@ These lines can arrive at any time, except inside a listing:
 
 | Notice | Meaning |
 |-|-|
-| `LOG call time name event` | The event is `called station need`, `said message`, `joined`, `left why`, `passed skill`, `held time`, `resumed`, `canceled` or `closed`. You hear the calls that you placed, have or follow, and supervisors hear every safety call |
+| `LOG call time name event` | The event is `called station need`, `said message`, `joined`, `left why`, `passed skill`, `held time`, `resumed`, `hold_expired`, `canceled` or `closed`. You hear the calls that you placed, have or follow, and supervisors hear every safety call |
 | `DUTY on`, `DUTY off` | You're on duty, or no longer are |
 | `CONNECTED call station need time-to-harm` | The call is yours, and its whole conversation follows. **Answer with `SAY` within two minutes,** or you go off duty and it passes on |
 | `RELEASED call` | It's no longer yours, and any suggestion has lapsed |
@@ -142,7 +143,8 @@ skill.
 When a call has to wait for a part, `HOLD 1 20m seal on order` sets it aside and frees its
 technician. It stays open and its station stays stopped, but it's given and suggested to nobody.
 People can still speak on it, join it, cancel it, close it and pass it, and another `HOLD` starts
-its time again. After `RESUME` it waits like any other call, with its old number.
+its time again. The hold ends with a `RESUME`, or by itself within two seconds after its time, which
+runs on while the relay is down. The call then waits like any other, with its old number.
 
 A safety call can't be passed or held. A full conversation takes these commands, but no message with
 them.

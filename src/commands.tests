@@ -1,4 +1,5 @@
 import ./harness { factory, Factory }
+import ./state { Event }
 
 test "a forecast shows each station's time to harm, and each bin" {
   var relay = factory()
@@ -439,8 +440,9 @@ test "a full conversation takes a hold and its end, but not its message" {
   var relay = factory_with_full_conversation()
   expect relay.send(each("tom", "sue"), "HOLD 1 5m seal on order") == "ERR too_much_talk"
   relay.run("tom", "HOLD 1 5m")
-  relay.run("olga", "RESUME 1")
-  expect relay.events_on(1)[2000..] == [:held(5m), :left(:held), :resumed, :joined]
+  ending: Event = each(:resumed, :hold_expired)
+  if ending is :resumed { relay.run("olga", "RESUME 1") } else { relay.wait(5m) }
+  expect relay.events_on(1)[2000..] == [:held(5m), :left(:held), ending, :joined]
 }
 
 test "a caller who comes back to a full conversation isn't new to it because it has been passed" {
@@ -490,4 +492,32 @@ test "passing, holding and resuming never use the store's reserve" {
   :command(command) =
     protocol.parse(each("PASS 1 electrical", "HOLD 1 5m", "RESUME 1")) else panic("it's a command")
   expect not is_essential(factory_with_full_conversation().state, harness.person("tom"), command)
+}
+
+test "a hold ends at its time, counted from the last HOLD and under that sender's name" {
+  var relay = factory()
+  relay.run("tom", "READY")
+  relay.run("olga", "CALL press mechanical")
+  relay.run("tom", "HOLD 1 {each("6m", "1h")}")
+  relay.wait(5m)
+  relay.run("sue", "HOLD 1 10m")
+  relay.wait(10m - 1ms)
+  expect relay.list("QUEUE") == ["1 press mechanical 0s held 0s"]
+
+  relay.wait(1ms)
+  last_two = relay.state.entries_from(CallId(1), 5, 10)
+  expect last_two.map(entry => entry.who) == ["sue", "tom"]
+  expect last_two.map(entry => entry.event) == [:hold_expired, :joined]
+}
+
+test "calls whose holds end together are taken in order, with ties going by their old numbers" {
+  var relay = factory()
+  for call in ["saw mechanical", "press electrical", "press mechanical"] {
+    relay.run("olga", "CALL {call}")
+  }
+
+  for request in ["HOLD 1 1s", "HOLD 3 2s", "HOLD 2 3s"] { relay.run("sue", request) }
+  relay.run("tess", "READY")
+  relay.wait(3s)
+  expect relay.list("CREW")[0] == "tess call=2 electrical,mechanical"
 }

@@ -18,6 +18,7 @@ pub type Event =
   | passed(skill: Name)
   | held(HoldTime)
   | resumed
+  | hold_expired
 
 // Why a technician left a call before it was done.
 pub type Interruption = switched | away | disconnected | silent | unqualified | passed | held

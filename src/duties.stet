@@ -89,8 +89,9 @@ fn State.stand_down(edit self, caller: Name, reported: CallId, now: Moment) {
 }
 
 // Ends the duty of the technicians who have gone or haven't answered, so that their calls pass to
-// others. If the clock has been set back, it starts the saved times again from now.
-pub fn State.check_on_crew(edit self, gone: [Name], now: Moment) {
+// others, and ends the holds whose time is up by `clock`. If the clock has been set back, it starts
+// the saved times again from now.
+pub fn State.make_round(edit self, gone: [Name], clock: Moment, now: Moment) {
   claim if (old self).is_valid() {
     @is_valid()
       and @keeps_conversations(old self)
@@ -122,6 +123,8 @@ pub fn State.check_on_crew(edit self, gone: [Name], now: Moment) {
 
     @check_on_answer(name, now)
   }
+
+  for id in @holds.all().keys() { @check_on_hold(id, clock, now) }
 
   if @floor is some(floor) and floor.as_of > now { @catch_up(now) }  // The clock was set back.
   @settle(now)

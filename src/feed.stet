@@ -212,6 +212,7 @@ fn event_text(event: state.Event) -> Text {
     :passed(skill) => "passed {skill}"
     :held(length) => "held {queries.seconds(length.ms())}"
     :resumed => "resumed"
+    :hold_expired => "hold_expired"
     :canceled => "canceled"
     :closed => "closed"
   }

@@ -63,7 +63,7 @@ fn respond(edit state: State, sender: Person, line: Str, now: Moment) -> Text {
 pub fn Factory.wait(edit self, time: Duration, gone: [Name] = []) {
   @now += time
   var draft = copy @state
-  draft.check_on_crew(gone, @now)
+  draft.make_round(gone, @now, @now)
   @commit(draft)
 }
 

@@ -34,3 +34,15 @@ pub fn State.resume(edit self, who: Name, id: CallId, now: Moment) {
   @holds.remove(id)
   @record(id, who, :resumed, now)
 }
+
+// Ends a hold whose time is up by the clock. If that has been set back so far that the hold has
+// more time than it was given, its time starts again.
+fn State.check_on_hold(edit self, id: CallId, clock: Moment, now: Moment) {
+  hold = @holds.get(id) else return
+  if clock >= hold.until {
+    @holds.remove(id)
+    @record(id, hold.by, :hold_expired, now)
+  } else if hold.until > clock + hold.length {
+    @holds.put(id, Hold { ..hold, until: clock + hold.length })
+  }
+}

@@ -453,3 +453,39 @@ test "a call that becomes worse with time is suggested, though nobody has sent a
     expect receive("tom")[0].starts_with("SUGGEST 3 paint mechanical")
   })
 }
+
+// ## Holds
+
+test "setting the clock back, by a little or a lot, doesn't stretch a hold" {
+  with_call_in_hand(() => {
+    step_back = each(5s, 50s, 1h)
+    is_before_the_hold = each(true, false)
+    if is_before_the_hold { move_clock(-step_back) }
+    _ = write_bytes("tom", "HOLD 1 10s\n", 10ms)
+    if not is_before_the_hold { move_clock(-step_back) }
+
+    wait(9s)
+    expect write_bytes("olga", "", 10ms).bytes().utf8_lossy().lines().size == 2
+    wait(2s)
+    expect receive("olga") == ["LOG 1 tom hold_expired", "LOG 1 tom joined"]
+  })
+}
+
+test "holds and passes survive a restart, and a hold's time runs on while the relay is down" {
+  with_factory(() => {
+    for station in ["drill", "saw"] { _ = send("olga", "CALL {station} mechanical") }
+    held_at = Clock.now()
+    _ = write_bytes("sue", "PASS 1 electrical\nHOLD 1 1h\nHOLD 2 2s\n", 100ms)
+    if each(true, false) { power_loss() } else { send_sigterm() }
+    wait(3s)
+    start([])
+
+    expect send("olga again", "HELLO olga {token_of("olga")}").has("LOG 2 sue hold_expired")
+    _ = send("tess again", "HELLO tess {token_of("tess")}")
+    expect send("tess again", "READY")[2].starts_with("CONNECTED 2 saw mechanical")
+
+    left = (1h - (Clock.now() - held_at) + 500ms).seconds()
+    first = send("tess again", "QUEUE")[1]
+    expect first.starts_with("1 drill electrical ") and first.ends_with(" held {left}s")
+  })
+}
