@@ -105,7 +105,7 @@ These lines can arrive at any time, except inside a listing:
 
 | Notice | Meaning |
 |-|-|
-| `LOG call time name event` | The event is `called station need`, `said message`, `joined`, `left why`, `passed skill`, `held time`, `resumed`, `hold_expired`, `canceled` or `closed`. You hear the calls that you placed, have or follow, and supervisors hear every safety call |
+| `LOG call time name event` | The event is `called station need`, `said message`, `joined`, `left why`, `passed skill`, `held time`, `resumed`, `hold_expired`, `canceled` or `closed`. You hear the calls that you placed, have or follow, and supervisors hear every safety call and every call that has been held |
 | `DUTY on`, `DUTY off` | You're on duty, or no longer are |
 | `CONNECTED call station need time-to-harm` | The call is yours, and its whole conversation follows. **Answer with `SAY` within two minutes,** or you go off duty and it passes on |
 | `RELEASED call` | It's no longer yours, and any suggestion has lapsed |

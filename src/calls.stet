@@ -5,22 +5,25 @@ part of state
 const max_open_calls = 1000
 
 // A danger may be at no known station. Its call then stops nothing, and is its one caller's.
-pub data Call { station: Name?, need: Need, callers: List<Name> }
+pub data Call { station: Name?, need: Need, callers: List<Name>, was_held: Bool = false }
+
+// Whether supervisors hear it without asking.
+fn Call.is_supervised(self) -> Bool { @need is :safety or @was_held }
 
 pub data CallIndexes {
   station: store.Index<Text>,
   caller: store.Index<Text>,
-  need: store.Index<Text>,
+  supervised: store.Index<CallId>,
 }
 
 pub CallIndexes is store.Indexes<CallId, Call> {
-  fn add_keys(edit self, _id: CallId, call: Call) {
+  fn add_keys(edit self, id: CallId, call: Call) {
     claim every key: Text {
       @station.has(key) == ((old @station).has(key) or key == place_word(call.station))
     }
 
     @station.add(place_word(call.station))
-    @need.add(call.need.word())
+    if call.is_supervised() { @supervised.add(id) }
     for name in call.callers { @caller.add(name) }
   }
 }
@@ -39,15 +42,13 @@ pub fn State.is_stopped(self, station: Name) -> Bool {
   @calls.count_by(it => it.station, station) > 0
 }
 
-// The open calls that a person hears without asking. A supervisor hears every safety call.
+// The open calls that a person hears without asking.
 pub fn State.calls_concerning(self, person: Person) -> Set<CallId> {
   claim if @call_of(person.name) is some(id) { result.has(id) }
 
   var ids = Set.of(@calls.all_with_key(it => it.caller, person.name).keys())
   if @job_of(person.name) is some(job) { ids.add(job.call) }
-  if person.role is :supervisor {
-    ids.extend(@calls.all_with_key(it => it.need, Need.safety.word()).keys())
-  }
+  if person.role is :supervisor { ids.extend(@calls.all_by(it => it.supervised).keys()) }
 
   ids
 }

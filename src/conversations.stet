@@ -116,7 +116,7 @@ fn State.remark(edit self, who: Name, id: CallId, message: Message?, now: Moment
 pub fn State.closed_calls_concerning(self, person: Person, calls_closed: Int) -> List<CallId> {
   @closed.all().after(calls_closed).values().filter(id => {
     call = @closed_as.get(id) else panic("a connection only asks about calls of this run")
-    call.callers.has(person.name) or (person.role is :supervisor and call.need is :safety)
+    call.callers.has(person.name) or (person.role is :supervisor and call.is_supervised())
   })
 }
 

@@ -346,11 +346,12 @@ test "a call that's passed stays suggested only to those who have its new skill"
 }
 
 test "holding a call frees its technician, who isn't asked to break off for it until it's resumed" {
-  var relay = factory(), tom = Feed(person("tom"))
+  var relay = factory(), tom = Feed(person("tom")), sue = Feed(person("sue"))
   relay.run("tom", "READY")
   relay.run("olga", "CALL press mechanical leaking")
   expect relay.send("omar", "CALL paint mechanical") == "OK 2"
   expect drain(edit tom, relay).has("CONNECTED 1 press mechanical 0s")
+  expect drain(edit sue, relay) == []
 
   expect relay.send("tom", "HOLD 1 20m seal on order") == "OK"
   log: List<Text> = ["LOG 1 tom said seal on order", "LOG 1 tom held 1200s", "LOG 1 tom left held"]
@@ -361,11 +362,14 @@ test "holding a call frees its technician, who isn't asked to break off for it u
       "LOG 2 omar called paint mechanical",
       "LOG 2 tom joined",
     ]
+  expect drain(edit sue, relay)
+    == ["LOG 1 olga called press mechanical", "LOG 1 olga said leaking", "LOG 1 tom joined"] + log
   expect relay.list("QUEUE")
     == ["1 press mechanical 0s held 1200s", "2 paint mechanical 180s with tom"]
   expect relay.list("FORECAST").has("station press 60s stopped 0s")
 
   expect relay.send("omar", "RESUME 1") == "OK"
+  expect drain(edit sue, relay) == ["LOG 1 omar resumed"]
   expect drain(edit tom, relay) == ["SUGGEST 1 press mechanical 0s"]
 }
 
@@ -403,4 +407,22 @@ test "a danger at a station whose call is held gets help, and the station stays 
   relay.run("tom", "DONE 2")
   expect relay.list("CREW")[1] == "tom free mechanical"
   expect relay.list("FORECAST").has("station drill 30s stopped 240s")
+}
+
+test "a supervisor hears a call that has been held until it closes, however late they look" {
+  var relay = factory(), sue = Feed(person("sue")), heard = List<Text>()
+  expect sue.advance(relay.state).is_empty()
+  relay.run("olga", "CALL saw mechanical")
+  for request in ["HOLD 1 1h", "RESUME 1", "PASS 1 electrical", "DONE 1"] {
+    relay.run("sam", request)
+    if each(true, false) { heard += drain(edit sue, relay) }
+  }
+
+  expect heard + drain(edit sue, relay) == [
+    "LOG 1 olga called saw mechanical",
+    "LOG 1 sam held 3600s",
+    "LOG 1 sam resumed",
+    "LOG 1 sam passed electrical",
+    "LOG 1 sam closed",
+  ]
 }

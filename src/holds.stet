@@ -19,10 +19,11 @@ pub fn State.hold(
 ) {
   claim if succeeds { @follows_from(old self, now) }
 
-  _ = @breakdown_under(person, id)
+  call = @breakdown_under(person, id)
   @remark(person.name, id, message, now)
   @record(id, person.name, :held(length), now)
   if @technician_on(id) is some(technician) { @interrupt(technician, :held, now) }
+  @calls.put(id, Call { ..call, was_held: true })
   @holds.put(id, Hold { by: person.name, length, until: now + length })
 }
 

@@ -480,7 +480,7 @@ test "holds and passes survive a restart, and a hold's time runs on while the re
     wait(3s)
     start([])
 
-    expect send("olga again", "HELLO olga {token_of("olga")}").has("LOG 2 sue hold_expired")
+    expect send("sue again", "HELLO sue {token_of("sue")}").has("LOG 2 sue hold_expired")
     _ = send("tess again", "HELLO tess {token_of("tess")}")
     expect send("tess again", "READY")[2].starts_with("CONNECTED 2 saw mechanical")
 
