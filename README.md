@@ -144,7 +144,8 @@ When a call has to wait for a part, `HOLD 1 20m seal on order` sets it aside and
 technician. It stays open and its station stays stopped, but it's given and suggested to nobody.
 People can still speak on it, join it, cancel it, close it and pass it, and another `HOLD` starts
 its time again. The hold ends with a `RESUME`, or by itself within two seconds after its time, which
-runs on while the relay is down. The call then waits like any other, with its old number.
+runs on while the relay is down. The call then waits like any other, with its old number. If the
+hold released a technician, they come first the next time it's given out, but it never waits for them.
 
 A safety call can't be passed or held. A full conversation takes these commands, but no message with
 them.

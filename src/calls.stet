@@ -281,6 +281,7 @@ fn State.close_call(edit self, who: Name, id: CallId, now: Moment) {
   @closed_as.put(id, call)
   @calls.remove(id)
   @holds.remove(id)
+  @first_choices.remove(id)
   @record(id, who, :closed, now)
   @archive(id)
 }

@@ -521,3 +521,43 @@ test "calls whose holds end together are taken in order, with ties going by thei
   relay.wait(3s)
   expect relay.list("CREW")[0] == "tess call=2 electrical,mechanical"
 }
+
+// Tess has held call 1 for three seconds. Tom is free too, and has fewer skills.
+fn factory_with_hold() -> Factory {
+  var relay = factory()
+  relay.run("tess", "READY")
+  relay.run("olga", "CALL drill mechanical")
+  relay.run("tess", "HOLD 1 3s")
+  relay.run("tom", "READY")
+  relay
+}
+
+test "the technician that a hold released comes first, whatever happens while the call is held" {
+  var relay = factory_with_hold()
+  relay.run("sue", "QUALIFY tom electrical")
+  relay.run("sue", "PASS 1 electrical")
+  if each(true, false) { relay.run("sue", "HOLD 1 2s") }
+  if each(true, false) {
+    for request in ["AWAY", "READY"] { relay.run("tess", request) }
+  }
+
+  if each(true, false) { relay.run("omar", "RESUME 1") } else { relay.wait(3s) }
+  expect relay.list("CREW") == ["tess call=1 electrical,mechanical", "tom free electrical"]
+}
+
+test "a call never waits for the technician that a hold released" {
+  var relay = factory_with_hold()
+  (name, request) =
+    each(("tess", "AWAY"), ("sue", "QUALIFY tess electrical"), ("omar", "CALL saw electrical"))
+  relay.run(name, request)
+  relay.wait(3s)
+  expect relay.list("CREW")[1] == "tom call=1 mechanical"
+}
+
+test "the technician that a hold released comes first only once" {
+  var relay = factory_with_hold()
+  relay.run("sue", "QUALIFY tom electrical")
+  relay.run("omar", "RESUME 1")
+  relay.run("tess", "PASS 1 electrical")
+  expect relay.list("QUEUE") == ["1 drill electrical 240s with tom"]
+}

@@ -1,6 +1,6 @@
 // Who is sent to which call.
 import ./names { Name }
-import ./triage { comes_before, harms_sooner, Need, Ticket }
+import ./triage { CallId, comes_before, harms_sooner, Need, Ticket }
 
 pub data Candidate { name: Name, skills: List<Name>, free_since: Moment }
 pub data Match { ticket: Ticket, technician: Candidate }
@@ -14,8 +14,12 @@ pub fn is_qualified(skills: [Name], need: Need) -> Bool {
   }
 }
 
-// Returns the next call to connect, and who takes it.
-pub fn next_match(waiting: [Ticket], free: [Candidate]) -> Match? {
+// Returns the next call to connect, and who takes it. `first_choice` says who knows a call's job.
+pub fn next_match(
+  waiting: [Ticket],
+  free: [Candidate],
+  first_choice: fn(CallId) -> Name?,
+) -> Match? {
   // Nobody is left waiting while a qualified technician is free.
   claim if result is none {
     every ticket in waiting {
@@ -46,10 +50,13 @@ pub fn next_match(waiting: [Ticket], free: [Candidate]) -> Match? {
   answerable = waiting.filter(ticket => free.any(each => is_qualified(each.skills, ticket.need)))
   ticket = try answerable.min_by(each => each.rank())
 
-  // Those with more skills are kept back for the calls that only they can take.
+  // After the first choice, those with more skills are kept back for the calls that only they can
+  // take.
   qualified = free.filter(each => is_qualified(each.skills, ticket.need))
-  technician = qualified.min_by(each => (each.skills.size, each.free_since))
-    else panic("the call is answerable")
+  preferred = first_choice(ticket.id)
+  technician = qualified.min_by(
+    each => (some(each.name) != preferred, each.skills.size, each.free_since)
+  ) else panic("the call is answerable")
   Match { ticket, technician }
 }
 

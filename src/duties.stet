@@ -170,6 +170,7 @@ fn State.connect(edit self, technician: Name, id: CallId, now: Moment) {
 
   joined = @entries.count_under(id)
   @record(id, technician, :joined, now)
+  @first_choices.remove(id)
   @duties.put(technician, :busy(Job { call: id, joined, answer_by: now + time_to_answer }))
 }
 
@@ -291,7 +292,7 @@ fn State.connect_calls(edit self, queue: [Ticket], now: Moment) -> List<Ticket> 
   var waiting =
     queue.filter(ticket => @technician_on(ticket.id) is none and not @holds.has(ticket.id))
   var free = @free_technicians()
-  while dispatch.next_match(waiting, free) is some(found) {
+  while dispatch.next_match(waiting, free, id => @first_choices.get(id)) is some(found) {
     invariant @lists_waiting(waiting, queue)
     invariant @lists_free(free)
     invariant @only_connects_since(old self)

@@ -22,7 +22,11 @@ pub fn State.hold(
   call = @breakdown_under(person, id)
   @remark(person.name, id, message, now)
   @record(id, person.name, :held(length), now)
-  if @technician_on(id) is some(technician) { @interrupt(technician, :held, now) }
+  if @technician_on(id) is some(technician) {
+    @interrupt(technician, :held, now)
+    @first_choices.put(id, technician)
+  }
+
   @calls.put(id, Call { ..call, was_held: true })
   @holds.put(id, Hold { by: person.name, length, until: now + length })
 }

@@ -1,5 +1,6 @@
 // These tests run the real main on a simulated network, disk and clock.
 import tasks
+import time
 import server/scenarios {
   close, move_clock, power_loss, send_sigterm, set_disk_fault, start, wait, write_bytes,
 }
@@ -455,6 +456,51 @@ test "a call that becomes worse with time is suggested, though nobody has sent a
 }
 
 // ## Holds
+
+test "a hold ends by itself, and its call goes back to the technician who knows the job" {
+  with_factory(() => {
+    _ = send("tess", "READY")
+    _ = send("olga", "CALL drill mechanical")
+    wait(each(0..10) * 100ms)  // The next round may be any part of a second away.
+    _ = send("tess", "HOLD 1 3s")
+    _ = send("tom", "READY")
+    expect send("tom", "CREW") == ["OK 2", "tess free electrical,mechanical", "tom free mechanical"]
+    expect send("omar", "CALL drill mechanical any news")[0] == "OK 1"
+    expect receive("omar") == []
+
+    wait(5s)
+    lines = write_bytes("sue", "", 1s).bytes().utf8_lossy().lines().map(line => copy line)
+    expect lines[2..].map(line => without_time(line)) == [
+      "LOG 1 tess held 3s",
+      "LOG 1 tess left held",
+      "LOG 1 omar called drill mechanical",
+      "LOG 1 omar said any news",
+      "LOG 1 tess hold_expired",
+      "LOG 1 tess joined",
+    ]
+    expect 3s <= time_of(lines[6]) - time_of(lines[2]) <= 5s
+  })
+}
+
+fn time_of(log_line: Str) -> Moment { time.parse(log_line.words().list()[2]) else panic("no time") }
+
+test "the technician that a hold released still comes first after a restart" {
+  with_factory(() => {
+    _ = send("tess", "READY")
+    _ = send("olga", "CALL drill mechanical")
+    _ = receive("tess")
+    expect send("tess", "HOLD 1 1m0.0005s")[0] == "OK"
+    power_loss()
+    start([])
+    for name in ["tom", "tess"] {
+      _ = send("{name} again", "HELLO {name} {token_of(name)}")
+      expect send("{name} again", "READY") == ["OK", "DUTY on"]
+    }
+
+    wait(1m)
+    expect receive("tess again")[0].starts_with("CONNECTED 1 ")
+  })
+}
 
 test "setting the clock back, by a little or a lot, doesn't stretch a hold" {
   with_call_in_hand(() => {

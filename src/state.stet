@@ -17,6 +17,8 @@ pub type State {
   pub readonly duties: store.Table<Name, Duty, store.InMemory, DutyIndexes> = store.Table(),
   pub readonly calls: store.Table<CallId, Call, store.InMemory, CallIndexes> = store.Table(),
   pub readonly holds: store.Table<CallId, Hold> = store.Table(),
+  // The technician that a hold released from a call, until that call is next given out.
+  first_choices: store.Table<CallId, Name> = store.Table(),
   entries: store.Table<EntryKey, Entry> = store.Table(),
   closed: store.Table<Int, CallId> = store.Table(),  // in the order that they closed
   // Each of those as it was when it closed, for the connections that were behind.
