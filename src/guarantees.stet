@@ -223,9 +223,9 @@ spec fn State.is_safety_call(self, id: CallId?) -> Bool {
 // Whether someone who has reported this danger is off duty, or else still has the different safety
 // call that they had.
 pub spec fn State.has_stood_down(self, before: State, name: Name, reported: CallId) -> Bool {
-  held = before.call_of(name)
-  if before.is_safety_call(held) and held != some(reported) {
-    @call_of(name) == held
+  had = before.call_of(name)
+  if before.is_safety_call(had) and had != some(reported) {
+    @call_of(name) == had
   } else {
     not @is_on_duty(name)
   }

@@ -18,7 +18,7 @@ pub table Tempo | seconds: Int {
 
 pub data Machine { place: Where, tempo: Tempo }
 pub data Store { sixths: Int, capacity: Int }
-pub data OpenCall { id: Int, place: Where?, trade: Trade, callers: List<Text> }
+pub data OpenCall { id: Int, place: Where?, trade: Trade, callers: List<Text>, held_ticks: Int = 0 }
 
 pub data Model {
   machines: List<Machine>,
@@ -63,6 +63,7 @@ fn run_tick(machines: [Machine], edit stores: List<Store>, stopped: [Where]) -> 
 pub fn Model.wait(edit self, ticks: Int) {
   stopped = @calls.filter_map(call => call.place)
   for _ in 0..ticks { _ = run_tick(@machines, edit @stores, stopped) }
+  for edit call in @calls { call.held_ticks = max(call.held_ticks - ticks, 0) }
 }
 
 // Stops just this station, and runs the line until a slowest machine falls short. The answer is to
@@ -140,6 +141,31 @@ pub fn Model.pass(edit self, id: Int, trade: Trade, is_anyones: Bool) -> Text? {
   if not is_anyones { return "no_skill" }
   @calls[at].trade = trade
   none
+}
+
+// Returns the refusal's word if the call can't be held for that long.
+pub fn Model.hold(edit self, id: Int, ticks: Int) -> Text? {
+  if ticks == 0 { return "bad_time" }
+  if @why_not_movable(id) is some(refusal) { return refusal }
+  for edit call in @calls {
+    if call.id == id { call.held_ticks = ticks }
+  }
+
+  none
+}
+
+// Returns the refusal's word if there's no hold to end.
+pub fn Model.resume(edit self, id: Int) -> Text? {
+  edit call = @calls.first_where(each => each.id == id) else return "no_call"
+  if call.held_ticks == 0 { return "not_held" }
+  call.held_ticks = 0
+  none
+}
+
+// How QUEUE should end the line of a call that's held.
+pub fn Model.hold_on(self, id: Int) -> Text? {
+  call = try @calls.first_where(each => each.id == id and each.held_ticks > 0)
+  "held {(tick * call.held_ticks).seconds()}s"
 }
 
 pub fn Model.close(edit self, id: Int) { @calls.retain(call => call.id != id) }

@@ -46,6 +46,8 @@ type Step =
   | done(Who)
   | switch(Who)
   | pass(Mover, Trade)
+  | hold(Mover, Ticks)
+  | end_hold(Small)
   | retrain(Who, Trade)
   | wait(Ticks)
 
@@ -63,7 +65,8 @@ type Shift {
   said: Map<Int, List<Text>> = Map(),
   screens: Map<Text, Screen>,
   stalled: Set<Text> = Set(),
-  owed: Set<(Text, Int)> = Set(),  // who has to hear all of which call
+  owed: Set<(Text, Int)> = Set(),         // who has to hear all of which call
+  knows_the_job: Map<Int, Text> = Map(),  // whom a hold released, until the call is given out
 }
 
 fn Shift.new() -> Shift {
@@ -132,6 +135,8 @@ fn Shift.take_step(edit self, step: Step) {
       @expect_reply(name, "PASS {id} {trade.name} over to you", refusal)
       if refusal is none { @said.get_or_insert(id, []).push("{name}: over to you") }
     }
+    :hold(mover, ticks) => if @sender_and_call(mover) is some((name, id)) { @hold(name, id, ticks) }
+    :end_hold(id) => @expect_reply("olga", "RESUME {id}", @model.resume(id))
     :retrain(who, trade) => {
       refusal: Text? = if trade is :safety { "not_a_skill" } else { none }
       @expect_reply("sue", "QUALIFY {who.name} {trade.name}", refusal)
@@ -226,6 +231,17 @@ fn Shift.technician_calls(edit self, who: Who, place: Where?, trade: Trade) {
   }
 }
 
+fn Shift.hold(edit self, name: Str, id: Int, ticks: Int) {
+  released = @rows().first_where(row => row.id == id)?.technician
+  refusal = @model.hold(id, ticks)
+  @expect_reply(name, "HOLD {id} {tick * ticks} part on order", refusal)
+  if refusal is not none { return }
+
+  @said.get_or_insert(id, []).push("{name}: part on order")
+  _ = @owed.add(("sue", id))
+  if released is some(technician) { @knows_the_job[id] = technician }
+}
+
 fn Shift.describe(edit self, layout: Layout) {
   var next = Model { ..@model, machines: [], stores: [] }
   for i, stage in layout.stages {
@@ -256,7 +272,7 @@ fn Shift.say(edit self, name: Str, id: Int) {
 // ## Checking the rules
 
 // A line of QUEUE.
-data Row { id: Int, need: Text, seconds: Int?, technician: Text? }
+data Row { id: Int, need: Text, seconds: Int?, technician: Text?, is_waiting: Bool }
 
 // Returns the queue, once it has been checked against the model's.
 fn Shift.rows(edit self) -> List<Row> {
@@ -265,11 +281,19 @@ fn Shift.rows(edit self) -> List<Row> {
 
   lines.map(line => {
     words = line.words().list()
+    id = words[0].to_int() else panic("no id")
+    if @model.hold_on(id) is some(hold) {
+      expect words[4..].join(" ") == hold
+    } else {
+      expect words[4] is "waiting" | "with"
+    }
+
     Row {
-      id: words[0].to_int() else panic("no id"),
+      id,
       need: words[2],
       seconds: words[3].trim_suffix("s").to_int(),
-      technician: words.get(5).map(name => copy name),
+      technician: if words[4] == "with" { copy words[5] } else { none },
+      is_waiting: words[4] == "waiting",
     }
   })
 }
@@ -288,12 +312,19 @@ fn Shift.check_technician(self, crew_line: Str, before: [Row], after: [Row]) {
   expect (words.get(2) else "") == trades.join(",")
 
   skills = trades + ["safety"]
-  could_take = after.filter(row => row.technician is none and skills.has(row.need))
-  if words[1] == "free" { expect could_take.is_empty() }
+  could_take = after.filter(row => row.is_waiting and skills.has(row.need))
+  if words[1] == "free" {
+    expect could_take.is_empty()
 
-  held = after.filter(row => row.technician == some(name))
-  expect held.size == if words[1].starts_with("call=") { 1 } else { 0 }
-  if held.first() is some(current) {
+    // They haven't been passed over for a job that they know.
+    for row in after.filter(row => row.technician is not none and skills.has(row.need)) {
+      expect @knows_the_job.get(row.id) != some(name)
+    }
+  }
+
+  theirs = after.filter(row => row.technician == some(name))
+  expect theirs.size == if words[1].starts_with("call=") { 1 } else { 0 }
+  if theirs.first() is some(current) {
     expect words[1] == "call={current.id}"
     expect skills.has(current.need)
 
@@ -307,8 +338,8 @@ fn Shift.check_technician(self, crew_line: Str, before: [Row], after: [Row]) {
   if @stalled.has(name) { return }
   screen = @screens[name]
   expect screen.is_on_duty == (words[1] != "away")
-  expect screen.call == held.first()?.id
-  current = held.first() else return
+  expect screen.call == theirs.first()?.id
+  current = theirs.first() else return
   expect screen.suggestion == could_take.first_where(row => is_worse(row, current))?.id
 
   // Nobody can be taken off duty for missing an answer that they weren't asked for.
@@ -331,6 +362,7 @@ fn Shift.check(edit self, before: [Row]) -> List<Row> {
   after = @rows()
   for i in 1..after.size { expect is_ahead(after[i - 1], after[i]) }
   for line in @relay.list("CREW") { @check_technician(line, before, after) }
+  @knows_the_job.retain((id, _) => after.any(row => row.id == id and row.technician is none))
   for id, lines in @said { expect @relay.talk_on(id) == lines }
   for (name, id) in @owed {
     if not @stalled.has(name) { @check_heard(name, id) }
@@ -371,6 +403,31 @@ test "a technician catches up with any three things that happen while their conn
   missed = [each(comings_and_goings), each(comings_and_goings), each(comings_and_goings)]
   at_work: List<Step> = [:away(:tess), :call(:saw, :mechanical), :answer(:tom), :stall(:tom)]
   play(at_work + missed)
+}
+
+// What can happen to call 1 around a hold. Random shifts seldom get this far with one call.
+const around_a_hold: List<Step> = [
+  :hold(:technician(:tess), 1),
+  :hold(:sue(1), 2),
+  :end_hold(1),
+  :wait(1),
+  :pass(:sue(1), :electrical),
+  :retrain(:tom, :electrical),
+  :away(:tess),
+  :ready(:tess),
+  :call(:saw, :mechanical),
+  :call(:saw, :safety),
+]
+
+test "the rules hold through any three things that happen after a hold" {
+  steps = [each(around_a_hold), each(around_a_hold), each(around_a_hold)]
+  on_hold: List<Step> = [
+    :away(:tom),
+    :call(:press, :mechanical),
+    :hold(:technician(:tess), 1),
+    :ready(:tom),
+  ]
+  play(on_hold + steps)
 }
 
 test "a long conversation passes through three technicians, one of whom is slow to read" {
