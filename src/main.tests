@@ -535,3 +535,64 @@ test "holds and passes survive a restart, and a hold's time runs on while the re
     expect first.starts_with("1 drill electrical ") and first.ends_with(" held {left}s")
   })
 }
+
+test "when one call is held, passed and resumed at once, it has a technician unless it's held" {
+  with_call_in_hand(() => {
+    _ = send("tess", "READY")
+    requests = [("tom", "HOLD 1 1h"), ("sue", "PASS 1 electrical"), ("olga", "RESUME 1")]
+    heard = simulate(only: [], () => tasks.map(requests, ((name, line)) => send(name, line)))
+    expect heard[1].has("OK")
+
+    is_held = heard[0].has("OK") and not heard[2].has("OK")
+    status = if is_held { "held 3600s" } else { "with tess" }
+    expect send("omar", "QUEUE") == ["OK 1", "1 press electrical 0s {status}"]
+  })
+}
+
+test "a pass that races a call for the same skill leaves the station with one such call" {
+  with_call_in_hand(() => {
+    (passed, called) = simulate(
+      only: [],
+      () => tasks.all(
+        () => send("tom", "PASS 1 electrical"),
+        () => send("omar", "CALL press electrical"),
+      ),
+    )
+
+    expect called[0] == if passed[0] == "OK" { "OK 1" } else { "OK 2" }
+    expect send("sue", "QUEUE").count(line => line.contains("electrical")) == 1
+  })
+}
+
+test "a switch that races a hold leaves nobody on the held call" {
+  with_factory(() => {
+    _ = send("tom", "READY")
+    for station in ["saw", "press"] { _ = send("olga", "CALL {station} mechanical") }
+    _ = simulate(
+      only: [],
+      () => tasks.all(() => send("tom", "SWITCH 2"), () => send("sue", "HOLD 2 1h")),
+    )
+    expect send("omar", "QUEUE")[1] == "2 press mechanical 0s held 3600s"
+    expect send("omar", "CREW")[2] == "tom call=1 mechanical"
+  })
+}
+
+test "whatever fails, a confirmed hold ends once, and its call gets a technician" {
+  with_call_in_hand(() => {
+    reply = simulate(() => {
+      confirmation = send("tom", "HOLD 1 1s")
+      wait(2s)
+      confirmation
+    })
+
+    _ = write_bytes("tom", "QUIT\n", 1s)
+    wait(1m)  // The store is slow to try the disk again.
+    _ = send("later", "HELLO tess {token_of("tess")}")
+    heard = send("later", "READY")
+    expect heard[2..7] == handed_to_tess[..5]
+
+    times_held = heard.count(line => line == "LOG 1 tom held 1s")
+    expect times_held == 1 or (times_held == 0 and not reply.has("OK"))
+    expect heard.count(line => line == "LOG 1 tom hold_expired") == times_held
+  })
+}

@@ -1,6 +1,7 @@
 // Runs the built relay at its limits, on real sockets: 200 stations, 1000 open calls, a safety call
 // at every station, a full conversation and 50 technicians. Then it kills the relay, and checks
-// that the next one carries on, and takes the longest safety calls.
+// that the next one carries on, takes the longest safety calls, and can pass and hold every
+// breakdown.
 import exec
 import net
 import settings
@@ -56,6 +57,21 @@ fn answer_calls(port: net.Port) {
   }
 }
 
+// Each hold is given what's left until one moment, so that they all end in the same round.
+fn pass_and_hold_all(port: net.Port) {
+  var sue = sign_in(port, "sue")
+  message = "m".repeat(1000)
+  started = Clock.now()
+  for i in 0..1000 {
+    _ = sue.ask("PASS {1 + i} {skill(5 + i / 200)} {message}")
+    _ = sue.ask("HOLD {1 + i} 168h {message}")
+  }
+
+  end = Clock.now() + (Clock.now() - started) + 2s
+  for i in 0..1000 { _ = sue.ask("HOLD {1 + i} {max(end - Clock.now(), 1s)}") }
+  while not sue.skip_to("LOG 1000 ").ends_with("sue hold_expired") {}
+}
+
 fn main() {
   port = settings.port("PORT") else panic("PORT isn't set")
   technicians = List.filled_by(crew_size, i => "tech{i}")
@@ -65,5 +81,6 @@ fn main() {
 
   second = start_relay(port, technicians)
   answer_calls(port)
+  pass_and_hold_all(port)
   if exec.stop(second, :term, 10s) is not :exited(0) { panic("the relay didn't stop cleanly") }
 }
