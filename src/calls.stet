@@ -206,6 +206,7 @@ fn State.is_known_skill(self, skill: Name) -> Bool {
 // The call stays open as long as anyone else still wants help.
 pub fn State.withdraw(edit self, caller: Name, id: CallId, now: Moment) {
   claim if succeeds { @follows_from(old self, now) }
+  claim if succeeds { @keeps_holds(old self) }
   claim if succeeds { @calls.differs_only_at(old @calls, id) }
   claim if succeeds and (old self).has_no_station(id) { @has_same_forecast_as(old self) }
 
@@ -239,6 +240,15 @@ pub fn State.pass(
   now: Moment,
 ) {
   claim if succeeds { @follows_from(old self, now) }
+  claim if succeeds {
+    @keeps_breakdown(old self, id) and @has_same_forecast_as(old self)
+  }
+
+  claim if succeeds { @calls.differs_only_at(old @calls, id) }
+  claim if succeeds { @calls.row(id)?.need == some(:skill(skill)) }
+  claim if succeeds {
+    every name: Name { @call_of(name) != some(id) }
+  }
 
   call = @breakdown_under(person, id)
   if @find_call(person.name, call.station, :skill(skill)) is not none {
@@ -255,6 +265,7 @@ pub fn State.pass(
 
 pub fn State.finish(edit self, person: Person, id: CallId, note: Message?, now: Moment) {
   claim if succeeds { @follows_from(old self, now) }
+  claim if succeeds { @keeps_holds(old self) }
   claim if succeeds { @calls.differs_only_at(old @calls, id) }
   claim if succeeds and (old self).has_no_station(id) { @has_same_forecast_as(old self) }
 
@@ -266,6 +277,7 @@ pub fn State.finish(edit self, person: Person, id: CallId, note: Message?, now: 
 
 fn State.close_call(edit self, who: Name, id: CallId, now: Moment) {
   claim if succeeds and (old self).calls.row(id) is not none { @follows_from(old self, now) }
+  claim if succeeds { @keeps_holds(old self) }
   claim if succeeds { @calls.differs_only_at(old @calls, id) }
   claim if succeeds {
     if (old self).has_no_station(id) {

@@ -4,7 +4,7 @@ import ./names { Name }
 import ./protocol { Command, Report }
 import ./refusal { Refusal }
 import ./staff { Person, Role }
-import ./state { Message, order_survives_settling, State }
+import ./state { Hold, Message, order_survives_settling, State }
 import ./triage { CallId }
 
 // What a person may do to a particular call is up to the State.
@@ -51,6 +51,7 @@ pub fn run(edit state: State, person: Person, command: Command, now: Moment) -> 
       and state.keeps_conversations(old state)
       and state.backdates_nothing(old state, now)
       and state.puts_safety_first(old state)
+      and state.leaves_held_calls_alone()
   }
 
   claim if succeeds and (old state).is_valid() {
@@ -59,11 +60,39 @@ pub fn run(edit state: State, person: Person, command: Command, now: Moment) -> 
     }
   }
 
-  // Nobody's call disappears, unless this is a DONE or a CANCEL of that very call.
+  // Nobody's call disappears, unless this is a DONE or a CANCEL of that very call. Only a PASS
+  // changes what it needs.
   claim if succeeds and (old state).is_valid() {
     every id: CallId {
       state.keeps_call(old state, id)
         or (command is :cancel(named) | :done(named, _) and named == id)
+        or (command is :pass(named, _, _) and named == id and state.keeps_breakdown(old state, id))
+    }
+  }
+
+  // Only a breakdown is passed, held or resumed. It keeps its callers, and no forecast changes.
+  claim if succeeds
+      and (old state).is_valid()
+      and command is :pass(id, _, _) | :hold(id, _, _) | :resume(id) {
+    state.keeps_breakdown(old state, id) and state.has_same_forecast_as(old state)
+  }
+
+  // A call that's passed needs its new skill, and waits its turn even for its own technician.
+  claim if succeeds and (old state).is_valid() and command is :pass(id, skill, _) {
+    state.calls.row(id)?.need == some(:skill(skill))
+      and if state.queue(now) returns queue { state.is_taken_in_turn(id, queue) }
+  }
+
+  // A hold is timed from its HOLD, and no command ends it but a RESUME or the call's closing.
+  claim if succeeds {
+    every id: CallId {
+      if command is :hold(named, length, _) and named == id {
+        state.holds.row(id) == some(Hold { by: person.name, length, until: now + length })
+      } else if command is :resume(named) and named == id {
+        state.holds.row(id) is none
+      } else {
+        state.holds.row(id) == (old state).holds.row(id) or state.calls.row(id) is none
+      }
     }
   }
 

@@ -106,6 +106,10 @@ pub fn State.say(edit self, person: Person, id: CallId, message: Message, now: M
 
 // Enters the message that came with a command, if one did. It never counts as an answer.
 fn State.remark(edit self, who: Name, id: CallId, message: Message?, now: Moment) {
+  claim identical(self, State { ..old self, entries: @entries })
+  claim if @calls.row(id) is not none { @only_adds_entries(old self) }
+  claim if has_no_gaps(old @entries) { has_no_gaps(@entries) }
+
   text = message else return
   if @entries.count_under(id) >= max_entries { fail Refusal.too_much_talk }
   @record(id, who, :said(text), now)

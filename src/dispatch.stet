@@ -42,6 +42,16 @@ pub fn next_match(
     }
   }
 
+  // Whoever knows the job gets it, if they're free and qualified.
+  claim if result is some(found) {
+    every each in free {
+      if first_choice(found.ticket.id) == some(each.name)
+          and is_qualified(each.skills, found.ticket.need) {
+        found.technician.name == each.name
+      }
+    }
+  }
+
   // Nobody is sent to a breakdown while someone in danger is waiting.
   claim if result is some(found) and found.ticket.need is not :safety {
     every ticket in waiting { ticket.need is not :safety }

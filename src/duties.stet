@@ -97,6 +97,7 @@ pub fn State.make_round(edit self, gone: [Name], clock: Moment, now: Moment) {
       and @keeps_conversations(old self)
       and @backdates_nothing(old self, now)
       and @puts_safety_first(old self)
+      and @leaves_held_calls_alone()
   }
 
   claim if (old self).is_valid() {
@@ -111,6 +112,9 @@ pub fn State.make_round(edit self, gone: [Name], clock: Moment, now: Moment) {
   claim @answers_are_due_soon(now)
   claim if @floor is some(floor) { floor.as_of <= now }
 
+  // No hold is overdue, has ended early, or has more time left than it was given.
+  claim every id: CallId { @has_checked_hold(old self, id, clock) }
+
   for name in gone { @end_duty(name, :disconnected, now) }
 
   names = @duties.all().keys()
@@ -124,8 +128,7 @@ pub fn State.make_round(edit self, gone: [Name], clock: Moment, now: Moment) {
     @check_on_answer(name, now)
   }
 
-  for id in @holds.all().keys() { @check_on_hold(id, clock, now) }
-
+  @check_on_holds(clock, now)
   if @floor is some(floor) and floor.as_of > now { @catch_up(now) }  // The clock was set back.
   @settle(now)
 }
@@ -162,7 +165,13 @@ fn State.interrupt(edit self, technician: Name, why: Interruption, now: Moment) 
 }
 
 fn State.connect(edit self, technician: Name, id: CallId, now: Moment) {
-  claim identical(self, State { ..old self, duties: @duties, entries: @entries })
+  claim identical(self, State {
+    ..old self,
+    duties: @duties,
+    entries: @entries,
+    first_choices: @first_choices,
+  })
+
   claim @duties.differs_only_at(old @duties, technician)
   claim @call_of(technician) == some(id) and @answer_is_due_soon(technician, now)
   claim if @calls.row(id) is not none { @only_adds_entries(old self) }
@@ -191,7 +200,13 @@ fn State.note_answer(edit self, name: Name, id: CallId) -> Bool {
 
 // Breaks off a technician's call for the one that's suggested to them.
 pub fn State.switch(edit self, technician: Name, id: CallId, now: Moment) {
-  claim identical(self, State { ..old self, duties: @duties, entries: @entries })
+  claim identical(self, State {
+    ..old self,
+    duties: @duties,
+    entries: @entries,
+    first_choices: @first_choices,
+  })
+
   claim if succeeds and (old self).is_valid() { @is_consistent() and @only_adds_entries(old self) }
   claim if succeeds and (old self).is_valid() {
     @call_of(technician) == some(id) and every other: Name {
@@ -233,8 +248,17 @@ pub fn State.switch(edit self, technician: Name, id: CallId, now: Moment) {
 // Connects all the calls that can be, and suggests the rest to the technicians who have milder
 // ones. Every change ends with this.
 pub fn State.settle(edit self, now: Moment) {
-  claim if (old self).is_consistent() { @is_valid() and @puts_safety_first(old self) }
-  claim identical(self, State { ..old self, duties: @duties, entries: @entries })
+  claim if (old self).is_consistent() {
+    @is_valid() and @puts_safety_first(old self) and @leaves_held_calls_alone()
+  }
+
+  claim identical(self, State {
+    ..old self,
+    duties: @duties,
+    entries: @entries,
+    first_choices: @first_choices,
+  })
+
   claim @only_connects_since(old self)
   claim if (old self).no_call_is_shared() { @no_call_is_shared() }
   claim @only_adds_entries(old self)
@@ -246,6 +270,7 @@ pub fn State.settle(edit self, now: Moment) {
 
   queue = @queue(now)
   waiting = @connect_calls(queue, now)
+  prove if (old self).is_consistent() { @holds_are_sound() }
   @suggest_calls(queue, waiting)
 }
 
@@ -278,7 +303,13 @@ spec fn State.has_calls_for(self, queue: [Ticket]) -> Bool {
 fn State.connect_calls(edit self, queue: [Ticket], now: Moment) -> List<Ticket> {
   proved require @has_calls_for(queue)
   claim if has_no_gaps(old @entries) { has_no_gaps(@entries) }
-  claim identical(self, State { ..old self, duties: @duties, entries: @entries })
+  claim identical(self, State {
+    ..old self,
+    duties: @duties,
+    entries: @entries,
+    first_choices: @first_choices,
+  })
+
   claim @only_adds_entries(old self)
   claim if (old self).answers_are_due_soon(now) { @answers_are_due_soon(now) }
   claim @lists_waiting(result, queue)

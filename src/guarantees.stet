@@ -58,6 +58,19 @@ pub spec fn State.took_calls_in_order(self, before: State, queue: [Ticket]) -> B
   }
 }
 
+// Whoever has this call couldn't take one that's ahead of it in the queue.
+pub spec fn State.is_taken_in_turn(self, id: CallId, queue: [Ticket]) -> Bool {
+  every name: Name {
+    every taken in queue {
+      if taken.id == id and @call_of(name) == some(id) {
+        every other in queue {
+          not (@could_take(name, other.id) and comes_before(other, taken))
+        }
+      }
+    }
+  }
+}
+
 // If the technician could take a worse call than their own, the first such call is suggested to
 // them. Otherwise nothing is.
 spec fn State.is_well_advised(self, name: Name, current: Ticket, queue: [Ticket]) -> Bool {
@@ -117,6 +130,16 @@ spec fn State.all_are_qualified(self) -> Bool {
   }
 }
 
+// Only an open breakdown is ever held, and it has no technician.
+spec fn State.holds_are_sound(self) -> Bool {
+  (every id: CallId {
+    if @is_held(id) { @calls.row(id) is some(call) and call.need is not :safety }
+  })
+    and every name: Name {
+      if @call_of(name) is some(id) { not @is_held(id) }
+    }
+}
+
 // A conversation's entries are numbered from 0 with none missing, so a feed that finds no next
 // entry has sent them all.
 spec fn has_no_gaps(entries: store.Table<EntryKey, Entry>) -> Bool {
@@ -135,6 +158,7 @@ pub spec fn State.is_consistent(self) -> Bool {
     and has_no_gaps(@entries)
     and @all_are_qualified()
     and @no_call_is_shared()
+    and @holds_are_sound()
 }
 
 pub spec fn State.is_valid(self) -> Bool { @is_consistent() and @nobody_waits_needlessly() }
@@ -161,6 +185,34 @@ pub spec fn State.has_no_station(self, id: CallId) -> Bool {
 pub spec fn State.keeps_call(self, before: State, id: CallId) -> Bool {
   if before.calls.row(id) is some(call) {
     @calls.row(id) is some(kept) and kept.station == call.station and kept.need == call.need
+  }
+}
+
+// Nobody has a held call or is being asked to break off for one, and nobody in danger is on hold.
+pub spec fn State.leaves_held_calls_alone(self) -> Bool {
+  every id: CallId {
+    if @is_held(id) {
+      not @is_safety_call(id) and every name: Name {
+        @call_of(name) != some(id) and @suggestion_for(name) != some(id)
+      }
+    }
+  }
+}
+
+// Whether the call was an open breakdown, and still is, with the same station and callers.
+pub spec fn State.keeps_breakdown(self, before: State, id: CallId) -> Bool {
+  before.calls.row(id) is some(call)
+    and @calls.row(id) is some(kept)
+    and call.need is not :safety
+    and kept.need is not :safety
+    and kept.station == call.station
+    and kept.callers == call.callers
+}
+
+// Only a closed call's hold has been touched.
+spec fn State.keeps_holds(self, before: State) -> Bool {
+  every id: CallId {
+    @holds.row(id) == before.holds.row(id) or @calls.row(id) is none
   }
 }
 
@@ -198,6 +250,22 @@ spec fn State.answers_are_due_soon(self, now: Moment) -> Bool {
 
 spec fn State.answer_is_due_soon(self, technician: Name, now: Moment) -> Bool {
   if @deadline_for(technician) is some(deadline) { now <= deadline <= now + 2m }
+}
+
+// Whether a hold has ended if its time is up, and otherwise runs to the same time, or to an earlier
+// one that leaves it all the time that it was given.
+spec fn State.has_checked_hold(self, before: State, id: CallId, clock: Moment) -> Bool {
+  match before.holds.row(id) {
+    none => not @is_held(id)
+    some(hold) => if hold.until <= clock {
+      not @is_held(id)
+    } else {
+      @holds.row(id) is some(kept)
+        and kept.by == hold.by
+        and kept.length == hold.length
+        and kept.until == min(hold.until, clock + hold.length)
+    }
+  }
 }
 
 // What a command has to keep to before `settle`, unless it's a switch. It sends nobody to a call.
@@ -252,6 +320,7 @@ pub proof fn order_survives_settling(
   queue: [Ticket],
 ) {
   require identical(after.calls, unsettled.calls),
+    identical(after.holds, unsettled.holds),
     identical(after.qualifications, unsettled.qualifications)
   require after.only_connects_since(unsettled), after.took_calls_in_order(unsettled, queue)
   require unsettled.took_calls_in_order(before, queue)

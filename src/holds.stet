@@ -18,6 +18,13 @@ pub fn State.hold(
   now: Moment,
 ) {
   claim if succeeds { @follows_from(old self, now) }
+  claim if succeeds {
+    @keeps_breakdown(old self, id) and @has_same_forecast_as(old self)
+  }
+
+  claim if succeeds {
+    every other: CallId { @keeps_call(old self, other) }
+  }
 
   call = @breakdown_under(person, id)
   @remark(person.name, id, message, now)
@@ -27,6 +34,7 @@ pub fn State.hold(
     @first_choices.put(id, technician)
   }
 
+  prove if (old self).is_consistent() { @only_adds_entries(old self) }
   @calls.put(id, Call { ..call, was_held: true })
   @holds.put(id, Hold { by: person.name, length, until: now + length })
 }
@@ -40,9 +48,31 @@ pub fn State.resume(edit self, who: Name, id: CallId, now: Moment) {
   @record(id, who, :resumed, now)
 }
 
+fn State.check_on_holds(edit self, clock: Moment, now: Moment) {
+  claim identical(self, State { ..old self, holds: @holds, entries: @entries })
+  claim every id: CallId { @has_checked_hold(old self, id, clock) }
+  claim if (old self).is_consistent() { @is_consistent() and @only_adds_entries(old self) }
+
+  ids = @holds.all().keys()
+  for done, id in ids {
+    invariant if (old self).is_consistent() { @is_consistent() and @only_adds_entries(old self) }
+    invariant every other: CallId {
+      @has_checked_hold(old self, other, clock)
+        or (ids[done..].has(other) and @holds.row(other) == (old @holds).row(other))
+    }
+
+    @check_on_hold(id, clock, now)
+  }
+}
+
 // Ends a hold whose time is up by the clock. If that has been set back so far that the hold has
 // more time than it was given, its time starts again.
 fn State.check_on_hold(edit self, id: CallId, clock: Moment, now: Moment) {
+  claim identical(self, State { ..old self, holds: @holds, entries: @entries })
+  claim @holds.differs_only_at(old @holds, id)
+  claim @has_checked_hold(old self, id, clock)
+  claim if (old self).is_consistent() { @is_consistent() and @only_adds_entries(old self) }
+
   hold = @holds.get(id) else return
   if clock >= hold.until {
     @holds.remove(id)
