@@ -91,8 +91,7 @@ pub fn State.say(edit self, person: Person, id: CallId, message: Message, now: M
   claim if is_on_the_call and size < max_entries { succeeds }
   claim if succeeds {
     is_on_the_call
-      and @entries.row((id, size))
-        == some(Entry { at: now, who: person.name, event: :said(message) })
+      and @entry(id, size) == some(Entry { at: now, who: person.name, event: :said(message) })
   }
 
   if not (@call(id).callers.has(person.name) or @is_in_charge(person, id)) {

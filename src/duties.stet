@@ -270,8 +270,9 @@ pub fn State.settle(edit self, now: Moment) {
 
   queue = @queue(now)
   waiting = @connect_calls(queue, now)
-  prove if (old self).is_consistent() { @holds_are_sound() }
+  prove if (old self).is_consistent() { @is_consistent() }
   @suggest_calls(queue, waiting)
+  prove if (old self).is_consistent() { @is_consistent() }
 }
 
 // Whether `waiting` has just those of the queue's calls that are waiting.

@@ -55,7 +55,6 @@ fn State.check_on_holds(edit self, clock: Moment, now: Moment) {
 
   ids = @holds.all().keys()
   for done, id in ids {
-    invariant if (old self).is_consistent() { @is_consistent() and @only_adds_entries(old self) }
     invariant every other: CallId {
       @has_checked_hold(old self, other, clock)
         or (ids[done..].has(other) and @holds.row(other) == (old @holds).row(other))
