@@ -85,5 +85,5 @@ None.
 - Once 1000 calls are open, only safety calls can be opened.
 - Once a conversation has 2000 entries, the only messages that it takes are a new caller's first, a
   technician's answer and a closing note. A caller who has canceled can call again with no message,
-  but only their first call and their first cancel are entered, even if the call has been passed since.
-  The message of a `PASS` or `HOLD` doesn't count as an answer.
+  but only their first call and their first cancel are entered, even if the call has been passed
+  since. The message of a `PASS` or `HOLD` doesn't count as an answer.

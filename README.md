@@ -25,8 +25,8 @@ safety calls, but someone who keeps opening and canceling those can use that up 
 
 **Time goes by the machine's clock.** Setting it forward runs the forecast ahead by that much, as if
 the time had passed, so have the bins counted again. It also uses up the two minutes of a technician
-who hasn't answered yet, who then goes off duty, and the time of every hold. Setting it back leaves a
-hold with at most the time that it was given.
+who hasn't answered yet, who then goes off duty, and the time of every hold. Setting it back leaves
+a hold with at most the time that it was given.
 
 ## A first call
 
@@ -145,7 +145,8 @@ technician. It stays open and its station stays stopped, but it's given and sugg
 People can still speak on it, join it, cancel it, close it and pass it, and another `HOLD` starts
 its time again. The hold ends with a `RESUME`, or by itself within two seconds after its time, which
 runs on while the relay is down. The call then waits like any other, with its old number. If the
-hold released a technician, they come first the next time it's given out, but it never waits for them.
+hold released a technician, they come first the next time it's given out, but it never waits for
+them.
 
 A safety call can't be passed or held. A full conversation takes these commands, but no message with
 them.
@@ -178,8 +179,8 @@ slowest machine itself has no time at all. NOTES.md has the finer rules.
 
 - The queue has every open call once, with its own station's time to harm, or none for a `?` call.
   Safety calls come first, and the others go by time to harm. Ties, and safety calls, go by arrival.
-- After every change, no call waits while a qualified technician is free. A call has at most one
-  technician, and they're qualified for it.
+- After every change, no call waits while a qualified technician is free. A held call doesn't count
+  as waiting, here or below. A call has at most one technician, and they're qualified for it.
 - While a safety call waits, nobody is sent to a breakdown, and everyone who has a breakdown has a
   safety call suggested to them.
 - After each command, and each of the relay's own once-a-second rounds, nobody has just been given a
@@ -195,6 +196,20 @@ slowest machine itself has no time at all. NOTES.md has the finer rules.
 - A call stays open until a `DONE` or a `CANCEL` that names it.
 - After each round, whatever the clock has done, no technician's answer is overdue or more than two
   minutes off, and the forecast isn't waiting for a time in the future.
+
+**Passing and holding**
+
+- After every change, nobody has a held call or has one suggested to them, and no safety call is
+  held. No command turns a safety call into a breakdown.
+- A `PASS`, `HOLD` or `RESUME` that's accepted keeps the call's number, station, callers and
+  conversation, and changes no forecast.
+- Only a `PASS` that names a call changes its skill, and it then has the skill that was named. If
+  its technician gets it again, no call that's ahead of it, and that they could take, is left
+  waiting.
+- A hold is timed from its last `HOLD`. `RESUME` ends it, and no other command touches it unless the
+  call closes.
+- Each round ends just the holds whose time is up, and leaves none with more time than it was given.
+  That a round comes every second, and reads the clock rightly, is only tested.
 
 **Conversations**
 
@@ -221,12 +236,14 @@ for it.
 - Which of several free technicians gets a call, that a suggested `SWITCH` is accepted, that `DONE`,
   `CANCEL`, `AWAY` and `QUALIFY` take effect, and that a technician who has gone or hasn't answered
   is taken off duty.
+- Which `PASS`, `HOLD` and `RESUME` requests are accepted, what they and a hold's end log, and that
+  the technician whom a hold released comes first next time.
 - That a person's repeats reach their own `?` call and nobody else's.
 - Telling technicians of suggestions, and what callers, followers and supervisors hear.
-- That confirmed messages survive crashes, power failures and a full disk, and that people who act
-  at the same moment don't get in each other's way.
+- That confirmed messages and holds survive crashes, power failures and a full disk, and that people
+  who act at the same moment don't get in each other's way.
 - That a danger can still be reported and answered when memory is full.
 
-Random shifts compare the replies, the bins and the queue with a slow model, which finds each time
-to harm by stopping the station and watching. After every step they check the rules in NOTES.md
-against the lines that each person was sent, with some connections stalled.
+Random shifts compare the replies, the bins, the holds and the queue with a slow model, which finds
+each time to harm by stopping the station and watching. After every step they check the rules in
+NOTES.md against the lines that each person was sent, with some connections stalled.
