@@ -80,8 +80,8 @@ None.
 - When memory or disk is short, a reserve is kept for each person's first report of a danger, a
   technician's answer, and `READY`, `AWAY`, `SWITCH`, `CANCEL` and `DONE`. Anything else may get
   `ERR not_saved`. A report that opens a new call is always a first report, so opening and closing
-  about 1000 long ones can use the reserve up. `PASS`, `HOLD` and `RESUME` can't use it, but a hold
-  still ends by its time.
+  about 1000 long ones can use the reserve up. `PASS`, `HOLD` and `RESUME` can't use it, but the end
+  of a hold's time does. If nothing at all can be saved, the hold ends as soon as that can be.
 - Once 1000 calls are open, only safety calls can be opened.
 - Once a conversation has 2000 entries, the only messages that it takes are a new caller's first, a
   technician's answer and a closing note. A caller who has canceled can call again with no message,

@@ -289,7 +289,7 @@ test "other requests have to be written exactly" {
 
 // ## Passing and holding
 
-test "a call that's passed frees its technician, and reaches the other trade with all that was said" {
+test "a pass frees the technician, and the call reaches the other trade with all that was said" {
   var relay = factory(), olga = Feed(person("olga"))
   var tom = Feed(person("tom")), tess = Feed(person("tess"))
   relay.run("tom", "READY")
