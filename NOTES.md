@@ -1,7 +1,10 @@
 # Notes
 
 ## Open questions
-None.
+- May a technician who has declined a call break off for a breakdown that's behind it in the queue?
+  The ticket for `DECLINE` says that they can still be asked to break off for other calls, but that
+  switch would break rule 1 or 2. So for now they aren't asked, as long as the declined call is
+  waiting and they're qualified for it. Allowing it would take an exception to those rules.
 
 ## Rules that must always hold
 1. No technician is sent to another kind of call while a safety call is waiting.
@@ -13,7 +16,8 @@ None.
 5. Whoever takes over an interrupted call gets everything that was said on it.
 6. I'm only sent a technician who is qualified, and unless my call is held, I don't wait while one
    is free.
-7. A technician has one call at a time, and is told when a worse one is waiting for them.
+7. A technician has one call at a time, and is told when a worse one is waiting for them, unless
+   they've declined it, or it's a breakdown whose turn hasn't come.
 8. Reporting a danger never makes me, or leaves me, that call's technician.
 9. My `SAFETY` is never refused for how I wrote the place or the message, within 16 KB, or for want
    of a line.
@@ -22,10 +26,13 @@ None.
 12. Passing, holding or resuming a call keeps its number, callers and conversation, and changes no
     forecast.
 13. A safety call is never held or passed.
+14. A call that I've declined isn't suggested to me again while I keep the call that I had.
+15. Declining takes no call from anyone, and changes no call's place in the queue.
 
 ## Other rules
 - Every technician is qualified for a safety call. Any other call names the skill that it needs.
-- Of two safety calls, the earlier is taken first, whatever their times to harm.
+- Of two safety calls, the earlier is taken first, whatever their times to harm. But a technician
+  who has declined the earlier is asked to break off for the later, and may.
 - A station counts as stopped while it has any open call, including a safety call or a held one.
 - If several machines are equally the slowest, they all count, and a stoppage does harm as soon as
   it idles any of them.
@@ -50,6 +57,10 @@ None.
 - A worse call is a safety call, or one with less time to harm. It's suggested to every qualified
   technician who has a milder one, and the first to switch gets it. Nobody is moved without
   agreeing.
+- A safety call can be declined like any other.
+- A `DECLINE` that's well formed gets the first refusal that applies of `not_allowed`,
+  `not_suggested` and `too_much_talk`.
+- Any release ends a technician's declines, even if they get the same call straight back.
 - A call is interrupted when its technician switches, goes away, loses the skill, doesn't answer, or
   has no connection left, and when it's passed or held. It keeps its number, so it still wins ties
   against later calls.
@@ -67,7 +78,8 @@ None.
 - Time goes by the wall clock, so a forecast carries across a restart. Setting the clock back
   rewinds the forecast, as far as when the bins were last saved, and it runs on from there. A
   technician is left with at most two minutes to answer, and a hold with at most the time that it
-  was given. Setting it forward uses up a hold's time.
+  was given. But setting it back by under a minute can stretch the two minutes by as much. Setting
+  it forward uses up a hold's time.
 - A control character in a message becomes a space.
 - The conversations of the last 1000 calls to close are kept, and anyone who has signed in may read
   any conversation.
@@ -76,14 +88,15 @@ None.
 - There are no quotas. Whoever has a token can fill every conversation, hold any number of
   connections, or push out the closed conversations by placing and canceling 1000 calls. A
   technician can make a full conversation longer without limit, by leaving, coming back and
-  answering, or by passing or holding its call.
+  answering, or by passing, holding or declining its call.
 - When memory or disk is short, a reserve is kept for each person's first report of a danger, a
   technician's answer, and `READY`, `AWAY`, `SWITCH`, `CANCEL` and `DONE`. Anything else may get
   `ERR not_saved`. A report that opens a new call is always a first report, so opening and closing
-  about 1000 long ones can use the reserve up. `PASS`, `HOLD` and `RESUME` can't use it, but the end
-  of a hold's time does. If nothing at all can be saved, the hold ends as soon as that can be.
+  about 1000 long ones can use the reserve up. `PASS`, `HOLD`, `RESUME` and `DECLINE` can't use it,
+  but the end of a hold's time does. If nothing at all can be saved, the hold ends as soon as that
+  can be.
 - Once 1000 calls are open, only safety calls can be opened.
 - Once a conversation has 2000 entries, the only messages that it takes are a new caller's first, a
   technician's answer and a closing note. A caller who has canceled can call again with no message,
   but only their first call and their first cancel are entered, even if the call has been passed
-  since. The message of a `PASS` or `HOLD` doesn't count as an answer.
+  since. The message of a `PASS`, `HOLD` or `DECLINE` doesn't count as an answer.
