@@ -95,6 +95,7 @@ listing is `OK n` and then n lines. A refused request changes nothing, except th
 | `RESUME call` | anyone | Ends a hold |
 | `READY`, `AWAY` | a technician | Goes on duty, or off |
 | `SWITCH call` | a technician | Breaks off for the call that's suggested |
+| `DECLINE call [message]` | a technician | Turns down the call that's suggested, and keeps their own |
 | `FOLLOW call` | anyone | Sends a conversation from its start, and on until the call closes |
 | `QUEUE` | anyone | Lists the open calls in order: `call station need time-to-harm`, then `waiting`, `with name` or `held time-left` |
 | `FORECAST [time]` | anyone | Lists the line now, or that far ahead if no call opens or closes: `station name pace running\|stopped time-to-harm` and `bin count/capacity` |
@@ -105,11 +106,11 @@ These lines can arrive at any time, except inside a listing:
 
 | Notice | Meaning |
 |-|-|
-| `LOG call time name event` | The event is `called station need`, `said message`, `joined`, `left why`, `passed skill`, `held time`, `resumed`, `hold_expired`, `canceled` or `closed`. You hear the calls that you placed, have or follow, and supervisors hear every safety call and every call that has been held |
+| `LOG call time name event` | The event is `called station need`, `said message`, `joined`, `left why`, `passed skill`, `held time`, `resumed`, `hold_expired`, `declined`, `canceled` or `closed`. You hear the calls that you placed, have or follow, and supervisors hear every safety call and every call that has been held |
 | `DUTY on`, `DUTY off` | You're on duty, or no longer are |
 | `CONNECTED call station need time-to-harm` | The call is yours, and its whole conversation follows. **Answer with `SAY` within two minutes,** or you go off duty and it passes on |
 | `RELEASED call` | It's no longer yours, and any suggestion has lapsed |
-| `SUGGEST call station need time-to-harm` | A worse call is waiting. `SWITCH` to it, or carry on |
+| `SUGGEST call station need time-to-harm` | A worse call is waiting. `SWITCH` to it, `DECLINE` it, or carry on |
 | `WITHDRAWN call` | That suggestion no longer stands |
 | `BYE why` | The relay is closing the connection |
 
@@ -131,6 +132,20 @@ join your own `?` call, but different people's are separate, since they may be d
 A technician who sends `SAFETY` may be hurt, so they go off duty, as by `AWAY`, and somebody else is
 sent. They hear the call and speak on it as its caller, until `READY` brings them back. Only a
 technician who has a different safety call stays on duty, and keeps that call.
+
+## Declining to break off
+
+`DECLINE 2 two minutes from done` turns down a suggestion, and tells the people on that call. The
+technician keeps their own call, and still has to answer it if they haven't. They don't join or hear
+the declined call, which keeps its place in the queue and is still suggested to others. It isn't
+suggested to them again until they've been released from their own call, whatever happens to it
+meanwhile.
+
+They can still be asked to break off for other calls, but **declining lets no breakdown jump the
+queue.** While a declined call is waiting and they're qualified for it, no breakdown that's behind
+it is suggested to them.
+
+A full conversation takes a `DECLINE`, but no message with it.
 
 ## Passing and holding a call
 

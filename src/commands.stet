@@ -11,7 +11,7 @@ import ./triage { CallId }
 fn may_send(role: Role, command: Command) -> Bool {
   match command {
     :qualify(_, _) | :describe(_) => role is :supervisor
-    :ready | :away | :switch(_) => role is :technician
+    :ready | :away | :switch(_) | :decline(_, _) => role is :technician
     :done(_, _) | :pass(_, _, _) | :hold(_, _, _) => role is not :operator
     :count(_, _) | :call(_, _, _, _) | :safety(_) | :say(_, _) | :cancel(_) | :resume(_) => true
   }
@@ -25,7 +25,7 @@ pub fn is_essential(state: State, person: Person, command: Command) -> Bool {
     :say(id, _) => state.owes_answer(person.name, id)
     :ready | :away | :switch(_) | :cancel(_) | :done(_, _) => true
     :qualify(_, _) | :describe(_) | :count(_, _) | :call(_, _, _, _) => false
-    :pass(_, _, _) | :hold(_, _, _) | :resume(_) => false
+    :pass(_, _, _) | :hold(_, _, _) | :resume(_) | :decline(_, _) => false
   }
 }
 
@@ -151,6 +151,7 @@ pub fn run(edit state: State, person: Person, command: Command, now: Moment) -> 
     :ready => state.start_duty(person.name, now)
     :away => state.end_duty(person.name, :away, now)
     :switch(id) => state.switch(person.name, id, now)
+    :decline(id, message) => state.decline(person.name, id, message, now)
     :cancel(id) => state.withdraw(person.name, id, now)
     :done(id, note) => state.finish(person, id, note, now)
     :pass(id, skill, message) => state.pass(person, id, skill, message, now)

@@ -76,6 +76,7 @@ test "a command is refused to just the roles that README.md doesn't give it to" 
     ("READY", "tom"),
     ("AWAY", "tom"),
     ("SWITCH 2", "tom"),
+    ("DECLINE 2", "tom"),
   )
 
   // All three have called about the saw, where Tom is at work and has been asked to break off.
@@ -488,9 +489,9 @@ test "a hold's time left is shown to the nearest second, and is within what it w
   expect relay.list("QUEUE") == ["1 press mechanical 0s held {shown}"]
 }
 
-test "passing, holding and resuming never use the store's reserve" {
-  :command(command) =
-    protocol.parse(each("PASS 1 electrical", "HOLD 1 5m", "RESUME 1")) else panic("it's a command")
+test "passing, holding, resuming and declining never use the store's reserve" {
+  request = each("PASS 1 electrical", "HOLD 1 5m", "RESUME 1", "DECLINE 1")
+  :command(command) = protocol.parse(request) else panic("it's a command")
   expect not is_essential(factory_with_full_conversation().state, harness.person("tom"), command)
 }
 
@@ -560,4 +561,82 @@ test "the technician that a hold released comes first only once" {
   relay.run("omar", "RESUME 1")
   relay.run("tess", "PASS 1 electrical")
   expect relay.list("QUEUE") == ["1 drill electrical 240s with tom"]
+}
+
+// ## Declining
+
+// Tom has yet to answer call 1, and has call 2 suggested to him.
+fn factory_with_suggestion() -> Factory {
+  var relay = factory()
+  relay.run("tom", "READY")
+  relay.run("olga", "CALL saw mechanical")
+  relay.run("omar", "CALL press mechanical")
+  relay
+}
+
+test "a decline that's refused logs nothing, and leaves the suggestion standing" {
+  var relay = factory_with_suggestion()
+  (name, request, reply) = each(
+    ("olga", "DECLINE 2", "ERR not_allowed"),
+    ("sue", "DECLINE 2", "ERR not_allowed"),
+    ("tess", "DECLINE 2", "ERR not_suggested"),
+    ("tom", "DECLINE 1", "ERR not_suggested"),
+    ("tom", "DECLINE 9", "ERR not_suggested"),
+    ("tom", "DECLINE 9 not now", "ERR not_suggested"),
+    ("tom", "DECLINE", "ERR bad_arguments"),
+    ("tom", "DECLINE 2 {"x".repeat(1001)}", "ERR bad_message"),
+  )
+  expect relay.send(name, request) == reply
+  expect [1, 2].map(id => relay.events_on(id).size) == [2, 1]
+  expect relay.send("tom", "SWITCH 2") == "OK"
+}
+
+test "declining a call doesn't put a technician on it, or answer their own" {
+  var relay = factory_with_suggestion()
+  relay.wait(1m)
+  relay.run("tom", "DECLINE 2 soon")
+  expect relay.send("tom", each("SAY 2 very soon", "DONE 2", "CANCEL 2")) == "ERR not_yours"
+  relay.wait(1m)
+  expect relay.events_on(1).last() == some(:left(:silent))
+}
+
+test "a full conversation takes a decline, but not its message" {
+  var relay = factory_with_suggestion()
+  for _ in 1..2000 { relay.run("omar", "SAY 2 help") }
+
+  expect relay.send("tess", "DECLINE 2 not now") == "ERR not_suggested"
+  expect relay.send("tom", "DECLINE 2 not now") == "ERR too_much_talk"
+  relay.run("tom", "DECLINE 2")
+  expect relay.events_on(2)[2000..] == [:declined]
+}
+
+// Both calls run out of time, so neither is worse, but there has been no round to say so.
+test "a suggestion that has gone stale can't be declined, just as it can't be taken" {
+  var relay = factory_with_suggestion()
+  relay.run("sue", "LINE saw 1s 2/9 left 1m 0/9 press 1m")
+  relay.now += 1h
+  expect relay.send("tom", each("DECLINE 2", "SWITCH 2")) == "ERR not_suggested"
+}
+
+test "a technician who is released and gets the same call back is asked again" {
+  var relay = factory_with_suggestion()
+  relay.run("tom", "DECLINE 2")
+  relay.run("sue", "HOLD 2 1h")
+  relay.run("sue", "QUALIFY tom mechanical electrical")
+  relay.run("tom", "PASS 1 electrical")
+  relay.run("omar", "RESUME 2")
+  expect relay.list("CREW")[1] == "tom call=1 mechanical,electrical"
+  expect relay.send("tom", "SWITCH 2") == "OK"
+}
+
+test "a long job remembers every open call that was declined, and not those that have closed" {
+  var relay = factory_with_suggestion()
+  relay.run("tom", "DECLINE 2")
+  for id in 3..=10 {
+    relay.run("omar", "SAFETY")
+    relay.run("tom", "DECLINE {id}")
+    relay.run("omar", "CANCEL {id}")
+  }
+
+  expect relay.state.job_of("tom")?.declined == some(Set.of([CallId(2), CallId(10)]))
 }

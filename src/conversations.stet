@@ -19,6 +19,7 @@ pub type Event =
   | held(HoldTime)
   | resumed
   | hold_expired
+  | declined
 
 // Why a technician left a call before it was done.
 pub type Interruption = switched | away | disconnected | silent | unqualified | passed | held

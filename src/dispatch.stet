@@ -76,7 +76,12 @@ pub spec fn is_worse(a: Ticket, b: Ticket) -> Bool {
 }
 
 // Returns the call that a technician with these skills should break off their current one for.
-pub fn worse_call(waiting: [Ticket], skills: [Name], current: Ticket) -> Ticket? {
+pub fn worse_call(
+  waiting: [Ticket],
+  skills: [Name],
+  declined: Set<CallId>,
+  current: Ticket,
+) -> Ticket? {
   claim (result is none) == every ticket in waiting {
     not (is_qualified(skills, ticket.need) and is_worse(ticket, current))
   }
@@ -97,5 +102,8 @@ pub fn worse_call(waiting: [Ticket], skills: [Name], current: Ticket) -> Ticket?
   if current.need is :safety { return none }
   first =
     try waiting.filter(ticket => is_qualified(skills, ticket.need)).min_by(each => each.rank())
+
+  // The calls behind one that they've declined have to wait their turn.
+  if declined.has(first.id) { return none }
   if first.need is :safety or first.time_left() < current.time_left() { first } else { none }
 }

@@ -12,9 +12,10 @@ pub type Duty = free(since: Moment) | busy(Job)
 
 pub data Job {
   call: CallId,
-  joined: Int = 0,             // its `joined` entry, which tells two turns on one call apart
-  answer_by: Moment? = none,   // none once the technician has answered
-  suggestion: CallId? = none,  // a worse call, which is waiting
+  joined: Int = 0,                // its `joined` entry, which tells two turns on one call apart
+  answer_by: Moment? = none,      // none once the technician has answered
+  suggestion: CallId? = none,     // a worse call, which is waiting
+  declined: Set<CallId> = Set(),  // the calls that they won't break off this one for
 }
 
 pub data DutyIndexes { call: store.Index<CallId> }
@@ -245,6 +246,21 @@ pub fn State.switch(edit self, technician: Name, id: CallId, now: Moment) {
   }
 }
 
+// Turns down the call that's suggested to a technician, for as long as they keep their own.
+pub fn State.decline(edit self, technician: Name, id: CallId, message: Message?, now: Moment) {
+  @settle(now)  // The suggestion may have gone stale since the last change.
+  job = @job_of(technician) else fail Refusal.not_suggested
+  if job.suggestion != some(id) { fail Refusal.not_suggested }
+
+  @remark(technician, id, message, now)
+  @record(id, technician, :declined, now)
+
+  // Closed calls are dropped, so that a long job doesn't pile them up.
+  var declined = job.declined.filter(other => @calls.has(other))
+  declined.add(id)
+  @duties.put(technician, :busy(Job { ..job, suggestion: none, declined }))
+}
+
 // Connects all the calls that can be, and suggests the rest to the technicians who have milder
 // ones. Every change ends with this.
 pub fn State.settle(edit self, now: Moment) {
@@ -354,7 +370,13 @@ fn State.suggest_calls(edit self, queue: [Ticket], waiting: [Ticket]) {
     }
 
     technician = @technician_on(current.id) else continue
-    @suggest(technician, dispatch.worse_call(waiting, @skills_of(technician), current)?.id)
+    job = @job_of(technician) else panic("the technician has a call")
+    worse = dispatch.worse_call(waiting, @skills_of(technician), job.declined, current)
+
+    // Writing the same row again would cost a sync in every round.
+    if job.suggestion != worse?.id {
+      @duties.put(technician, :busy(Job { ..job, suggestion: worse?.id }))
+    }
   }
 }
 
@@ -363,13 +385,6 @@ spec fn State.has_same_calls_as(self, before: State) -> Bool {
     @call_of(name) == before.call_of(name)
       and (@call_of(name) is not none or @duties.row(name) == before.duties.row(name))
   }
-}
-
-fn State.suggest(edit self, technician: Name, suggestion: CallId?) {
-  job = @job_of(technician) else panic("the technician has a call")
-
-  // Writing the same row again would cost a sync in every round.
-  if job.suggestion != suggestion { @duties.put(technician, :busy(Job { ..job, suggestion })) }
 }
 
 fn State.free_technicians(self) -> List<Candidate> {

@@ -213,6 +213,7 @@ fn event_text(event: state.Event) -> Text {
     :held(length) => "held {queries.seconds(length.ms())}"
     :resumed => "resumed"
     :hold_expired => "hold_expired"
+    :declined => "declined"
     :canceled => "canceled"
     :closed => "closed"
   }

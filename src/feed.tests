@@ -426,3 +426,128 @@ test "a supervisor hears a call that has been held until it closes, however late
     "LOG 1 sam closed",
   ]
 }
+
+// ## Declining
+
+// Tom has call 1, at the saw.
+fn factory_with_tom_at_work() -> Factory {
+  var relay = factory()
+  relay.run("tom", "READY")
+  relay.run("olga", "CALL saw mechanical")
+  relay
+}
+
+// A feed that has been sent all that there is so far.
+fn feed_of(name: Str, relay: Factory) -> Feed {
+  var feed = Feed(person(name))
+  _ = drain(edit feed, relay)
+  feed
+}
+
+test "a declined call hears why, and isn't suggested again, but gets its technician afterwards" {
+  var relay = factory_with_tom_at_work()
+  var tom = feed_of("tom", relay), olga = feed_of("olga", relay)
+  relay.run("omar", "CALL press mechanical")
+  var omar = feed_of("omar", relay)
+  expect drain(edit tom, relay) == ["SUGGEST 2 press mechanical 0s"]
+
+  expect relay.send("tom", "DECLINE 2 two minutes from done") == "OK"
+  log: List<Text> = ["LOG 2 tom said two minutes from done", "LOG 2 tom declined"]
+  expect drain(edit tom, relay) == ["WITHDRAWN 2"]
+  expect drain(edit omar, relay) == log
+  expect drain(edit olga, relay) == []
+  expect relay.list("QUEUE") == ["2 press mechanical 0s waiting", "1 saw mechanical 600s with tom"]
+
+  relay.wait(3s)
+  expect drain(edit tom, relay) == []
+  for request in ["SWITCH 2", "DECLINE 2"] {
+    expect relay.send("tom", request) == "ERR not_suggested"
+  }
+
+  relay.run("tom", "DONE 1")
+  heard = drain(edit tom, relay)
+  expect heard[..3] == ["LOG 1 tom closed", "RELEASED 1", "CONNECTED 2 press mechanical 0s"]
+  expect heard[3..] == ["LOG 2 omar called press mechanical"] + log + ["LOG 2 tom joined"]
+}
+
+test "a technician who has declined a call is still asked to break off for a worse one" {
+  var relay = factory_with_tom_at_work(), tom = feed_of("tom", relay)
+  relay.run("omar", "CALL drill mechanical")
+  var omar = feed_of("omar", relay)
+  expect drain(edit tom, relay) == ["SUGGEST 2 drill mechanical 240s"]
+  relay.run("tom", "DECLINE 2")
+  expect drain(edit omar, relay) == ["LOG 2 tom declined"]
+
+  relay.run("omar", "CALL press mechanical")
+  expect drain(edit tom, relay) == ["WITHDRAWN 2", "SUGGEST 3 press mechanical 0s"]
+  relay.run("omar", "CANCEL 3")
+  expect drain(edit tom, relay) == ["WITHDRAWN 3"]
+}
+
+test "a decline leaves another technician's suggestion, and outlasts their turn on the call" {
+  var relay = factory_with_tom_at_work()
+  relay.run("tess", "READY")
+  relay.run("olga", "CALL drill electrical")
+  var tom = feed_of("tom", relay), tess = feed_of("tess", relay)
+  relay.run("omar", "CALL press mechanical")
+  expect drain(edit tom, relay) == ["SUGGEST 3 press mechanical 0s"]
+  expect drain(edit tess, relay) == ["SUGGEST 3 press mechanical 0s"]
+
+  relay.run("tom", "DECLINE 3")
+  expect drain(edit tom, relay) == ["WITHDRAWN 3"]
+  expect drain(edit tess, relay) == []
+  expect relay.send("tess", "SWITCH 3") == "OK"
+  relay.run("tess", "AWAY")
+  expect relay.list("QUEUE")[0] == "3 press mechanical 0s waiting"
+  expect drain(edit tom, relay) == []
+}
+
+test "a declined call is like any other once the technician has left their own" {
+  var relay = factory_with_tom_at_work(), tom = feed_of("tom", relay)
+  relay.run("omar", "CALL drill mechanical")
+  relay.run("tom", "DECLINE 2")
+  relay.run("omar", "CALL paint mechanical")
+  expect drain(edit tom, relay) == ["SUGGEST 3 paint mechanical 180s"]
+  relay.run("tom", "SWITCH 3")
+  _ = drain(edit tom, relay)
+
+  relay.run("olga", "COUNT drill out=1")
+  expect drain(edit tom, relay) == ["SUGGEST 2 drill mechanical 60s"]
+}
+
+test "a call stays declined through a hold or a pass, and goes to whoever is free" {
+  var relay = factory_with_tom_at_work()
+  relay.run("omar", "CALL press mechanical")
+  relay.run("tom", "DECLINE 2")
+  var tom = feed_of("tom", relay), tess = feed_of("tess", relay)
+  (set_aside, name, bring_back) =
+    each(("HOLD 2 1h", "omar", "RESUME 2"), ("PASS 2 electrical", "sue", "PASS 2 mechanical"))
+  relay.run("sue", set_aside)
+  relay.run(name, bring_back)
+  expect drain(edit tom, relay) == []
+
+  relay.run("tess", "READY")
+  expect drain(edit tess, relay)[1] == "CONNECTED 2 press mechanical 0s"
+}
+
+// Switching to it would leave the declined call waiting, against rule 1 or 2 in NOTES.md.
+test "a breakdown that's behind a declined call is only suggested once that isn't theirs to take" {
+  var relay = factory_with_tom_at_work()
+  call = each("CALL press mechanical", "CALL paint mechanical in=4", "SAFETY")
+  relay.run("omar", call)
+  relay.run("tom", "DECLINE 2")
+  var tom = feed_of("tom", relay)
+  relay.run("omar", "CALL drill mechanical")  // It ties with paint.
+  expect drain(edit tom, relay) == []
+  expect relay.send("tom", "SWITCH 3") == "ERR not_suggested"
+
+  (name, request) = each(
+    ("omar", "CANCEL 2"),
+    ("tess", "READY"),
+    ("sue", "HOLD 2 1h"),
+    ("sue", "PASS 2 electrical"),
+  )
+  if call == "SAFETY" and name == "sue" { return }  // It can't be held or passed.
+  relay.run(name, request)
+  expect drain(edit tom, relay) == ["SUGGEST 3 drill mechanical 240s"]
+}

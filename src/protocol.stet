@@ -21,6 +21,7 @@ pub type Command =
   | ready
   | away
   | switch(CallId)
+  | decline(CallId, Message?)
   | cancel(CallId)
   | done(CallId, Message?)
   | pass(CallId, skill: Name, message: Message?)
@@ -52,6 +53,7 @@ pub fn parse(text: Str) -> Request {
     "READY" => :command(:ready)
     "AWAY" => :command(:away)
     "SWITCH" => :command(:switch(words.call_id()))
+    "DECLINE" => :command(:decline(words.call_id(), words.message()))
     "FOLLOW" => :follow(words.call_id())
     "QUEUE" => :query(:queue)
     "FORECAST" => :query(:forecast(if words.is_empty() { 0s } else { parse_time(words.next()) }))
