@@ -143,7 +143,8 @@ meanwhile.
 
 They can still be asked to break off for other calls, but **declining lets no breakdown jump the
 queue.** While a declined call is waiting and they're qualified for it, no breakdown that's behind
-it is suggested to them.
+it is suggested to them. A safety call can be declined too, and any other safety call is then
+suggested.
 
 A full conversation takes a `DECLINE`, but no message with it.
 

@@ -100,10 +100,14 @@ pub fn worse_call(
   claim if current.need is :safety { result is none }
 
   if current.need is :safety { return none }
-  first =
-    try waiting.filter(ticket => is_qualified(skills, ticket.need)).min_by(each => each.rank())
+  theirs = waiting.filter(ticket => is_qualified(skills, ticket.need))
+  first = try theirs.min_by(each => each.rank())
 
-  // The calls behind one that they've declined have to wait their turn.
-  if declined.has(first.id) { return none }
+  // A breakdown waits its turn behind a call that they've declined, but another danger doesn't.
+  if declined.has(first.id) {
+    dangers = theirs.filter(ticket => ticket.need is :safety and not declined.has(ticket.id))
+    return dangers.min_by(each => each.rank())
+  }
+
   if first.need is :safety or first.time_left() < current.time_left() { first } else { none }
 }

@@ -551,3 +551,21 @@ test "a breakdown that's behind a declined call is only suggested once that isn'
   relay.run(name, request)
   expect drain(edit tom, relay) == ["SUGGEST 3 drill mechanical 240s"]
 }
+
+test "a technician who has declined a danger is told of the next, but of no breakdown" {
+  var relay = factory_with_tom_at_work(), tom = feed_of("tom", relay), sue = feed_of("sue", relay)
+  for request in ["SAFETY loose guard", "CALL press mechanical"] { relay.run("omar", request) }
+  expect drain(edit tom, relay) == ["SUGGEST 2 ? safety none"]
+  relay.run("tom", "DECLINE 2 I'm holding up the blade")
+  expect drain(edit tom, relay) == ["WITHDRAWN 2"]
+  expect drain(edit sue, relay)[2..]
+    == ["LOG 2 tom said I'm holding up the blade", "LOG 2 tom declined"]
+
+  for request in ["SAFETY drill smoke", "SAFETY paint fire"] { relay.run("omar", request) }
+  expect drain(edit tom, relay) == ["SUGGEST 4 drill safety 240s"]
+  relay.run("tom", "DECLINE 4")
+  expect drain(edit tom, relay) == ["WITHDRAWN 4", "SUGGEST 5 paint safety 180s"]
+
+  for request in ["SWITCH 5", "DONE 5"] { relay.run("tom", request) }
+  expect relay.list("CREW")[1] == "tom call=2 mechanical"
+}
