@@ -45,6 +45,7 @@ type Step =
   | disconnect(Who)
   | done(Who)
   | switch(Who)
+  | decline(Who)
   | pass(Mover, Trade)
   | hold(Mover, Ticks)
   | end_hold(Small)
@@ -67,6 +68,7 @@ type Shift {
   stalled: Set<Text> = Set(),
   owed: Set<(Text, Int)> = Set(),         // who has to hear all of which call
   knows_the_job: Map<Int, Text> = Map(),  // whom a hold released, until the call is given out
+  declined: Set<(Text, Int)> = Set(),     // who has declined which call, until they're released
 }
 
 fn Shift.new() -> Shift {
@@ -130,6 +132,7 @@ fn Shift.take_step(edit self, step: Step) {
       @model.close(id)
     }
     :switch(who) => if @look(who).suggestion is some(id) { @relay.run(who.name, "SWITCH {id}") }
+    :decline(who) => @decline(who)
     :pass(mover, trade) => if @sender_and_call(mover) is some((name, id)) {
       refusal = @model.pass(id, trade, @skills.any((_, trades) => trades.has(trade)))
       @expect_reply(name, "PASS {id} {trade.name} over to you", refusal)
@@ -242,6 +245,16 @@ fn Shift.hold(edit self, name: Str, id: Int, ticks: Int) {
   if released is some(technician) { @knows_the_job[id] = technician }
 }
 
+fn Shift.decline(edit self, who: Who) {
+  id = @look(who).suggestion else return @expect_reply(who.name, "DECLINE 1", "not_suggested")
+  queue = @relay.list("QUEUE")
+  @expect_reply(who.name, "DECLINE {id} nearly done", none)
+  expect @relay.list("QUEUE") == queue
+
+  @said.get_or_insert(id, []).push("{who.name}: nearly done")
+  _ = @declined.add((who.name, id))
+}
+
 fn Shift.describe(edit self, layout: Layout) {
   var next = Model { ..@model, machines: [], stores: [] }
   for i, stage in layout.stages {
@@ -305,6 +318,14 @@ fn is_worse(a: Row, b: Row) -> Bool {
 
 fn is_ahead(a: Row, b: Row) -> Bool { is_worse(a, b) or (not is_worse(b, a) and a.id < b.id) }
 
+// Whether the technician has been on one call all through a step. A pass releases them.
+fn has_kept_call(name: Str, before: [Row], after: [Row]) -> Bool {
+  current = after.first_where(row => row.technician == some(name)) else return false
+  before.any(row => {
+    row.id == current.id and row.need == current.need and row.technician == some(name)
+  })
+}
+
 fn Shift.check_technician(self, crew_line: Str, before: [Row], after: [Row]) {
   words = crew_line.words().list()
   name = words[0]
@@ -328,11 +349,12 @@ fn Shift.check_technician(self, crew_line: Str, before: [Row], after: [Row]) {
     expect words[1] == "call={current.id}"
     expect skills.has(current.need)
 
-    is_new = not before.any(row => {
-      row.id == current.id and row.need == current.need and row.technician == some(name)
-    })
-
-    if is_new { expect not could_take.any(row => is_ahead(row, current)) }
+    // Only a danger is ever taken out of turn, and only over those that they've declined.
+    if not has_kept_call(name, before, after) {
+      for row in could_take.filter(row => is_ahead(row, current)) {
+        expect current.need == "safety" and @declined.has((name, row.id))
+      }
+    }
   }
 
   if @stalled.has(name) { return }
@@ -340,7 +362,13 @@ fn Shift.check_technician(self, crew_line: Str, before: [Row], after: [Row]) {
   expect screen.is_on_duty == (words[1] != "away")
   expect screen.call == theirs.first()?.id
   current = theirs.first() else return
-  expect screen.suggestion == could_take.first_where(row => is_worse(row, current))?.id
+  worth_asking = could_take.filter(row => {
+    is_declined = @declined.has((name, row.id)) and has_kept_call(name, before, after)
+    is_in_turn = row.need == "safety" or not could_take.any(other => is_ahead(other, row))
+    is_worse(row, current) and is_in_turn and not is_declined
+  })
+
+  expect screen.suggestion == worth_asking.first()?.id
 
   // Nobody can be taken off duty for missing an answer that they weren't asked for.
   if @relay.state.job_of(Name(name))?.answer_by is not none { expect screen.was_asked_to_answer }
@@ -363,6 +391,7 @@ fn Shift.check(edit self, before: [Row]) -> List<Row> {
   for i in 1..after.size { expect is_ahead(after[i - 1], after[i]) }
   for line in @relay.list("CREW") { @check_technician(line, before, after) }
   @knows_the_job.retain((id, _) => after.any(row => row.id == id and row.technician is none))
+  @declined.retain(((name, _)) => has_kept_call(name, before, after))
   for id, lines in @said { expect @relay.talk_on(id) == lines }
   for (name, id) in @owed {
     if not @stalled.has(name) { @check_heard(name, id) }
@@ -428,6 +457,32 @@ test "the rules hold through any three things that happen after a hold" {
     :ready(:tom),
   ]
   play(on_hold + steps)
+}
+
+// What can happen while Tom has call 1 and has declined call 2.
+const around_a_decline: List<Step> = [
+  :decline(:tom),
+  :switch(:tom),
+  :call(:press, :mechanical),
+  :call(:drill, :mechanical),
+  :cry(none),
+  :hold(:sue(2), 1),
+  :wait(1),
+  :ready(:tess),
+  :away(:tess),
+  :done(:tom),
+]
+
+test "the rules hold through any three things that happen after a decline" {
+  set_time_limit(120s)
+  steps = [each(around_a_decline), each(around_a_decline), each(around_a_decline)]
+  declined: List<Step> = [
+    :away(:tess),
+    :call(:saw, :mechanical),
+    :call(:paint, each(Trade.mechanical, Trade.safety)),
+    :decline(:tom),
+  ]
+  play(declined + steps)
 }
 
 test "a long conversation passes through three technicians, one of whom is slow to read" {
