@@ -333,6 +333,17 @@ test "setting the clock back doesn't leave a call with a silent technician" {
   })
 }
 
+test "setting the clock back by under a minute stretches the time to answer by no more than that" {
+  with_factory(() => {
+    for name in ["tom", "tess"] { _ = send(name, "READY") }
+    _ = send("olga", "SAFETY saw")
+    step_back = each(5s, 50s)
+    move_clock(-step_back)
+    wait(122s + step_back)
+    expect receive("olga") == ["LOG 1 tom left silent", "LOG 1 tess joined"]
+  })
+}
+
 // The drill has a minute left when paint calls with two.
 test "setting the clock back doesn't stop a call from getting more urgent" {
   with_factory(() => {
@@ -435,6 +446,77 @@ test "of two technicians who break off at once, one gets the call" {
     heard = simulate(only: [], () => tasks.map(["tess", "tom"], name => send(name, "SWITCH 3")))
     expect heard.count(lines => lines.has("CONNECTED 3 press mechanical 0s")) == 1
     expect heard.count(lines => lines.has("WITHDRAWN 3")) == 1
+  })
+}
+
+// Tom has call 1, Tess has call 2, and both are being asked to break off for Omar's call 3.
+fn with_both_asked(scenario: fn()) {
+  with_factory(() => {
+    for name in ["tess", "tom"] { _ = send(name, "READY") }
+    for station in ["saw", "drill"] { _ = send("olga", "CALL {station} mechanical") }
+    _ = send("omar", "CALL press mechanical")
+    for name in ["tess", "tom"] { expect receive(name).has("SUGGEST 3 press mechanical 0s") }
+    scenario()
+  })
+}
+
+test "of two technicians who decline at once, both are heard and neither is asked again" {
+  with_both_asked(() => {
+    heard = simulate(only: [], () => tasks.map(["tess", "tom"], name => send(name, "DECLINE 3")))
+    for lines in heard { expect lines == ["OK", "WITHDRAWN 3"] }
+    expect receive("omar").sorted() == ["LOG 3 tess declined", "LOG 3 tom declined"]
+
+    wait(3s)
+    for name in ["tess", "tom"] { expect receive(name) == [] }
+  })
+}
+
+test "a decline that races another's switch is logged only if it came first" {
+  with_both_asked(() => {
+    (declined, switched) = simulate(
+      only: [],
+      () => tasks.all(() => send("tom", "DECLINE 3"), () => send("tess", "SWITCH 3")),
+    )
+
+    expect switched.has("CONNECTED 3 press mechanical 0s")
+    if declined.has("OK") {
+      expect receive("omar") == ["LOG 3 tom declined", "LOG 3 tess joined"]
+    } else {
+      expect declined.any(line => line.starts_with("ERR not_suggested"))
+      expect receive("omar") == ["LOG 3 tess joined"]
+    }
+
+    expect send("sue", "CREW")[2] == "tom call=1 mechanical"
+  })
+}
+
+test "a decline holds on a technician's other connections, and ends with a restart" {
+  with_both_asked(() => {
+    _ = send("tom", "DECLINE 3")
+    expect send("tablet", "HELLO tom {token_of("tom")}").last() == some("LOG 1 tom joined")
+    close("tom")
+    wait(3s)
+    expect receive("tablet") == []
+
+    if each(true, false) { power_loss() } else { send_sigterm() }
+    start([])
+    _ = send("later", "HELLO tom {token_of("tom")}")
+    expect send("later", "READY")[2..] == [
+      "CONNECTED 3 press mechanical 0s",
+      "LOG 3 omar called press mechanical",
+      "LOG 3 tom declined",
+      "LOG 3 tom joined",
+    ]
+  })
+}
+
+test "whatever fails, a confirmed decline is logged once, with its message" {
+  with_both_asked(() => {
+    reply = simulate(() => send("tom", "DECLINE 3 nearly done"))
+    _ = send("later", "HELLO sue {token_of("sue")}")
+    logged = send("later", "FOLLOW 3")[2..]
+    expect logged == ["LOG 3 tom said nearly done", "LOG 3 tom declined"]
+      or (logged.is_empty() and not reply.has("OK"))
   })
 }
 
