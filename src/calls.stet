@@ -132,6 +132,7 @@ pub fn State.report_danger(
   now: Moment,
 ) -> CallId {
   claim if succeeds { @follows_from(old self, now) }
+  claim if succeeds { @gives_no_call_back(old self, none) }
   claim if succeeds and (old self).is_consistent() {
     @has_stood_down(old self, caller.name, result)
       and every id: CallId { @keeps_call(old self, id) }
@@ -206,6 +207,7 @@ fn State.is_known_skill(self, skill: Name) -> Bool {
 // The call stays open as long as anyone else still wants help.
 pub fn State.withdraw(edit self, caller: Name, id: CallId, now: Moment) {
   claim if succeeds { @follows_from(old self, now) }
+  claim if succeeds { @gives_no_call_back(old self, none) }
   claim if succeeds { @keeps_holds(old self) }
   claim if succeeds { @calls.differs_only_at(old @calls, id) }
   claim if succeeds and (old self).has_no_station(id) { @has_same_forecast_as(old self) }
@@ -240,6 +242,7 @@ pub fn State.pass(
   now: Moment,
 ) {
   claim if succeeds { @follows_from(old self, now) }
+  claim if succeeds { @gives_no_call_back(old self, id) }
   claim if succeeds {
     @keeps_breakdown(old self, id) and @has_same_forecast_as(old self)
   }
@@ -265,6 +268,7 @@ pub fn State.pass(
 
 pub fn State.finish(edit self, person: Person, id: CallId, note: Message?, now: Moment) {
   claim if succeeds { @follows_from(old self, now) }
+  claim if succeeds { @gives_no_call_back(old self, none) }
   claim if succeeds { @keeps_holds(old self) }
   claim if succeeds { @calls.differs_only_at(old @calls, id) }
   claim if succeeds and (old self).has_no_station(id) { @has_same_forecast_as(old self) }
@@ -277,6 +281,7 @@ pub fn State.finish(edit self, person: Person, id: CallId, note: Message?, now: 
 
 fn State.close_call(edit self, who: Name, id: CallId, now: Moment) {
   claim if succeeds and (old self).calls.row(id) is not none { @follows_from(old self, now) }
+  claim if succeeds { @gives_no_call_back(old self, none) }
   claim if succeeds { @keeps_holds(old self) }
   claim if succeeds { @calls.differs_only_at(old @calls, id) }
   claim if succeeds {

@@ -52,6 +52,7 @@ pub fn run(edit state: State, person: Person, command: Command, now: Moment) -> 
       and state.backdates_nothing(old state, now)
       and state.puts_safety_first(old state)
       and state.leaves_held_calls_alone()
+      and state.respects_declines()
   }
 
   claim if succeeds and (old state).is_valid() {
@@ -94,6 +95,31 @@ pub fn run(edit state: State, person: Person, command: Command, now: Moment) -> 
         state.holds.row(id) == (old state).holds.row(id) or state.calls.row(id) is none
       }
     }
+  }
+
+  // An open call counts as declined from a DECLINE of it until that technician is released. Only a
+  // PASS can release them and give them the same call back.
+  claim if succeeds and (old state).is_valid() {
+    every name: Name {
+      every id: CallId {
+        if state.calls.row(id) is not none {
+          had = (old state).call_of(name)
+          is_released =
+            state.call_of(name) != had or (command is :pass(named, _, _) and had == some(named))
+          is_declining = command is :decline(named, _) and named == id and name == person.name
+          state.has_declined(name, id)
+            == (is_declining or ((old state).has_declined(name, id) and not is_released))
+        }
+      }
+    }
+  }
+
+  // Declining takes no call from anyone, and changes nothing that the queue's order comes from.
+  claim if succeeds and (old state).is_valid() and command is :decline(_, _) {
+    identical(state.calls, (old state).calls)
+      and identical(state.holds, (old state).holds)
+      and state.has_same_forecast_as(old state)
+      and every name: Name { state.call_of(name) == (old state).call_of(name) }
   }
 
   // Anyone can report a danger, wherever it is, and whether or not there's a line.
@@ -160,6 +186,11 @@ pub fn run(edit state: State, person: Person, command: Command, now: Moment) -> 
   }
 
   spec unsettled = state
+  spec passed: CallId? = if command is :pass(id, _, _) { some(id) } else { none }
+  prove if (old state).is_valid() { state.gives_no_call_back(old state, passed) } by {
+    cases command
+  }
+
   prove if (old state).is_valid() {
     if state.queue(now) returns queue { state.took_calls_in_order(old state, queue) }
   }

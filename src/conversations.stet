@@ -82,6 +82,7 @@ fn State.has_room_for(self, id: CallId, caller: Name, event: Event) -> Bool {
 
 pub fn State.say(edit self, person: Person, id: CallId, message: Message, now: Moment) {
   claim if succeeds { @follows_from(old self, now) }
+  claim if succeeds { @gives_no_call_back(old self, none) }
 
   // Just those who are on an open call may speak on it, and they're heard while there's room.
   spec is_on_the_call = (old @calls).row(id) is some(call)

@@ -82,17 +82,31 @@ pub fn worse_call(
   declined: Set<CallId>,
   current: Ticket,
 ) -> Ticket? {
-  claim (result is none) == every ticket in waiting {
-    not (is_qualified(skills, ticket.need) and is_worse(ticket, current))
+  // A worse call only goes unmentioned if it's declined, or is a breakdown behind one that is.
+  claim if result is none {
+    every ticket in waiting {
+      if is_qualified(skills, ticket.need)
+          and is_worse(ticket, current)
+          and not declined.has(ticket.id) {
+        ticket.need is not :safety and any ahead in waiting {
+          is_qualified(skills, ahead.need)
+            and declined.has(ahead.id)
+            and comes_before(ahead, ticket)
+        }
+      }
+    }
   }
 
-  // Of the calls that they could take, it's the first.
+  // Of the calls that they could take, it's the first, or the first danger that isn't declined.
   claim if result is some(worse) {
     waiting.has(worse)
       and is_qualified(skills, worse.need)
       and is_worse(worse, current)
+      and not declined.has(worse.id)
       and every ticket in waiting {
-        if is_qualified(skills, ticket.need) { not comes_before(ticket, worse) }
+        if is_qualified(skills, ticket.need) {
+          not comes_before(ticket, worse) or (worse.need is :safety and declined.has(ticket.id))
+        }
       }
   }
 

@@ -48,6 +48,7 @@ fn State.may_take(self, technician: Name, id: CallId) -> Bool {
 
 pub fn State.qualify(edit self, technician: Name, take skills: List<Name>, now: Moment) {
   claim @follows_from(old self, now)
+  claim @gives_no_call_back(old self, none)
 
   @qualifications.put(technician, Qualifications { skills })
   if @job_of(technician) is some(job) and not @may_take(technician, job.call) {
@@ -58,6 +59,7 @@ pub fn State.qualify(edit self, technician: Name, take skills: List<Name>, now: 
 pub fn State.start_duty(edit self, technician: Name, now: Moment) {
   claim @duties.row(technician) is not none
   claim @follows_from(old self, now)
+  claim @gives_no_call_back(old self, none)
 
   // so that CREW lists them
   if not @qualifications.has(technician) { @qualify(technician, [], now) }
@@ -68,6 +70,8 @@ pub fn State.end_duty(edit self, technician: Name, why: Interruption, now: Momen
   claim if (old self).is_consistent() {
     @is_consistent() and @only_adds_entries(old self) and @sends_nobody_since(old self)
   }
+
+  claim @gives_no_call_back(old self, none)
 
   @interrupt(technician, why, now)
   @duties.remove(technician)
@@ -99,6 +103,7 @@ pub fn State.make_round(edit self, gone: [Name], clock: Moment, now: Moment) {
       and @backdates_nothing(old self, now)
       and @puts_safety_first(old self)
       and @leaves_held_calls_alone()
+      and @respects_declines()
   }
 
   claim if (old self).is_valid() {
@@ -108,6 +113,13 @@ pub fn State.make_round(edit self, gone: [Name], clock: Moment, now: Moment) {
   }
 
   claim identical(@calls, old @calls)  // An interrupted call stays open.
+
+  // Whoever is still on duty keeps their declines.
+  claim if (old self).is_valid() {
+    every name: Name {
+      if @is_on_duty(name) { @has_same_declines_as(old self, name) }
+    }
+  }
 
   // Nothing is left waiting for a clock that was set back.
   claim @answers_are_due_soon(now)
@@ -175,6 +187,7 @@ fn State.connect(edit self, technician: Name, id: CallId, now: Moment) {
 
   claim @duties.differs_only_at(old @duties, technician)
   claim @call_of(technician) == some(id) and @answer_is_due_soon(technician, now)
+  claim every other: CallId { not @has_declined(technician, other) }
   claim if @calls.row(id) is not none { @only_adds_entries(old self) }
   claim if has_no_gaps(old @entries) { has_no_gaps(@entries) }
 
@@ -211,8 +224,14 @@ pub fn State.switch(edit self, technician: Name, id: CallId, now: Moment) {
   claim if succeeds and (old self).is_valid() { @is_consistent() and @only_adds_entries(old self) }
   claim if succeeds and (old self).is_valid() {
     @call_of(technician) == some(id) and every other: Name {
-      other == technician or @call_of(other) == (old self).call_of(other)
+      other == technician
+        or (@call_of(other) == (old self).call_of(other) and @has_same_declines_as(old self, other))
     }
+  }
+
+  claim if succeeds and (old self).is_valid() {
+    (old self).call_of(technician) != some(id)
+      and every other: CallId { not @has_declined(technician, other) }
   }
 
   claim if succeeds and (old self).is_valid() {
@@ -232,6 +251,13 @@ pub fn State.switch(edit self, technician: Name, id: CallId, now: Moment) {
     @could_take(technician, id)
   }
 
+  prove if (old self).is_valid()
+      and @suggestion_for(technician) == some(id)
+      and not @is_safety_call(id) {
+    not @is_safety_call(@call_of(technician))
+      and every other: CallId { not (@is_safety_call(other) and @is_waiting(other)) }
+  }
+
   if @job_of(technician)?.suggestion != some(id) { fail Refusal.not_suggested }
   spec settled = self
   @interrupt(technician, :switched, now)
@@ -248,7 +274,35 @@ pub fn State.switch(edit self, technician: Name, id: CallId, now: Moment) {
 
 // Turns down the call that's suggested to a technician, for as long as they keep their own.
 pub fn State.decline(edit self, technician: Name, id: CallId, message: Message?, now: Moment) {
+  claim identical(self, State {
+    ..old self,
+    duties: @duties,
+    entries: @entries,
+    first_choices: @first_choices,
+  })
+
+  claim if succeeds and (old self).is_valid() { @is_valid() and @only_adds_entries(old self) }
+  claim if succeeds and (old self).is_valid() {
+    every name: Name { @call_of(name) == (old self).call_of(name) }
+  }
+
+  claim if succeeds and (old self).is_valid() {
+    every name: Name {
+      every other: CallId {
+        if @calls.row(other) is not none {
+          @has_declined(name, other)
+            == ((old self).has_declined(name, other) or (name == technician and other == id))
+        }
+      }
+    }
+  }
+
   @settle(now)  // The suggestion may have gone stale since the last change.
+  prove if (old self).is_valid() { @has_same_calls_as(old self) }
+  prove if (old self).is_valid() and @suggestion_for(technician) == some(id) {
+    @could_take(technician, id)
+  }
+
   job = @job_of(technician) else fail Refusal.not_suggested
   if job.suggestion != some(id) { fail Refusal.not_suggested }
 
@@ -265,7 +319,10 @@ pub fn State.decline(edit self, technician: Name, id: CallId, message: Message?,
 // ones. Every change ends with this.
 pub fn State.settle(edit self, now: Moment) {
   claim if (old self).is_consistent() {
-    @is_valid() and @puts_safety_first(old self) and @leaves_held_calls_alone()
+    @is_valid()
+      and @puts_safety_first(old self)
+      and @leaves_held_calls_alone()
+      and @respects_declines()
   }
 
   claim identical(self, State {
@@ -289,6 +346,13 @@ pub fn State.settle(edit self, now: Moment) {
   prove if (old self).is_consistent() { @is_consistent() }
   @suggest_calls(queue, waiting)
   prove if (old self).is_consistent() { @is_consistent() }
+  prove if (old self).is_consistent() {
+    every name: Name {
+      if @call_of(name) is some(id) {
+        any current in queue { current.id == id and @is_well_advised(name, current, queue) }
+      }
+    }
+  }
 }
 
 // Whether `waiting` has just those of the queue's calls that are waiting.
@@ -383,6 +447,7 @@ fn State.suggest_calls(edit self, queue: [Ticket], waiting: [Ticket]) {
 spec fn State.has_same_calls_as(self, before: State) -> Bool {
   every name: Name {
     @call_of(name) == before.call_of(name)
+      and @has_same_declines_as(before, name)
       and (@call_of(name) is not none or @duties.row(name) == before.duties.row(name))
   }
 }

@@ -10,6 +10,16 @@ spec fn State.suggestion_for(self, technician: Name) -> CallId? {
   if @duties.row(technician) is some(:busy(job)) { job.suggestion } else { none }
 }
 
+pub spec fn State.has_declined(self, technician: Name, id: CallId) -> Bool {
+  @duties.row(technician) is some(:busy(job)) and job.declined.has(id)
+}
+
+spec fn State.has_same_declines_as(self, before: State, technician: Name) -> Bool {
+  every id: CallId {
+    @has_declined(technician, id) == before.has_declined(technician, id)
+  }
+}
+
 spec fn State.deadline_for(self, technician: Name) -> Moment? {
   if @duties.row(technician) is some(:busy(job)) { job.answer_by } else { none }
 }
@@ -45,13 +55,16 @@ spec fn State.nobody_waits_needlessly(self) -> Bool {
   }
 }
 
-// Nobody who has got a call since `before` could have taken one that's ahead of it in the queue.
+// Nobody who has got a call since `before` could have taken one that's ahead of it in the queue,
+// except that they may go to a danger past one that they'd declined.
 pub spec fn State.took_calls_in_order(self, before: State, queue: [Ticket]) -> Bool {
   every name: Name {
     every taken in queue {
       if @call_of(name) == some(taken.id) and before.call_of(name) != some(taken.id) {
         every other in queue {
-          not (@could_take(name, other.id) and comes_before(other, taken))
+          if @could_take(name, other.id) and comes_before(other, taken) {
+            taken.need is :safety and before.has_declined(name, other.id)
+          }
         }
       }
     }
@@ -71,19 +84,31 @@ pub spec fn State.is_taken_in_turn(self, id: CallId, queue: [Ticket]) -> Bool {
   }
 }
 
-// If the technician could take a worse call than their own, the first such call is suggested to
-// them. Otherwise nothing is.
+// If the technician could take a worse call than their own, and hasn't declined it, the first such
+// call is suggested to them, unless it's a breakdown behind one that they have. Otherwise nothing
+// is.
 spec fn State.is_well_advised(self, name: Name, current: Ticket, queue: [Ticket]) -> Bool {
   match @suggestion_for(name) {
     none => every other in queue {
-      not (@could_take(name, other.id) and is_worse(other, current))
+      if @could_take(name, other.id)
+          and is_worse(other, current)
+          and not @has_declined(name, other.id) {
+        other.need is not :safety and any ahead in queue {
+          @could_take(name, ahead.id)
+            and @has_declined(name, ahead.id)
+            and comes_before(ahead, other)
+        }
+      }
     }
     some(id) => any worse in queue {
       worse.id == id
         and @could_take(name, id)
         and is_worse(worse, current)
+        and not @has_declined(name, id)
         and every other in queue {
-          not (@could_take(name, other.id) and comes_before(other, worse))
+          if @could_take(name, other.id) and comes_before(other, worse) {
+            worse.need is :safety and @has_declined(name, other.id)
+          }
         }
     }
   }
@@ -97,10 +122,17 @@ pub spec fn State.all_are_well_advised(self, queue: [Ticket]) -> Bool {
   }
 }
 
+// Nobody is being asked to break off for a call that they've declined.
+pub spec fn State.respects_declines(self) -> Bool {
+  every name: Name {
+    if @suggestion_for(name) is some(id) { not @has_declined(name, id) }
+  }
+}
+
 // Everyone has the call that they had, or else was free and has one that was theirs to take.
 spec fn State.only_connects_since(self, before: State) -> Bool {
   every name: Name {
-    match @call_of(name) {
+    @has_same_declines_as(before, name) and match @call_of(name) {
       none => @duties.row(name) == before.duties.row(name)
       some(id) =>
         before.call_of(name) == some(id) or (before.is_free(name) and before.could_take(name, id))
@@ -268,7 +300,8 @@ spec fn State.has_checked_hold(self, before: State, id: CallId, clock: Moment) -
   }
 }
 
-// What a command has to keep to before `settle`, unless it's a switch. It sends nobody to a call.
+// What a command has to keep to before `settle`, unless it's a switch or a decline. It sends nobody
+// to a call, and whoever keeps theirs keeps their declines.
 spec fn State.follows_from(self, before: State, now: Moment) -> Bool {
   if before.is_consistent() {
     @is_consistent()
@@ -280,7 +313,20 @@ spec fn State.follows_from(self, before: State, now: Moment) -> Bool {
 
 spec fn State.sends_nobody_since(self, before: State) -> Bool {
   every name: Name {
-    @call_of(name) is none or @call_of(name) == before.call_of(name)
+    @call_of(name) is none
+      or (@call_of(name) == before.call_of(name) and @has_same_declines_as(before, name))
+  }
+}
+
+// Nobody who has been taken off a call since `before` is free to be given it again, unless it's the
+// one that was passed.
+pub spec fn State.gives_no_call_back(self, before: State, passed: CallId?) -> Bool {
+  if before.is_consistent() {
+    every name: Name {
+      if before.call_of(name) is some(id) and passed != some(id) {
+        not (@is_free(name) and @could_take(name, id))
+      }
+    }
   }
 }
 
@@ -299,14 +345,16 @@ pub spec fn State.has_stood_down(self, before: State, name: Name, reported: Call
   }
 }
 
-// While someone in danger waits, nobody is free or is sent to a breakdown, and whoever has one is
-// being asked to leave it for a safety call.
+// While someone in danger waits, nobody is free, or is sent or asked to go to a breakdown. Whoever
+// has one is being asked to leave it for a safety call, unless they've declined that danger.
 pub spec fn State.puts_safety_first(self, before: State) -> Bool {
   every id: CallId {
     every name: Name {
       if @is_safety_call(id) and @is_waiting(id) and @duties.row(name) is not none {
         @is_safety_call(@call_of(name))
-          or (@call_of(name) == before.call_of(name) and @is_safety_call(@suggestion_for(name)))
+          or (@call_of(name) == before.call_of(name)
+            and (@is_safety_call(@suggestion_for(name))
+              or (@suggestion_for(name) is none and @has_declined(name, id))))
       }
     }
   }

@@ -18,6 +18,7 @@ pub fn State.hold(
   now: Moment,
 ) {
   claim if succeeds { @follows_from(old self, now) }
+  claim if succeeds { @gives_no_call_back(old self, none) }
   claim if succeeds {
     @keeps_breakdown(old self, id) and @has_same_forecast_as(old self)
   }

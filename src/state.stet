@@ -58,6 +58,7 @@ pub State is saved_state.Stored {
       proved require if before.is_valid() { after.backdates_nothing(before, tx.now) }
       proved require if before.is_valid() { after.puts_safety_first(before) }
       proved require if before.is_valid() { after.leaves_held_calls_alone() }
+      proved require if before.is_valid() { after.respects_declines() }
     }
   }
 }
