@@ -187,9 +187,7 @@ pub fn run(edit state: State, person: Person, command: Command, now: Moment) -> 
 
   spec unsettled = state
   spec passed: CallId? = if command is :pass(id, _, _) { some(id) } else { none }
-  prove if (old state).is_valid() { state.gives_no_call_back(old state, passed) } by {
-    cases command
-  }
+  prove if (old state).is_valid() { state.gives_no_call_back(old state, passed) }
 
   prove if (old state).is_valid() {
     if state.queue(now) returns queue { state.took_calls_in_order(old state, queue) }
