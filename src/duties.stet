@@ -261,7 +261,9 @@ pub fn State.switch(edit self, technician: Name, id: CallId, now: Moment) {
   if @job_of(technician)?.suggestion != some(id) { fail Refusal.not_suggested }
   spec settled = self
   @interrupt(technician, :switched, now)
+  prove if (old self).is_valid() { @is_consistent() and @could_take(technician, id) }
   @connect(technician, id, now)
+  prove if (old self).is_valid() { @is_consistent() }
   _ = @note_answer(technician, id)
 
   // The only call that has begun to wait is the milder one that they left.
@@ -350,6 +352,21 @@ pub fn State.settle(edit self, now: Moment) {
     every name: Name {
       if @call_of(name) is some(id) {
         any current in queue { current.id == id and @is_well_advised(name, current, queue) }
+      }
+    }
+  }
+
+  // Whoever has a breakdown while a danger waits had it already, and is asked about no other.
+  prove if (old self).is_consistent() {
+    every danger in queue {
+      every name: Name {
+        if danger.need is :safety
+            and @is_waiting(danger.id)
+            and @call_of(name) is some(id)
+            and not @is_safety_call(id) {
+          (old self).call_of(name) == some(id)
+            and (@suggestion_for(name) is none or @is_safety_call(@suggestion_for(name)))
+        }
       }
     }
   }
