@@ -26,7 +26,8 @@ safety calls, but someone who keeps opening and canceling those can use that up 
 **Time goes by the machine's clock.** Setting it forward runs the forecast ahead by that much, as if
 the time had passed, so have the bins counted again. It also uses up the two minutes of a technician
 who hasn't answered yet, who then goes off duty, and the time of every hold. Setting it back leaves
-a hold with at most the time that it was given.
+a hold with at most the time that it was given. Setting it back by under a minute can stretch the
+two minutes by as much.
 
 ## A first call
 
@@ -197,11 +198,14 @@ slowest machine itself has no time at all. NOTES.md has the finer rules.
   Safety calls come first, and the others go by time to harm. Ties, and safety calls, go by arrival.
 - After every change, no call waits while a qualified technician is free. A held call doesn't count
   as waiting, here or below. A call has at most one technician, and they're qualified for it.
-- While a safety call waits, nobody is sent to a breakdown, and everyone who has a breakdown has a
-  safety call suggested to them.
+- While a safety call waits, nobody is sent to a breakdown or asked to break off for one. Everyone
+  who has a breakdown has a safety call suggested to them, unless they've declined all that wait.
 - After each command, and each of the relay's own once-a-second rounds, nobody has just been given a
-  call while one that's ahead of it, and that they could take, is left waiting. A technician has a
-  suggestion exactly when they could take a worse call that's waiting, and it's the first such call.
+  call while one that's ahead of it, and that they could take, is left waiting. The one exception
+  is going to a safety call past an earlier one that they declined.
+- At those times, a technician has a suggestion exactly when they could take a worse call that's
+  waiting, and it's the first such call. That leaves out the calls that they've declined, and any
+  breakdown that's behind a declined call which is waiting and which they could take.
 - However many calls are open, and whether or not there's a line, a safety call is accepted. It's
   for the station that it names if that's on the line, and otherwise for `?`. Only someone who has
   already placed it can be refused, for adding to a conversation that's full. Finding the station's
@@ -211,7 +215,16 @@ slowest machine itself has no time at all. NOTES.md has the finer rules.
   puts anyone on duty or takes them off.
 - A call stays open until a `DONE` or a `CANCEL` that names it.
 - After each round, whatever the clock has done, no technician's answer is overdue or more than two
-  minutes off, and the forecast isn't waiting for a time in the future.
+  minutes off, and the forecast isn't waiting for a time in the future. That's by the store's time,
+  which stands still while a clock that was set back by under a minute catches up.
+
+**Declining**
+
+- After every change, nobody has a call suggested to them that counts as declined by them. An open
+  call counts so from their accepted `DECLINE` of it until they're released from their own, whatever
+  else is sent and however many rounds pass. It never does otherwise.
+- A `DECLINE` leaves every technician with the call that they had, and changes no call's number,
+  callers, skill or hold, and no forecast. So every call keeps its place in the queue.
 
 **Passing and holding**
 
@@ -254,10 +267,11 @@ for it.
   is taken off duty.
 - Which `PASS`, `HOLD` and `RESUME` requests are accepted, what they and a hold's end log, and that
   the technician whom a hold released comes first next time.
+- Which `DECLINE` requests are accepted, what they log, and that one doesn't count as an answer.
 - That a person's repeats reach their own `?` call and nobody else's.
 - Telling technicians of suggestions, and what callers, followers and supervisors hear.
-- That confirmed messages and holds survive crashes, power failures and a full disk, and that people
-  who act at the same moment don't get in each other's way.
+- That confirmed messages and holds survive crashes, power failures and a full disk, as does a
+  decline's entry, and that people who act at the same moment don't get in each other's way.
 - That a danger can still be reported and answered when memory is full.
 
 Random shifts compare the replies, the bins, the holds and the queue with a slow model, which finds
