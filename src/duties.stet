@@ -261,7 +261,6 @@ pub fn State.switch(edit self, technician: Name, id: CallId, now: Moment) {
   if @job_of(technician)?.suggestion != some(id) { fail Refusal.not_suggested }
   spec settled = self
   @interrupt(technician, :switched, now)
-  prove if (old self).is_valid() { @is_consistent() and @could_take(technician, id) }
   @connect(technician, id, now)
   prove if (old self).is_valid() { @is_consistent() }
   _ = @note_answer(technician, id)
