@@ -181,14 +181,13 @@ slowest machine itself has no time at all. NOTES.md has the finer rules.
 
 - A forecast never has a bin below empty or above its capacity, however far ahead it looks. Each bin
   gains just what the station before it can make in that time, and loses what the next can take.
-- A forecast starts from the saved bins and the time that they were saved, and stops just the
-  stations that have open calls. Whenever a station stops or starts, the bins are saved again with
-  that time. Opening or closing a station's call saves them as they're forecast for then, so neither
-  is backdated.
+- A forecast runs on from when the bins were last saved, and stops just the stations that have open
+  calls. Opening or closing a station's call saves the bins as they're forecast for that moment, so
+  a stoppage isn't backdated. That the bins aren't wrongly reset at other times is only tested.
 - Placing, joining or closing a `?` call changes no forecast.
-- The time to harm is exact. In that forecast, the slowest machines work without a pause for just as
-  long as no stopped station has run out of time, and until then each time counts down with the
-  clock.
+- The time to harm is exact, by the forecast. The slowest machines work without a pause until the
+  first stopped station's time runs out, and no longer. Until then, each stopped station's time
+  counts down with the clock.
 - A count is accepted exactly when the station has that bin and the bin can hold that many. It lands
   in that bin, and the others keep their forecasts.
 
@@ -200,41 +199,44 @@ slowest machine itself has no time at all. NOTES.md has the finer rules.
   as waiting, here or below. A call has at most one technician, and they're qualified for it.
 - While a safety call waits, nobody is sent to a breakdown or asked to break off for one. Everyone
   who has a breakdown has a safety call suggested to them, unless they've declined all that wait.
-- After each command, and each of the relay's own once-a-second rounds, nobody has just been given a
-  call while one that's ahead of it, and that they could take, is left waiting. The one exception
-  is going to a safety call past an earlier one that they declined.
-- At those times, a technician has a suggestion exactly when they could take a worse call that's
-  waiting, and it's the first such call. That leaves out the calls that they've declined, and any
-  breakdown that's behind a declined call which is waiting and which they could take.
+- Nobody is given a call while one that's ahead of it, and that they're qualified for, is left
+  waiting. The one exception is going to a safety call past an earlier one that they declined.
+- A technician on a breakdown is asked to break off exactly when a worse call that they're qualified
+  for is waiting, and it's the first such call. Worse means a safety call, or less time to harm. The
+  exceptions are under "Declining to break off". This holds after each command, and after each
+  *round*, which is the check that the relay makes by itself once a second.
 - However many calls are open, and whether or not there's a line, a safety call is accepted. It's
   for the station that it names if that's on the line, and otherwise for `?`. Only someone who has
   already placed it can be refused, for adding to a conversation that's full. Finding the station's
   name and the message in what was typed is only tested.
-- Once a `SAFETY` is accepted, its sender isn't that call's technician. They're off duty, unless
-  they had a different safety call, which they keep. Apart from that, neither `SAFETY` nor `CALL`
-  puts anyone on duty or takes them off.
-- A call stays open until a `DONE` or a `CANCEL` that names it.
-- After each round, whatever the clock has done, no technician's answer is overdue or more than two
-  minutes off, and the forecast isn't waiting for a time in the future. That's by the store's time,
-  which stands still while a clock that was set back by under a minute catches up.
+- Just after a `SAFETY` is accepted, its sender isn't that call's technician. They're off duty,
+  unless they had a different safety call, which they keep. **They can still be sent to their own
+  call later,** after `READY` or when that other call ends. Apart from that, neither `SAFETY` nor
+  `CALL` puts anyone on duty or takes them off.
+- A call stays open until a `DONE` or a `CANCEL` that names it. Who may close it, and that a
+  `CANCEL` leaves it open and unchanged for its other callers, is only tested.
+- After each round, no deadline to answer is overdue or more than two minutes away, and the forecast
+  isn't waiting for a time in the future. That holds whatever the clock has done, except that
+  setting it back by under a minute can delay both by as much. That a technician is given a
+  deadline, and loses the call by missing it, is only tested.
 
 **Declining**
 
-- After every change, nobody has a call suggested to them that counts as declined by them. An open
-  call counts so from their accepted `DECLINE` of it until they're released from their own, whatever
-  else is sent and however many rounds pass. It never does otherwise.
+- A call that a technician has declined isn't suggested to them again until they're released from
+  their own, whatever happens meanwhile. It then stops counting as declined, and nothing but their
+  own `DECLINE` makes a call count so.
 - A `DECLINE` leaves every technician with the call that they had, and changes no call's number,
   callers, skill or hold, and no forecast. So every call keeps its place in the queue.
 
 **Passing and holding**
 
 - After every change, nobody has a held call or has one suggested to them, and no safety call is
-  held. No command turns a safety call into a breakdown.
+  held or passed.
 - A `PASS`, `HOLD` or `RESUME` that's accepted keeps the call's number, station, callers and
   conversation, and changes no forecast.
-- Only a `PASS` that names a call changes its skill, and it then has the skill that was named. If
-  its technician gets it again, no call that's ahead of it, and that they could take, is left
-  waiting.
+- A call that's passed needs the skill that was named, and waits its turn even for the technician
+  who had it. Nothing else changes what a call needs, though for `CANCEL` and `DONE` that's only
+  tested.
 - A hold is timed from its last `HOLD`. `RESUME` ends it, and no other command touches it unless the
   call closes.
 - Each round ends just the holds whose time is up, and leaves none with more time than it was given.
@@ -245,16 +247,19 @@ slowest machine itself has no time at all. NOTES.md has the finer rules.
 - Nothing is ever changed or removed in an open call's conversation, and it has no gaps.
 - Only a call's callers, its technician and supervisors can `SAY` anything on it. Until its
   conversation is full, what they say is accepted, and goes at the end.
-- A technician's feed announces a new call, and starts its conversation from the beginning. It skips
-  no entry, and has nothing to send only when it has sent them all. That they're in order and not
-  repeated, and that a call which was lost and given back counts as new, is only tested.
+- A technician who is given a call is told so, and is sent its conversation from the beginning, with
+  no entry skipped. That the entries are in order and not repeated, and that a call which was lost
+  and given back counts as new, is only tested.
 
-**Where the proofs stop.** They start from a request that has been parsed, and end at the saved rows
-and the feed's notices. They take the store's word for how its tables work, and say nothing of a
-request that panics or can't be saved. The rules about saved rows are proved of an empty relay and
-of every change from there, so they assume that nothing else has edited the data folder.
+**Where the proofs stop.** They don't cover reading a request, or writing the lines that go out. For
+counts, `SAY`, and saving the bins when a call opens or closes, they cover just the step that does
+the job. That each such request reaches that step, and isn't wrongly refused first, is only tested.
 
-Three of those rules are also checked on every change, and nothing is saved if one is broken. An
+They say nothing of a request that panics or can't be saved, so even a `SAFETY` can be refused when
+memory or disk is full. They assume that the storage library works as it says, and that nothing else
+has edited the data folder.
+
+Three of the rules are also checked on every change, and nothing is saved if one is broken. An
 open call's conversation is only added to, a call has at most one technician, and they're qualified
 for it.
 
@@ -262,9 +267,10 @@ for it.
 
 - Parsing, sign-in, the other permissions and limits, that each request is carried out with the
   station, counts and time that it came with, and the text of replies and notices.
+- That the message sent with a `SAFETY`, `CALL`, `DONE`, `PASS`, `HOLD` or `DECLINE` gets into the
+  conversation.
 - Which of several free technicians gets a call, that a suggested `SWITCH` is accepted, that `DONE`,
-  `CANCEL`, `AWAY` and `QUALIFY` take effect, and that a technician who has gone or hasn't answered
-  is taken off duty.
+  `CANCEL`, `AWAY` and `QUALIFY` take effect, and that a technician who has gone is taken off duty.
 - Which `PASS`, `HOLD` and `RESUME` requests are accepted, what they and a hold's end log, and that
   the technician whom a hold released comes first next time.
 - Which `DECLINE` requests are accepted, what they log, and that one doesn't count as an answer.
