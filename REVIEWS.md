@@ -52,3 +52,66 @@ otherwise.
    away, and sue sends `QUALIFY tess mechanical`. The call goes on waiting, and neither is told.
 8. **Anyone can erase the record of an accident.** After olga had placed and canceled 1000 calls,
    `FOLLOW` of an earlier, closed safety call got `no_call`.
+
+## 2027-01-07, at 3cebff0
+
+**One small bug.** This review looked where the last one didn't, with the built relay on real
+sockets. Clock changes and a full disk were imitated, by altering that one process's system calls.
+
+### What was tried
+- The clock set back by 30s, 59s, 61s, an hour and 57 years, and forward by a century and back,
+  during a hold and a time to answer. Holds, deadlines and forecasts did as README.md says.
+- A disk that fills, a restart on it, and space coming back. With the reserve, a danger was still
+  reported, answered and closed. Memory that had filled took calls again after a wait.
+- Data saved by four earlier versions, after `kill -9` and after SIGTERM. Every call, hold, skill
+  and entry came through.
+- Eight stops or kills while 16 people talked, each followed by a kill during the next start, up to
+  100 MB of data. All 102,435 confirmed messages were kept, and a `SAFETY` took at most 74 ms.
+- 3000 people signed in while 1100 calls came and went, at about 0.1s for each call and its cancel.
+- 300 strangers against 125 slots, a minute's silence, a shutdown with 20 calls in hand, and 400
+  `SAFETY` requests from clients that hung up without reading. Every one of those got in.
+- 205,926 counts in 30 seconds, which didn't slow the countdown, and forecasts 10,000 years ahead.
+- Changing people's roles between runs.
+- Not tried: a real power cut, and a network that drops without closing its connections.
+
+### Bugs
+1. **A call is accepted for a skill that only a former technician had, and nobody can be sent.**
+   - Input: sue sends README.md's `LINE`, `QUALIFY tom mechanical` and
+     `QUALIFY tess mechanical electrical`. Restart on the same data, with tess moved from
+     `TECHNICIANS` to `OPERATORS`. Tom sends `READY`, olga sends `CALL press electrical` and
+     `CALL saw mechanical`, and tom sends `PASS` of his call to `electrical`.
+   - Right answer: `ERR no_skill` for the first `CALL` and for the `PASS`. NOTES.md says "A call for
+     a skill that no technician has is refused, and so is a pass to one". Tess isn't just off duty.
+     She signs in as `OK operator`, and her `READY` gets `not_allowed`.
+   - What it did: both got `OK`. Tom was taken off the saw, and both calls waited, the press's at
+     0s, with no word to sue. `CREW` listed `tess away mechanical,electrical`, and
+     `QUALIFY tess welding` got `OK` too. With tess in no role at all, a call for her skill still
+     got `OK`.
+   - A supervisor who knows can send `QUALIFY tess`, and a test covers that, so keeping the skills
+     looks deliberate. But neither README.md nor NOTES.md says that it's needed.
+
+### For the owner to decide
+The worst is first. They start from README.md's line.
+
+1. **Two dangers can become one call, and be closed as one.** With tom and tess both free, olga
+   sends `SAFETY saw guard is loose`, and omar sends `SAFETY saw a man fall off the paint gantry`.
+   His first word is a station's name, so he joins call 1, and the message loses its "saw". Only
+   tom is sent, and his `DONE 1 guard fixed` closes both. `SAFETY press the stop button` would be
+   read in the same way.
+2. **After a crash on a nearly full disk, no danger can be reported.** With 2 MB of data and 500 KB
+   free, `kill -9` the relay while someone is talking, and start it again. In four tries of five,
+   `SAFETY` got `not_saved`, with the reserve untouched. The storage library writes nothing until
+   it has room to copy the data, and says so in the log. While nothing can be saved after a
+   restart, `QUEUE` and `CREW` also show the last run's technicians as still on their calls. A
+   relay that was first started on a 2 MB or 6 MB disk set no reserve aside at all. README.md
+   doesn't say how much disk to keep free.
+3. **A supervisor who isn't connected never learns of a safety call that's over.** Sue sends `QUIT`,
+   and olga sends `SAFETY press hand caught` and `CANCEL 1`. When sue signs in again she's sent
+   nothing, and no request lists the closed calls. She'd have to guess at `FOLLOW 1`.
+4. **An invisible character can get a `SAFETY` refused.** A no-break space after the word, a byte
+   order mark before it, or a typing slip mended with backspaces that the terminal sends on, each
+   gets `unknown_command`. A no-break space after the station makes it a `?` call.
+5. **A time with a space in it is cut short without warning.** `HOLD 3 1h 30m part` holds the call
+   for an hour, and logs `said 30m part`.
+6. **Setting the clock back changes who has been free the longest.** Tom sends `READY`, the clock
+   goes back an hour, and tess, with the same skills, sends `READY`. She gets the next call.
