@@ -569,3 +569,43 @@ test "a technician who has declined a danger is told of the next, but of no brea
   for request in ["SWITCH 5", "DONE 5"] { relay.run("tom", request) }
   expect relay.list("CREW")[1] == "tom call=2 mechanical"
 }
+
+test "a technician who has declined a danger is asked again when it's reported again" {
+  var relay = factory_with_tom_at_work(), tom = feed_of("tom", relay)
+  relay.run("omar", "SAFETY oil on floor")
+  relay.run("tom", "DECLINE 2")
+  relay.run("omar", "SAY 2 hurry")
+  expect drain(edit tom, relay) == []
+
+  expect relay.send("omar", "SAFETY man trapped in press") == "OK 2"
+  expect drain(edit tom, relay) == ["SUGGEST 2 ? safety none"]
+  expect relay.send("tom", "SWITCH 2") == "OK"
+}
+
+test "a danger that's reported again can be declined afresh, and other declines stand" {
+  var relay = factory_with_tom_at_work(), tom = feed_of("tom", relay)
+  relay.run("omar", "CALL press mechanical")
+  relay.run("tom", "DECLINE 2")
+  relay.run("omar", "SAFETY drill oil on floor")
+  relay.run("tom", "DECLINE 3")
+  relay.run("olga", "SAFETY drill")
+  expect drain(edit tom, relay) == ["SUGGEST 3 drill safety 240s"]
+
+  expect relay.send("tom", "DECLINE 3") == "OK"
+  expect drain(edit tom, relay) == ["WITHDRAWN 3"]
+  relay.wait(3s)
+  expect drain(edit tom, relay) == []
+
+  relay.run("olga", "CALL press mechanical")
+  relay.run("sue", "DONE 3")
+  expect drain(edit tom, relay) == []
+}
+
+test "a technician is asked again even if the report comes before their connection next looks" {
+  var relay = factory_with_tom_at_work()
+  relay.run("omar", "SAFETY oil on floor")
+  var tom = feed_of("tom", relay)
+  relay.run("tom", "DECLINE 2")
+  relay.run("omar", "SAFETY man trapped in press")
+  expect drain(edit tom, relay) == ["WITHDRAWN 2", "SUGGEST 2 ? safety none"]
+}
