@@ -131,6 +131,11 @@ pub fn run(edit state: State, person: Person, command: Command, now: Moment) -> 
     }
   }
 
+  // Nothing that was done before a report keeps anyone from being asked to come.
+  claim if succeeds and (old state).is_valid() and command is :safety(_) {
+    result is some(id) and state.raises_the_alarm(id)
+  }
+
   // A danger at no known station changes no forecast, when it's reported or when its call closes.
   claim if succeeds and command is :safety(report) and locate(old state, report).0 is none {
     state.has_same_forecast_as(old state)

@@ -360,6 +360,15 @@ pub spec fn State.puts_safety_first(self, before: State) -> Bool {
   }
 }
 
+// If this danger is waiting, everyone on duty is at a danger or is being asked to go to one.
+pub spec fn State.raises_the_alarm(self, id: CallId) -> Bool {
+  every name: Name {
+    if @is_waiting(id) and @is_on_duty(name) {
+      @is_safety_call(@call_of(name)) or @is_safety_call(@suggestion_for(name))
+    }
+  }
+}
+
 // Connecting more calls only takes some away from those that are waiting.
 pub proof fn order_survives_settling(
   before: State,

@@ -9,6 +9,7 @@ pub type Screen {
   pub readonly call: Int? = none,
   pub readonly was_asked_to_answer: Bool = false,  // and hasn't yet
   pub readonly suggestion: Int? = none,
+  pub readonly has_said_no: Bool = false,  // to the last suggestion that it was sent
   pub readonly heard: Map<Int, List<Text>> = Map(),  // what was said, for each call that it's seen
 }
 
@@ -26,6 +27,8 @@ pub fn Screen.follow(edit self, id: Int) {
 pub fn Screen.forget(edit self, id: Int) { _ = @heard.swap_remove(id) }
 
 pub fn Screen.answered(edit self) { @was_asked_to_answer = false }
+
+pub fn Screen.declined(edit self) { @has_said_no = true }
 
 // Reads all that there is to read. Returns each call that it was connected to or had suggested, as
 // it was described.
@@ -66,6 +69,7 @@ fn Screen.show(edit self, words: [Str]) {
     "SUGGEST" => {
       expect @call is not none and @suggestion is none
       @suggestion = id
+      @has_said_no = false
     }
     "WITHDRAWN" => {
       expect @suggestion == some(id)

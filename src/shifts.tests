@@ -46,6 +46,7 @@ type Step =
   | done(Who)
   | switch(Who)
   | decline(Who)
+  | decline_and_stall(Who)
   | pass(Mover, Trade)
   | hold(Mover, Ticks)
   | end_hold(Small)
@@ -68,7 +69,7 @@ type Shift {
   stalled: Set<Text> = Set(),
   owed: Set<(Text, Int)> = Set(),         // who has to hear all of which call
   knows_the_job: Map<Int, Text> = Map(),  // whom a hold released, until the call is given out
-  declined: Set<(Text, Int)> = Set(),     // who has declined which call, until they're released
+  declined: Set<(Text, Int)> = Set(),     // whose decline of which call still stands
 }
 
 fn Shift.new() -> Shift {
@@ -133,6 +134,10 @@ fn Shift.take_step(edit self, step: Step) {
     }
     :switch(who) => if @look(who).suggestion is some(id) { @relay.run(who.name, "SWITCH {id}") }
     :decline(who) => @decline(who)
+    :decline_and_stall(who) => {
+      @decline(who)
+      _ = @stalled.add(who.name)
+    }
     :pass(mover, trade) => if @sender_and_call(mover) is some((name, id)) {
       refusal = @model.pass(id, trade, @skills.any((_, trades) => trades.has(trade)))
       @expect_reply(name, "PASS {id} {trade.name} over to you", refusal)
@@ -201,6 +206,7 @@ fn Shift.call(edit self, name: Str, named: Where?, trade: Trade, count: Count?) 
 
   expect @relay.send(name, request) == "OK {id}"
   @model = next
+  if trade is :safety { @declined.retain(((_, call)) => call != id) }
   if place is none and named is not none { @said.get_or_insert(id, []).push("{name}: {word}") }
   @screens[name].placed(id)
   for each in Listener.all {
@@ -253,6 +259,7 @@ fn Shift.decline(edit self, who: Who) {
 
   @said.get_or_insert(id, []).push("{who.name}: nearly done")
   _ = @declined.add((who.name, id))
+  @screens[who.name].declined()
 }
 
 fn Shift.describe(edit self, layout: Layout) {
@@ -369,6 +376,7 @@ fn Shift.check_technician(self, crew_line: Str, before: [Row], after: [Row]) {
   })
 
   expect screen.suggestion == worth_asking.first()?.id
+  if screen.suggestion is not none { expect not screen.has_said_no }
 
   // Nobody can be taken off duty for missing an answer that they weren't asked for.
   if @relay.state.job_of(Name(name))?.answer_by is not none { expect screen.was_asked_to_answer }
@@ -481,6 +489,30 @@ test "the rules hold through any three things that happen after a decline" {
     :call(:saw, :mechanical),
     :call(:paint, each(Trade.mechanical, Trade.safety)),
     :decline(:tom),
+  ]
+  play(declined + steps)
+}
+
+// What can happen while Tom and Tess have breakdowns, and both have declined a danger at paint.
+const around_a_declined_danger: List<Step> = [
+  :call(:paint, :safety),
+  :technician_calls(:tad, :paint, :safety),
+  :cry(none),
+  :say(:olga, 3),
+  :decline(:tess),
+  :decline_and_stall(:tom),
+  :switch(:tess),
+]
+
+test "the rules hold through any three things that happen after a danger is declined" {
+  set_time_limit(120s)
+  steps = List.filled_by(3, _ => each(around_a_declined_danger))
+  declined: List<Step> = [
+    :call(:saw, :mechanical),
+    :call(:drill, :mechanical),
+    :call(:paint, :safety),
+    :decline(:tom),
+    :decline(:tess),
   ]
   play(declined + steps)
 }
