@@ -1,11 +1,5 @@
 # Notes
 
-## Open questions
-- May a technician who has declined a call break off for a breakdown that's behind it in the queue?
-  The ticket for `DECLINE` says that they can still be asked to break off for other calls, but that
-  switch would break rule 1 or 2. So for now they aren't asked, as long as the declined call is
-  waiting and they're qualified for it. Allowing it would take an exception to those rules.
-
 ## Rules that must always hold
 1. No technician is sent to another kind of call while a safety call is waiting.
 2. Other waiting calls are taken in order of how soon they will idle the slowest machine, and of two
@@ -26,8 +20,12 @@
 12. Passing, holding or resuming a call keeps its number, callers and conversation, and changes no
     forecast.
 13. A safety call is never held or passed.
-14. A call that I've declined isn't suggested to me again while I keep the call that I had.
+14. A call that I've declined isn't suggested to me again while I keep the call that I had, unless a
+    `SAFETY` joins it.
 15. Declining takes no call from anyone, and changes no call's place in the queue.
+16. Nobody is asked to break off for a breakdown that's behind a waiting call which they've declined
+    and are qualified for.
+17. No decline that was made before my `SAFETY` keeps anyone from being asked to come to it.
 
 ## Other rules
 - Every technician is qualified for a safety call. Any other call names the skill that it needs.

@@ -139,8 +139,11 @@ technician who has a different safety call stays on duty, and keeps that call.
 `DECLINE 2 two minutes from done` turns down a suggestion, and tells the people on that call. The
 technician keeps their own call, and still has to answer it if they haven't. They don't join or hear
 the declined call, which keeps its place in the queue and is still suggested to others. It isn't
-suggested to them again until they've been released from their own call, whatever happens to it
-meanwhile.
+suggested to them again until they've been released from their own call, or a `SAFETY` joins it.
+
+**Every accepted `SAFETY` that joins a call ends all declines of that call,** whoever sends it, with
+a message or without. It can then be declined afresh. Declines of other calls stand, and `SAY` and
+`CALL` end none.
 
 They can still be asked to break off for other calls, but **declining lets no breakdown jump the
 queue.** While a declined call is waiting and they're qualified for it, no breakdown that's behind
@@ -223,8 +226,10 @@ slowest machine itself has no time at all. NOTES.md has the finer rules.
 **Declining**
 
 - A call that a technician has declined isn't suggested to them again until they're released from
-  their own, whatever happens meanwhile. It then stops counting as declined, and nothing but their
-  own `DECLINE` makes a call count so.
+  their own, or a `SAFETY` joins it. It then stops counting as declined, and nothing but their own
+  `DECLINE` makes a call count so.
+- Just after a `SAFETY` is accepted, either its call has a technician, or everyone on duty has a
+  safety call or has one suggested to them, whatever they'd declined. That may be an earlier one.
 - A `DECLINE` leaves every technician with the call that they had, and changes no call's number,
   callers, skill or hold, and no forecast. So every call keeps its place in the queue.
 

@@ -123,7 +123,8 @@ pub fn State.place_call(
   id
 }
 
-// Places a safety call, and takes a technician who placed it off duty.
+// Places a safety call, and takes a technician who placed it off duty. Whoever declined the call
+// didn't know of this report, so they're asked again.
 pub fn State.report_danger(
   edit self,
   caller: Person,
@@ -131,7 +132,7 @@ pub fn State.report_danger(
   message: Message?,
   now: Moment,
 ) -> CallId {
-  claim if succeeds { @follows_from(old self, now) }
+  claim if succeeds { @follows_from_report(old self, result, now) }
   claim if succeeds { @gives_no_call_back(old self, none) }
   claim if succeeds and (old self).is_consistent() {
     @has_stood_down(old self, caller.name, result)
@@ -152,6 +153,7 @@ pub fn State.report_danger(
 
   id = @place_call(caller, station, :safety, message, now)
   @stand_down(caller.name, id, now)
+  @end_declines_of(id)
   id
 }
 

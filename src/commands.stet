@@ -97,8 +97,8 @@ pub fn run(edit state: State, person: Person, command: Command, now: Moment) -> 
     }
   }
 
-  // An open call counts as declined from a DECLINE of it until that technician is released. Only a
-  // PASS can release them and give them the same call back.
+  // An open call counts as declined from a DECLINE of it until that technician is released, or a
+  // SAFETY joins it. Only a PASS can release them and give them the same call back.
   claim if succeeds and (old state).is_valid() {
     every name: Name {
       every id: CallId {
@@ -107,8 +107,9 @@ pub fn run(edit state: State, person: Person, command: Command, now: Moment) -> 
           is_released =
             state.call_of(name) != had or (command is :pass(named, _, _) and had == some(named))
           is_declining = command is :decline(named, _) and named == id and name == person.name
+          has_ended = is_released or (command is :safety(_) and result == some(id))
           state.has_declined(name, id)
-            == (is_declining or ((old state).has_declined(name, id) and not is_released))
+            == (is_declining or ((old state).has_declined(name, id) and not has_ended))
         }
       }
     }

@@ -610,6 +610,18 @@ test "a full conversation takes a decline, but not its message" {
   expect relay.events_on(2)[2000..] == [:declined]
 }
 
+test "on a full conversation, a report ends a decline just if it's accepted" {
+  var relay = factory_with_suggestion()
+  relay.run("omar", "SAFETY paint")
+  for _ in 1..2000 { relay.run("omar", "SAY 3 help") }
+  relay.run("tom", "DECLINE 3")
+
+  expect relay.send("omar", "SAFETY paint it's worse") == "ERR too_much_talk"
+  expect relay.send("tom", "SWITCH 3") == "ERR not_suggested"
+  expect relay.send("omar", "SAFETY paint") == "OK 3"
+  expect relay.send("tom", "SWITCH 3") == "OK"
+}
+
 // Both calls run out of time, so neither is worse, but there has been no round to say so.
 test "a suggestion that has gone stale can't be declined, just as it can't be taken" {
   var relay = factory_with_suggestion()

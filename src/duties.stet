@@ -16,6 +16,7 @@ pub data Job {
   answer_by: Moment? = none,      // none once the technician has answered
   suggestion: CallId? = none,     // a worse call, which is waiting
   declined: Set<CallId> = Set(),  // the calls that they won't break off this one for
+  times_declined: Int = 0,        // which tells two suggestions of one call apart
 }
 
 pub data DutyIndexes { call: store.Index<CallId> }
@@ -273,7 +274,8 @@ pub fn State.switch(edit self, technician: Name, id: CallId, now: Moment) {
   }
 }
 
-// Turns down the call that's suggested to a technician, for as long as they keep their own.
+// Turns down the call that's suggested to a technician, until they're released from their own or a
+// SAFETY joins it.
 pub fn State.decline(edit self, technician: Name, id: CallId, message: Message?, now: Moment) {
   claim identical(self, State {
     ..old self,
@@ -313,7 +315,26 @@ pub fn State.decline(edit self, technician: Name, id: CallId, message: Message?,
   // Closed calls are dropped, so that a long job doesn't pile them up.
   var declined = job.declined.filter(other => @calls.has(other))
   declined.add(id)
-  @duties.put(technician, :busy(Job { ..job, suggestion: none, declined }))
+  times_declined = job.times_declined + 1
+  @duties.put(technician, :busy(Job { ..job, suggestion: none, declined, times_declined }))
+}
+
+// Lets a call be suggested again to everyone who has declined it.
+fn State.end_declines_of(edit self, id: CallId) {
+  claim identical(self, State { ..old self, duties: @duties })
+  claim every name: Name {
+    @call_of(name) == (old self).call_of(name)
+      and @is_on_duty(name) == (old self).is_on_duty(name)
+      and every other: CallId {
+        @has_declined(name, other) == ((old self).has_declined(name, other) and other != id)
+      }
+  }
+
+  for name in @duties.all().keys() {
+    if @job_of(name) is some(job) and job.declined.has(id) {
+      @duties.put(name, :busy(Job { ..job, declined: job.declined.filter(other => other != id) }))
+    }
+  }
 }
 
 // Connects all the calls that can be, and suggests the rest to the technicians who have milder

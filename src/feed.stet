@@ -31,6 +31,7 @@ pub type Feed {
   call: CallId? = none,
   joined: Int? = none,  // as in the Job
   suggestion: CallId? = none,
+  times_declined: Int? = none,  // as in the Job
 }
 
 pub fn Feed.new(person: Person) -> Feed { Feed { person } }
@@ -151,12 +152,14 @@ fn Feed.report_duty(edit self, state: State, edit notices: List<Notice>) {
 fn Feed.report_suggestion(edit self, state: State, edit notices: List<Notice>) {
   claim (old notices).is_prefix_of(notices)
 
-  suggestion = state.job_of(@person.name)?.suggestion
-  if suggestion == @suggestion { return }
+  // A call may have been declined and suggested again since the client last looked.
+  job = state.job_of(@person.name)
+  if job?.suggestion == @suggestion and job?.times_declined == @times_declined { return }
 
   if @suggestion is some(id) { notices.push(:withdrawn(id)) }
-  if suggestion is some(id) { notices.push(:suggested(id)) }
-  @suggestion = suggestion
+  if job?.suggestion is some(id) { notices.push(:suggested(id)) }
+  @suggestion = job?.suggestion
+  @times_declined = job?.times_declined
 }
 
 // Adds as many of a call's new entries as the batch has room for. Returns whether that was all.

@@ -300,14 +300,30 @@ spec fn State.has_checked_hold(self, before: State, id: CallId, clock: Moment) -
   }
 }
 
-// What a command has to keep to before `settle`, unless it's a switch or a decline. It sends nobody
-// to a call, and whoever keeps theirs keeps their declines.
+// What a command has to keep to before `settle`, unless it's a switch, a decline or a report of a
+// danger. It sends nobody to a call, and whoever keeps theirs keeps their declines.
 spec fn State.follows_from(self, before: State, now: Moment) -> Bool {
   if before.is_consistent() {
     @is_consistent()
       and @keeps_conversations(before)
       and @backdates_nothing(before, now)
       and @sends_nobody_since(before)
+  }
+}
+
+// The same for a report of a danger, which ends the declines of that one call.
+spec fn State.follows_from_report(self, before: State, reported: CallId, now: Moment) -> Bool {
+  if before.is_consistent() {
+    @is_consistent()
+      and @keeps_conversations(before)
+      and @backdates_nothing(before, now)
+      and every name: Name {
+        if @call_of(name) is not none {
+          @call_of(name) == before.call_of(name) and every id: CallId {
+            @has_declined(name, id) == (before.has_declined(name, id) and id != reported)
+          }
+        }
+      }
   }
 }
 

@@ -490,6 +490,23 @@ test "a decline that races another's switch is logged only if it came first" {
   })
 }
 
+test "a decline that races a new report of the danger only stands if it came second" {
+  with_both_asked(() => {
+    _ = send("omar", "SAFETY oil on floor")
+    for name in ["tom", "sue"] { _ = receive(name) }
+    (heard, _) = simulate(
+      only: [],
+      () => tasks.all(() => send("tom", "DECLINE 4"), () => send("omar", "SAFETY man trapped")),
+    )
+
+    if receive("sue")[0] == "LOG 4 tom declined" {
+      expect heard + receive("tom") == ["OK", "WITHDRAWN 4", "SUGGEST 4 ? safety none"]
+    } else {
+      expect heard + receive("tom") == ["OK", "WITHDRAWN 4"]
+    }
+  })
+}
+
 test "a decline holds on a technician's other connections, and ends with a restart" {
   with_both_asked(() => {
     _ = send("tom", "DECLINE 3")

@@ -9,7 +9,7 @@ pub type Screen {
   pub readonly call: Int? = none,
   pub readonly was_asked_to_answer: Bool = false,  // and hasn't yet
   pub readonly suggestion: Int? = none,
-  pub readonly has_said_no: Bool = false,  // to the last suggestion that it was sent
+  pub readonly has_said_no: Bool = false,            // to the last suggestion that it was sent
   pub readonly heard: Map<Int, List<Text>> = Map(),  // what was said, for each call that it's seen
 }
 
