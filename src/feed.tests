@@ -13,6 +13,21 @@ fn drain(edit feed: Feed, relay: Factory) -> List<Text> {
   lines
 }
 
+// Tom has call 1, at the saw.
+fn factory_with_tom_at_work() -> Factory {
+  var relay = factory()
+  relay.run("tom", "READY")
+  relay.run("olga", "CALL saw mechanical")
+  relay
+}
+
+// A feed that has been sent all that there is so far.
+fn feed_of(name: Str, relay: Factory) -> Feed {
+  var feed = Feed(person(name))
+  _ = drain(edit feed, relay)
+  feed
+}
+
 test "a caller hears their own calls, and a supervisor hears the safety calls" {
   var relay = factory(), olga = Feed(person("olga")), sue = Feed(person("sue"))
   relay.run("olga", "CALL saw mechanical jammed")
@@ -225,6 +240,34 @@ test "a technician keeps a safety call when they report another danger, but not 
   expect relay.list("QUEUE") == ["1 saw safety 600s waiting", "2 paint safety 180s with tess"]
 }
 
+test "a technician who is hurt on a safety call goes off duty when it closes, and is sent help" {
+  var relay = factory_with_tom_at_work()
+  relay.run("omar", "SAFETY press")
+  relay.run("tom", "SWITCH 2")
+  expect relay.send("tom", "SAFETY drill I am hurt") == "OK 3"
+  expect relay.list("CREW")[1] == "tom call=2 mechanical"
+
+  var tom = feed_of("tom", relay), tess = feed_of("tess", relay)
+  relay.run("sue", "DONE 2")
+  expect drain(edit tom, relay) == ["LOG 2 sue closed", "RELEASED 2", "DUTY off"]
+  expect relay.list("QUEUE") == ["3 drill safety 240s waiting", "1 saw mechanical 600s waiting"]
+
+  for name in ["tess", "tom"] { relay.run(name, "READY") }
+  expect drain(edit tess, relay)[..2] == ["DUTY on", "CONNECTED 3 drill safety 240s"]
+  expect drain(edit tom, relay)[..2] == ["DUTY on", "CONNECTED 1 saw mechanical 600s"]
+}
+
+test "a technician who has sent READY since they reported a danger stays on duty" {
+  var relay = factory_with_tom_at_work()
+  relay.run("omar", "SAFETY press")
+  for request in ["SWITCH 2", "SAFETY drill oil on floor", "READY"] { relay.run("tom", request) }
+
+  var tom = feed_of("tom", relay)
+  relay.run("tom", "DONE 2")
+  expect drain(edit tom, relay)[..3]
+    == ["LOG 2 tom closed", "RELEASED 2", "CONNECTED 3 drill safety 240s"]
+}
+
 // ## Hurried safety calls
 
 test "a safety call may have capitals, punctuation and tabs" {
@@ -428,21 +471,6 @@ test "a supervisor hears a call that has been held until it closes, however late
 }
 
 // ## Declining
-
-// Tom has call 1, at the saw.
-fn factory_with_tom_at_work() -> Factory {
-  var relay = factory()
-  relay.run("tom", "READY")
-  relay.run("olga", "CALL saw mechanical")
-  relay
-}
-
-// A feed that has been sent all that there is so far.
-fn feed_of(name: Str, relay: Factory) -> Feed {
-  var feed = Feed(person(name))
-  _ = drain(edit feed, relay)
-  feed
-}
 
 test "a declined call hears why, and isn't suggested again, but gets its technician afterwards" {
   var relay = factory_with_tom_at_work()
