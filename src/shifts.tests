@@ -70,6 +70,7 @@ type Shift {
   owed: Set<(Text, Int)> = Set(),         // who has to hear all of which call
   knows_the_job: Map<Int, Text> = Map(),  // whom a hold released, until the call is given out
   declined: Set<(Text, Int)> = Set(),     // whose decline of which call still stands
+  may_be_hurt: Set<Text> = Set(),         // who has reported a danger, and hasn't sent READY since
 }
 
 fn Shift.new() -> Shift {
@@ -121,7 +122,10 @@ fn Shift.take_step(edit self, step: Step) {
       if callers.is_empty() { @expect_reply("olga", "CANCEL {id}", "no_call") }
       @model.close(id)
     }
-    :ready(who) => @relay.run(who.name, "READY")
+    :ready(who) => {
+      @relay.run(who.name, "READY")
+      _ = @may_be_hurt.swap_remove(who.name)
+    }
     :away(who) => @relay.run(who.name, "AWAY")
     :disconnect(who) => {
       @relay.wait(0s, [Name(who.name)])
@@ -131,6 +135,7 @@ fn Shift.take_step(edit self, step: Step) {
     :done(who) => if @look(who).call is some(id) {
       @expect_reply(who.name, "DONE {id}", none)
       @model.close(id)
+      expect @look(who).is_on_duty != @may_be_hurt.has(who.name)
     }
     :switch(who) => if @look(who).suggestion is some(id) { @relay.run(who.name, "SWITCH {id}") }
     :decline(who) => @decline(who)
@@ -229,6 +234,7 @@ fn Shift.technician_calls(edit self, who: Who, place: Where?, trade: Trade) {
 
   placed = @call(who.name, place, trade, none)
   if placed is some(id) and not heard.has(id) { @screens[who.name].forget(id) }
+  if @model.is_danger(placed) { _ = @may_be_hurt.add(who.name) }
 
   after = @look(who)
   is_needed_elsewhere = @model.is_danger(before.call) and before.call != placed
@@ -338,6 +344,11 @@ fn Shift.check_technician(self, crew_line: Str, before: [Row], after: [Row]) {
   name = words[0]
   trades = (@skills.get(name) else []).map(trade => copy trade.name)
   expect (words.get(2) else "") == trades.join(",")
+
+  // Someone who may be hurt is given no new call, and isn't free for one.
+  if @may_be_hurt.has(name) {
+    expect words[1] == "away" or has_kept_call(name, before, after)
+  }
 
   skills = trades + ["safety"]
   could_take = after.filter(row => row.is_waiting and skills.has(row.need))
@@ -515,6 +526,31 @@ test "the rules hold through any three things that happen after a danger is decl
     :decline(:tess),
   ]
   play(declined + steps)
+}
+
+// What can happen while Tom has safety call 2, and has placed safety call 3.
+const around_a_second_danger: List<Step> = [
+  :done(:tom),
+  :cancel(2),
+  :cancel(3),
+  :ready(:tom),
+  :cry(some(:tom)),
+  :answer(:tom),
+  :retrain(:tom, :electrical),
+  :ready(:tess),
+]
+
+test "the rules hold through any three things that happen after a technician reports a danger" {
+  set_time_limit(120s)
+  steps = List.filled_by(3, _ => each(around_a_second_danger))
+  reported: List<Step> = [
+    :away(:tess),
+    :call(:saw, :mechanical),
+    :call(:press, :safety),
+    :switch(:tom),
+    :technician_calls(:tom, :drill, :safety),
+  ]
+  play(reported + steps)
 }
 
 test "a long conversation passes through three technicians, one of whom is slow to read" {
