@@ -26,6 +26,7 @@
 16. Nobody is asked to break off for a breakdown that's behind a waiting call which they've declined
     and are qualified for.
 17. No decline that was made before my `SAFETY` keeps anyone from being asked to come to it.
+18. Once I've reported a danger, I'm given no new call until I send `READY`.
 
 ## Other rules
 - Every technician is qualified for a safety call. Any other call names the skill that it needs.
@@ -62,9 +63,8 @@
 - A call is interrupted when its technician switches, goes away, loses the skill, doesn't answer, or
   has no connection left, and when it's passed or held. It keeps its number, so it still wins ties
   against later calls.
-- A technician whose `SAFETY` is accepted goes off duty as by `AWAY`, unless they have a different
-  safety call. After `READY`, or when that other call closes, they can be sent like anyone, even to
-  the call that they placed. `CALL` changes nobody's duty.
+- After `READY`, a technician who has reported a danger can be sent like anyone, even to the call
+  that they placed. `CALL` changes nobody's duty.
 - Switching to a call counts as answering it.
 - A restart takes every technician off duty, and their calls go back in the queue.
 - Whoever signs in is sent the whole conversation of each open call that they would hear.

@@ -131,8 +131,10 @@ station, and its time to harm is shown as `none`, as in `CONNECTED 2 ? safety no
 join your own `?` call, but different people's are separate, since they may be different dangers.
 
 A technician who sends `SAFETY` may be hurt, so they go off duty, as by `AWAY`, and somebody else is
-sent. They hear the call and speak on it as its caller, until `READY` brings them back. Only a
-technician who has a different safety call stays on duty, and keeps that call.
+sent. They hear the call and speak on it as its caller, until `READY` brings them back. A
+technician who has a different safety call keeps it, and goes off duty when they're released from it
+for any reason, even if the call that they placed has closed. If they've sent `READY` since their
+last `SAFETY`, they stay on duty.
 
 ## Declining to break off
 
@@ -213,9 +215,11 @@ slowest machine itself has no time at all. NOTES.md has the finer rules.
   already placed it can be refused, for adding to a conversation that's full. Finding the station's
   name and the message in what was typed is only tested.
 - Just after a `SAFETY` is accepted, its sender isn't that call's technician. They're off duty,
-  unless they had a different safety call, which they keep. **They can still be sent to their own
-  call later,** after `READY` or when that other call ends. Apart from that, neither `SAFETY` nor
+  unless they had a different safety call, which they keep. Apart from that, neither `SAFETY` nor
   `CALL` puts anyone on duty or takes them off.
+- Once someone has reported a danger, they're given no new call until they send `READY`, and are off
+  duty as soon as they have none. **After `READY` they can be sent to their own call.** That a
+  `READY` keeps them on duty when their call ends is only tested.
 - A call stays open until a `DONE` or a `CANCEL` that names it. Who may close it, and that a
   `CANCEL` leaves it open and unchanged for its other callers, is only tested.
 - After each round, no deadline to answer is overdue or more than two minutes away, and the forecast

@@ -296,7 +296,7 @@ fn State.close_call(edit self, who: Name, id: CallId, now: Moment) {
 
   call = @call(id)
   if call.station is not none { @catch_up(now) }
-  if @technician_on(id) is some(technician) { @duties.put(technician, :free(now)) }
+  if @technician_on(id) is some(technician) { @release(technician, now) }
   @closed_as.put(id, call)
   @calls.remove(id)
   @holds.remove(id)

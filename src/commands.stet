@@ -156,7 +156,14 @@ pub fn run(edit state: State, person: Person, command: Command, now: Moment) -> 
     result is some(id) and state.has_stood_down(old state, person.name, id)
   }
 
-  // Apart from that, no call puts anyone on duty or takes them off.
+  // From then on they're given no new call, until they send READY.
+  claim if succeeds and (old state).is_valid() {
+    every name: Name {
+      state.keeps_stood_down(old state, name) or (command is :ready and name == person.name)
+    }
+  }
+
+  // No call puts anyone on duty, or takes off anyone but the sender of a SAFETY.
   claim if succeeds and command is :call(_, _, _, _) | :safety(_) {
     every name: Name {
       state.is_on_duty(name) == (old state).is_on_duty(name)

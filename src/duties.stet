@@ -17,6 +17,7 @@ pub data Job {
   suggestion: CallId? = none,     // a worse call, which is waiting
   declined: Set<CallId> = Set(),  // the calls that they won't break off this one for
   times_declined: Int = 0,        // which tells two suggestions of one call apart
+  may_be_hurt: Bool = false,      // They've reported another danger, and haven't sent READY since.
 }
 
 pub data DutyIndexes { call: store.Index<CallId> }
@@ -65,6 +66,9 @@ pub fn State.start_duty(edit self, technician: Name, now: Moment) {
   // so that CREW lists them
   if not @qualifications.has(technician) { @qualify(technician, [], now) }
   if not @duties.has(technician) { @duties.insert(technician, :free(now)) }
+  if @job_of(technician) is some(job) and job.may_be_hurt {
+    @duties.put(technician, :busy(Job { ..job, may_be_hurt: false }))
+  }
 }
 
 pub fn State.end_duty(edit self, technician: Name, why: Interruption, now: Moment) {
@@ -78,8 +82,8 @@ pub fn State.end_duty(edit self, technician: Name, why: Interruption, now: Momen
   @duties.remove(technician)
 }
 
-// Someone who has reported a danger may be hurt, so they go off duty, unless they're seeing to
-// another.
+// Someone who has reported a danger may be hurt, so they go off duty. If they're seeing to another,
+// that waits until they're released from it.
 fn State.stand_down(edit self, caller: Name, reported: CallId, now: Moment) {
   claim identical(self, State { ..old self, duties: @duties, entries: @entries })
   claim @duties.differs_only_at(old @duties, caller)
@@ -88,10 +92,13 @@ fn State.stand_down(edit self, caller: Name, reported: CallId, now: Moment) {
     @is_consistent() and @only_adds_entries(old self) and @sends_nobody_since(old self)
   }
 
-  is_needed_elsewhere = @job_of(caller) is some(job)
-    and job.call != reported
-    and @calls.get(job.call)?.need == some(:safety)
-  if not is_needed_elsewhere { @end_duty(caller, :away, now) }
+  if @job_of(caller) is some(job)
+      and job.call != reported
+      and @calls.get(job.call)?.need == some(:safety) {
+    @duties.put(caller, :busy(Job { ..job, may_be_hurt: true }))
+  } else {
+    @end_duty(caller, :away, now)
+  }
 }
 
 // Ends the duty of the technicians who have gone or haven't answered, so that their calls pass to
@@ -120,6 +127,10 @@ pub fn State.make_round(edit self, gone: [Name], clock: Moment, now: Moment) {
     every name: Name {
       if @is_on_duty(name) { @has_same_declines_as(old self, name) }
     }
+  }
+
+  claim if (old self).is_valid() {
+    every name: Name { @keeps_stood_down(old self, name) }
   }
 
   // Nothing is left waiting for a clock that was set back.
@@ -175,7 +186,13 @@ fn State.interrupt(edit self, technician: Name, why: Interruption, now: Moment) 
 
   job = @job_of(technician) else return
   @record(job.call, technician, :left(why), now)
-  @duties.put(technician, :free(now))
+  @release(technician, now)
+}
+
+// Every job ends here. Its technician is then free, unless they may be hurt.
+fn State.release(edit self, technician: Name, now: Moment) {
+  job = @job_of(technician) else panic("the technician has a call")
+  if job.may_be_hurt { @duties.remove(technician) } else { @duties.put(technician, :free(now)) }
 }
 
 fn State.connect(edit self, technician: Name, id: CallId, now: Moment) {

@@ -350,12 +350,28 @@ spec fn State.is_safety_call(self, id: CallId?) -> Bool {
   id is some(known) and @calls.row(known) is some(call) and call.need is :safety
 }
 
-// Whether someone who has reported this danger is off duty, or else still has the different safety
-// call that they had.
+// Whether they're off duty, or will be once they're released from the safety call that they have.
+spec fn State.is_stood_down(self, name: Name) -> Bool {
+  match @duties.row(name) {
+    none => true
+    some(:free(_)) => false
+    some(:busy(job)) => job.may_be_hurt and @is_safety_call(job.call)
+  }
+}
+
+// If they were stood down, they still are, and have been given no new call.
+pub spec fn State.keeps_stood_down(self, before: State, name: Name) -> Bool {
+  if before.is_stood_down(name) {
+    @is_stood_down(name) and (@call_of(name) is none or @call_of(name) == before.call_of(name))
+  }
+}
+
+// Whether someone who has reported this danger is off duty, or else is stood down and still has the
+// different safety call that they had.
 pub spec fn State.has_stood_down(self, before: State, name: Name, reported: CallId) -> Bool {
   had = before.call_of(name)
   if before.is_safety_call(had) and had != some(reported) {
-    @call_of(name) == had
+    @call_of(name) == had and @is_stood_down(name)
   } else {
     not @is_on_duty(name)
   }

@@ -214,6 +214,16 @@ test "a technician who reports a danger just as another does is never left on it
   })
 }
 
+test "a technician who reports a danger just as their safety call closes ends up off duty" {
+  with_factory(() => {
+    _ = send("tom", "READY")
+    _ = send("omar", "SAFETY press")
+    requests = [("tom", "SAFETY drill I am hurt"), each(("sue", "DONE 1"), ("omar", "CANCEL 1"))]
+    _ = simulate(only: [], () => tasks.map(requests, ((name, line)) => send(name, line)))
+    expect send("olga", "CREW")[2] == "tom away mechanical"
+  })
+}
+
 test "a danger gets in just as its station is taken off the line" {
   with_factory(() => {
     (described, reported) = simulate(
