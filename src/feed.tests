@@ -282,6 +282,22 @@ test "a safety call may have capitals, punctuation and tabs" {
   ]
 }
 
+test "a safety call needs no space after SAFETY, and what's before that word is ignored" {
+  var relay = factory_with_tom_at_work(), omar = feed_of("omar", relay)
+  cases: List<(Text, Text, List<Text>)> = [
+    ("SAFETY:saw man down", "2", ["called saw safety", "said man down"]),
+    ("safety,drill", "3", ["called drill safety"]),
+    ("SAFETY!!help", "4", ["called ? safety", "said help"]),
+    ("\u{feff}SAFETY\u{a0}paint\u{a0}fumes", "5", ["called paint safety", "said fumes"]),
+    ("*SAFETYpress", "6", ["called press safety"]),
+    ("SAFETY-saw x", "4", ["said -saw x"]),
+  ]
+  for (request, id, events) in cases {
+    expect relay.send("omar", request) == "OK {id}"
+    expect drain(edit omar, relay) == events.map(event => "LOG {id} omar {event}")
+  }
+}
+
 test "a long safety message is cut to the whole characters that fit" {
   var relay = factory()
   expect relay.send("olga", "SAFETY saw {"x".repeat(999)}é!") == "OK 1"
@@ -325,6 +341,10 @@ test "other requests have to be written exactly" {
     ("CALL saw\tmechanical", "ERR bad_name"),
     ("CALL\tsaw mechanical", "ERR unknown_command"),
     ("CALL! saw mechanical", "ERR unknown_command"),
+    ("CALL:saw mechanical", "ERR unknown_command"),
+    ("CALL\u{a0}saw mechanical", "ERR unknown_command"),
+    ("\u{feff}QUEUE", "ERR unknown_command"),
+    ("SAFTEY saw", "ERR unknown_command"),
     ("CALL saw mechanical {"x".repeat(999)}é!", "ERR bad_message"),
   )
   expect relay.send("olga", request) == reply
