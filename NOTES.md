@@ -78,7 +78,8 @@
   technician is left with at most two minutes to answer, and a hold with at most the time that it
   was given. But setting it back by under a minute can stretch the two minutes by as much. Setting
   it forward uses up a hold's time.
-- A control character in a message becomes a space.
+- A control character in a message becomes a space. A no-break space inside a message is kept, and
+  one at either end of a `SAFETY` message is dropped.
 - The conversations of the last 1000 calls to close are kept, and anyone who has signed in may read
   any conversation.
 - A line may have 200 stations, a bin 1,000,000 places, and a technician 32 skills. A pace is whole

@@ -117,9 +117,14 @@ These lines can arrive at any time, except inside a listing:
 
 ## Reporting a danger
 
-People type badly in an emergency. So in a `SAFETY` request a tab separates words as a space does.
-Capitals, and any of `,.:;!?` at the end, are ignored in the word `SAFETY` and in the word after it.
-A message over 1000 bytes is cut to the whole characters that fit. Other requests get none of this.
+People type badly in an emergency. So a request is a `SAFETY` if, starting at its first letter from
+a to z, it spells `safety` in any capitals. What's before that is ignored, and any of `,.:;!?`
+straight after it is skipped, so `SAFETY:saw` and `*safetysaw` both work. **A misspelled `SAFETY`,
+such as `SAFTEY`, is refused,** and nobody is sent.
+
+In the rest, a tab or a no-break space separates words as a space does. Capitals, and any of
+`,.:;!?` at the end, are ignored in the word after `SAFETY`. A message over 1000 bytes is cut to the
+whole characters that fit. Other requests get none of this.
 
 If the word after `SAFETY` is then a station's name, the call is for that station. **The relay
 guesses no further.** If that word is misspelled, is anything else or is missing, or if there's no

@@ -34,8 +34,7 @@ pub type Counts = List<(Side, Parts)>
 pub data Report { first_word: Name?, after_first_word: Message?, whole: Message? }
 
 pub fn parse(text: Str) -> Request {
-  (verb, rest) = hurried_word(text)
-  if verb == "safety" { return :command(:safety(parse_report(rest))) }
+  if after_safety(text) is some(rest) { return :command(:safety(parse_report(rest))) }
 
   var words = Words { rest: text }
   request: Request = match words.next().upper_ascii() {
@@ -66,6 +65,19 @@ pub fn parse(text: Str) -> Request {
   request
 }
 
+const letters = ascii_set_where(c => c is 'a'..='z' | 'A'..='Z')
+const punctuation = ascii_set(",.:;!?")
+const ascii_gaps = ascii_set(" \t")
+const no_break_space = "\u{a0}"
+
+// If a request spells SAFETY from its first letter, returns what follows that and its punctuation.
+fn after_safety(text: Str) -> Str? {
+  start = try text.bytes.find_in(letters)
+  word = text[start..].first_bytes("safety".size)
+  if not word.equals_no_case_ascii("safety") { return none }
+  text[start + word.size..].trim_start_chars(punctuation)
+}
+
 fn parse_report(text: Str) -> Report {
   claim succeeds  // However it's written, it isn't refused.
 
@@ -73,18 +85,25 @@ fn parse_report(text: Str) -> Report {
   Report { first_word: Name.of(word), after_first_word: cut_to_fit(rest), whole: cut_to_fit(text) }
 }
 
-const gaps = ascii_set(" \t")
-const punctuation = ascii_set(",.:;!?")
-
 // Returns the first word, without its capitals or the punctuation at its end, and what follows it.
 fn hurried_word(text: Str) -> (Text, Str) {
-  (word, rest) = text.trim_start().cut_in(gaps)
-  (word.trim_end_chars(punctuation).lower_ascii(), rest else "")
+  words = skip_gaps(text)
+  word = words.cut_in(ascii_gaps).0.cut_text(no_break_space).0
+  (word.trim_end_chars(punctuation).lower_ascii(), words[word.size..])
+}
+
+fn skip_gaps(text: Str) -> Str {
+  var rest = text.trim_start()
+  while rest.strip_prefix(no_break_space) is some(after) { rest = after.trim_start() }
+
+  rest
 }
 
 // Returns none if there's no message.
 fn cut_to_fit(text: Str) -> Message? {
-  kept = printable(text)
+  shown = printable(text)
+  var kept = skip_gaps(shown)
+  while kept.strip_suffix(no_break_space) is some(before) { kept = before.trim_end() }
   if kept.is_empty() { none } else { Message(kept.first_bytes(max_message_size)) }
 }
 
