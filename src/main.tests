@@ -445,6 +445,34 @@ test "whatever fails, a confirmed message reaches the next technician, once" {
   })
 }
 
+// ## Closing a connection
+
+// Has Olga say m1, m2 and so on, each padded to this size.
+fn ramble(id: Int, count: Int, size: Int = 0) {
+  lines = List.filled_by(count, i => "SAY {id} {"m{i + 1}".pad_end(size, '.')}\n")
+  for some_lines in lines.chunks(50) { _ = exchange("olga", some_lines.join("")) }
+}
+
+test "a script that sends FOLLOW and QUIT together gets the whole conversation" {
+  with_factory(() => {
+    _ = send("tom", "READY")
+    _ = send("olga", "CALL saw mechanical")
+    ramble(1, 500)
+    var entries: List<Text> = ["LOG 1 olga called saw mechanical", "LOG 1 tom joined"]
+    entries += List.filled_by(500, i => "LOG 1 olga said m{i + 1}")
+    if each(true, false) {
+      _ = send("sue", "DONE 1")
+      entries.push("LOG 1 sue closed")
+    }
+
+    reply = write_bytes("script", "HELLO omar {token_of("omar")}\nFOLLOW 1\nQUIT\n", 1s)
+    lines = reply.bytes().utf8_lossy().lines().map(line => without_time(line))
+    expect lines.size == entries.size + 3
+    expect lines == ["OK operator", "OK"] + entries + ["OK"]
+    expect reply.is_closed()
+  })
+}
+
 // ## Breaking off
 
 test "of two technicians who break off at once, one gets the call" {

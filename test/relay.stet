@@ -64,6 +64,19 @@ pub fn Client.is_saved(edit self, request: Str) -> Bool {
   }
 }
 
+// Sends these bytes and no more, and returns every line up to the end of the connection.
+pub fn Client.last_words(edit self, text: Str) -> List<Text> {
+  @connection.send(text)
+  @connection.flush()
+  Net.shutdown(@socket)
+
+  var lines = List<Text>()
+  loop {
+    line = @connection.read_line(2048) catch :closed { return lines }
+    lines.push(line.utf8_lossy())
+  }
+}
+
 pub fn check(got: Str, wanted: Str) {
   if got != wanted { panic("expected {wanted}, but got {got}") }
 }
