@@ -473,6 +473,53 @@ test "a script that sends FOLLOW and QUIT together gets the whole conversation" 
   })
 }
 
+// Each way of coming to hear a conversation: who signs in, what they send, and the calls they hear.
+const ways_to_hear: List<(Text, Text, List<Int>)> = [
+  ("olga", "", [1, 2]),
+  ("sue", "", [1]),
+  ("tom", "READY\n", [1]),
+  ("tom", "READY\nDONE 1\n", [1, 2]),
+  ("omar", "SAFETY saw\n", [1]),
+  ("omar", "CALL press mechanical\nCANCEL 2\n", [2]),
+  ("omar", "FOLLOW 1\nFOLLOW 2\n", [1, 2]),
+]
+
+test "a connection that quits is first sent all of each conversation that it was due" {
+  set_time_limit(120s)
+  with_factory(() => {
+    for request in ["SAFETY saw", "CALL press mechanical"] { _ = send("olga", request) }
+    count = each(98, 99, 100, 350)
+    for id in [1, 2] { ramble(id, count) }
+
+    (name, requests, due) = each(ways_to_hear)
+    heard = exchange("script", "HELLO {name} {token_of(name)}\n{requests}QUIT\n")
+    expect heard.last() == some("OK")
+    for id in [1, 2] {
+      said = List.filled_by(count, i => "LOG {id} olga said m{i + 1}")
+      expect heard.filter(line => line.starts_with("LOG {id} olga said"))
+        == if due.has(id) { said } else { [] }
+    }
+  })
+}
+
+test "a technician who quits without reading holds up nobody, and can still read what was due" {
+  with_factory(() => {
+    _ = send("olga", "CALL press mechanical")
+    ramble(1, 400, size: 400)
+    for name in ["tom", "tess"] { _ = send(name, "READY") }
+    _ = receive("olga")
+
+    early = write_bytes("tom", "FOLLOW 1\nQUIT\n", 0s).bytes()
+    expect receive("olga") == ["LOG 1 tom left disconnected", "LOG 1 tess joined"]
+    expect send("olga", "SAY 1 too late for him")[0] == "OK"
+
+    late = write_bytes("tom", "", 1s)
+    lines = (early + late.bytes()).utf8_lossy().lines().map(line => without_time(line))
+    expect lines.size == 404 and lines.last_items(2) == ["LOG 1 tom joined", "OK"]
+    expect late.is_closed()
+  })
+}
+
 // ## Breaking off
 
 test "of two technicians who break off at once, one gets the call" {

@@ -4,18 +4,13 @@ import exec
 import settings
 import ./relay { check, sign_in, start_relay }
 
-// Returns each line without its time, and a refusal without its explanation.
-fn brief(lines: [Text]) -> List<Text> {
-  lines.map(line => match line.words().list() {
-    ["LOG", _, _, ..] => line.words().list()[3..].join(" ")
-    ["ERR", word, ..] => "ERR {word}"
-    else => copy line
-  })
-}
-
+// An entry is compared without its call and its time.
 fn check_lines(got: [Text], wanted: [Text]) {
   check("{got.size} lines", "{wanted.size} lines")
-  for i, line in brief(got) { check(line, wanted[i]) }
+  for i, line in got {
+    words = line.words().list()
+    check((if words[0] == "LOG" { words[3..] } else { words[..] }).join(" "), wanted[i])
+  }
 }
 
 fn main() {
@@ -39,9 +34,18 @@ fn main() {
       entries.push("sue closed")
     }
 
-    var quitter = sign_in(port, "omar"), closer = sign_in(port, "omar")
-    check_lines(closer.last_words("FOLLOW 1\n"), ["OK"] + entries)
-    check_lines(quitter.last_words("FOLLOW 1\nQUIT\n"), ["OK"] + entries + ["OK"])
+    // The input may end anywhere: after a line, within one, or within one that's too long.
+    endings: List<(Text, List<Text>)> = [
+      ("", []),
+      ("QUIT\n", ["OK"]),
+      ("QUIT\nQUEUE\n", ["OK"]),
+      ("QUI", []),
+      ("x".repeat(20_000), []),
+    ]
+    for (ending, replies) in endings {
+      var omar = sign_in(port, "omar")
+      check_lines(omar.last_words("FOLLOW 1\n{ending}"), ["OK"] + entries + replies)
+    }
   }
 
   if exec.stop(relay, :term, 10s) is not :exited(0) { panic("the relay didn't stop cleanly") }
