@@ -27,6 +27,7 @@
     and are qualified for.
 17. No decline that was made before my `SAFETY` keeps anyone from being asked to come to it.
 18. Once I've reported a danger, I'm given no new call until I send `READY`.
+19. A connection that I close in good order has first been sent every entry that it was due.
 
 ## Other rules
 - Every technician is qualified for a safety call. Any other call names the skill that it needs.
@@ -70,6 +71,9 @@
 - Whoever signs in is sent the whole conversation of each open call that they would hear.
 - A connection that falls behind still gets the calls that closed meanwhile. It may miss one that
   its person canceled from another connection, or had only as its technician.
+- A connection stops counting as its technician's as soon as the relay reads its `QUIT` or its end,
+  even while its last entries are being sent. One that reads nothing for a minute, while there's
+  something to send, is reset.
 - The line can be described again while calls are open, if their stations stay on it.
 - Counts are shown to the nearest part, and times to harm to the nearest second. Calls are ordered
   by the millisecond.

@@ -101,7 +101,7 @@ listing is `OK n` and then n lines. A refused request changes nothing, except th
 | `QUEUE` | anyone | Lists the open calls in order: `call station need time-to-harm`, then `waiting`, `with name` or `held time-left` |
 | `FORECAST [time]` | anyone | Lists the line now, or that far ahead if no call opens or closes: `station name pace running\|stopped time-to-harm` and `bin count/capacity` |
 | `CREW` | anyone | Lists the technicians: `name away\|free\|call=N skill,skill` |
-| `QUIT` | anyone | Disconnects |
+| `QUIT` | anyone | Disconnects, after sending every entry that's due |
 
 These lines can arrive at any time, except inside a listing:
 
@@ -114,6 +114,10 @@ These lines can arrive at any time, except inside a listing:
 | `SUGGEST call station need time-to-harm` | A worse call is waiting. `SWITCH` to it, `DECLINE` it, or carry on |
 | `WITHDRAWN call` | That suggestion no longer stands |
 | `BYE why` | The relay is closing the connection |
+
+When a client sends `QUIT` or closes its sending side, the relay first sends every entry that the
+connection was due by then, ahead of `QUIT`'s `OK`. So a script can save a conversation by sending
+`HELLO`, `FOLLOW 1` and `QUIT` together. A client that doesn't read holds up nobody else.
 
 ## Reporting a danger
 

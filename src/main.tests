@@ -81,6 +81,16 @@ test "after sign-in, a mistake leaves the connection open" {
   })
 }
 
+test "a line that's too long is skipped to its end, unless its client falls silent within it" {
+  with_server(() => {
+    _ = sign_in("sue")
+    long = "x".repeat(each(16_385, 100_000))
+    expect send("sue", "{long}\nCREW") == ["ERR too_long the line is too long", "OK 0"]
+    expect not write_bytes("sue", long + "x", 50s).is_closed()
+    expect write_bytes("sue", "", 20s).is_closed()
+  })
+}
+
 test "skills survive a power failure, and one that can't be saved isn't shown" {
   with_server(() => {
     _ = sign_in("sue")
@@ -450,7 +460,11 @@ test "whatever fails, a confirmed message reaches the next technician, once" {
 // Has Olga say m1, m2 and so on, each padded to this size.
 fn ramble(id: Int, count: Int, size: Int = 0) {
   lines = List.filled_by(count, i => "SAY {id} {"m{i + 1}".pad_end(size, '.')}\n")
-  for some_lines in lines.chunks(50) { _ = exchange("olga", some_lines.join("")) }
+  for batch in lines.chunks(50) {
+    _ = scenarios.write_bytes_until("olga", batch.join(""), 5s, reply => {
+      reply.bytes().utf8_lossy().count(" olga said ") == batch.size
+    })
+  }
 }
 
 test "a script that sends FOLLOW and QUIT together gets the whole conversation" {

@@ -2,6 +2,7 @@
 // shown only what's on disk.
 import error
 import net
+import tasks
 import server/listener
 import server/rules
 import ./commands
@@ -12,7 +13,7 @@ import ./protocol { Command }
 import ./queries
 import ./refusal { Refusal }
 import ./staff { Person, Staff }
-import ./state { database }
+import ./state { database, State }
 import ./triage { CallId }
 
 const max_sign_in_size = 512
@@ -32,18 +33,41 @@ pub fn handle_connection(edit connection: listener.Connection, staff: Staff) {
   connection.send("OK {person.role.name}\n")
   connection.idle_timeout = forever  // People mostly listen. TCP keepalive drops a dead client.
 
-  _visit = Presence.add(person.name)
   var client = Feed(person)
+  converse(edit connection, staff, edit client) catch :closed {
+    send_what_is_due(edit connection, edit client)  // It may only have closed its sending side.
+    connection.mark_idle()                          // Otherwise the listener would reset it.
+    fail listener.EndReason.closed
+  }
+
+  send_what_is_due(edit connection, edit client)
+  connection.send("OK\n")
+}
+
+// Answers requests until the client quits. Its person counts as connected for just this long.
+fn converse(edit connection: listener.Connection, staff: Staff, edit client: Feed) {
+  _visit = Presence.add(client.person.name)
   loop {
-    connection.send(take_news(edit client))
+    connection.send(take_news(edit client, database.state()))
     line = next_line(edit connection, client) else continue
-    reply = respond(staff, edit client, line) else return connection.send("OK\n")
+    reply = respond(staff, edit client, line) else return
     connection.send("{reply}\n")
   }
 }
 
-fn take_news(edit client: Feed) -> Text {
+// This keeps to one snapshot, so that it ends however much more is said, and loses nothing if a
+// closed call is forgotten while the client reads.
+fn send_what_is_due(edit connection: listener.Connection, edit client: Feed) {
   state = database.state()
+  loop {
+    news = take_news(edit client, state)
+    if news.is_empty() { return connection.flush() }
+    connection.send(news)
+    if not tasks.yield_now() { fail listener.EndReason.aborted }  // Sending may never wait.
+  }
+}
+
+fn take_news(edit client: Feed, state: State) -> Text {
   feed.render(client.advance(state), state, Clock.now())
 }
 
@@ -56,13 +80,22 @@ fn next_line(edit connection: listener.Connection, client: Feed) -> Text? {
 
   connection.mark_idle()  // A shutdown doesn't wait for a connection that is between requests.
   line = connection.read_line_or(max_line_size, news.key, () => news.is_due()) catch :too_long {
-    connection.skip_line()
+    skip_line(edit connection)
     connection.send("{refused(:too_long)}\n")
     none
   }
 
   text = (try line).utf8_lossy()
   if text.is_blank() { none } else { text }
+}
+
+// If the input ends within the line, the listener's own `skip_line` lets nothing more be sent.
+fn skip_line(edit connection: listener.Connection) {
+  loop {
+    if connection.buffered().find('\n') is some(at) { return connection.skip(at + 1) }
+    connection.skip(connection.buffered_size())
+    connection.fill_buffer()
+  }
 }
 
 fn sign_in(edit connection: listener.Connection, staff: Staff) -> Person? {
