@@ -127,6 +127,51 @@ test "the skills of a technician who has left can be cleared, so that no call wa
   })
 }
 
+// Restarts the relay with these people, and signs them in on connections with their names.
+fn restart_with(technicians: [Str], operators: [Str], supervisors: [Str] = ["sue"]) {
+  send_sigterm()
+  start([
+    "SUPERVISORS={tokens_for(supervisors)}",
+    "TECHNICIANS={tokens_for(technicians)}",
+    "OPERATORS={tokens_for(operators)}",
+  ])
+  for names in [supervisors, technicians, operators] {
+    for name in names {
+      close(name)
+      expect sign_in(name)[0].starts_with("OK")
+    }
+  }
+}
+
+// Returns the reply alone, without a refusal's explanation.
+fn reply_to(name: Str, line: Str) -> Text {
+  _ = receive(name)
+  reply = send(name, line)
+  reply[0].words().list().first_items(2).join(" ")
+}
+
+test "a former technician's skills don't count, until they're a technician again" {
+  with_factory(() => {
+    _ = send("tom", "READY")
+    _ = send("olga", "CALL saw mechanical")
+    if each(true, false) {
+      restart_with(["tom"], ["olga", "tess"])
+    } else {
+      restart_with(["tom"], ["olga"])
+    }
+
+    expect send("tom", "READY")[2].starts_with("CONNECTED 1 ")
+    expect reply_to("olga", "CALL press electrical") == "ERR no_skill"
+    expect reply_to("tom", "PASS 1 electrical") == "ERR no_skill"
+    expect send("sue", "CREW") == ["OK 1", "tom call=1 mechanical"]
+    expect reply_to("sue", "QUALIFY tess welding") == "ERR no_technician"
+
+    restart_with(["tess", "tom"], ["olga"])
+    expect send("sue", "CREW") == ["OK 2", "tess away electrical,mechanical", "tom away mechanical"]
+    expect reply_to("olga", "CALL press electrical") == "OK 2"
+  })
+}
+
 test "a danger can be reported before there's a line, and its call survives a restart" {
   with_server(() => {
     _ = sign_in("olga")
