@@ -137,6 +137,7 @@ fn restart_with(technicians: [Str], operators: [Str], supervisors: [Str] = ["sue
   ])
   for names in [supervisors, technicians, operators] {
     for name in names {
+      _ = receive(name)  // Only a connection that has been used can be closed.
       close(name)
       expect sign_in(name)[0].starts_with("OK")
     }
@@ -169,6 +170,40 @@ test "a former technician's skills don't count, until they're a technician again
     restart_with(["tess", "tom"], ["olga"])
     expect send("sue", "CREW") == ["OK 2", "tess away electrical,mechanical", "tom away mechanical"]
     expect reply_to("olga", "CALL press electrical") == "OK 2"
+  })
+}
+
+// Tess has the electrical skill, and both have the mechanical. Tad is always a technician.
+test "whatever the roles become, a call is opened or passed just for a skill that can be sent" {
+  with_factory(() => {
+    for call in ["saw mechanical", "drill electrical"] { _ = send("olga", "CALL {call}") }
+
+    var technicians: List<Str> = ["tad"], operators: List<Str> = ["olga", "omar"]
+    var supervisors: List<Str> = ["sue"]
+    for name in ["tess", "tom"] {
+      match each("technician", "operator", "supervisor", "gone") {
+        "technician" => technicians.push(name)
+        "operator" => operators.push(name)
+        "supervisor" => supervisors.push(name)
+        else => {}
+      }
+    }
+
+    restart_with(technicians, operators, supervisors)
+    expect send("sue", "CREW")[1..].map(line => line.cut(' ').0) == technicians[1..]
+    expect reply_to("omar", "CALL saw mechanical") == "OK 1"
+    expect reply_to("omar", "CALL drill electrical") == "OK 2"
+
+    (skill, other_call, can_be_sent) =
+      each(("electrical", 1, technicians.has("tess")), ("mechanical", 2, technicians.size > 1))
+    for (request, ok) in [("CALL press {skill}", "OK 3"), ("PASS {other_call} {skill}", "OK")] {
+      expect reply_to("sue", request) == if can_be_sent { ok } else { "ERR no_skill" }
+    }
+
+    for name in ["tad", "tess", "tom"] {
+      expect reply_to("sue", "QUALIFY {name}")
+        == if technicians.has(name) { "OK" } else { "ERR no_technician" }
+    }
   })
 }
 
