@@ -44,7 +44,7 @@
 - A call for a station and need that already has one joins that call. A `?` call is only
   joined by the person who placed it, and stays `?` whatever line is described later.
 - A call for a skill that no technician has is refused, and so is a pass to one. If those who have
-  it are off duty, it waits.
+  it are off duty, it waits. A call that's already open stays open, and can be joined.
 - Of the qualified technicians who are free, a call goes to the one that a hold released from it,
   then to the one with the fewest skills, and then to the one who has been free the longest. A
   released technician comes first only until the call is next given to anyone, even by `SWITCH`.

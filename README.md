@@ -19,6 +19,9 @@ Each variable lists `name:token` pairs. For real use, make each token with `open
 Nothing is encrypted, so keep the relay on a network that you trust. The line, the skills, the calls
 and their conversations are saved in the data folder.
 
+Only the people now in `TECHNICIANS` count as having a skill, are listed by `CREW`, or can be named
+in `QUALIFY`. A former technician's skills are kept, and count again if they're put back.
+
 **Give tokens only to people you trust.** There are no quotas, so one person can fill the relay's
 memory, with over 4 GB of talk. While it's full, breakdowns can't be reported. A reserve is kept for
 safety calls, but someone who keeps opening and canceling those can use that up too.
@@ -229,6 +232,8 @@ slowest machine itself has no time at all. NOTES.md has the finer rules.
 - Once someone has reported a danger, they're given no new call until they send `READY`, and are off
   duty as soon as they have none. **After `READY` they can be sent to their own call.** That a
   `READY` keeps them on duty when their call ends is only tested.
+- No call is opened for a skill, or passed to one, unless one of the technicians has it. That those
+  are the people now in `TECHNICIANS` is only tested.
 - A call stays open until a `DONE` or a `CANCEL` that names it. Who may close it, and that a
   `CANCEL` leaves it open and unchanged for its other callers, is only tested.
 - After each round, no deadline to answer is overdue or more than two minutes away, and the forecast

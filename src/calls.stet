@@ -71,7 +71,7 @@ spec fn State.is_a_place(self, station: Name?) -> Bool {
 
 // Opens a call. If the station already has one for the same need, the caller joins that instead, so
 // it's safe to call twice. With no station, they only join a call of their own.
-pub fn State.place_call(
+fn State.place_call(
   edit self,
   caller: Person,
   station: Name?,
@@ -121,6 +121,24 @@ pub fn State.place_call(
   }
 
   id
+}
+
+// Places a call for a skill. One that's open can be joined even if nobody has its skill any more.
+pub fn State.report_stoppage(
+  edit self,
+  technicians: Set<Name>,
+  caller: Person,
+  station: Name,
+  skill: Name,
+  message: Message?,
+  now: Moment,
+) -> CallId {
+  if @find_call(caller.name, station, :skill(skill)) is none
+      and not @is_known_skill(skill, technicians) {
+    fail Refusal.no_skill
+  }
+
+  @place_call(caller, station, :skill(skill), message, now)
 }
 
 // Places a safety call, and takes a technician who placed it off duty. Whoever declined the call
@@ -190,10 +208,7 @@ fn State.open_call(edit self, station: Name?, need: Need, now: Moment) -> CallId
   claim if succeeds and station is not none { @has_caught_up(old self, now) }
 
   if station is some(name) and not @is_on_the_line(name) { fail Refusal.no_station }
-  if need is :skill(skill) {
-    if not @is_known_skill(skill) { fail Refusal.no_skill }
-    if @calls.size() >= max_open_calls { fail Refusal.too_many_calls }
-  }
+  if need is not :safety and @calls.size() >= max_open_calls { fail Refusal.too_many_calls }
 
   if station is not none { @catch_up(now) }
   @calls_placed += 1
@@ -202,8 +217,8 @@ fn State.open_call(edit self, station: Name?, need: Need, now: Moment) -> CallId
   id
 }
 
-fn State.is_known_skill(self, skill: Name) -> Bool {
-  @qualifications.all().values().any(row => row.skills.has(skill))
+fn State.is_known_skill(self, skill: Name, technicians: Set<Name>) -> Bool {
+  @crew(technicians).any(((_, row)) => row.skills.has(skill))
 }
 
 // The call stays open as long as anyone else still wants help.
@@ -237,6 +252,7 @@ fn State.breakdown_under(self, person: Person, id: CallId) -> Call {
 // Changes the skill that a call needs, and takes its technician off it.
 pub fn State.pass(
   edit self,
+  technicians: Set<Name>,
   person: Person,
   id: CallId,
   skill: Name,
@@ -260,7 +276,7 @@ pub fn State.pass(
     fail Refusal.already_called
   }
 
-  if not @is_known_skill(skill) { fail Refusal.no_skill }
+  if not @is_known_skill(skill, technicians) { fail Refusal.no_skill }
 
   @remark(person.name, id, message, now)
   @record(id, person.name, :passed(skill), now)

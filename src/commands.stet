@@ -45,7 +45,13 @@ fn locate(state: State, report: Report) -> (Name?, Message?) {
 }
 
 // Returns the call that the sender has placed, if they placed one.
-pub fn run(edit state: State, person: Person, command: Command, now: Moment) -> CallId? {
+pub fn run(
+  edit state: State,
+  technicians: Set<Name>,
+  person: Person,
+  command: Command,
+  now: Moment,
+) -> CallId? {
   claim if succeeds and (old state).is_valid() {
     state.is_valid()
       and state.keeps_conversations(old state)
@@ -83,6 +89,14 @@ pub fn run(edit state: State, person: Person, command: Command, now: Moment) -> 
     state.calls.row(id)?.need == some(:skill(skill))
       and if state.queue(now) returns queue { state.is_taken_in_turn(id, queue) }
   }
+
+  // No call is opened or passed to wait for a skill that none of this run's technicians has.
+  claim if succeeds and (old state).is_valid() and command is :call(_, skill, _, _) {
+    result is some(id)
+      and ((old state).calls.row(id) is not none or state.has_skill_among(technicians, skill))
+  }
+
+  claim if succeeds and command is :pass(_, skill, _) { state.has_skill_among(technicians, skill) }
 
   // A hold is timed from its HOLD, and no command ends it but a RESUME or the call's closing.
   claim if succeeds {
@@ -180,7 +194,7 @@ pub fn run(edit state: State, person: Person, command: Command, now: Moment) -> 
     :count(station, counts) => state.recount(station, counts, now)
     :call(station, skill, counts, message) => {
       state.recount(station, counts, now)
-      placed = state.place_call(person, station, :skill(skill), message, now)
+      placed = state.report_stoppage(technicians, person, station, skill, message, now)
     }
     :safety(report) => {
       (station, message) = locate(state, report)
@@ -193,7 +207,7 @@ pub fn run(edit state: State, person: Person, command: Command, now: Moment) -> 
     :decline(id, message) => state.decline(person.name, id, message, now)
     :cancel(id) => state.withdraw(person.name, id, now)
     :done(id, note) => state.finish(person, id, note, now)
-    :pass(id, skill, message) => state.pass(person, id, skill, message, now)
+    :pass(id, skill, message) => state.pass(technicians, person, id, skill, message, now)
     :hold(id, length, message) => state.hold(person, id, length, message, now)
     :resume(id) => state.resume(person.name, id, now)
   }

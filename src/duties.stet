@@ -32,6 +32,11 @@ fn State.skills_of(self, technician: Name) -> List<Name> {
   @qualifications.get(technician)?.skills else []
 }
 
+// The skills that count, which are those of the people who are technicians in this run.
+pub fn State.crew(self, technicians: Set<Name>) -> List<(Name, Qualifications)> {
+  @qualifications.all().to_list().filter(((name, _)) => technicians.has(name))
+}
+
 pub fn State.job_of(self, technician: Name) -> Job? {
   :busy(job) = try @duties.get(technician) else return none
   job

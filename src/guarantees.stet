@@ -45,6 +45,12 @@ spec fn State.is_fit_for(self, technician: Name, id: CallId) -> Bool {
   }
 }
 
+pub spec fn State.has_skill_among(self, technicians: Set<Name>, skill: Name) -> Bool {
+  any name: Name {
+    technicians.has(name) and @qualifications.row(name) is some(row) and row.skills.has(skill)
+  }
+}
+
 spec fn State.could_take(self, technician: Name, id: CallId) -> Bool {
   @is_waiting(id) and @is_fit_for(technician, id)
 }

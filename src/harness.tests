@@ -49,10 +49,11 @@ fn Factory.commit(edit self, take draft: State) {
 }
 
 fn respond(edit state: State, sender: Person, line: Str, now: Moment) -> Text {
+  technicians = Set.of(["tad", "tess", "tina", "tom"].map(name => Name(name)))
   match protocol.parse(line) {
-    :query(query) => queries.run(state, query, now)
+    :query(query) => queries.run(state, technicians, query, now)
     :command(command) => {
-      placed = commands.run(edit state, sender, command, now)
+      placed = commands.run(edit state, technicians, sender, command, now)
       if placed is some(id) { "OK {id}" } else { "OK" }
     }
     :follow(_) | :quit => "OK"

@@ -117,16 +117,6 @@ fn with_factory(scenario: fn()) {
   })
 }
 
-test "the skills of a technician who has left can be cleared, so that no call waits for them" {
-  with_factory(() => {
-    send_sigterm()
-    start(["TECHNICIANS={tokens_for(["tom"])}"])
-    _ = send("later", "HELLO sue {token_of("sue")}")
-    expect send("later", "QUALIFY tess") == ["OK"]
-    expect send("later", "CALL saw electrical")[0].starts_with("ERR no_skill")
-  })
-}
-
 // Restarts the relay with these people, and signs them in on connections with their names.
 fn restart_with(technicians: [Str], operators: [Str], supervisors: [Str] = ["sue"]) {
   send_sigterm()

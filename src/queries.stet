@@ -1,12 +1,13 @@
 // The commands that only read. Anyone who has signed in may send them.
+import ./names { Name }
 import ./protocol { Query }
 import ./state { State }
 import ./triage { place_word, Ticket }
 
 // Returns the reply, which is "OK", a number of lines, and then those lines.
-pub fn run(state: State, query: Query, now: Moment) -> Text {
+pub fn run(state: State, technicians: Set<Name>, query: Query, now: Moment) -> Text {
   lines = match query {
-    :crew => crew(state)
+    :crew => crew(state, technicians)
     :queue => queue(state, now)
     :forecast(ahead) => forecast(state, now + ahead)
   }
@@ -14,8 +15,8 @@ pub fn run(state: State, query: Query, now: Moment) -> Text {
   (["OK {lines.size}"] + lines).join("\n")
 }
 
-fn crew(state: State) -> List<Text> {
-  state.qualifications.all().to_list().map(((name, row)) => {
+fn crew(state: State, technicians: Set<Name>) -> List<Text> {
+  state.crew(technicians).map(((name, row)) => {
     status = match state.duties.get(name) {
       none => "away"
       some(:free(_)) => "free"

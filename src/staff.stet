@@ -7,7 +7,7 @@ import ./names { Name }
 pub type Role = supervisor | technician | operator
 pub data Person { name: Name, role: Role }
 
-pub type Staff { roles: List<(Role, config.Tokens)> }
+pub type Staff { roles: List<(Role, config.Tokens)>, pub readonly technicians: Set<Name> = Set() }
 
 // Each variable holds `name:token` pairs, with commas between them.
 pub fn from_env() -> Staff {
@@ -26,12 +26,13 @@ fn Staff.add(edit self, role: Role, take tokens: config.Tokens) {
   for name in tokens.names() {
     if Name.of(name) is none { fail config.exit_error(2, "{name} isn't a valid name") }
     if @role_of(name) is not none { fail config.exit_error(2, "{name} has two roles") }
+    if role is :technician { @technicians.add(Name(name)) }
   }
 
   @roles.push((role, tokens))
 }
 
-pub fn Staff.role_of(self, name: Str) -> Role? {
+fn Staff.role_of(self, name: Str) -> Role? {
   (role, _) = try @roles.first_where(((_, tokens)) => tokens.has(name))
   role
 }

@@ -13,7 +13,8 @@ import ./triage { CallId, comes_before, Need, place_word, Ticket }
 
 pub type State {
   floor: Floor? = none,
-  pub readonly qualifications: store.Table<Name, Qualifications> = store.Table(),  // by technician
+  // These are kept for former technicians too, so other modules go through `crew`.
+  qualifications: store.Table<Name, Qualifications> = store.Table(),
   pub readonly duties: store.Table<Name, Duty, store.InMemory, DutyIndexes> = store.Table(),
   pub readonly calls: store.Table<CallId, Call, store.InMemory, CallIndexes> = store.Table(),
   pub readonly holds: store.Table<CallId, Hold> = store.Table(),

@@ -7,7 +7,6 @@ import server/listener
 import server/rules
 import ./commands
 import ./feed { Feed }
-import ./names { Name }
 import ./presence { Presence }
 import ./protocol { Command }
 import ./queries
@@ -112,7 +111,7 @@ fn sign_in(edit connection: listener.Connection, staff: Staff) -> Person? {
 fn respond(staff: Staff, edit client: Feed, line: Str) -> Text? {
   {
     match protocol.parse(line) {
-      :query(query) => some(queries.run(database.state(), query, Clock.now()))
+      :query(query) => some(queries.run(database.state(), staff.technicians, query, Clock.now()))
       :command(command) => {
         id = save(staff, client.person, command) else return "OK"
         client.follow(id)  // The call may close before the feed next looks for it.
@@ -137,19 +136,12 @@ fn respond(staff: Staff, edit client: Feed, line: Str) -> Text? {
 }
 
 fn save(staff: Staff, person: Person, command: Command) -> CallId? {
-  if command is :qualify(name, _) and not is_or_was_technician(staff, name) {
-    fail Refusal.no_technician
-  }
+  if command is :qualify(name, _) and not staff.technicians.has(name) { fail Refusal.no_technician }
 
   database.change(rules.no_caller(), (state, tx) => {
     if commands.is_essential(state, person, command) { tx.allow_when_full() }
-    commands.run(edit state, person, command, tx.now)
+    commands.run(edit state, staff.technicians, person, command, tx.now)
   })
-}
-
-// Someone who has lost their token still has skills, until a supervisor clears them.
-fn is_or_was_technician(staff: Staff, name: Name) -> Bool {
-  staff.role_of(name) == some(:technician) or database.state().qualifications.has(name)
 }
 
 fn refused(reason: Refusal) -> Text { "ERR {reason.name} {reason.explanation}" }
