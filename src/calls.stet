@@ -133,6 +133,16 @@ pub fn State.report_stoppage(
   message: Message?,
   now: Moment,
 ) -> CallId {
+  claim if succeeds { @follows_from(old self, now) }
+  claim if succeeds and (old self).is_consistent() {
+    every id: CallId { @keeps_call(old self, id) }
+  }
+
+  claim if succeeds { @has_same_calls_as(old self) }
+  claim if succeeds {
+    (old @calls).row(result) is not none or @has_skill_among(technicians, skill)
+  }
+
   if @find_call(caller.name, station, :skill(skill)) is none
       and not @is_known_skill(skill, technicians) {
     fail Refusal.no_skill
@@ -218,6 +228,8 @@ fn State.open_call(edit self, station: Name?, need: Need, now: Moment) -> CallId
 }
 
 fn State.is_known_skill(self, skill: Name, technicians: Set<Name>) -> Bool {
+  claim result == @has_skill_among(technicians, skill)
+
   @crew(technicians).any(((_, row)) => row.skills.has(skill))
 }
 
@@ -267,6 +279,7 @@ pub fn State.pass(
 
   claim if succeeds { @calls.differs_only_at(old @calls, id) }
   claim if succeeds { @calls.row(id)?.need == some(:skill(skill)) }
+  claim if succeeds { @has_skill_among(technicians, skill) }
   claim if succeeds {
     every name: Name { @call_of(name) != some(id) }
   }

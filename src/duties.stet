@@ -65,11 +65,18 @@ pub fn State.qualify(edit self, technician: Name, take skills: List<Name>, now: 
 
 pub fn State.start_duty(edit self, technician: Name, now: Moment) {
   claim @duties.row(technician) is not none
-  claim @follows_from(old self, now)
+  claim identical(self, State { ..old self, duties: @duties, qualifications: @qualifications })
+  claim @duties.differs_only_at(old @duties, technician)
+  claim if (old self).is_consistent() { @is_consistent() }
+  claim @call_of(technician) == (old self).call_of(technician)
+  claim @has_same_declines_as(old self, technician)
   claim @gives_no_call_back(old self, none)
 
   // so that CREW lists them
-  if not @qualifications.has(technician) { @qualify(technician, [], now) }
+  if not @qualifications.has(technician) {
+    @qualifications.insert(technician, Qualifications { skills: [] })
+  }
+
   if not @duties.has(technician) { @duties.insert(technician, :free(now)) }
   if @job_of(technician) is some(job) and job.may_be_hurt {
     @duties.put(technician, :busy(Job { ..job, may_be_hurt: false }))
@@ -185,7 +192,7 @@ fn State.check_on_answer(edit self, technician: Name, now: Moment) {
 fn State.interrupt(edit self, technician: Name, why: Interruption, now: Moment) {
   claim identical(self, State { ..old self, duties: @duties, entries: @entries })
   claim @duties.differs_only_at(old @duties, technician)
-  claim @call_of(technician) is none
+  claim @call_of(technician) is none and @keeps_stood_down(old self, technician)
   claim if (old self).all_are_qualified() { @only_adds_entries(old self) }
   claim if has_no_gaps(old @entries) { has_no_gaps(@entries) }
 
@@ -211,6 +218,7 @@ fn State.connect(edit self, technician: Name, id: CallId, now: Moment) {
   claim @duties.differs_only_at(old @duties, technician)
   claim @call_of(technician) == some(id) and @answer_is_due_soon(technician, now)
   claim every other: CallId { not @has_declined(technician, other) }
+  claim not @may_be_hurt(technician)
   claim if @calls.row(id) is not none { @only_adds_entries(old self) }
   claim if has_no_gaps(old @entries) { has_no_gaps(@entries) }
 
@@ -255,6 +263,10 @@ pub fn State.switch(edit self, technician: Name, id: CallId, now: Moment) {
   claim if succeeds and (old self).is_valid() {
     (old self).call_of(technician) != some(id)
       and every other: CallId { not @has_declined(technician, other) }
+  }
+
+  claim if succeeds and (old self).is_valid() {
+    every name: Name { @keeps_stood_down(old self, name) }
   }
 
   claim if succeeds and (old self).is_valid() {
@@ -308,7 +320,9 @@ pub fn State.decline(edit self, technician: Name, id: CallId, message: Message?,
 
   claim if succeeds and (old self).is_valid() { @is_valid() and @only_adds_entries(old self) }
   claim if succeeds and (old self).is_valid() {
-    every name: Name { @call_of(name) == (old self).call_of(name) }
+    every name: Name {
+      @call_of(name) == (old self).call_of(name) and @keeps_stood_down(old self, name)
+    }
   }
 
   claim if succeeds and (old self).is_valid() {
@@ -345,18 +359,29 @@ pub fn State.decline(edit self, technician: Name, id: CallId, message: Message?,
 fn State.end_declines_of(edit self, id: CallId) {
   claim identical(self, State { ..old self, duties: @duties })
   claim every name: Name {
-    @call_of(name) == (old self).call_of(name)
-      and @is_on_duty(name) == (old self).is_on_duty(name)
-      and every other: CallId {
-        @has_declined(name, other) == ((old self).has_declined(name, other) and other != id)
-      }
+    @has_only_ended_decline(old self, name, id) and not @has_declined(name, id)
   }
 
-  for name in @duties.all().keys() {
-    if @job_of(name) is some(job) and job.declined.has(id) {
+  names = @duties.all().keys()
+  for done, name in names {
+    invariant every other: Name { @has_only_ended_decline(old self, other, id) }
+    invariant every other: Name { not @has_declined(other, id) or names[done..].has(other) }
+
+    job = @job_of(name) else continue
+    if job.declined.has(id) {
       @duties.put(name, :busy(Job { ..job, declined: job.declined.filter(other => other != id) }))
     }
   }
+}
+
+// Whether a technician stands as they did, apart from any decline of this call.
+spec fn State.has_only_ended_decline(self, before: State, name: Name, id: CallId) -> Bool {
+  @is_on_duty(name) == before.is_on_duty(name)
+    and @call_of(name) == before.call_of(name)
+    and @may_be_hurt(name) == before.may_be_hurt(name)
+    and every other: CallId {
+      other == id or @has_declined(name, other) == before.has_declined(name, other)
+    }
 }
 
 // Connects all the calls that can be, and suggests the rest to the technicians who have milder
@@ -507,6 +532,7 @@ spec fn State.has_same_calls_as(self, before: State) -> Bool {
   every name: Name {
     @call_of(name) == before.call_of(name)
       and @has_same_declines_as(before, name)
+      and @may_be_hurt(name) == before.may_be_hurt(name)
       and (@call_of(name) is not none or @duties.row(name) == before.duties.row(name))
   }
 }

@@ -20,6 +20,10 @@ spec fn State.has_same_declines_as(self, before: State, technician: Name) -> Boo
   }
 }
 
+spec fn State.may_be_hurt(self, technician: Name) -> Bool {
+  @duties.row(technician) is some(:busy(job)) and job.may_be_hurt
+}
+
 spec fn State.deadline_for(self, technician: Name) -> Moment? {
   if @duties.row(technician) is some(:busy(job)) { job.answer_by } else { none }
 }
@@ -138,11 +142,13 @@ pub spec fn State.respects_declines(self) -> Bool {
 // Everyone has the call that they had, or else was free and has one that was theirs to take.
 spec fn State.only_connects_since(self, before: State) -> Bool {
   every name: Name {
-    @has_same_declines_as(before, name) and match @call_of(name) {
-      none => @duties.row(name) == before.duties.row(name)
-      some(id) =>
-        before.call_of(name) == some(id) or (before.is_free(name) and before.could_take(name, id))
-    }
+    @has_same_declines_as(before, name)
+      and @may_be_hurt(name) == before.may_be_hurt(name)
+      and match @call_of(name) {
+        none => @duties.row(name) == before.duties.row(name)
+        some(id) =>
+          before.call_of(name) == some(id) or (before.is_free(name) and before.could_take(name, id))
+      }
   }
 }
 
@@ -306,8 +312,9 @@ spec fn State.has_checked_hold(self, before: State, id: CallId, clock: Moment) -
   }
 }
 
-// What a command has to keep to before `settle`, unless it's a switch, a decline or a report of a
-// danger. It sends nobody to a call, and whoever keeps theirs keeps their declines.
+// What a command has to keep to before `settle`, unless it's a READY, a SWITCH, a DECLINE or a
+// SAFETY. It sends nobody to a call, whoever keeps theirs keeps their declines, and whoever is
+// stood down stays so.
 spec fn State.follows_from(self, before: State, now: Moment) -> Bool {
   if before.is_consistent() {
     @is_consistent()
@@ -324,19 +331,21 @@ spec fn State.follows_from_report(self, before: State, reported: CallId, now: Mo
       and @keeps_conversations(before)
       and @backdates_nothing(before, now)
       and every name: Name {
-        if @call_of(name) is not none {
-          @call_of(name) == before.call_of(name) and every id: CallId {
-            @has_declined(name, id) == (before.has_declined(name, id) and id != reported)
+        @keeps_stood_down(before, name)
+          and if @call_of(name) is not none {
+            @call_of(name) == before.call_of(name) and every id: CallId {
+              @has_declined(name, id) == (before.has_declined(name, id) and id != reported)
+            }
           }
-        }
       }
   }
 }
 
 spec fn State.sends_nobody_since(self, before: State) -> Bool {
   every name: Name {
-    @call_of(name) is none
-      or (@call_of(name) == before.call_of(name) and @has_same_declines_as(before, name))
+    @keeps_stood_down(before, name)
+      and (@call_of(name) is none
+        or (@call_of(name) == before.call_of(name) and @has_same_declines_as(before, name)))
   }
 }
 
@@ -358,11 +367,7 @@ spec fn State.is_safety_call(self, id: CallId?) -> Bool {
 
 // Whether they're off duty, or will be once they're released from the safety call that they have.
 spec fn State.is_stood_down(self, name: Name) -> Bool {
-  match @duties.row(name) {
-    none => true
-    some(:free(_)) => false
-    some(:busy(job)) => job.may_be_hurt and @is_safety_call(job.call)
-  }
+  not @is_on_duty(name) or (@may_be_hurt(name) and @is_safety_call(@call_of(name)))
 }
 
 // If they were stood down, they still are, and have been given no new call.

@@ -44,7 +44,7 @@ fn main() {
     ]
     for (ending, replies) in endings {
       var omar = sign_in(port, "omar")
-      check_lines(omar.last_words("FOLLOW 1\n{ending}"), ["OK"] + entries + replies)
+      check_lines(omar.last_words("FOLLOW 1\n{ending}"), ["OK"] + copy entries + replies)
     }
   }
 
