@@ -298,7 +298,10 @@ for it.
   the technician whom a hold released comes first next time.
 - Which `DECLINE` requests are accepted, what they log, and that one doesn't count as an answer.
 - That a person's repeats reach their own `?` call and nobody else's.
-- Telling technicians of suggestions, and what callers, followers and supervisors hear.
+- Telling technicians of suggestions, including one that comes back after a decline, and what
+  callers, followers and supervisors hear.
+- That a connection which closes in good order is first sent every entry that it was due.
+- That `CREW` and `QUALIFY` leave out a former technician, whose skills are kept.
 - That confirmed messages and holds survive crashes, power failures and a full disk, as does a
   decline's entry, and that people who act at the same moment don't get in each other's way.
 - That a danger can still be reported and answered when memory is full.

@@ -1,7 +1,7 @@
 // Runs the built relay at its limits, on real sockets: 200 stations, 1000 open calls, a safety call
 // at every station, a full conversation and 50 technicians. Then it kills the relay, and checks
-// that the next one carries on, takes the longest safety calls, and can pass and hold every
-// breakdown.
+// that the next one carries on, sends a closing connection every conversation, takes the longest
+// safety calls, and can pass and hold every breakdown.
 import exec
 import net
 import settings
@@ -37,6 +37,12 @@ fn fill_to_the_limits(port: net.Port) {
   check(sue.skip_to(""), "200 {station(199)} {skill(0)} 0s waiting")
 }
 
+// Olga placed every call, so she's due all that has been logged.
+fn save_conversations(port: net.Port) {
+  var olga = sign_in(port, "olga")
+  check("{olga.last_words("").size}", "{1000 * 2 + 199 + 2000}")
+}
+
 fn answer_calls(port: net.Port) {
   var crew = List<Client>()
   for i in 0..crew_size {
@@ -52,6 +58,7 @@ fn answer_calls(port: net.Port) {
   // Each reports another danger, and then is hurt on their own call.
   for i in 0..crew_size {
     check(crew[i].ask("SAFETY ".pad_end(16 << 10, 'm')), "OK {1201 + i}")
+    check(crew[i].ask("{"*".repeat(8000)}safety{"\u{a0}".repeat(4189)}"), "OK {1201 + i}")
     check(crew[i].ask("SAFETY {station(199 - i)} ".pad_end(16 << 10, 'm')), "OK {1001 + i}")
     _ = crew[i].skip_to("DUTY off")
   }
@@ -80,6 +87,7 @@ fn main() {
   _ = exec.stop(first, :kill, 10s)
 
   second = start_relay(port, technicians)
+  save_conversations(port)
   answer_calls(port)
   pass_and_hold_all(port)
   if exec.stop(second, :term, 10s) is not :exited(0) { panic("the relay didn't stop cleanly") }

@@ -1,5 +1,6 @@
 // Has one technician decline all that they can on the built relay, with 200 stations and 1000
-// breakdowns: each breakdown that's worse than theirs, and then a safety call at every station.
+// breakdowns: each breakdown that's worse than theirs, and then a safety call at every station,
+// which is reported again and declined again.
 import exec
 import settings
 import ./relay { check, sign_in, start_relay }
@@ -24,9 +25,11 @@ fn main() {
     if i % 5 < 4 { _ = sue.ask("HOLD {i + 1} 168h") }
   }
 
-  for i in 0..200 {
-    _ = sue.ask("SAFETY s{i}")
-    _ = tom.ask("DECLINE {1001 + i} {message}")
+  for _ in 0..2 {
+    for i in 0..200 {
+      _ = sue.ask("SAFETY s{i}")
+      _ = tom.ask("DECLINE {1001 + i} {message}")
+    }
   }
 
   _ = tom.ask("DONE 1")
