@@ -326,6 +326,7 @@ fn State.close_call(edit self, who: Name, id: CallId, now: Moment) {
   call = @call(id)
   if call.station is not none { @catch_up(now) }
   if @technician_on(id) is some(technician) { @release(technician, now) }
+  prove if (old self).is_consistent() { @is_consistent() and @sends_nobody_since(old self) }
   @closed_as.put(id, call)
   @calls.remove(id)
   @holds.remove(id)
