@@ -28,13 +28,24 @@ fn with_server(scenario: fn()) {
 fn send(connection: Str, line: Str) -> List<Text> { exchange(connection, "{line}\n") }
 
 fn exchange(connection: Str, text: Str) -> List<Text> {
-  write_bytes(connection, text, 1s).bytes().utf8_lossy().lines().map(each => without_time(each))
+  lines_of(write_bytes(connection, text, 1s).bytes())
 }
+
+fn lines_of(bytes: [u8]) -> List<Text> { timed_lines_of(bytes).map(line => without_time(line)) }
+
+fn timed_lines_of(bytes: [u8]) -> List<Text> { bytes.utf8_lossy().lines().map(line => copy line) }
 
 fn receive(connection: Str) -> List<Text> { exchange(connection, "") }
 
-// A person's connection has their name.
-fn sign_in(name: Str) -> List<Text> { send(name, "HELLO {name} {token_of(name)}") }
+fn hello(name: Str) -> Text { "HELLO {name} {token_of(name)}" }
+
+// A person's connection has their name, unless it's given another.
+fn sign_in(name: Str, on: Str? = none) -> List<Text> { send(on else name, hello(name)) }
+
+// The test runs twice, with a power failure and with an orderly shutdown.
+fn stop_either_way() {
+  if each(true, false) { power_loss() } else { send_sigterm() }
+}
 
 test "a token signs in its owner, in their role" {
   with_server(() => {
@@ -201,10 +212,10 @@ test "a danger can be reported before there's a line, and its call survives a re
   with_server(() => {
     _ = sign_in("olga")
     expect send("olga", "SAFETY fire by the door")[0] == "OK 1"
-    if each(true, false) { power_loss() } else { send_sigterm() }
+    stop_either_way()
     start([])
 
-    for name in ["tom", "sue", "olga"] { _ = send("{name} again", "HELLO {name} {token_of(name)}") }
+    for name in ["tom", "sue", "olga"] { _ = sign_in(name, on: "{name} again") }
     expect send("tom again", "READY") == [
       "OK",
       "DUTY on",
@@ -346,7 +357,7 @@ const handed_to_tess: List<Text> = [
 test "when a technician's last connection drops, the next one gets the conversation" {
   with_call_in_hand(() => {
     _ = send("tess", "READY")
-    expect send("tablet", "HELLO tom {token_of("tom")}").has("CONNECTED 1 press mechanical 0s")
+    expect sign_in("tom", on: "tablet").has("CONNECTED 1 press mechanical 0s")
     close("tom")
     expect receive("tess") == []
 
@@ -381,7 +392,7 @@ test "a supervisor whose connection has backed up still hears a safety call that
 
 test "a backed-up connection still hears of a closed call after the store has rolled back" {
   with_call_in_hand(() => {
-    _ = send("screen", "HELLO olga {token_of("olga")}")
+    _ = sign_in("olga", on: "screen")
     for _ in 0..100 { _ = send("olga", "SAY 1 {"x".repeat(1000)}") }
     _ = send("olga", "SAFETY saw")
     _ = send("sue", "DONE 2")
@@ -459,9 +470,9 @@ test "a call is handed over once the disk works again" {
 
 test "a restart interrupts every call, and loses none" {
   with_call_in_hand(() => {
-    if each(true, false) { power_loss() } else { send_sigterm() }
+    stop_either_way()
     start([])
-    _ = send("later", "HELLO tess {token_of("tess")}")
+    _ = sign_in("tess", on: "later")
     expect send("later", "READY") == ["OK", "DUTY on"] + handed_to_tess
   })
 }
@@ -471,10 +482,10 @@ test "a technician who is now an operator loses their call, though the disk was 
     power_loss()
     set_disk_fault(:full)
     start(["TECHNICIANS={tokens_for(["tess"])}", "OPERATORS={tokens_for(["olga", "tom"])}"])
-    expect send("again", "HELLO tom {token_of("tom")}")[0] == "OK operator"
+    expect sign_in("tom", on: "again")[0] == "OK operator"
     set_disk_fault(:ok)
     wait(1m)  // The store is slow to try the disk again.
-    _ = send("later", "HELLO tess {token_of("tess")}")
+    _ = sign_in("tess", on: "later")
     expect send("later", "READY") == ["OK", "DUTY on"] + handed_to_tess
   })
 }
@@ -482,13 +493,13 @@ test "a technician who is now an operator loses their call, though the disk was 
 test "a restart takes everyone off duty, whatever fails and whoever signs in again" {
   with_call_in_hand(() => {
     _ = send("tess", "READY")
-    if each(true, false) { power_loss() } else { send_sigterm() }
+    stop_either_way()
     fault: scenarios.DiskFault = each(:ok, :full, :error, :slow(500ms))
     set_disk_fault(fault, optional: true)
     since = scenarios.checkpoint()
     start([])
     for name in ["tom", "tess"] {
-      if each(true, false) { _ = send("{name} again", "HELLO {name} {token_of(name)}") }
+      if each(true, false) { _ = sign_in(name, on: "{name} again") }
     }
 
     set_disk_fault(:ok)
@@ -498,7 +509,7 @@ test "a restart takes everyone off duty, whatever fails and whoever signs in aga
     }
 
     wait(1m)
-    _ = send("later", "HELLO sue {token_of("sue")}")
+    _ = sign_in("sue", on: "later")
     expect send("later", "CREW")
       == ["OK 2", "tess away electrical,mechanical", "tom away mechanical"]
   })
@@ -516,7 +527,7 @@ test "whatever fails, a confirmed message reaches the next technician, once" {
 
     _ = write_bytes("tom", "QUIT\n", 1s)
     wait(5s)
-    _ = send("later", "HELLO tess {token_of("tess")}")
+    _ = sign_in("tess", on: "later")
     heard = send("later", "READY")
     expect heard[2..7] == handed_to_tess[..5]
 
@@ -549,8 +560,8 @@ test "a script that sends FOLLOW and QUIT together gets the whole conversation" 
       entries.push("LOG 1 sue closed")
     }
 
-    reply = write_bytes("script", "HELLO omar {token_of("omar")}\nFOLLOW 1\nQUIT\n", 1s)
-    lines = reply.bytes().utf8_lossy().lines().map(line => without_time(line))
+    reply = write_bytes("script", "{hello("omar")}\nFOLLOW 1\nQUIT\n", 1s)
+    lines = lines_of(reply.bytes())
     expect lines.size == entries.size + 3
     expect lines == ["OK operator", "OK"] + entries + ["OK"]
     expect reply.is_closed()
@@ -576,7 +587,7 @@ test "a connection that quits is first sent all of each conversation that it was
     for id in [1, 2] { ramble(id, count) }
 
     (name, requests, due) = each(ways_to_hear)
-    heard = exchange("script", "HELLO {name} {token_of(name)}\n{requests}QUIT\n")
+    heard = exchange("script", "{hello(name)}\n{requests}QUIT\n")
     expect heard.last() == some("OK")
     for id in [1, 2] {
       said = List.filled_by(count, i => "LOG {id} olga said m{i + 1}")
@@ -598,25 +609,13 @@ test "a technician who quits without reading holds up nobody, and can still read
     expect send("olga", "SAY 1 too late for him")[0] == "OK"
 
     late = write_bytes("tom", "", 1s)
-    lines = (early + late.bytes()).utf8_lossy().lines().map(line => without_time(line))
+    lines = lines_of(early + late.bytes())
     expect lines.size == 404 and lines.last_items(2) == ["LOG 1 tom joined", "OK"]
     expect late.is_closed()
   })
 }
 
 // ## Breaking off
-
-test "of two technicians who break off at once, one gets the call" {
-  with_factory(() => {
-    for name in ["tess", "tom"] { _ = send(name, "READY") }
-    for station in ["saw", "drill", "press"] { _ = send("olga", "CALL {station} mechanical") }
-    for name in ["tess", "tom"] { expect receive(name).has("SUGGEST 3 press mechanical 0s") }
-
-    heard = simulate(only: [], () => tasks.map(["tess", "tom"], name => send(name, "SWITCH 3")))
-    expect heard.count(lines => lines.has("CONNECTED 3 press mechanical 0s")) == 1
-    expect heard.count(lines => lines.has("WITHDRAWN 3")) == 1
-  })
-}
 
 // Tom has call 1, Tess has call 2, and both are being asked to break off for Omar's call 3.
 fn with_both_asked(scenario: fn()) {
@@ -626,6 +625,14 @@ fn with_both_asked(scenario: fn()) {
     _ = send("omar", "CALL press mechanical")
     for name in ["tess", "tom"] { expect receive(name).has("SUGGEST 3 press mechanical 0s") }
     scenario()
+  })
+}
+
+test "of two technicians who break off at once, one gets the call" {
+  with_both_asked(() => {
+    heard = simulate(only: [], () => tasks.map(["tess", "tom"], name => send(name, "SWITCH 3")))
+    expect heard.count(lines => lines.has("CONNECTED 3 press mechanical 0s")) == 1
+    expect heard.count(lines => lines.has("WITHDRAWN 3")) == 1
   })
 }
 
@@ -679,14 +686,14 @@ test "a decline that races a new report of the danger only stands if it came sec
 test "a decline holds on a technician's other connections, and ends with a restart" {
   with_both_asked(() => {
     _ = send("tom", "DECLINE 3")
-    expect send("tablet", "HELLO tom {token_of("tom")}").last() == some("LOG 1 tom joined")
+    expect sign_in("tom", on: "tablet").last() == some("LOG 1 tom joined")
     close("tom")
     wait(3s)
     expect receive("tablet") == []
 
-    if each(true, false) { power_loss() } else { send_sigterm() }
+    stop_either_way()
     start([])
-    _ = send("later", "HELLO tom {token_of("tom")}")
+    _ = sign_in("tom", on: "later")
     expect send("later", "READY")[2..] == [
       "CONNECTED 3 press mechanical 0s",
       "LOG 3 omar called press mechanical",
@@ -699,7 +706,7 @@ test "a decline holds on a technician's other connections, and ends with a resta
 test "whatever fails, a confirmed decline is logged once, with its message" {
   with_both_asked(() => {
     reply = simulate(() => send("tom", "DECLINE 3 nearly done"))
-    _ = send("later", "HELLO sue {token_of("sue")}")
+    _ = sign_in("sue", on: "later")
     logged = send("later", "FOLLOW 3")[2..]
     expect logged == ["LOG 3 tom said nearly done", "LOG 3 tom declined"]
       or (logged.is_empty() and not reply.has("OK"))
@@ -737,7 +744,7 @@ test "a hold ends by itself, and its call goes back to the technician who knows 
     expect receive("omar") == []
 
     wait(5s)
-    lines = write_bytes("sue", "", 1s).bytes().utf8_lossy().lines().map(line => copy line)
+    lines = timed_lines_of(write_bytes("sue", "", 1s).bytes())
     expect lines[2..].map(line => without_time(line)) == [
       "LOG 1 tess held 3s",
       "LOG 1 tess left held",
@@ -761,7 +768,7 @@ test "the technician that a hold released still comes first after a restart" {
     power_loss()
     start([])
     for name in ["tom", "tess"] {
-      _ = send("{name} again", "HELLO {name} {token_of(name)}")
+      _ = sign_in(name, on: "{name} again")
       expect send("{name} again", "READY") == ["OK", "DUTY on"]
     }
 
@@ -779,7 +786,7 @@ test "setting the clock back, by a little or a lot, doesn't stretch a hold" {
     if not is_before_the_hold { move_clock(-step_back) }
 
     wait(9s)
-    expect write_bytes("olga", "", 10ms).bytes().utf8_lossy().lines().size == 2
+    expect lines_of(write_bytes("olga", "", 10ms).bytes()).size == 2
     wait(2s)
     expect receive("olga") == ["LOG 1 tom hold_expired", "LOG 1 tom joined"]
   })
@@ -790,12 +797,12 @@ test "holds and passes survive a restart, and a hold's time runs on while the re
     for station in ["drill", "saw"] { _ = send("olga", "CALL {station} mechanical") }
     held_at = Clock.now()
     _ = write_bytes("sue", "PASS 1 electrical\nHOLD 1 1h\nHOLD 2 2s\n", 100ms)
-    if each(true, false) { power_loss() } else { send_sigterm() }
+    stop_either_way()
     wait(3s)
     start([])
 
-    expect send("sue again", "HELLO sue {token_of("sue")}").has("LOG 2 sue hold_expired")
-    _ = send("tess again", "HELLO tess {token_of("tess")}")
+    expect sign_in("sue", on: "sue again").has("LOG 2 sue hold_expired")
+    _ = sign_in("tess", on: "tess again")
     expect send("tess again", "READY")[2].starts_with("CONNECTED 2 saw mechanical")
 
     left = (1h - (Clock.now() - held_at) + 500ms).seconds()
@@ -855,7 +862,7 @@ test "whatever fails, a confirmed hold ends once, and its call gets a technician
 
     _ = write_bytes("tom", "QUIT\n", 1s)
     wait(1m)  // The store is slow to try the disk again.
-    _ = send("later", "HELLO tess {token_of("tess")}")
+    _ = sign_in("tess", on: "later")
     heard = send("later", "READY")
     expect heard[2..7] == handed_to_tess[..5]
 
