@@ -1,4 +1,4 @@
-import ./harness { factory, Factory }
+import ./harness { factory, Factory, factory_with_tom_at_work }
 import ./state { Event }
 
 test "a forecast shows each station's time to harm, and each bin" {
@@ -80,9 +80,8 @@ test "a command is refused to just the roles that README.md doesn't give it to" 
   )
 
   // All three have called about the saw, where Tom is at work and has been asked to break off.
-  var relay = factory()
-  relay.run("tom", "READY")
-  for name in ["sue", "tom", "olga"] { relay.run(name, "CALL saw mechanical") }
+  var relay = factory_with_tom_at_work()
+  for name in ["sue", "tom"] { relay.run(name, "CALL saw mechanical") }
   relay.run("olga", "SAFETY saw")
 
   sender = each("sue", "tom", "olga")
@@ -357,9 +356,7 @@ test "a technician who is sent to their own call leaves it again by repeating th
 }
 
 test "switching to a call answers it" {
-  var relay = factory()
-  relay.run("tom", "READY")
-  relay.run("olga", "CALL saw mechanical")
+  var relay = factory_with_tom_at_work()
   relay.run("olga", "SAFETY saw")
   relay.run("tom", "SWITCH 2")
   relay.wait(1h)
@@ -422,9 +419,8 @@ test "a technician whose call is passed or held has only been free since then" {
 
 // Olga and Omar have placed call 1, and Tom has yet to answer it.
 fn factory_with_full_conversation() -> Factory {
-  var relay = factory()
-  relay.run("tom", "READY")
-  for name in ["olga", "omar"] { relay.run(name, "CALL saw mechanical") }
+  var relay = factory_with_tom_at_work()
+  relay.run("omar", "CALL saw mechanical")
   for _ in 3..2000 { relay.run("olga", "SAY 1 help") }
 
   relay
@@ -567,9 +563,7 @@ test "the technician that a hold released comes first only once" {
 
 // Tom has yet to answer call 1, and has call 2 suggested to him.
 fn factory_with_suggestion() -> Factory {
-  var relay = factory()
-  relay.run("tom", "READY")
-  relay.run("olga", "CALL saw mechanical")
+  var relay = factory_with_tom_at_work()
   relay.run("omar", "CALL press mechanical")
   relay
 }

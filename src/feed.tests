@@ -1,32 +1,4 @@
-import ./harness { factory, Factory, person }
-
-// Returns all that the feed has to send, with the times left out.
-fn drain(edit feed: Feed, relay: Factory) -> List<Text> {
-  var lines = List<Text>()
-  while feed.has_news(relay.state) {
-    notices = feed.advance(relay.state)
-    for line in render(notices, relay.state, relay.now).lines() {
-      lines.push(harness.without_time(line))
-    }
-  }
-
-  lines
-}
-
-// Tom has call 1, at the saw.
-fn factory_with_tom_at_work() -> Factory {
-  var relay = factory()
-  relay.run("tom", "READY")
-  relay.run("olga", "CALL saw mechanical")
-  relay
-}
-
-// A feed that has been sent all that there is so far.
-fn feed_of(name: Str, relay: Factory) -> Feed {
-  var feed = Feed(person(name))
-  _ = drain(edit feed, relay)
-  feed
-}
+import ./harness { drain, factory, factory_with_tom_at_work, feed_of, person }
 
 test "a caller hears their own calls, and a supervisor hears the safety calls" {
   var relay = factory(), olga = Feed(person("olga")), sue = Feed(person("sue"))
@@ -65,9 +37,9 @@ test "a caller who falls behind still hears a call that they placed from another
 }
 
 test "a caller who cancels hears no more, unless they ask to" {
-  var relay = factory(), olga = Feed(person("olga"))
+  var relay = factory()
   for name in ["olga", "omar"] { relay.run(name, "SAFETY saw") }
-  _ = drain(edit olga, relay)
+  var olga = feed_of("olga", relay)
   relay.run("olga", "CANCEL 1")
   expect drain(edit olga, relay) == ["LOG 1 olga canceled"]
   relay.run("omar", "SAY 1 one")
@@ -80,9 +52,9 @@ test "a caller who cancels hears no more, unless they ask to" {
 }
 
 test "a client that falls behind gets every line once and in order, even after the call closes" {
-  var relay = factory(), olga = Feed(person("olga"))
+  var relay = factory()
   relay.run("olga", "SAFETY saw")
-  _ = drain(edit olga, relay)
+  var olga = feed_of("olga", relay)
 
   count = each(99, 100, 250)
   for i in 0..count { relay.run("sue", "SAY 1 {i}") }
@@ -144,10 +116,10 @@ test "a technician who asked to follow a call still hears it after they've had i
 }
 
 test "a technician is told of the worst call that they should break off for, while there is one" {
-  var relay = factory(), tom = Feed(person("tom"))
+  var relay = factory()
   relay.run("tom", "READY")
   relay.run("olga", "CALL drill mechanical out=3")
-  _ = drain(edit tom, relay)
+  var tom = feed_of("tom", relay)
 
   // These are milder, no worse, and for another trade.
   for call in ["saw mechanical", "paint mechanical", "press electrical"] {
@@ -220,10 +192,10 @@ test "a technician who reports a danger gives up their breakdown, and READY brin
 }
 
 test "a technician keeps a safety call when they report another danger, but not that one" {
-  var relay = factory(), tom = Feed(person("tom"))
+  var relay = factory()
   for name in ["tom", "tess"] { relay.run(name, "READY") }
   relay.run("olga", "SAFETY saw the guard is off")
-  _ = drain(edit tom, relay)
+  var tom = feed_of("tom", relay)
 
   expect relay.send("tom", "SAFETY paint fumes") == "OK 2"
   expect drain(edit tom, relay)
@@ -396,10 +368,10 @@ test "a technician who passes a call to a skill of their own may get it again" {
 }
 
 test "a call that's passed stays suggested only to those who have its new skill" {
-  var relay = factory(), tom = Feed(person("tom")), tess = Feed(person("tess"))
+  var relay = factory()
   for name in ["tom", "tess"] { relay.run(name, "READY") }
   for station in ["saw", "drill", "press"] { relay.run("olga", "CALL {station} mechanical") }
-  _ = drain(edit tom, relay) + drain(edit tess, relay)
+  var tom = feed_of("tom", relay), tess = feed_of("tess", relay)
 
   relay.run("sue", "PASS 3 electrical")
   expect drain(edit tom, relay) == ["WITHDRAWN 3"]
@@ -437,12 +409,10 @@ test "holding a call frees its technician, who isn't asked to break off for it u
 }
 
 test "a supervisor can hold a call that's suggested, hold it again and pass it" {
-  var relay = factory(), tom = Feed(person("tom")), omar = Feed(person("omar"))
-  relay.run("tom", "READY")
-  relay.run("olga", "CALL saw mechanical")
+  var relay = factory_with_tom_at_work(), tom = feed_of("tom", relay)
   relay.run("omar", "CALL press mechanical")
-  expect drain(edit tom, relay).has("SUGGEST 2 press mechanical 0s")
-  _ = drain(edit omar, relay)
+  expect drain(edit tom, relay) == ["SUGGEST 2 press mechanical 0s"]
+  var omar = feed_of("omar", relay)
 
   relay.run("sue", "HOLD 2 1h")
   expect drain(edit omar, relay) == ["LOG 2 sue held 3600s"]

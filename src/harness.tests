@@ -1,6 +1,7 @@
 // Drives the relay as talk.stet does, but with no network, disk or clock.
 import server/saved_state
 import ./commands
+import ./feed { Feed }
 import ./names { Name }
 import ./protocol
 import ./queries
@@ -19,6 +20,14 @@ pub fn factory() -> Factory {
   relay.run("sue", "LINE saw 20s 6/10 drill 30s 4/20 press 1m 5/8 paint 30s")
   relay.run("sue", "QUALIFY tess electrical mechanical")
   relay.run("sue", "QUALIFY tom mechanical")
+  relay
+}
+
+// Tom has yet to answer call 1, which Olga placed at the saw.
+pub fn factory_with_tom_at_work() -> Factory {
+  var relay = factory()
+  relay.run("tom", "READY")
+  relay.run("olga", "CALL saw mechanical")
   relay
 }
 
@@ -95,6 +104,26 @@ pub fn Factory.talk_on(self, id: Int) -> List<Text> {
   }
 
   lines
+}
+
+// Returns all that the feed has to send, with the times left out.
+pub fn drain(edit client: Feed, relay: Factory) -> List<Text> {
+  var lines = List<Text>()
+  while client.has_news(relay.state) {
+    notices = client.advance(relay.state)
+    for line in feed.render(notices, relay.state, relay.now).lines() {
+      lines.push(without_time(line))
+    }
+  }
+
+  lines
+}
+
+// A feed that has been sent all that there is so far.
+pub fn feed_of(name: Str, relay: Factory) -> Feed {
+  var client = Feed(person(name))
+  _ = drain(edit client, relay)
+  client
 }
 
 // Leaves the time out of a LOG line.
