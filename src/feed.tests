@@ -240,41 +240,7 @@ test "a technician who has sent READY since they reported a danger stays on duty
     == ["LOG 2 tom closed", "RELEASED 2", "CONNECTED 3 drill safety 240s"]
 }
 
-// ## Hurried safety calls
-
-test "a safety call may have capitals, punctuation and tabs" {
-  var relay = factory(), sue = Feed(person("sue"))
-  expect relay.send("olga", "SAFETY Saw, hand caught") == "OK 1"
-  expect relay.send("omar", "safety!\tSAW\thurry") == "OK 1"
-  expect drain(edit sue, relay) == [
-    "LOG 1 olga called saw safety",
-    "LOG 1 olga said hand caught",
-    "LOG 1 omar called saw safety",
-    "LOG 1 omar said hurry",
-  ]
-}
-
-test "a safety call needs no space after SAFETY, and what's before that word is ignored" {
-  var relay = factory_with_tom_at_work(), omar = feed_of("omar", relay)
-  cases: List<(Text, Text, List<Text>)> = [
-    ("SAFETY:saw man down", "2", ["called saw safety", "said man down"]),
-    ("safety,drill", "3", ["called drill safety"]),
-    ("SAFETY!!help", "4", ["called ? safety", "said help"]),
-    ("\u{feff}SAFETY\u{a0}paint\u{a0}fumes", "5", ["called paint safety", "said fumes"]),
-    ("*SAFETYpress", "6", ["called press safety"]),
-    ("SAFETY-saw x", "4", ["said -saw x"]),
-  ]
-  for (request, id, events) in cases {
-    expect relay.send("omar", request) == "OK {id}"
-    expect drain(edit omar, relay) == events.map(event => "LOG {id} omar {event}")
-  }
-}
-
-test "a long safety message is cut to the whole characters that fit" {
-  var relay = factory()
-  expect relay.send("olga", "SAFETY saw {"x".repeat(999)}é!") == "OK 1"
-  expect relay.talk_on(1) == ["olga: {"x".repeat(999)}"]
-}
+// ## A danger at no known station
 
 test "a danger at no known station takes its turn among the safety calls, and stops nothing" {
   var relay = factory(), sue = Feed(person("sue")), tom = Feed(person("tom"))
@@ -302,24 +268,6 @@ test "a danger at no known station takes its turn among the safety calls, and st
   forecast = relay.list("FORECAST")
   expect forecast.has("station saw 20s running 600s")
   expect forecast.has("station paint 30s running 180s")
-}
-
-test "other requests have to be written exactly" {
-  var relay = factory()
-  (request, reply) = each(
-    ("CALL Saw mechanical", "ERR bad_name"),
-    ("CALL ? mechanical", "ERR bad_name"),
-    ("CALL saw, mechanical", "ERR bad_name"),
-    ("CALL saw\tmechanical", "ERR bad_name"),
-    ("CALL\tsaw mechanical", "ERR unknown_command"),
-    ("CALL! saw mechanical", "ERR unknown_command"),
-    ("CALL:saw mechanical", "ERR unknown_command"),
-    ("CALL\u{a0}saw mechanical", "ERR unknown_command"),
-    ("\u{feff}QUEUE", "ERR unknown_command"),
-    ("SAFTEY saw", "ERR unknown_command"),
-    ("CALL saw mechanical {"x".repeat(999)}é!", "ERR bad_message"),
-  )
-  expect relay.send("olga", request) == reply
 }
 
 // ## Passing and holding

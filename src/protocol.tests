@@ -1,6 +1,66 @@
-// Safety calls, as people might type them.
-import ./harness { factory, Factory }
+// How requests are read: a SAFETY however it's typed, and the others strictly.
+import ./harness { drain, factory, Factory, factory_with_tom_at_work, feed_of }
 import ./model { Where }
+
+test "a safety call may have capitals, punctuation and tabs" {
+  var relay = factory(), sue = feed_of("sue", relay)
+  expect relay.send("olga", "SAFETY Saw, hand caught") == "OK 1"
+  expect relay.send("omar", "safety!\tSAW\thurry") == "OK 1"
+  expect drain(edit sue, relay) == [
+    "LOG 1 olga called saw safety",
+    "LOG 1 olga said hand caught",
+    "LOG 1 omar called saw safety",
+    "LOG 1 omar said hurry",
+  ]
+}
+
+test "a safety call needs no space after SAFETY, and what's before that word is ignored" {
+  var relay = factory_with_tom_at_work(), omar = feed_of("omar", relay)
+  cases: List<(Text, Text, List<Text>)> = [
+    ("SAFETY:saw man down", "2", ["called saw safety", "said man down"]),
+    ("safety,drill", "3", ["called drill safety"]),
+    ("SAFETY!!help", "4", ["called ? safety", "said help"]),
+    ("\u{feff}SAFETY\u{a0}paint\u{a0}fumes", "5", ["called paint safety", "said fumes"]),
+    ("*SAFETYpress", "6", ["called press safety"]),
+    ("SAFETY-saw x", "4", ["said -saw x"]),
+  ]
+  for (request, id, events) in cases {
+    expect relay.send("omar", request) == "OK {id}"
+    expect drain(edit omar, relay) == events.map(event => "LOG {id} omar {event}")
+  }
+}
+
+test "a long safety message is cut to the whole characters that fit" {
+  var relay = factory()
+  expect relay.send("olga", "SAFETY saw {"x".repeat(999)}é!") == "OK 1"
+  expect relay.talk_on(1) == ["olga: {"x".repeat(999)}"]
+}
+
+test "a no-break space is dropped from a message's ends as a space is, and kept inside it" {
+  var relay = factory()
+  relay.run("olga", "SAFETY {each("saw", "")}\u{a0} \u{a0}10\u{a0}kg fell \u{a0}")
+  expect relay.talk_on(1) == ["olga: 10\u{a0}kg fell"]
+}
+
+test "other requests have to be written exactly" {
+  var relay = factory()
+  (request, reply) = each(
+    ("CALL Saw mechanical", "ERR bad_name"),
+    ("CALL ? mechanical", "ERR bad_name"),
+    ("CALL saw, mechanical", "ERR bad_name"),
+    ("CALL saw\tmechanical", "ERR bad_name"),
+    ("CALL\tsaw mechanical", "ERR unknown_command"),
+    ("CALL! saw mechanical", "ERR unknown_command"),
+    ("CALL:saw mechanical", "ERR unknown_command"),
+    ("CALL\u{a0}saw mechanical", "ERR unknown_command"),
+    ("\u{feff}QUEUE", "ERR unknown_command"),
+    ("SAFTEY saw", "ERR unknown_command"),
+    ("CALL saw mechanical {"x".repeat(999)}é!", "ERR bad_message"),
+  )
+  expect relay.send("olga", request) == reply
+}
+
+// ## Generated safety calls
 
 table Mark    | text: Str {
   comma       | ","
@@ -127,10 +187,4 @@ test "a request is a safety call just if SAFETY is spelled from its first letter
 
   not_safety = without_letters(before) + each("x", "X ", "s", "safet", "saf ety", "SAY 9 ") + rest
   expect relay.send("omar", not_safety).starts_with("ERR")
-}
-
-test "a no-break space is dropped from a message's ends as a space is, and kept inside it" {
-  var relay = factory()
-  relay.run("olga", "SAFETY {each("saw", "")}\u{a0} \u{a0}10\u{a0}kg fell \u{a0}")
-  expect relay.talk_on(1) == ["olga: 10\u{a0}kg fell"]
 }
