@@ -38,7 +38,7 @@ type Step =
   | answer(Who)
   | follow(Who, Small)
   | stall(Listener)  // Their connection is slow, so their feed waits.
-  | resume(Listener)
+  | unstall(Listener)
   | cancel(Small)  // by each of its callers
   | ready(Who)
   | away(Who)
@@ -49,7 +49,7 @@ type Step =
   | decline_and_stall(Who)
   | pass(Mover, Trade)
   | hold(Mover, Ticks)
-  | end_hold(Small)
+  | resume(Small)
   | retrain(Who, Trade)
   | wait(Ticks)
 
@@ -83,7 +83,7 @@ fn Shift.new() -> Shift {
 
   screens = Map.of(Listener.all, each => (Text(each.name), Screen(each.person)))
   var shift = Shift { relay, model: Model(), skills, screens }
-  for each in Listener.all { shift.resume(each.name) }
+  for each in Listener.all { shift.unstall(each.name) }
 
   shift
 }
@@ -114,7 +114,7 @@ fn Shift.take_step(edit self, step: Step) {
       _ = @owed.add((who.name, id))
     }
     :stall(listener) => _ = @stalled.add(listener.name)
-    :resume(listener) => @resume(listener.name)
+    :unstall(listener) => @unstall(listener.name)
     :cancel(id) => {
       if @model.is_open(id) { _ = @owed.swap_remove(("olga_too", id)) }
       callers = @model.callers_of(id)
@@ -149,7 +149,7 @@ fn Shift.take_step(edit self, step: Step) {
       if refusal is none { @said.get_or_insert(id, []).push("{name}: over to you") }
     }
     :hold(mover, ticks) => if @sender_and_call(mover) is some((name, id)) { @hold(name, id, ticks) }
-    :end_hold(id) => @expect_reply("olga", "RESUME {id}", @model.resume(id))
+    :resume(id) => @expect_reply("olga", "RESUME {id}", @model.resume(id))
     :retrain(who, trade) => {
       refusal: Text? = if trade is :safety { "not_a_skill" } else { none }
       @expect_reply("sue", "QUALIFY {who.name} {trade.name}", refusal)
@@ -162,14 +162,14 @@ fn Shift.take_step(edit self, step: Step) {
   }
 }
 
-fn Shift.resume(edit self, name: Str) {
+fn Shift.unstall(edit self, name: Str) {
   _ = @stalled.swap_remove(name)
   for ticket in @screens[name].read(@relay) { expect @model.queue().has(ticket) }
 }
 
 // A technician reads their screen before they act on it.
 fn Shift.look(edit self, who: Who) -> Screen {
-  @resume(who.name)
+  @unstall(who.name)
   @screens[who.name]
 }
 
@@ -403,7 +403,7 @@ fn Shift.check_heard(self, name: Str, id: Int) {
 fn Shift.check(edit self, before: [Row]) -> List<Row> {
   expect @relay.list("FORECAST") == @model.forecast()
   for each in Listener.all {
-    if not @stalled.has(each.name) { @resume(each.name) }
+    if not @stalled.has(each.name) { @unstall(each.name) }
   }
 
   after = @rows()
@@ -437,122 +437,6 @@ test "the rules hold through any shift" (steps: Steps) {
   play(steps)
 }
 
-// What can take a call from Tom, or give him one.
-const comings_and_goings: List<Step> = [
-  :away(:tom),
-  :ready(:tom),
-  :retrain(:tom, :electrical),
-  :retrain(:tom, :mechanical),
-  :call(:press, :mechanical),
-  :cancel(1),
-]
-
-test "a technician catches up with any three things that happen while their connection is slow" {
-  missed = [each(comings_and_goings), each(comings_and_goings), each(comings_and_goings)]
-  at_work: List<Step> = [:away(:tess), :call(:saw, :mechanical), :answer(:tom), :stall(:tom)]
-  play(at_work + missed)
-}
-
-// What can happen to call 1 around a hold. Random shifts seldom get this far with one call.
-const around_a_hold: List<Step> = [
-  :hold(:technician(:tess), 1),
-  :hold(:sue(1), 2),
-  :end_hold(1),
-  :wait(1),
-  :pass(:sue(1), :electrical),
-  :retrain(:tom, :electrical),
-  :away(:tess),
-  :ready(:tess),
-  :call(:saw, :mechanical),
-  :call(:saw, :safety),
-]
-
-test "the rules hold through any three things that happen after a hold" {
-  steps = [each(around_a_hold), each(around_a_hold), each(around_a_hold)]
-  on_hold: List<Step> = [
-    :away(:tom),
-    :call(:press, :mechanical),
-    :hold(:technician(:tess), 1),
-    :ready(:tom),
-  ]
-  play(on_hold + steps)
-}
-
-// What can happen while Tom has call 1 and has declined call 2.
-const around_a_decline: List<Step> = [
-  :decline(:tom),
-  :switch(:tom),
-  :call(:press, :mechanical),
-  :call(:drill, :mechanical),
-  :cry(none),
-  :hold(:sue(2), 1),
-  :wait(1),
-  :ready(:tess),
-  :away(:tess),
-  :done(:tom),
-]
-
-test "the rules hold through any three things that happen after a decline" {
-  set_time_limit(120s)
-  steps = [each(around_a_decline), each(around_a_decline), each(around_a_decline)]
-  declined: List<Step> = [
-    :away(:tess),
-    :call(:saw, :mechanical),
-    :call(:paint, each(Trade.mechanical, Trade.safety)),
-    :decline(:tom),
-  ]
-  play(declined + steps)
-}
-
-// What can happen while Tom and Tess have breakdowns, and both have declined a danger at paint.
-const around_a_declined_danger: List<Step> = [
-  :call(:paint, :safety),
-  :technician_calls(:tad, :paint, :safety),
-  :cry(none),
-  :say(:olga, 3),
-  :decline(:tess),
-  :decline_and_stall(:tom),
-  :switch(:tess),
-]
-
-test "the rules hold through any three things that happen after a danger is declined" {
-  set_time_limit(120s)
-  steps = List.filled_by(3, _ => each(around_a_declined_danger))
-  declined: List<Step> = [
-    :call(:saw, :mechanical),
-    :call(:drill, :mechanical),
-    :call(:paint, :safety),
-    :decline(:tom),
-    :decline(:tess),
-  ]
-  play(declined + steps)
-}
-
-// What can happen while Tom has safety call 2, and has placed safety call 3.
-const around_a_second_danger: List<Step> = [
-  :done(:tom),
-  :cancel(2),
-  :cancel(3),
-  :ready(:tom),
-  :cry(some(:tom)),
-  :answer(:tom),
-  :retrain(:tom, :electrical),
-  :ready(:tess),
-]
-
-test "the rules hold through any three things that happen after a technician reports a danger" {
-  set_time_limit(120s)
-  steps = List.filled_by(3, _ => each(around_a_second_danger))
-  reported: List<Step> = [
-    :away(:tess),
-    :call(:saw, :mechanical),
-    :call(:press, :safety),
-    :switch(:tom),
-    :technician_calls(:tom, :drill, :safety),
-  ]
-  play(reported + steps)
-}
-
 test "a long conversation passes through three technicians, one of whom is slow to read" {
   play([
     :away(:tess),
@@ -564,7 +448,7 @@ test "a long conversation passes through three technicians, one of whom is slow 
     :call(:drill, :mechanical),
     :ramble(2),
     :cancel(1),
-    :resume(:tom),
+    :unstall(:tom),
     :call(:press, :safety),
     :switch(:tom),
     :ready(:tess),
@@ -574,4 +458,118 @@ test "a long conversation passes through three technicians, one of whom is slow 
     :ready(:tad),
     :done(:tad),
   ])
+}
+
+// ## Any three things
+
+// Random shifts seldom get far with one call. So this plays an opening, and then every sequence of
+// three of the choices.
+fn play_any_three(opening: List<Step>, choices: [Step]) {
+  play(opening + List.filled_by(3, _ => each(choices)))
+}
+
+// Each choice can take a call from Tom, or give him one.
+test "a technician catches up with any three things that happen while their connection is slow" {
+  play_any_three(
+    opening: [:away(:tess), :call(:saw, :mechanical), :answer(:tom), :stall(:tom)],
+    choices: [
+      :away(:tom),
+      :ready(:tom),
+      :retrain(:tom, :electrical),
+      :retrain(:tom, :mechanical),
+      :call(:press, :mechanical),
+      :cancel(1),
+    ],
+  )
+}
+
+// Tess has held call 1, and Tom is free.
+test "the rules hold through any three things that happen after a hold" {
+  play_any_three(
+    opening: [:away(:tom), :call(:press, :mechanical), :hold(:technician(:tess), 1), :ready(:tom)],
+    choices: [
+      :hold(:technician(:tess), 1),
+      :hold(:sue(1), 2),
+      :resume(1),
+      :wait(1),
+      :pass(:sue(1), :electrical),
+      :retrain(:tom, :electrical),
+      :away(:tess),
+      :ready(:tess),
+      :call(:saw, :mechanical),
+      :call(:saw, :safety),
+    ],
+  )
+}
+
+// Tom has call 1, and has declined call 2.
+test "the rules hold through any three things that happen after a decline" {
+  set_time_limit(120s)
+  play_any_three(
+    opening: [
+      :away(:tess),
+      :call(:saw, :mechanical),
+      :call(:paint, each(Trade.mechanical, Trade.safety)),
+      :decline(:tom),
+    ],
+    choices: [
+      :decline(:tom),
+      :switch(:tom),
+      :call(:press, :mechanical),
+      :call(:drill, :mechanical),
+      :cry(none),
+      :hold(:sue(2), 1),
+      :wait(1),
+      :ready(:tess),
+      :away(:tess),
+      :done(:tom),
+    ],
+  )
+}
+
+// Tom and Tess have breakdowns, and both have declined a danger at paint.
+test "the rules hold through any three things that happen after a danger is declined" {
+  set_time_limit(120s)
+  play_any_three(
+    opening: [
+      :call(:saw, :mechanical),
+      :call(:drill, :mechanical),
+      :call(:paint, :safety),
+      :decline(:tom),
+      :decline(:tess),
+    ],
+    choices: [
+      :call(:paint, :safety),
+      :technician_calls(:tad, :paint, :safety),
+      :cry(none),
+      :say(:olga, 3),
+      :decline(:tess),
+      :decline_and_stall(:tom),
+      :switch(:tess),
+    ],
+  )
+}
+
+// Tom has safety call 2, and has placed safety call 3.
+test "the rules hold through any three things that happen after a technician reports a danger" {
+  set_time_limit(120s)
+  play_any_three(
+    opening: [
+      :away(:tess),
+      :call(:saw, :mechanical),
+      :call(:press, :safety),
+      :switch(:tom),
+      :technician_calls(:tom, :drill, :safety),
+    ],
+    choices: [
+      :done(:tom),
+      :cancel(2),
+      :cancel(3),
+      :ready(:tom),
+      :cry(some(:tom)),
+      :answer(:tom),
+      :retrain(:tom, :electrical),
+      :ready(:tess),
+    ],
+  )
 }
