@@ -26,6 +26,16 @@ test "bins move with time, until somebody counts them" {
   expect relay.bins("FORECAST") == "0/10 1/20 2/8"
 }
 
+test "if a bin is counted twice, the last count stands, but both have to fit" {
+  var relay = factory_with_tom_at_work()
+  expect relay.send("omar", "COUNT drill out=9 OUT=2") == "OK"
+  expect relay.bins("FORECAST") == "6/10 2/20 5/8"
+
+  expect relay.send("omar", "CALL drill mechanical out=21 out=3") == "ERR overfull"
+  expect relay.bins("FORECAST") == "6/10 2/20 5/8"
+  expect relay.list("QUEUE") == ["1 saw mechanical 480s with tom"]
+}
+
 test "a bad description or count is refused, and changes nothing" {
   var relay = factory()
   (request, reply) = each(
@@ -431,6 +441,20 @@ test "a full conversation takes a pass, but not its message" {
   expect relay.send(each("tom", "sue"), "PASS 1 electrical it's the motor") == "ERR too_much_talk"
   relay.run("tom", "PASS 1 electrical")
   expect relay.events_on(1)[2000..] == [:passed("electrical"), :left(:passed)]
+}
+
+test "a pass that fills a conversation is logged whole, and then only a new caller is heard" {
+  var relay = factory_with_tom_at_work()
+  for i in 1..=1997 { relay.run("olga", "SAY 1 m{i}") }
+
+  expect relay.send("tom", "PASS 1 electrical motor") == "OK"
+  expect relay.events_on(1)[1999..] == [:said("motor"), :passed("electrical"), :left(:passed)]
+  expect relay.send("olga", "SAY 1 hello") == "ERR too_much_talk"
+  expect relay.send("sue", "HOLD 1 5m part") == "ERR too_much_talk"
+
+  expect relay.send("omar", "CALL saw electrical me too") == "OK 1"
+  expect relay.send("omar", "CALL saw electrical again") == "ERR too_much_talk"
+  expect relay.events_on(1)[2002..] == [:called("saw", :skill("electrical")), :said("me too")]
 }
 
 test "a full conversation takes a hold and its end, but not its message" {

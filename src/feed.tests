@@ -102,6 +102,17 @@ test "a technician is told of each call, with everything that has happened on it
   ]
 }
 
+test "a technician who loses a call's skill stays on duty, and gets the call back with the skill" {
+  var relay = factory_with_tom_at_work(), tom = feed_of("tom", relay)
+  relay.run("sue", "QUALIFY tom")
+  expect drain(edit tom, relay) == ["LOG 1 tom left unqualified", "RELEASED 1"]
+  expect relay.list("CREW")[1] == "tom free"
+  expect relay.list("QUEUE") == ["1 saw mechanical 600s waiting"]
+
+  relay.run("sue", "QUALIFY tom mechanical")
+  expect drain(edit tom, relay)[0] == "CONNECTED 1 saw mechanical 600s"
+}
+
 test "a technician who asked to follow a call still hears it after they've had it and left it" {
   var relay = factory(), tom = Feed(person("tom"))
   relay.run("olga", "SAFETY saw")

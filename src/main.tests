@@ -128,6 +128,15 @@ fn with_factory(scenario: fn()) {
   })
 }
 
+// Tom has yet to answer call 1, which Olga placed at the saw.
+fn with_tom_at_work(scenario: fn()) {
+  with_factory(() => {
+    _ = send("tom", "READY")
+    _ = send("olga", "CALL saw mechanical")
+    scenario()
+  })
+}
+
 // Restarts the relay with these people, and signs them in on connections with their names.
 fn restart_with(technicians: [Str], operators: [Str], supervisors: [Str] = ["sue"]) {
   send_sigterm()
@@ -152,10 +161,27 @@ fn reply_to(name: Str, line: Str) -> Text {
   reply[0].words().list().first_items(2).join(" ")
 }
 
-test "a former technician's skills don't count, until they're a technician again" {
+test "a QUALIFY is refused for its technician first, and then for its sender's role" {
+  with_tom_at_work(() => {
+    expect reply_to("olga", "QUALIFY tom welding") == "ERR not_allowed"
+    expect reply_to("olga", "QUALIFY eve welding") == "ERR no_technician"
+    expect reply_to("tom", "QUALIFY omar welding") == "ERR no_technician"
+    expect send("sue", "CREW")
+      == ["OK 2", "tess away electrical,mechanical", "tom call=1 mechanical"]
+  })
+}
+
+test "a QUALIFY of someone who isn't a technician is refused at once, whatever the disk is doing" {
   with_factory(() => {
-    _ = send("tom", "READY")
+    fault: scenarios.DiskFault = each(:full, :error, :slow(5s))
+    set_disk_fault(fault)
     _ = send("olga", "CALL saw mechanical")
+    expect send("sue", "QUALIFY eve welding") == ["ERR no_technician there's no such technician"]
+  })
+}
+
+test "a former technician's skills don't count, until they're a technician again" {
+  with_tom_at_work(() => {
     if each(true, false) {
       restart_with(["tom"], ["olga", "tess"])
     } else {
@@ -232,6 +258,15 @@ test "a danger can be reported before there's a line, and its call survives a re
     expect receive("olga again") == ["LOG 1 tom closed"]
     expect send("olga again", "SAFETY")
       == ["OK 2", "LOG 2 olga called ? safety", "LOG 2 tom joined"]
+  })
+}
+
+test "a byte that isn't UTF-8 doesn't hold up a safety call" {
+  with_tom_at_work(() => {
+    reply = write_bytes("omar", concat(["SAFETY paint ", [0xff], " hot\n"]), 1s)
+    expect reply.bytes().utf8() is not none
+    expect lines_of(reply.bytes())
+      == ["OK 2", "LOG 2 omar called paint safety", "LOG 2 omar said \u{fffd} hot"]
   })
 }
 
@@ -549,9 +584,7 @@ fn ramble(id: Int, count: Int, size: Int = 0) {
 }
 
 test "a script that sends FOLLOW and QUIT together gets the whole conversation" {
-  with_factory(() => {
-    _ = send("tom", "READY")
-    _ = send("olga", "CALL saw mechanical")
+  with_tom_at_work(() => {
     ramble(1, 500)
     var entries: List<Text> = ["LOG 1 olga called saw mechanical", "LOG 1 tom joined"]
     entries += List.filled_by(500, i => "LOG 1 olga said m{i + 1}")
@@ -565,6 +598,52 @@ test "a script that sends FOLLOW and QUIT together gets the whole conversation" 
     expect lines.size == entries.size + 3
     expect lines == ["OK operator", "OK"] + entries + ["OK"]
     expect reply.is_closed()
+  })
+}
+
+test "HELLO is only a first line, and QUIT takes no arguments, but neither needs capitals" {
+  with_tom_at_work(() => {
+    requests = "hello omar {token_of("omar")}\n{hello("omar")}\nQUIT now\nquit\n"
+    reply = write_bytes("script", requests, 1s)
+    expect lines_of(reply.bytes()) == [
+      "OK operator",
+      "ERR unknown_command there's no such command",
+      "ERR bad_arguments the command has too many arguments or too few",
+      "OK",
+    ]
+    expect reply.is_closed()
+  })
+}
+
+test "even a SAFETY isn't taken as a first line" {
+  with_tom_at_work(() => {
+    reply = write_bytes("stranger", "SAFETY saw\n", 1s)
+    expect reply.bytes().starts_with("ERR sign_in ") and reply.is_closed()
+    queue = send("sue", "QUEUE")
+    expect queue[0] == "OK 1" and queue[1].starts_with("1 saw mechanical ")
+  })
+}
+
+test "a shutdown says goodbye, and the next run logs that the technician has gone" {
+  with_tom_at_work(() => {
+    for name in ["sue", "tom", "olga"] { _ = receive(name) }
+    since = scenarios.checkpoint()
+    send_sigterm()
+    expect since.exit_codes() == [0]
+    for name in ["sue", "tom", "olga"] {
+      reply = write_bytes(name, "", 1s)
+      expect reply.bytes() == "BYE the relay is shutting down\n" and reply.is_closed()
+    }
+
+    start([])
+    wait(1s)
+    _ = sign_in("omar", on: "later")
+    expect send("later", "FOLLOW 1") == [
+      "OK",
+      "LOG 1 olga called saw mechanical",
+      "LOG 1 tom joined",
+      "LOG 1 tom left disconnected",
+    ]
   })
 }
 

@@ -30,6 +30,28 @@ test "a safety call needs no space after SAFETY, and what's before that word is 
   }
 }
 
+test "a first word that's a station's name is always read as the place" {
+  var relay = factory_with_tom_at_work(), omar = feed_of("omar", relay)
+  expect relay.send("olga", "SAFETY drill sparks") == "OK 2"
+  expect relay.send("omar", "SAFETY drill bit hit my eye") == "OK 2"
+  expect drain(edit omar, relay)[2..]
+    == ["LOG 2 omar called drill safety", "LOG 2 omar said bit hit my eye"]
+
+  expect relay.send("omar", "SAFETY press the stop button") == "OK 3"
+  expect drain(edit omar, relay)
+    == ["LOG 3 omar called press safety", "LOG 3 omar said the stop button"]
+  expect relay.list("FORECAST").has("station press 60s stopped 0s")
+}
+
+test "other white space is skipped before the place, but doesn't end it" {
+  var relay = factory()
+  blank = each("\r", "\u{c}")
+  relay.run("olga", "SAFETY {blank}saw hot")
+  relay.run("omar", "SAFETY saw{blank}hot")
+  expect relay.list("QUEUE") == ["1 saw safety 600s waiting", "2 ? safety none waiting"]
+  expect relay.talk_on(1) + relay.talk_on(2) == ["olga: hot", "omar: saw hot"]
+}
+
 test "a long safety message is cut to the whole characters that fit" {
   var relay = factory()
   expect relay.send("olga", "SAFETY saw {"x".repeat(999)}é!") == "OK 1"
