@@ -7,6 +7,11 @@ import ./staff { Person, Role }
 import ./state { Hold, Message, order_survives_settling, State }
 import ./triage { CallId }
 
+// Only this run's technicians can be named in a QUALIFY, whoever sends it.
+pub fn check_technician(technicians: Set<Name>, command: Command) {
+  if command is :qualify(name, _) and not technicians.has(name) { fail Refusal.no_technician }
+}
+
 // What a person may do to a particular call is up to the State.
 fn may_send(role: Role, command: Command) -> Bool {
   match command {
@@ -185,6 +190,7 @@ pub fn run(
     }
   }
 
+  check_technician(technicians, command)
   if not may_send(person.role, command) { fail Refusal.not_allowed }
 
   var placed: CallId? = none

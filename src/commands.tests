@@ -99,6 +99,12 @@ test "a command is refused to just the roles that README.md doesn't give it to" 
   expect if roles.contains(sender) { reply.starts_with("OK") } else { reply == "ERR not_allowed" }
 }
 
+test "only a technician can be qualified, and that's checked before the sender's role" {
+  var relay = factory()
+  request = "QUALIFY {each("eve", "omar", "sue")} welding"
+  expect relay.send(each("sue", "tom", "olga"), request) == "ERR no_technician"
+}
+
 test "a technician may have 32 skills" {
   var relay = factory()
   skills = List.filled_by(32, i => "k{i}").join(" ")

@@ -136,7 +136,8 @@ fn respond(staff: Staff, edit client: Feed, line: Str) -> Text? {
 }
 
 fn save(staff: Staff, person: Person, command: Command) -> CallId? {
-  if command is :qualify(name, _) and not staff.technicians.has(name) { fail Refusal.no_technician }
+  // `run` checks this too, but it isn't reached while the disk is failing.
+  commands.check_technician(staff.technicians, command)
 
   database.change(rules.no_caller(), (state, tx) => {
     if commands.is_essential(state, person, command) { tx.allow_when_full() }
