@@ -1,5 +1,12 @@
 // Parses a line into a request. README.md lists the commands.
+//
+// There are two styles of reading. The readers here are strict, since a wrong guess could misdirect
+// a technician, and whoever is refused can try again. Someone in danger may not be able to, so
+// safety_reader.stet takes a SAFETY however it's typed.
+part safety_reader
+
 import time
+import unicode
 import ./bins { Pace, Parts }
 import ./line { BinDescription, Line, Side, Station }
 import ./names { Name }
@@ -30,11 +37,8 @@ pub type Command =
 
 pub type Counts = List<(Side, Parts)>
 
-// What follows SAFETY. Whether it begins with a station depends on the line when it's run.
-pub data Report { first_word: Name?, after_first_word: Message?, whole: Message? }
-
 pub fn parse(text: Str) -> Request {
-  if after_safety(text) is some(rest) { return :command(:safety(parse_report(rest))) }
+  if read_safety(text) is some(report) { return :command(:safety(report)) }
 
   var words = Words { rest: text }
   request: Request = match words.next().upper_ascii() {
@@ -63,59 +67,6 @@ pub fn parse(text: Str) -> Request {
 
   if not words.is_empty() { fail Refusal.bad_arguments }
   request
-}
-
-const letters = ascii_set_where(c => c is 'a'..='z' | 'A'..='Z')
-const punctuation = ascii_set(",.:;!?")
-const ascii_gaps = ascii_set(" \t")
-const no_break_space = "\u{a0}"
-
-// If a request spells SAFETY from its first letter, returns what follows that and its punctuation.
-fn after_safety(text: Str) -> Str? {
-  start = try text.bytes.find_in(letters)
-  word = text[start..].first_bytes("safety".size)
-  if not word.equals_no_case_ascii("safety") { return none }
-  text[start + word.size..].trim_start_chars(punctuation)
-}
-
-fn parse_report(text: Str) -> Report {
-  claim succeeds  // However it's written, it isn't refused.
-
-  (word, rest) = hurried_word(text)
-  Report { first_word: Name.of(word), after_first_word: cut_to_fit(rest), whole: cut_to_fit(text) }
-}
-
-// Returns the first word, without its capitals or the punctuation at its end, and what follows it.
-fn hurried_word(text: Str) -> (Text, Str) {
-  words = skip_gaps(text)
-  word = words.cut_in(ascii_gaps).0.cut_text(no_break_space).0
-  (word.trim_end_chars(punctuation).lower_ascii(), words[word.size..])
-}
-
-fn skip_gaps(text: Str) -> Str {
-  var rest = text.trim_start()
-  while rest.strip_prefix(no_break_space) is some(after) { rest = after.trim_start() }
-
-  rest
-}
-
-// Returns none if there's no message.
-fn cut_to_fit(text: Str) -> Message? {
-  shown = printable(text)
-  var kept = skip_gaps(shown)
-  while kept.strip_suffix(no_break_space) is some(before) { kept = before.trim_end() }
-  if kept.is_empty() { none } else { Message(kept.first_bytes(max_message_size)) }
-}
-
-// A control character becomes a space, since it could make a message pass for someone else's, and
-// refusing it could hold up a safety call.
-fn printable(text: Str) -> Text {
-  var kept = ""
-  for char in text.chars {
-    kept.push_char(if char.is_unsafe_to_print() { ' ' } else { char })
-  }
-
-  kept.trim()
 }
 
 fn parse_skills(edit words: Words) -> List<Name> {
@@ -209,4 +160,15 @@ fn Words.message(edit self) -> Message? {
   @rest = ""
   if text.is_empty() { return none }
   some(Message.of(text) else fail Refusal.bad_message)
+}
+
+// A control character becomes a space, since it could make a message pass for someone else's, and
+// refusing it could hold up a safety call.
+fn printable(text: Str) -> Text {
+  var kept = ""
+  for char in text.chars {
+    kept.push_char(if char.is_unsafe_to_print() { ' ' } else { char })
+  }
+
+  kept.trim()
 }
