@@ -108,14 +108,9 @@ fn State.place_call(
   id = found else @open_call(station, need, now)
   if not @call(id).callers.has(caller.name) {
     _ = @calls.update(id, call => call.callers.push(caller.name))
-
-    // A new caller is heard however long the conversation is, but not one who has come back.
-    if found is none or @has_room_for(id, caller.name, :called(station, need)) {
-      @record(id, caller.name, :called(station, need), now)
-      if message is some(text) { @record(id, caller.name, :said(text), now) }
-    } else if message is not none {
-      fail Refusal.too_much_talk
-    }
+    is_logged = @try_to_log(id, caller.name, :called(station, need), :other, now)
+    occasion: Occasion = if found is none or is_logged { :logged_call } else { :other }
+    @log_message(id, caller.name, message, occasion, now)
   } else if message is some(text) {
     @say(caller, id, text, now)
   }
@@ -208,8 +203,7 @@ fn State.find_call(self, caller: Name, station: Name?, need: Need) -> CallId? {
 // Whether they've placed or joined the open call for this place and need, even if they then
 // canceled.
 pub fn State.has_called(self, caller: Name, station: Name?, need: Need) -> Bool {
-  @find_call(caller, station, need) is some(id)
-    and @has_recorded(id, caller, :called(station, need))
+  @find_call(caller, station, need) is some(id) and @has_logged(id, caller, :called(station, need))
 }
 
 fn State.open_call(edit self, station: Name?, need: Need, now: Moment) -> CallId {
@@ -234,7 +228,7 @@ fn State.is_known_skill(self, skill: Name, technicians: Set<Name>) -> Bool {
 }
 
 // The call stays open as long as anyone else still wants help.
-pub fn State.withdraw(edit self, caller: Name, id: CallId, now: Moment) {
+pub fn State.cancel(edit self, caller: Name, id: CallId, now: Moment) {
   claim if succeeds { @follows_from(old self, now) }
   claim if succeeds { @gives_no_call_back(old self, none) }
   claim if succeeds { @keeps_holds(old self) }
@@ -244,7 +238,7 @@ pub fn State.withdraw(edit self, caller: Name, id: CallId, now: Moment) {
   var call = @call(id)
   _ = call.callers.remove(call.callers.find(caller) else fail Refusal.not_yours)
   @calls.put(id, call)
-  if @has_room_for(id, caller, :canceled) { @record(id, caller, :canceled, now) }
+  @log_event(id, caller, :canceled, now)
   prove @follows_from(old self, now)
   if call.callers.is_empty() { @close_call(caller, id, now) }
 }
@@ -291,8 +285,8 @@ pub fn State.pass(
 
   if not @is_known_skill(skill, technicians) { fail Refusal.no_skill }
 
-  @remark(person.name, id, message, now)
-  @record(id, person.name, :passed(skill), now)
+  @log_message(id, person.name, message, :other, now)
+  @log_event(id, person.name, :passed(skill), now)
   if @technician_on(id) is some(technician) { @interrupt(technician, :passed, now) }
   @calls.put(id, Call { ..call, need: :skill(skill) })
 }
@@ -306,7 +300,7 @@ pub fn State.finish(edit self, person: Person, id: CallId, note: Message?, now: 
 
   if not @calls.has(id) { fail Refusal.no_call }
   if not @is_in_charge(person, id) { fail Refusal.not_yours }
-  if note is some(text) { @record(id, person.name, :said(text), now) }
+  @log_message(id, person.name, note, :closing, now)
   @close_call(person.name, id, now)
 }
 
@@ -331,7 +325,7 @@ fn State.close_call(edit self, who: Name, id: CallId, now: Moment) {
   @calls.remove(id)
   @holds.remove(id)
   @first_choices.remove(id)
-  @record(id, who, :closed, now)
+  @log_event(id, who, :closed, now)
   @archive(id)
 }
 

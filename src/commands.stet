@@ -211,7 +211,7 @@ pub fn run(
     :away => state.end_duty(person.name, :away, now)
     :switch(id) => state.switch(person.name, id, now)
     :decline(id, message) => state.decline(person.name, id, message, now)
-    :cancel(id) => state.withdraw(person.name, id, now)
+    :cancel(id) => state.cancel(person.name, id, now)
     :done(id, note) => state.finish(person, id, note, now)
     :pass(id, skill, message) => state.pass(technicians, person, id, skill, message, now)
     :hold(id, length, message) => state.hold(person, id, length, message, now)

@@ -2,7 +2,7 @@
 // it, and is only ever added to, so an interruption can't lose any of it.
 part of state
 
-const max_entries = 2000  // A conversation this long takes no more talk.
+const max_entries = 2000  // A conversation this long is full.
 const closed_calls_kept = 1000
 pub const max_message_size = 1000
 
@@ -29,13 +29,95 @@ pub data Entry { at: Moment, who: Name, event: Event }
 // A conversation's entries are numbered from 0.
 pub type EntryKey = (CallId, Int)
 
-fn State.record(edit self, id: CallId, who: Name, take event: Event, now: Moment) {
+// ## Adding to a conversation
+
+// What a message came with.
+type Occasion =
+  | logged_call  // a CALL or a SAFETY that has just been logged as `called`
+  | answer       // a technician's first SAY since they were given the call
+  | closing      // a DONE
+  | other
+
+// This decides all that a full conversation still takes.
+fn State.has_room_for(self, id: CallId, who: Name, event: Event, occasion: Occasion) -> Bool {
+  match event {
+    :said(_) => occasion is :logged_call | :answer | :closing or not @is_full(id)
+
+    // It takes each caller's coming and going once, so that they can't pad it out.
+    :called(_, _) | :canceled => not @is_full(id) or not @has_logged(id, who, event)
+    :joined | :left(_) | :passed(_) | :declined | :closed => true
+    :held(_) | :resumed | :hold_expired => true
+  }
+}
+
+fn State.is_full(self, id: CallId) -> Bool { @entries.count_under(id) >= max_entries }
+
+// Every entry is added here. Returns whether there was room for it.
+fn State.try_to_log(
+  edit self,
+  id: CallId,
+  who: Name,
+  take event: Event,
+  occasion: Occasion,
+  now: Moment,
+) -> Bool {
   claim identical(self, State { ..old self, entries: @entries })
   claim if @calls.row(id) is not none { @only_adds_entries(old self) }
   claim if has_no_gaps(old @entries) { has_no_gaps(@entries) }
 
+  if not @has_room_for(id, who, event, occasion) { return false }
   @entries.insert((id, @entries.count_under(id)), Entry { at: now, who, event })
+  true
 }
+
+// Logs something that has happened to a call. If there's no room for the entry, it still happens.
+fn State.log_event(edit self, id: CallId, who: Name, take event: Event, now: Moment) {
+  _ = @try_to_log(id, who, event, :other, now)
+}
+
+// Logs the message that came with a command, if one did. If there's no room for it, the whole
+// command is refused.
+fn State.log_message(
+  edit self,
+  id: CallId,
+  who: Name,
+  message: Message?,
+  occasion: Occasion,
+  now: Moment,
+) {
+  claim identical(self, State { ..old self, entries: @entries })
+  claim if @calls.row(id) is not none { @only_adds_entries(old self) }
+  claim if has_no_gaps(old @entries) { has_no_gaps(@entries) }
+
+  text = message else return
+  if not @try_to_log(id, who, :said(text), occasion, now) { fail Refusal.too_much_talk }
+}
+
+pub fn State.say(edit self, person: Person, id: CallId, message: Message, now: Moment) {
+  claim if succeeds { @follows_from(old self, now) }
+  claim if succeeds { @gives_no_call_back(old self, none) }
+
+  // Just those who are on an open call may speak on it, and they're heard while there's room.
+  spec is_on_the_call = (old @calls).row(id) is some(call)
+    and (call.callers.has(person.name)
+      or person.role is :supervisor
+      or (old self).call_of(person.name) == some(id))
+  spec size = (old @entries).count_in(:under(id))
+  claim if is_on_the_call and size < max_entries { succeeds }
+  claim if succeeds {
+    is_on_the_call
+      and @entry(id, size) == some(Entry { at: now, who: person.name, event: :said(message) })
+  }
+
+  if not (@call(id).callers.has(person.name) or @is_in_charge(person, id)) {
+    fail Refusal.not_yours
+  }
+
+  occasion: Occasion = if @note_answer(person.name, id) { :answer } else { :other }
+  @log_message(id, person.name, message, occasion, now)
+}
+
+// ## Reading a conversation
 
 pub spec fn State.entry(self, id: CallId, number: Int) -> Entry? {
   if 0 <= number <= Int.max_value() { @entries.row((id, number)) } else { none }
@@ -67,7 +149,7 @@ fn is_repeat_of(event: Event, earlier: Event) -> Bool {
   event == earlier or (event is :called(_, :skill(_)) and earlier is :called(_, :skill(_)))
 }
 
-fn State.has_recorded(self, id: CallId, who: Name, event: Event) -> Bool {
+fn State.has_logged(self, id: CallId, who: Name, event: Event) -> Bool {
   claim if result and event is not :called(_, :skill(_)) { @has_event(id, who, event) }
 
   @entries.all()
@@ -75,46 +157,7 @@ fn State.has_recorded(self, id: CallId, who: Name, event: Event) -> Bool {
     .any(row => row.read(it => it.who == who and is_repeat_of(event, it.event)))
 }
 
-// A full conversation takes each caller's coming and going once, so that they can't pad it out.
-fn State.has_room_for(self, id: CallId, caller: Name, event: Event) -> Bool {
-  @entries.count_under(id) < max_entries or not @has_recorded(id, caller, event)
-}
-
-pub fn State.say(edit self, person: Person, id: CallId, message: Message, now: Moment) {
-  claim if succeeds { @follows_from(old self, now) }
-  claim if succeeds { @gives_no_call_back(old self, none) }
-
-  // Just those who are on an open call may speak on it, and they're heard while there's room.
-  spec is_on_the_call = (old @calls).row(id) is some(call)
-    and (call.callers.has(person.name)
-      or person.role is :supervisor
-      or (old self).call_of(person.name) == some(id))
-  spec size = (old @entries).count_in(:under(id))
-  claim if is_on_the_call and size < max_entries { succeeds }
-  claim if succeeds {
-    is_on_the_call
-      and @entry(id, size) == some(Entry { at: now, who: person.name, event: :said(message) })
-  }
-
-  if not (@call(id).callers.has(person.name) or @is_in_charge(person, id)) {
-    fail Refusal.not_yours
-  }
-
-  is_answer = @note_answer(person.name, id)
-  if not is_answer and @entries.count_under(id) >= max_entries { fail Refusal.too_much_talk }
-  @record(id, person.name, :said(message), now)
-}
-
-// Enters the message that came with a command, if one did. It never counts as an answer.
-fn State.remark(edit self, who: Name, id: CallId, message: Message?, now: Moment) {
-  claim identical(self, State { ..old self, entries: @entries })
-  claim if @calls.row(id) is not none { @only_adds_entries(old self) }
-  claim if has_no_gaps(old @entries) { has_no_gaps(@entries) }
-
-  text = message else return
-  if @entries.count_under(id) >= max_entries { fail Refusal.too_much_talk }
-  @record(id, who, :said(text), now)
-}
+// ## Closed calls
 
 // The calls that have closed since `calls_closed` was this, if they're still kept, and that the
 // person would have heard as a caller or a supervisor.

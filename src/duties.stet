@@ -197,7 +197,7 @@ fn State.interrupt(edit self, technician: Name, why: Interruption, now: Moment) 
   claim if has_no_gaps(old @entries) { has_no_gaps(@entries) }
 
   job = @job_of(technician) else return
-  @record(job.call, technician, :left(why), now)
+  @log_event(job.call, technician, :left(why), now)
   @release(technician, now)
 }
 
@@ -223,7 +223,7 @@ fn State.connect(edit self, technician: Name, id: CallId, now: Moment) {
   claim if has_no_gaps(old @entries) { has_no_gaps(@entries) }
 
   joined = @entries.count_under(id)
-  @record(id, technician, :joined, now)
+  @log_event(id, technician, :joined, now)
   @first_choices.remove(id)
   @duties.put(technician, :busy(Job { call: id, joined, answer_by: now + time_to_answer }))
 }
@@ -345,8 +345,8 @@ pub fn State.decline(edit self, technician: Name, id: CallId, message: Message?,
   job = @job_of(technician) else fail Refusal.not_suggested
   if job.suggestion != some(id) { fail Refusal.not_suggested }
 
-  @remark(technician, id, message, now)
-  @record(id, technician, :declined, now)
+  @log_message(id, technician, message, :other, now)
+  @log_event(id, technician, :declined, now)
 
   // Closed calls are dropped, so that a long job doesn't pile them up.
   var declined = job.declined.filter(other => @calls.has(other))

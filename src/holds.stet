@@ -28,8 +28,8 @@ pub fn State.hold(
   }
 
   call = @breakdown_under(person, id)
-  @remark(person.name, id, message, now)
-  @record(id, person.name, :held(length), now)
+  @log_message(id, person.name, message, :other, now)
+  @log_event(id, person.name, :held(length), now)
   if @technician_on(id) is some(technician) {
     @interrupt(technician, :held, now)
     @first_choices.put(id, technician)
@@ -46,7 +46,7 @@ pub fn State.resume(edit self, who: Name, id: CallId, now: Moment) {
   if not @calls.has(id) { fail Refusal.no_call }
   if not @holds.has(id) { fail Refusal.not_held }
   @holds.remove(id)
-  @record(id, who, :resumed, now)
+  @log_event(id, who, :resumed, now)
 }
 
 fn State.check_on_holds(edit self, clock: Moment, now: Moment) {
@@ -76,7 +76,7 @@ fn State.check_on_hold(edit self, id: CallId, clock: Moment, now: Moment) {
   hold = @holds.get(id) else return
   if clock >= hold.until {
     @holds.remove(id)
-    @record(id, hold.by, :hold_expired, now)
+    @log_event(id, hold.by, :hold_expired, now)
   } else if hold.until > clock + hold.length {
     @holds.put(id, Hold { ..hold, until: clock + hold.length })
   }

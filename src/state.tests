@@ -15,7 +15,7 @@ fn is_allowed(make_edit: fn(edit State)) -> Bool {
 }
 
 test "an open call's conversation can only be added to" {
-  expect is_allowed(state => state.record(first_call, "olga", :said("hello"), Moment.epoch()))
+  expect is_allowed(state => state.log_message(first_call, "olga", "hello", :other, Moment.epoch()))
   expect not is_allowed(state => state.entries.remove((first_call, 1)))
   expect not is_allowed(state => {
     _ = state.entries.update((first_call, 1), entry => { entry.who = "omar" })
@@ -39,7 +39,7 @@ test "callers can only add three entries each to a full conversation, and can al
   var relay = factory()
   relay.run("otto", call)
   for _ in 1..2000 {
-    relay.state.record(first_call, "otto", :said("help"), relay.now)
+    relay.state.log_message(first_call, "otto", "help", :other, relay.now)
   }
 
   var have_called = Set<Text>()
