@@ -1,12 +1,8 @@
-// The technicians: what they're qualified for, who is on duty, and which call each of them has.
+// Who is on duty, and which call each of them has.
 part of state
-
-pub const max_skills = 32
 
 // A connection can look alive long after its technician has walked out of range.
 const time_to_answer = 2m
-
-pub data Qualifications { skills: List<Name> }
 
 pub type Duty = free(since: Moment) | busy(Job)
 
@@ -28,15 +24,6 @@ pub DutyIndexes is store.Indexes<Name, Duty> {
   }
 }
 
-fn State.skills_of(self, technician: Name) -> List<Name> {
-  @qualifications.get(technician)?.skills else []
-}
-
-// The skills that count, which are those of the people who are technicians in this run.
-pub fn State.crew(self, technicians: Set<Name>) -> List<(Name, Qualifications)> {
-  @qualifications.all().to_list().filter(((name, _)) => technicians.has(name))
-}
-
 pub fn State.job_of(self, technician: Name) -> Job? {
   :busy(job) = try @duties.get(technician) else return none
   job
@@ -47,20 +34,6 @@ pub fn State.technician_on(self, id: CallId) -> Name? {
 
   (name, _) = try @duties.find(it => it.call, id)
   name
-}
-
-fn State.may_take(self, technician: Name, id: CallId) -> Bool {
-  @calls.get(id) is some(call) and dispatch.is_qualified(@skills_of(technician), call.need)
-}
-
-pub fn State.qualify(edit self, technician: Name, take skills: List<Name>, now: Moment) {
-  claim @follows_from(old self, now)
-  claim @gives_no_call_back(old self, none)
-
-  @qualifications.put(technician, Qualifications { skills })
-  if @job_of(technician) is some(job) and not @may_take(technician, job.call) {
-    @interrupt(technician, :unqualified, now)
-  }
 }
 
 pub fn State.start_duty(edit self, technician: Name, now: Moment) {

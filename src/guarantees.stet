@@ -158,6 +158,15 @@ spec fn State.no_call_is_shared(self) -> Bool {
   }
 }
 
+// Only a danger may be at no known station.
+spec fn State.calls_are_on_the_line(self) -> Bool {
+  every id: CallId {
+    if @calls.row(id) is some(call) {
+      if call.station is some(name) { @has_station(name) } else { call.need is :safety }
+    }
+  }
+}
+
 // A call's number is never used again, so forgetting a closed call can't touch an open one.
 spec fn State.ids_are_used_once(self) -> Bool {
   (every id: CallId {
