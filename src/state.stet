@@ -1,5 +1,5 @@
 // The stored data, and the rules that every change to it has to follow.
-part calls, conversations, duties, floor, guarantees, holds, queue, settling, skills
+part calls, conversations, duties, floor, guarantees, holds, queue, settling, skills, suggestions
 
 import server/saved_state
 import server/store
