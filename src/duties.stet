@@ -86,81 +86,6 @@ fn State.stand_down(edit self, caller: Name, reported: CallId, now: Moment) {
   }
 }
 
-// Ends the duty of the technicians who have gone or haven't answered, so that their calls pass to
-// others, and ends the holds whose time is up by `clock`. If the clock has been set back, it starts
-// the saved times again from now.
-pub fn State.make_round(edit self, gone: [Name], clock: Moment, now: Moment) {
-  claim if (old self).is_valid() {
-    @is_valid()
-      and @keeps_conversations(old self)
-      and @backdates_nothing(old self, now)
-      and @puts_safety_first(old self)
-      and @leaves_held_calls_alone()
-      and @respects_declines()
-  }
-
-  claim if (old self).is_valid() {
-    if @queue(now) returns queue {
-      @took_calls_in_order(old self, queue) and @all_are_well_advised(queue)
-    }
-  }
-
-  claim identical(@calls, old @calls)  // An interrupted call stays open.
-
-  // Whoever is still on duty keeps their declines.
-  claim if (old self).is_valid() {
-    every name: Name {
-      if @is_on_duty(name) { @has_same_declines_as(old self, name) }
-    }
-  }
-
-  claim if (old self).is_valid() {
-    every name: Name { @keeps_stood_down(old self, name) }
-  }
-
-  // Nothing is left waiting for a clock that was set back.
-  claim @answers_are_due_soon(now)
-  claim if @floor is some(floor) { floor.as_of <= now }
-
-  // No hold is overdue, has ended early, or has more time left than it was given.
-  claim every id: CallId { @has_checked_hold(old self, id, clock) }
-
-  for name in gone { @end_duty(name, :disconnected, now) }
-
-  names = @duties.all().keys()
-  for done, name in names {
-    invariant if (old self).is_consistent() {
-      @is_consistent() and @only_adds_entries(old self) and @sends_nobody_since(old self)
-    }
-
-    invariant every other: Name { @answer_is_due_soon(other, now) or names[done..].has(other) }
-
-    @check_on_answer(name, now)
-  }
-
-  @check_on_holds(clock, now)
-  if @floor is some(floor) and floor.as_of > now { @catch_up(now) }  // The clock was set back.
-  @settle(now)
-}
-
-fn State.check_on_answer(edit self, technician: Name, now: Moment) {
-  claim identical(self, State { ..old self, duties: @duties, entries: @entries })
-  claim @duties.differs_only_at(old @duties, technician)
-  claim @answer_is_due_soon(technician, now)
-  claim if (old self).is_consistent() {
-    @is_consistent() and @only_adds_entries(old self) and @sends_nobody_since(old self)
-  }
-
-  job = @job_of(technician) else return
-  deadline = job.answer_by else return
-  if now >= deadline {
-    @end_duty(technician, :silent, now)
-  } else if deadline > now + time_to_answer {
-    // The clock was set back, so their time starts again.
-    @duties.put(technician, :busy(Job { ..job, answer_by: now + time_to_answer }))
-  }
-}
-
 // Takes a technician off their call, if they have one. It keeps its place in the queue.
 fn State.interrupt(edit self, technician: Name, why: Interruption, now: Moment) {
   claim identical(self, State { ..old self, duties: @duties, entries: @entries })

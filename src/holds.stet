@@ -48,36 +48,3 @@ pub fn State.resume(edit self, who: Name, id: CallId, now: Moment) {
   @holds.remove(id)
   @log_event(id, who, :resumed, now)
 }
-
-fn State.check_on_holds(edit self, clock: Moment, now: Moment) {
-  claim identical(self, State { ..old self, holds: @holds, entries: @entries })
-  claim every id: CallId { @has_checked_hold(old self, id, clock) }
-  claim if (old self).is_consistent() { @is_consistent() and @only_adds_entries(old self) }
-
-  ids = @holds.all().keys()
-  for done, id in ids {
-    invariant every other: CallId {
-      @has_checked_hold(old self, other, clock)
-        or (ids[done..].has(other) and @holds.row(other) == (old @holds).row(other))
-    }
-
-    @check_on_hold(id, clock, now)
-  }
-}
-
-// Ends a hold whose time is up by the clock. If that has been set back so far that the hold has
-// more time than it was given, its time starts again.
-fn State.check_on_hold(edit self, id: CallId, clock: Moment, now: Moment) {
-  claim identical(self, State { ..old self, holds: @holds, entries: @entries })
-  claim @holds.differs_only_at(old @holds, id)
-  claim @has_checked_hold(old self, id, clock)
-  claim if (old self).is_consistent() { @is_consistent() and @only_adds_entries(old self) }
-
-  hold = @holds.get(id) else return
-  if clock >= hold.until {
-    @holds.remove(id)
-    @log_event(id, hold.by, :hold_expired, now)
-  } else if hold.until > clock + hold.length {
-    @holds.put(id, Hold { ..hold, until: clock + hold.length })
-  }
-}

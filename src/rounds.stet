@@ -30,8 +30,6 @@ fn make_round(from_last_run: [Name]) {
   gone = on_duty().filter(name => from_last_run.has(name) or not connected.has(name))
   database.change(rules.no_caller(), (state, tx) => {
     tx.allow_when_full()  // A safety call may be waiting on this.
-
-    // If the clock is set back by under a minute, tx.now stands still, which would stretch a hold.
-    state.make_round(gone, min(Clock.now(), tx.now), tx.now)
+    state.make_round(gone, clock: min(Clock.now(), tx.now), now: tx.now)
   })
 }

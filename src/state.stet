@@ -1,5 +1,15 @@
 // The stored data, and the rules that every change to it has to follow.
-part calls, conversations, duties, floor, guarantees, holds, queue, settling, skills, suggestions
+part calls
+part conversations
+part duties
+part floor
+part guarantees
+part holds
+part queue
+part settling
+part skills
+part suggestions
+part timers
 
 import server/saved_state
 import server/store
