@@ -1,6 +1,18 @@
 // What a technician can do about a worse call that's suggested to them.
 part of state
 
+// Returns a technician's job, and fails unless this call is still suggested to them.
+fn State.confirm_suggestion(edit self, technician: Name, id: CallId, now: Moment) -> Job {
+  claim if succeeds and (old self).is_valid() {
+    @has_same_calls_as(old self) and @could_take(technician, id)
+  }
+
+  @settle(now)  // The suggestion may have gone stale since the last change.
+  job = @job_of(technician) else fail Refusal.not_suggested
+  if job.suggestion != some(id) { fail Refusal.not_suggested }
+  job
+}
+
 // Breaks off a technician's call for the one that's suggested to them.
 pub fn State.switch(edit self, technician: Name, id: CallId, now: Moment) {
   claim identical(self, State {
@@ -35,23 +47,12 @@ pub fn State.switch(edit self, technician: Name, id: CallId, now: Moment) {
     every other: CallId { not (@is_safety_call(other) and @is_waiting(other)) }
   }
 
-  @settle(now)  // The suggestion may have gone stale since the last change.
-  prove if (old self).is_valid() {
-    every name: Name { @call_of(name) == (old self).call_of(name) }
-  }
-
-  prove if (old self).is_valid() and @suggestion_for(technician) == some(id) {
-    @could_take(technician, id)
-  }
-
-  prove if (old self).is_valid()
-      and @suggestion_for(technician) == some(id)
-      and not @is_safety_call(id) {
+  _ = @confirm_suggestion(technician, id, now)
+  prove if (old self).is_valid() and not @is_safety_call(id) {
     not @is_safety_call(@call_of(technician))
       and every other: CallId { not (@is_safety_call(other) and @is_waiting(other)) }
   }
 
-  if @job_of(technician)?.suggestion != some(id) { fail Refusal.not_suggested }
   spec settled = self
   @interrupt(technician, :switched, now)
   @connect(technician, id, now)
@@ -94,15 +95,7 @@ pub fn State.decline(edit self, technician: Name, id: CallId, message: Message?,
     }
   }
 
-  @settle(now)  // The suggestion may have gone stale since the last change.
-  prove if (old self).is_valid() { @has_same_calls_as(old self) }
-  prove if (old self).is_valid() and @suggestion_for(technician) == some(id) {
-    @could_take(technician, id)
-  }
-
-  job = @job_of(technician) else fail Refusal.not_suggested
-  if job.suggestion != some(id) { fail Refusal.not_suggested }
-
+  job = @confirm_suggestion(technician, id, now)
   @log_message(id, technician, message, :other, now)
   @log_event(id, technician, :declined, now)
 
