@@ -1,6 +1,8 @@
-// What people are promised about who gets help, in terms of the saved rows alone. Nothing here
-// runs. The claims on the State's methods use it.
+// What people are promised, in terms of the saved rows alone. Nothing here runs. The claims on
+// commands and rounds use it, and steps.stet has what only their proofs need.
 part of state
+
+// ## Terms
 
 pub spec fn State.call_of(self, technician: Name) -> CallId? {
   if @duties.row(technician) is some(:busy(job)) { job.call } else { none }
@@ -12,12 +14,6 @@ spec fn State.suggestion_for(self, technician: Name) -> CallId? {
 
 pub spec fn State.has_declined(self, technician: Name, id: CallId) -> Bool {
   @duties.row(technician) is some(:busy(job)) and job.declined.has(id)
-}
-
-spec fn State.has_same_declines_as(self, before: State, technician: Name) -> Bool {
-  every id: CallId {
-    @has_declined(technician, id) == before.has_declined(technician, id)
-  }
 }
 
 spec fn State.may_be_hurt(self, technician: Name) -> Bool {
@@ -40,6 +36,10 @@ spec fn State.is_waiting(self, id: CallId) -> Bool {
     and every name: Name { @call_of(name) != some(id) }
 }
 
+spec fn State.is_safety_call(self, id: CallId?) -> Bool {
+  id is some(known) and @calls.row(known) is some(call) and call.need is :safety
+}
+
 // Whether the call is open, and is a safety call or needs a skill that the technician has.
 spec fn State.is_fit_for(self, technician: Name, id: CallId) -> Bool {
   call = @calls.row(id) else return false
@@ -49,21 +49,57 @@ spec fn State.is_fit_for(self, technician: Name, id: CallId) -> Bool {
   }
 }
 
+spec fn State.could_take(self, technician: Name, id: CallId) -> Bool {
+  @is_waiting(id) and @is_fit_for(technician, id)
+}
+
 pub spec fn State.has_skill_among(self, technicians: Set<Name>, skill: Name) -> Bool {
   any name: Name {
     technicians.has(name) and @qualifications.row(name) is some(row) and row.skills.has(skill)
   }
 }
 
-spec fn State.could_take(self, technician: Name, id: CallId) -> Bool {
-  @is_waiting(id) and @is_fit_for(technician, id)
+pub spec fn State.has_station(self, name: Name) -> Bool {
+  @floor is some(floor) and floor.line.has_station(name)
 }
+
+pub spec fn State.has_no_station(self, id: CallId) -> Bool {
+  @calls.row(id) is some(call) and call.station is none
+}
+
+// Whether the call is open, for this station and need, and they're one of its callers.
+pub spec fn State.is_calling(self, name: Name, id: CallId, station: Name?, need: Need) -> Bool {
+  @calls.row(id) is some(call)
+    and call.station == station
+    and call.need == need
+    and call.callers.has(name)
+}
+
+// ## Every state
+
+pub spec fn State.is_valid(self) -> Bool { @is_consistent() and @nobody_waits_needlessly() }
+
+pub proof fn new_state_is_valid() { claim State.new().is_valid() }
 
 spec fn State.nobody_waits_needlessly(self) -> Bool {
   every name: Name {
     every id: CallId { not (@is_free(name) and @could_take(name, id)) }
   }
 }
+
+spec fn State.no_call_is_shared(self) -> Bool {
+  every a: Name {
+    every b: Name { a == b or @call_of(a) is none or @call_of(a) != @call_of(b) }
+  }
+}
+
+spec fn State.all_are_qualified(self) -> Bool {
+  every name: Name {
+    if @call_of(name) is some(id) { @is_fit_for(name, id) }
+  }
+}
+
+// ## Who gets help
 
 // Nobody who has got a call since `before` could have taken one that's ahead of it in the queue,
 // except that they may go to a danger past one that they'd declined.
@@ -132,6 +168,8 @@ pub spec fn State.all_are_well_advised(self, queue: [Ticket]) -> Bool {
   }
 }
 
+// ## Declining
+
 // Nobody is being asked to break off for a call that they've declined.
 pub spec fn State.respects_declines(self) -> Bool {
   every name: Name {
@@ -139,105 +177,86 @@ pub spec fn State.respects_declines(self) -> Bool {
   }
 }
 
-// Everyone has the call that they had, or else was free and has one that was theirs to take.
-spec fn State.only_connects_since(self, before: State) -> Bool {
-  every name: Name {
-    @has_same_declines_as(before, name)
-      and @may_be_hurt(name) == before.may_be_hurt(name)
-      and match @call_of(name) {
-        none => @duties.row(name) == before.duties.row(name)
-        some(id) =>
-          before.call_of(name) == some(id) or (before.is_free(name) and before.could_take(name, id))
+spec fn State.has_same_declines_as(self, before: State, technician: Name) -> Bool {
+  every id: CallId {
+    @has_declined(technician, id) == before.has_declined(technician, id)
+  }
+}
+
+// ## Danger
+
+// While someone in danger waits, nobody is free, or is sent or asked to go to a breakdown. Whoever
+// has one is being asked to leave it for a safety call, unless they've declined that danger.
+pub spec fn State.puts_safety_first(self, before: State) -> Bool {
+  every id: CallId {
+    every name: Name {
+      if @is_safety_call(id) and @is_waiting(id) and @duties.row(name) is not none {
+        @is_safety_call(@call_of(name))
+          or (@call_of(name) == before.call_of(name)
+            and (@is_safety_call(@suggestion_for(name))
+              or (@suggestion_for(name) is none and @has_declined(name, id))))
       }
-  }
-}
-
-spec fn State.no_call_is_shared(self) -> Bool {
-  every a: Name {
-    every b: Name { a == b or @call_of(a) is none or @call_of(a) != @call_of(b) }
-  }
-}
-
-// Only a danger may be at no known station.
-spec fn State.calls_are_on_the_line(self) -> Bool {
-  every id: CallId {
-    if @calls.row(id) is some(call) {
-      if call.station is some(name) { @has_station(name) } else { call.need is :safety }
     }
   }
 }
 
-// A call's number is never used again, so forgetting a closed call can't touch an open one.
-spec fn State.ids_are_used_once(self) -> Bool {
-  (every id: CallId {
-    if @calls.row(id) is not none { Int(id) <= @calls_placed }
-  })
-    and every turn: Int {
-      if @closed.row(turn) is some(id) { Int(id) <= @calls_placed and @calls.row(id) is none }
-    }
-}
-
-spec fn State.all_are_qualified(self) -> Bool {
+// If this danger is waiting, everyone on duty is at a danger or is being asked to go to one.
+pub spec fn State.raises_the_alarm(self, id: CallId) -> Bool {
   every name: Name {
-    if @call_of(name) is some(id) { @is_fit_for(name, id) }
-  }
-}
-
-// Only an open breakdown is ever held, and it has no technician.
-spec fn State.holds_are_sound(self) -> Bool {
-  (every id: CallId {
-    if @is_held(id) { @calls.row(id) is some(call) and call.need is not :safety }
-  })
-    and every name: Name {
-      if @call_of(name) is some(id) { not @is_held(id) }
-    }
-}
-
-// A conversation's entries are numbered from 0 with none missing, so a feed that finds no next
-// entry has sent them all.
-spec fn has_no_gaps(entries: store.Table<EntryKey, Entry>) -> Bool {
-  opaque
-  every id: CallId {
-    every number: Int {
-      (entries.row((id, number)) is not none) == (0 <= number < entries.count_in(:under(id)))
+    if @is_waiting(id) and @is_on_duty(name) {
+      @is_safety_call(@call_of(name)) or @is_safety_call(@suggestion_for(name))
     }
   }
 }
 
-// This holds between the steps of a change, as well as after it.
-pub spec fn State.is_consistent(self) -> Bool {
-  @calls_are_on_the_line()
-    and @ids_are_used_once()
-    and has_no_gaps(@entries)
-    and @all_are_qualified()
-    and @no_call_is_shared()
-    and @holds_are_sound()
+// Whether they're off duty, or will be once they're released from the safety call that they have.
+spec fn State.is_stood_down(self, name: Name) -> Bool {
+  not @is_on_duty(name) or (@may_be_hurt(name) and @is_safety_call(@call_of(name)))
 }
 
-pub spec fn State.is_valid(self) -> Bool { @is_consistent() and @nobody_waits_needlessly() }
-
-pub proof fn new_state_is_valid() { claim State.new().is_valid() }
-
-pub spec fn State.has_station(self, name: Name) -> Bool {
-  @floor is some(floor) and floor.line.has_station(name)
+// If they were stood down, they still are, and have been given no new call.
+pub spec fn State.keeps_stood_down(self, before: State, name: Name) -> Bool {
+  if before.is_stood_down(name) {
+    @is_stood_down(name) and (@call_of(name) is none or @call_of(name) == before.call_of(name))
+  }
 }
 
-// Whether the call is open, for this station and need, and they're one of its callers.
-pub spec fn State.is_calling(self, name: Name, id: CallId, station: Name?, need: Need) -> Bool {
-  @calls.row(id) is some(call)
-    and call.station == station
-    and call.need == need
-    and call.callers.has(name)
+// Whether someone who has reported this danger is off duty, or else is stood down and still has the
+// different safety call that they had.
+pub spec fn State.has_stood_down(self, before: State, name: Name, reported: CallId) -> Bool {
+  had = before.call_of(name)
+  if before.is_safety_call(had) and had != some(reported) {
+    @call_of(name) == had and @is_stood_down(name)
+  } else {
+    not @is_on_duty(name)
+  }
 }
 
-pub spec fn State.has_no_station(self, id: CallId) -> Bool {
-  @calls.row(id) is some(call) and call.station is none
-}
+// ## Calls and their conversations
 
 // If the call was open, it still is, for the same station and need.
 pub spec fn State.keeps_call(self, before: State, id: CallId) -> Bool {
   if before.calls.row(id) is some(call) {
     @calls.row(id) is some(kept) and kept.station == call.station and kept.need == call.need
+  }
+}
+
+// Whether the call was an open breakdown, and still is, with the same station and callers.
+pub spec fn State.keeps_breakdown(self, before: State, id: CallId) -> Bool {
+  before.calls.row(id) is some(call)
+    and @calls.row(id) is some(kept)
+    and call.need is not :safety
+    and kept.need is not :safety
+    and kept.station == call.station
+    and kept.callers == call.callers
+}
+
+// No entry has been changed, and only a closed call's have been removed.
+pub spec fn State.keeps_conversations(self, before: State) -> Bool {
+  every key: EntryKey {
+    if before.entries.row(key) is some(entry) {
+      @entries.row(key) == some(entry) or (@entries.row(key) is none and @calls.row(key.0) is none)
+    }
   }
 }
 
@@ -252,39 +271,7 @@ pub spec fn State.leaves_held_calls_alone(self) -> Bool {
   }
 }
 
-// Whether the call was an open breakdown, and still is, with the same station and callers.
-pub spec fn State.keeps_breakdown(self, before: State, id: CallId) -> Bool {
-  before.calls.row(id) is some(call)
-    and @calls.row(id) is some(kept)
-    and call.need is not :safety
-    and kept.need is not :safety
-    and kept.station == call.station
-    and kept.callers == call.callers
-}
-
-// Only a closed call's hold has been touched.
-spec fn State.keeps_holds(self, before: State) -> Bool {
-  every id: CallId {
-    @holds.row(id) == before.holds.row(id) or @calls.row(id) is none
-  }
-}
-
-// No entry has been changed, and only a closed call's have been removed.
-pub spec fn State.keeps_conversations(self, before: State) -> Bool {
-  every key: EntryKey {
-    if before.entries.row(key) is some(entry) {
-      @entries.row(key) == some(entry) or (@entries.row(key) is none and @calls.row(key.0) is none)
-    }
-  }
-}
-
-// No entry has been changed or removed, and any new ones are on open calls.
-spec fn State.only_adds_entries(self, before: State) -> Bool {
-  every key: EntryKey {
-    @entries.row(key) == before.entries.row(key)
-      or (before.entries.row(key) is none and @calls.row(key.0) is not none)
-  }
-}
+// ## Time
 
 // The forecast runs on from an earlier moment only while the same stations are stopped.
 pub spec fn State.backdates_nothing(self, before: State, now: Moment) -> Bool {
@@ -319,119 +306,4 @@ spec fn State.has_checked_hold(self, before: State, id: CallId, clock: Moment) -
         and kept.until == min(hold.until, clock + hold.length)
     }
   }
-}
-
-// What a command has to keep to before `settle`, unless it's a READY, a SWITCH, a DECLINE or a
-// SAFETY. It sends nobody to a call, whoever keeps theirs keeps their declines, and whoever is
-// stood down stays so.
-spec fn State.follows_from(self, before: State, now: Moment) -> Bool {
-  if before.is_consistent() {
-    @is_consistent()
-      and @keeps_conversations(before)
-      and @backdates_nothing(before, now)
-      and @sends_nobody_since(before)
-  }
-}
-
-// The same for a report of a danger, which ends the declines of that one call.
-spec fn State.follows_from_report(self, before: State, reported: CallId, now: Moment) -> Bool {
-  if before.is_consistent() {
-    @is_consistent()
-      and @keeps_conversations(before)
-      and @backdates_nothing(before, now)
-      and every name: Name {
-        @keeps_stood_down(before, name)
-          and if @call_of(name) is not none {
-            @call_of(name) == before.call_of(name) and every id: CallId {
-              @has_declined(name, id) == (before.has_declined(name, id) and id != reported)
-            }
-          }
-      }
-  }
-}
-
-spec fn State.sends_nobody_since(self, before: State) -> Bool {
-  every name: Name {
-    @keeps_stood_down(before, name)
-      and (@call_of(name) is none
-        or (@call_of(name) == before.call_of(name) and @has_same_declines_as(before, name)))
-  }
-}
-
-// Nobody who has been taken off a call since `before` is free to be given it again, unless it's the
-// one that was passed.
-pub spec fn State.gives_no_call_back(self, before: State, passed: CallId?) -> Bool {
-  if before.is_consistent() {
-    every name: Name {
-      if before.call_of(name) is some(id) and passed != some(id) {
-        not (@is_free(name) and @could_take(name, id))
-      }
-    }
-  }
-}
-
-spec fn State.is_safety_call(self, id: CallId?) -> Bool {
-  id is some(known) and @calls.row(known) is some(call) and call.need is :safety
-}
-
-// Whether they're off duty, or will be once they're released from the safety call that they have.
-spec fn State.is_stood_down(self, name: Name) -> Bool {
-  not @is_on_duty(name) or (@may_be_hurt(name) and @is_safety_call(@call_of(name)))
-}
-
-// If they were stood down, they still are, and have been given no new call.
-pub spec fn State.keeps_stood_down(self, before: State, name: Name) -> Bool {
-  if before.is_stood_down(name) {
-    @is_stood_down(name) and (@call_of(name) is none or @call_of(name) == before.call_of(name))
-  }
-}
-
-// Whether someone who has reported this danger is off duty, or else is stood down and still has the
-// different safety call that they had.
-pub spec fn State.has_stood_down(self, before: State, name: Name, reported: CallId) -> Bool {
-  had = before.call_of(name)
-  if before.is_safety_call(had) and had != some(reported) {
-    @call_of(name) == had and @is_stood_down(name)
-  } else {
-    not @is_on_duty(name)
-  }
-}
-
-// While someone in danger waits, nobody is free, or is sent or asked to go to a breakdown. Whoever
-// has one is being asked to leave it for a safety call, unless they've declined that danger.
-pub spec fn State.puts_safety_first(self, before: State) -> Bool {
-  every id: CallId {
-    every name: Name {
-      if @is_safety_call(id) and @is_waiting(id) and @duties.row(name) is not none {
-        @is_safety_call(@call_of(name))
-          or (@call_of(name) == before.call_of(name)
-            and (@is_safety_call(@suggestion_for(name))
-              or (@suggestion_for(name) is none and @has_declined(name, id))))
-      }
-    }
-  }
-}
-
-// If this danger is waiting, everyone on duty is at a danger or is being asked to go to one.
-pub spec fn State.raises_the_alarm(self, id: CallId) -> Bool {
-  every name: Name {
-    if @is_waiting(id) and @is_on_duty(name) {
-      @is_safety_call(@call_of(name)) or @is_safety_call(@suggestion_for(name))
-    }
-  }
-}
-
-// Connecting more calls only takes some away from those that are waiting.
-pub proof fn order_survives_settling(
-  before: State,
-  unsettled: State,
-  after: State,
-  queue: [Ticket],
-) {
-  require identical(after.calls, unsettled.calls),
-    identical(after.holds, unsettled.holds),
-    identical(after.qualifications, unsettled.qualifications)
-  require after.only_connects_since(unsettled), after.took_calls_in_order(unsettled, queue)
-  require unsettled.took_calls_in_order(before, queue)
-  claim after.took_calls_in_order(before, queue)
 }

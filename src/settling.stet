@@ -145,15 +145,6 @@ fn State.suggest_calls(edit self, queue: [Ticket], waiting: [Ticket]) {
   }
 }
 
-spec fn State.has_same_calls_as(self, before: State) -> Bool {
-  every name: Name {
-    @call_of(name) == before.call_of(name)
-      and @has_same_declines_as(before, name)
-      and @may_be_hurt(name) == before.may_be_hurt(name)
-      and (@call_of(name) is not none or @duties.row(name) == before.duties.row(name))
-  }
-}
-
 fn State.free_technicians(self) -> List<Candidate> {
   claim @lists_free(result)
 

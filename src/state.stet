@@ -8,6 +8,7 @@ part holds
 part queue
 part settling
 part skills
+part steps
 part suggestions
 part timers
 

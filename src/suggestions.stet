@@ -124,13 +124,3 @@ fn State.end_declines_of(edit self, id: CallId) {
     }
   }
 }
-
-// Whether a technician stands as they did, apart from any decline of this call.
-spec fn State.has_only_ended_decline(self, before: State, name: Name, id: CallId) -> Bool {
-  @is_on_duty(name) == before.is_on_duty(name)
-    and @call_of(name) == before.call_of(name)
-    and @may_be_hurt(name) == before.may_be_hurt(name)
-    and every other: CallId {
-      other == id or @has_declined(name, other) == before.has_declined(name, other)
-    }
-}
