@@ -80,12 +80,12 @@ fn State.place_call(
   now: Moment,
 ) -> CallId {
   proved require station is not none or need is :safety
-  claim if succeeds { @follows_from(old self, now) }
+  claim if succeeds { @is_ready_to_settle(old self, now) }
   claim if succeeds and (old self).is_consistent() {
     every id: CallId { @keeps_call(old self, id) }
   }
 
-  claim if succeeds { @has_same_calls_as(old self) }
+  claim if succeeds { @all_stand_as_before(old self) }
   claim if succeeds { @is_calling(caller.name, result, station, need) }
   claim if succeeds and station is none { @has_same_forecast_as(old self) }
 
@@ -109,6 +109,10 @@ fn State.place_call(
   if not @call(id).callers.has(caller.name) {
     _ = @calls.update(id, call => call.callers.push(caller.name))
     is_logged = @try_to_log(id, caller.name, :called(station, need), :other, now)
+    prove if need is :safety and found is not none and not is_logged {
+      (old self).is_reported_and_full(station, caller.name)
+    }
+
     occasion: Occasion = if found is none or is_logged { :logged_call } else { :other }
     @log_message(id, caller.name, message, occasion, now)
   } else if message is some(text) {
@@ -128,12 +132,12 @@ pub fn State.report_stoppage(
   message: Message?,
   now: Moment,
 ) -> CallId {
-  claim if succeeds { @follows_from(old self, now) }
+  claim if succeeds { @is_ready_to_settle(old self, now) }
   claim if succeeds and (old self).is_consistent() {
     every id: CallId { @keeps_call(old self, id) }
   }
 
-  claim if succeeds { @has_same_calls_as(old self) }
+  claim if succeeds { @all_stand_as_before(old self) }
   claim if succeeds {
     (old @calls).row(result) is not none or @has_skill_among(technicians, skill)
   }
@@ -155,8 +159,10 @@ pub fn State.report_danger(
   message: Message?,
   now: Moment,
 ) -> CallId {
-  claim if succeeds { @follows_from_report(old self, result, now) }
-  claim if succeeds { @gives_no_call_back(old self, none) }
+  claim if succeeds {
+    @is_ready_to_settle_after(old self, now, passed: none, reported: result)
+  }
+
   claim if succeeds and (old self).is_consistent() {
     @has_stood_down(old self, caller.name, result)
       and every id: CallId { @keeps_call(old self, id) }
@@ -208,7 +214,7 @@ pub fn State.has_called(self, caller: Name, station: Name?, need: Need) -> Bool 
 
 fn State.open_call(edit self, station: Name?, need: Need, now: Moment) -> CallId {
   proved require station is not none or need is :safety
-  claim if succeeds { @follows_from(old self, now) }
+  claim if succeeds { @is_ready_to_settle(old self, now) }
   claim if succeeds and station is not none { @has_caught_up(old self, now) }
 
   if station is some(name) and not @is_on_the_line(name) { fail Refusal.no_station }
@@ -223,8 +229,7 @@ fn State.open_call(edit self, station: Name?, need: Need, now: Moment) -> CallId
 
 // The call stays open as long as anyone else still wants help.
 pub fn State.cancel(edit self, caller: Name, id: CallId, now: Moment) {
-  claim if succeeds { @follows_from(old self, now) }
-  claim if succeeds { @gives_no_call_back(old self, none) }
+  claim if succeeds { @is_ready_to_settle(old self, now) }
   claim if succeeds { @keeps_holds(old self) }
   claim if succeeds { @calls.differs_only_at(old @calls, id) }
   claim if succeeds and (old self).has_no_station(id) { @has_same_forecast_as(old self) }
@@ -233,7 +238,7 @@ pub fn State.cancel(edit self, caller: Name, id: CallId, now: Moment) {
   _ = call.callers.remove(call.callers.find(caller) else fail Refusal.not_yours)
   @calls.put(id, call)
   @log_event(id, caller, :canceled, now)
-  prove @follows_from(old self, now)
+  prove @is_ready_to_settle(old self, now)
   if call.callers.is_empty() { @close_call(caller, id, now) }
 }
 
@@ -259,8 +264,10 @@ pub fn State.pass(
   message: Message?,
   now: Moment,
 ) {
-  claim if succeeds { @follows_from(old self, now) }
-  claim if succeeds { @gives_no_call_back(old self, id) }
+  claim if succeeds {
+    @is_ready_to_settle_after(old self, now, passed: id, reported: none)
+  }
+
   claim if succeeds {
     @keeps_breakdown(old self, id) and @has_same_forecast_as(old self)
   }
@@ -282,12 +289,12 @@ pub fn State.pass(
   @log_message(id, person.name, message, :other, now)
   @log_event(id, person.name, :passed(skill), now)
   if @technician_on(id) is some(technician) { @interrupt(technician, :passed, now) }
+  prove @interrupts_safely(old self)
   @calls.put(id, Call { ..call, need: :skill(skill) })
 }
 
 pub fn State.finish(edit self, person: Person, id: CallId, note: Message?, now: Moment) {
-  claim if succeeds { @follows_from(old self, now) }
-  claim if succeeds { @gives_no_call_back(old self, none) }
+  claim if succeeds { @is_ready_to_settle(old self, now) }
   claim if succeeds { @keeps_holds(old self) }
   claim if succeeds { @calls.differs_only_at(old @calls, id) }
   claim if succeeds and (old self).has_no_station(id) { @has_same_forecast_as(old self) }
@@ -299,8 +306,7 @@ pub fn State.finish(edit self, person: Person, id: CallId, note: Message?, now: 
 }
 
 fn State.close_call(edit self, who: Name, id: CallId, now: Moment) {
-  claim if succeeds and (old self).calls.row(id) is not none { @follows_from(old self, now) }
-  claim if succeeds { @gives_no_call_back(old self, none) }
+  claim if succeeds { @is_ready_to_settle(old self, now) }
   claim if succeeds { @keeps_holds(old self) }
   claim if succeeds { @calls.differs_only_at(old @calls, id) }
   claim if succeeds {
@@ -314,11 +320,15 @@ fn State.close_call(edit self, who: Name, id: CallId, now: Moment) {
   call = @call(id)
   if call.station is not none { @catch_up(now) }
   if @technician_on(id) is some(technician) { @release(technician, now) }
-  prove if (old self).is_consistent() { @is_consistent() and @sends_nobody_since(old self) }
+  prove if (old self).is_consistent() {
+    @is_consistent() and @only_releases_since(old self, reported: none)
+  }
+
   @closed_as.put(id, call)
   @calls.remove(id)
   @holds.remove(id)
   @first_choices.remove(id)
   @log_event(id, who, :closed, now)
+  prove @is_ready_to_settle(old self, now)
   @archive(id)
 }

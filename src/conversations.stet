@@ -88,14 +88,14 @@ fn State.log_message(
   claim identical(self, State { ..old self, entries: @entries })
   claim if @calls.row(id) is not none { @only_adds_entries(old self) }
   claim if has_no_gaps(old @entries) { has_no_gaps(@entries) }
+  claim fails == (message is not none and occasion is :other and (old self).is_full(id))
 
   text = message else return
   if not @try_to_log(id, who, :said(text), occasion, now) { fail Refusal.too_much_talk }
 }
 
 pub fn State.say(edit self, person: Person, id: CallId, message: Message, now: Moment) {
-  claim if succeeds { @follows_from(old self, now) }
-  claim if succeeds { @gives_no_call_back(old self, none) }
+  claim if succeeds { @is_ready_to_settle(old self, now) }
 
   // Just those who are on an open call may speak on it, and they're heard while there's room.
   spec is_on_the_call = (old @calls).row(id) is some(call)

@@ -41,9 +41,8 @@ pub fn State.start_duty(edit self, technician: Name, now: Moment) {
   claim identical(self, State { ..old self, duties: @duties, qualifications: @qualifications })
   claim @duties.differs_only_at(old @duties, technician)
   claim if (old self).is_consistent() { @is_consistent() }
-  claim @call_of(technician) == (old self).call_of(technician)
-  claim @has_same_declines_as(old self, technician)
-  claim @gives_no_call_back(old self, none)
+  claim @keeps_job(old self, technician, reported: none)
+  claim @gives_no_call_back(old self, passed: none)
 
   // so that CREW lists them
   if not @qualifications.has(technician) {
@@ -57,11 +56,9 @@ pub fn State.start_duty(edit self, technician: Name, now: Moment) {
 }
 
 pub fn State.end_duty(edit self, technician: Name, why: Interruption, now: Moment) {
-  claim if (old self).is_consistent() {
-    @is_consistent() and @only_adds_entries(old self) and @sends_nobody_since(old self)
-  }
+  claim @interrupts_safely(old self)
 
-  claim @gives_no_call_back(old self, none)
+  claim @gives_no_call_back(old self, passed: none)
 
   @interrupt(technician, why, now)
   @duties.remove(technician)
@@ -73,9 +70,7 @@ fn State.stand_down(edit self, caller: Name, reported: CallId, now: Moment) {
   claim identical(self, State { ..old self, duties: @duties, entries: @entries })
   claim @duties.differs_only_at(old @duties, caller)
   claim @has_stood_down(old self, caller, reported)
-  claim if (old self).is_consistent() {
-    @is_consistent() and @only_adds_entries(old self) and @sends_nobody_since(old self)
-  }
+  claim @interrupts_safely(old self)
 
   if @job_of(caller) is some(job)
       and job.call != reported
@@ -133,7 +128,7 @@ pub fn State.owes_answer(self, name: Name, id: CallId) -> Bool {
 // Returns whether this is the first that a call has heard from its technician.
 fn State.note_answer(edit self, name: Name, id: CallId) -> Bool {
   claim identical(self, State { ..old self, duties: @duties })
-  claim @has_same_calls_as(old self)
+  claim @all_stand_as_before(old self)
 
   job = @job_of(name) else return false
   if not @owes_answer(name, id) { return false }

@@ -40,7 +40,7 @@ spec fn State.has_caught_up(self, earlier: State, now: Moment) -> Bool {
 fn State.catch_up(edit self, now: Moment) { @floor = Floor { line: @line_at(now), as_of: now } }
 
 pub fn State.set_line(edit self, take line: Line, now: Moment) {
-  claim if succeeds { @follows_from(old self, now) }
+  claim if succeeds { @is_ready_to_settle(old self, now) }
   claim succeeds == every (_, call) in @calls.entries() {
     if call.station is some(name) { (old line).has_station(name) }
   }
@@ -57,7 +57,7 @@ pub fn State.set_line(edit self, take line: Line, now: Moment) {
 // Takes what was counted at a station. Its other bins are left to the forecast.
 pub fn State.recount(edit self, station: Name, counts: [(Side, Parts)], now: Moment) {
   claim identical(self, State { ..old self, floor: @floor })
-  claim if succeeds { @follows_from(old self, now) }
+  claim if succeeds { @is_ready_to_settle(old self, now) }
   claim if (old self).line_at(now) returns forecast {
     match forecast.position_of(station) {
       none => fails

@@ -177,9 +177,11 @@ pub spec fn State.respects_declines(self) -> Bool {
   }
 }
 
-spec fn State.has_same_declines_as(self, before: State, technician: Name) -> Bool {
+// Whether a technician has declined just the calls that they had, less one that's been reported
+// again.
+spec fn State.keeps_declines(self, before: State, name: Name, reported: CallId?) -> Bool {
   every id: CallId {
-    @has_declined(technician, id) == before.has_declined(technician, id)
+    @has_declined(name, id) == (before.has_declined(name, id) and reported != some(id))
   }
 }
 

@@ -17,8 +17,7 @@ pub fn State.hold(
   message: Message?,
   now: Moment,
 ) {
-  claim if succeeds { @follows_from(old self, now) }
-  claim if succeeds { @gives_no_call_back(old self, none) }
+  claim if succeeds { @is_ready_to_settle(old self, now) }
   claim if succeeds {
     @keeps_breakdown(old self, id) and @has_same_forecast_as(old self)
   }
@@ -35,13 +34,14 @@ pub fn State.hold(
     @first_choices.put(id, technician)
   }
 
-  prove if (old self).is_consistent() { @only_adds_entries(old self) }
+  prove @interrupts_safely(old self)
   @calls.put(id, Call { ..call, was_held: true })
   @holds.put(id, Hold { by: person.name, length, until: now + length })
+  prove @has_same_forecast_as(old self)
 }
 
 pub fn State.resume(edit self, who: Name, id: CallId, now: Moment) {
-  claim if succeeds { @follows_from(old self, now) }
+  claim if succeeds { @is_ready_to_settle(old self, now) }
 
   if not @calls.has(id) { fail Refusal.no_call }
   if not @holds.has(id) { fail Refusal.not_held }

@@ -122,12 +122,12 @@ fn State.connect_calls(edit self, queue: [Ticket], now: Moment) -> List<Ticket> 
 fn State.suggest_calls(edit self, queue: [Ticket], waiting: [Ticket]) {
   proved require @has_calls_for(queue), @lists_waiting(waiting, queue)
   claim identical(self, State { ..old self, duties: @duties })
-  claim @has_same_calls_as(old self)
+  claim @all_stand_as_before(old self)
   claim @all_are_well_advised(queue)
   claim every name: Name { @deadline_for(name) == (old self).deadline_for(name) }
 
   for done, current in queue {
-    invariant @has_same_calls_as(old self)
+    invariant @all_stand_as_before(old self)
     invariant every name: Name {
       every i in 0..done {
         if @call_of(name) == some(queue[i].id) { @is_well_advised(name, queue[i], queue) }

@@ -25,8 +25,7 @@ fn State.may_take(self, technician: Name, id: CallId) -> Bool {
 }
 
 pub fn State.qualify(edit self, technician: Name, take skills: List<Name>, now: Moment) {
-  claim @follows_from(old self, now)
-  claim @gives_no_call_back(old self, none)
+  claim @is_ready_to_settle(old self, now)
 
   @qualifications.put(technician, Qualifications { skills })
   if @job_of(technician) is some(job) and not @may_take(technician, job.call) {

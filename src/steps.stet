@@ -4,43 +4,40 @@ part of state
 
 // ## How the technicians stand
 
-spec fn State.has_same_calls_as(self, before: State) -> Bool {
-  every name: Name {
-    @call_of(name) == before.call_of(name)
-      and @has_same_declines_as(before, name)
-      and @may_be_hurt(name) == before.may_be_hurt(name)
-      and (@call_of(name) is not none or @duties.row(name) == before.duties.row(name))
-  }
+// Whether a technician has the call and the declines that they had. Here and below, `reported` is a
+// call that a SAFETY has just joined, which ends its declines.
+spec fn State.keeps_job(self, before: State, name: Name, reported: CallId?) -> Bool {
+  @call_of(name) == before.call_of(name) and @keeps_declines(before, name, reported)
 }
 
-// Whether a technician stands as they did, apart from any decline of this call.
-spec fn State.has_only_ended_decline(self, before: State, name: Name, id: CallId) -> Bool {
-  @is_on_duty(name) == before.is_on_duty(name)
-    and @call_of(name) == before.call_of(name)
+// Whether nothing has changed for a technician but their suggestion and their time to answer.
+spec fn State.stands_as_before(self, before: State, name: Name, reported: CallId?) -> Bool {
+  @keeps_job(before, name, reported)
     and @may_be_hurt(name) == before.may_be_hurt(name)
-    and every other: CallId {
-      other == id or @has_declined(name, other) == before.has_declined(name, other)
-    }
+    and (@call_of(name) is not none or @duties.row(name) == before.duties.row(name))
 }
 
-// Everyone has the call that they had, or else was free and has one that was theirs to take.
+spec fn State.all_stand_as_before(self, before: State) -> Bool {
+  every name: Name { @stands_as_before(before, name, reported: none) }
+}
+
+// Everyone stands as before, or else was free and has been given a call that was theirs to take.
 spec fn State.only_connects_since(self, before: State) -> Bool {
   every name: Name {
-    @has_same_declines_as(before, name)
-      and @may_be_hurt(name) == before.may_be_hurt(name)
-      and match @call_of(name) {
-        none => @duties.row(name) == before.duties.row(name)
-        some(id) =>
-          before.call_of(name) == some(id) or (before.is_free(name) and before.could_take(name, id))
-      }
+    @stands_as_before(before, name, reported: none)
+      or (@call_of(name) is some(id)
+        and before.is_free(name)
+        and before.could_take(name, id)
+        and @keeps_declines(before, name, reported: none)
+        and not @may_be_hurt(name))
   }
 }
 
-spec fn State.sends_nobody_since(self, before: State) -> Bool {
+// Everyone keeps their job or is left with none, and whoever was stood down stays so.
+spec fn State.only_releases_since(self, before: State, reported: CallId?) -> Bool {
   every name: Name {
     @keeps_stood_down(before, name)
-      and (@call_of(name) is none
-        or (@call_of(name) == before.call_of(name) and @has_same_declines_as(before, name)))
+      and (@call_of(name) is none or @keeps_job(before, name, reported))
   }
 }
 
@@ -125,32 +122,33 @@ spec fn State.only_adds_entries(self, before: State) -> Bool {
 
 // ## From a command to `settle`
 
-// What a command has to keep to before `settle`, unless it's a READY, a SWITCH, a DECLINE or a
-// SAFETY. It sends nobody to a call, whoever keeps theirs keeps their declines, and whoever is
-// stood down stays so.
-spec fn State.follows_from(self, before: State, now: Moment) -> Bool {
+// What a step has to keep to if it may take technicians off their calls, and closes none.
+spec fn State.interrupts_safely(self, before: State) -> Bool {
   if before.is_consistent() {
-    @is_consistent()
-      and @keeps_conversations(before)
-      and @backdates_nothing(before, now)
-      and @sends_nobody_since(before)
+    @is_consistent() and @only_adds_entries(before) and @only_releases_since(before, reported: none)
   }
 }
 
-// The same for a report of a danger, which ends the declines of that one call.
-spec fn State.follows_from_report(self, before: State, reported: CallId, now: Moment) -> Bool {
+// What a command has to keep to for `settle` to make the guarantees true again. READY, SWITCH and
+// DECLINE do more for their sender than this allows, so they have claims of their own.
+spec fn State.is_ready_to_settle(self, before: State, now: Moment) -> Bool {
+  @is_ready_to_settle_after(before, now, passed: none, reported: none)
+}
+
+// The same, with the exception that a PASS or a SAFETY makes for its own call.
+spec fn State.is_ready_to_settle_after(
+  self,
+  before: State,
+  now: Moment,
+  passed: CallId?,
+  reported: CallId?,
+) -> Bool {
   if before.is_consistent() {
     @is_consistent()
       and @keeps_conversations(before)
       and @backdates_nothing(before, now)
-      and every name: Name {
-        @keeps_stood_down(before, name)
-          and if @call_of(name) is not none {
-            @call_of(name) == before.call_of(name) and every id: CallId {
-              @has_declined(name, id) == (before.has_declined(name, id) and id != reported)
-            }
-          }
-      }
+      and @only_releases_since(before, reported)
+      and @gives_no_call_back(before, passed)
   }
 }
 

@@ -4,7 +4,7 @@ part of state
 // Returns a technician's job, and fails unless this call is still suggested to them.
 fn State.confirm_suggestion(edit self, technician: Name, id: CallId, now: Moment) -> Job {
   claim if succeeds and (old self).is_valid() {
-    @has_same_calls_as(old self) and @could_take(technician, id)
+    @all_stand_as_before(old self) and @could_take(technician, id)
   }
 
   @settle(now)  // The suggestion may have gone stale since the last change.
@@ -25,8 +25,7 @@ pub fn State.switch(edit self, technician: Name, id: CallId, now: Moment) {
   claim if succeeds and (old self).is_valid() { @is_consistent() and @only_adds_entries(old self) }
   claim if succeeds and (old self).is_valid() {
     @call_of(technician) == some(id) and every other: Name {
-      other == technician
-        or (@call_of(other) == (old self).call_of(other) and @has_same_declines_as(old self, other))
+      other == technician or @keeps_job(old self, other, reported: none)
     }
   }
 
@@ -109,14 +108,14 @@ pub fn State.decline(edit self, technician: Name, id: CallId, message: Message?,
 // Lets a call be suggested again to everyone who has declined it.
 fn State.end_declines_of(edit self, id: CallId) {
   claim identical(self, State { ..old self, duties: @duties })
-  claim every name: Name {
-    @has_only_ended_decline(old self, name, id) and not @has_declined(name, id)
-  }
+  claim every name: Name { @stands_as_before(old self, name, reported: id) }
 
   names = @duties.all().keys()
   for done, name in names {
-    invariant every other: Name { @has_only_ended_decline(old self, other, id) }
-    invariant every other: Name { not @has_declined(other, id) or names[done..].has(other) }
+    invariant every other: Name {
+      @stands_as_before(old self, other, reported: id)
+        or (@stands_as_before(old self, other, reported: none) and names[done..].has(other))
+    }
 
     job = @job_of(name) else continue
     if job.declined.has(id) {

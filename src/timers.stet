@@ -26,7 +26,7 @@ pub fn State.make_round(edit self, gone: [Name], clock: Moment, now: Moment) {
   // Whoever is still on duty keeps their declines.
   claim if (old self).is_valid() {
     every name: Name {
-      if @is_on_duty(name) { @has_same_declines_as(old self, name) }
+      if @is_on_duty(name) { @keeps_declines(old self, name, reported: none) }
     }
   }
 
@@ -42,9 +42,7 @@ pub fn State.make_round(edit self, gone: [Name], clock: Moment, now: Moment) {
   claim every id: CallId { @has_checked_hold(old self, id, clock) }
 
   for name in gone {
-    invariant if (old self).is_consistent() {
-      @is_consistent() and @only_adds_entries(old self) and @sends_nobody_since(old self)
-    }
+    invariant @interrupts_safely(old self)
 
     @end_duty(name, :disconnected, now)
   }
@@ -58,21 +56,17 @@ pub fn State.make_round(edit self, gone: [Name], clock: Moment, now: Moment) {
 fn State.check_on_answers(edit self, now: Moment) {
   claim identical(self, State { ..old self, duties: @duties, entries: @entries })
   claim @answers_are_due_soon(now)
-  claim if (old self).is_consistent() {
-    @is_consistent() and @only_adds_entries(old self) and @sends_nobody_since(old self)
-  }
+  claim @interrupts_safely(old self)
 
   claim every name: Name {
     if @is_on_duty(name) {
-      (old self).is_on_duty(name) and @has_same_declines_as(old self, name)
+      (old self).is_on_duty(name) and @keeps_declines(old self, name, reported: none)
     }
   }
 
   names = @duties.all().keys()
   for done, name in names {
-    invariant if (old self).is_consistent() {
-      @is_consistent() and @only_adds_entries(old self) and @sends_nobody_since(old self)
-    }
+    invariant @interrupts_safely(old self)
 
     invariant every other: Name { @answer_is_due_soon(other, now) or names[done..].has(other) }
 
@@ -85,9 +79,7 @@ fn State.check_on_answer(edit self, technician: Name, now: Moment) {
   claim identical(self, State { ..old self, duties: @duties, entries: @entries })
   claim @duties.differs_only_at(old @duties, technician)
   claim @answer_is_due_soon(technician, now)
-  claim if (old self).is_consistent() {
-    @is_consistent() and @only_adds_entries(old self) and @sends_nobody_since(old self)
-  }
+  claim @interrupts_safely(old self)
 
   job = @job_of(technician) else return
   deadline = job.answer_by else return
@@ -135,7 +127,7 @@ fn State.check_on_hold(edit self, id: CallId, clock: Moment, now: Moment) {
 // If the clock has been set back to before the bins were saved, the forecast starts again from now.
 fn State.check_on_forecast(edit self, now: Moment) {
   claim succeeds and identical(self, State { ..old self, floor: @floor })
-  claim @follows_from(old self, now)
+  claim @is_ready_to_settle(old self, now)
   claim if @floor is some(floor) { floor.as_of <= now }
 
   if @floor is some(floor) and floor.as_of > now { @catch_up(now) }
