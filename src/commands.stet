@@ -57,20 +57,8 @@ pub fn run(
   command: Command,
   now: Moment,
 ) -> CallId? {
-  claim if succeeds and (old state).is_valid() {
-    state.is_valid()
-      and state.keeps_conversations(old state)
-      and state.backdates_nothing(old state, now)
-      and state.puts_safety_first(old state)
-      and state.leaves_held_calls_alone()
-      and state.respects_declines()
-  }
-
-  claim if succeeds and (old state).is_valid() {
-    if state.queue(now) returns queue {
-      state.took_calls_in_order(old state, queue) and state.all_are_well_advised(queue)
-    }
-  }
+  claim if succeeds { state.keeps_guarantees(old state, now) }
+  claim if succeeds and (old state).is_valid() { state.follows_the_queue(old state, now) }
 
   // Nobody's call disappears, unless this is a DONE or a CANCEL of that very call. Only a PASS
   // changes what it needs.

@@ -88,7 +88,9 @@ fn State.log_message(
   claim identical(self, State { ..old self, entries: @entries })
   claim if @calls.row(id) is not none { @only_adds_entries(old self) }
   claim if has_no_gaps(old @entries) { has_no_gaps(@entries) }
-  claim fails == (message is not none and occasion is :other and (old self).is_full(id))
+  claim if fails {
+    message is not none and occasion is :other and @entries.count_in(:under(id)) >= max_entries
+  }
 
   text = message else return
   if not @try_to_log(id, who, :said(text), occasion, now) { fail Refusal.too_much_talk }

@@ -99,7 +99,28 @@ spec fn State.all_are_qualified(self) -> Bool {
   }
 }
 
+// ## Every change
+
+// What every command and every round keeps to. `State.rules` requires it of anything that's saved.
+pub spec fn State.keeps_guarantees(self, before: State, now: Moment) -> Bool {
+  if before.is_valid() {
+    @is_settled_since(before) and @keeps_conversations(before) and @backdates_nothing(before, now)
+  }
+}
+
+// The part of that which `settle` brings about, whatever a command has left undone.
+spec fn State.is_settled_since(self, before: State) -> Bool {
+  @is_valid() and @puts_safety_first(before) and @leaves_held_calls_alone() and @respects_declines()
+}
+
 // ## Who gets help
+
+// Calls are given out, and suggested, in the order that the queue has now.
+pub spec fn State.follows_the_queue(self, before: State, now: Moment) -> Bool {
+  if @queue(now) returns queue {
+    @took_calls_in_order(before, queue) and @all_are_well_advised(queue)
+  }
+}
 
 // Nobody who has got a call since `before` could have taken one that's ahead of it in the queue,
 // except that they may go to a danger past one that they'd declined.

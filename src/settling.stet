@@ -4,13 +4,7 @@ part of state
 // Connects all the calls that can be, and suggests the rest to the technicians who have milder
 // ones. Every change ends with this.
 pub fn State.settle(edit self, now: Moment) {
-  claim if (old self).is_consistent() {
-    @is_valid()
-      and @puts_safety_first(old self)
-      and @leaves_held_calls_alone()
-      and @respects_declines()
-  }
-
+  claim if (old self).is_consistent() { @is_settled_since(old self) }
   claim identical(self, State {
     ..old self,
     duties: @duties,

@@ -64,13 +64,9 @@ pub State is saved_state.Stored {
 
     // These never run. They're proved of every change, including any that's added later.
     if not tx.skips_proof {
-      proved require if before.is_valid() { after.is_valid() }
+      proved require after.keeps_guarantees(before, tx.now)
       proved require if before.is_valid() { nothing_is_lost }
       proved require if before.is_valid() { all_qualified }
-      proved require if before.is_valid() { after.backdates_nothing(before, tx.now) }
-      proved require if before.is_valid() { after.puts_safety_first(before) }
-      proved require if before.is_valid() { after.leaves_held_calls_alone() }
-      proved require if before.is_valid() { after.respects_declines() }
     }
   }
 }

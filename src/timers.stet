@@ -6,21 +6,8 @@ part of state
 // `now` is the change's time, which stands still if the machine's clock is set back by under a
 // minute. That would stretch a hold, so holds go by `clock`, which is set back with it.
 pub fn State.make_round(edit self, gone: [Name], clock: Moment, now: Moment) {
-  claim if (old self).is_valid() {
-    @is_valid()
-      and @keeps_conversations(old self)
-      and @backdates_nothing(old self, now)
-      and @puts_safety_first(old self)
-      and @leaves_held_calls_alone()
-      and @respects_declines()
-  }
-
-  claim if (old self).is_valid() {
-    if @queue(now) returns queue {
-      @took_calls_in_order(old self, queue) and @all_are_well_advised(queue)
-    }
-  }
-
+  claim @keeps_guarantees(old self, now)
+  claim if (old self).is_valid() { @follows_the_queue(old self, now) }
   claim identical(@calls, old @calls)  // An interrupted call stays open.
 
   // Whoever is still on duty keeps their declines.
