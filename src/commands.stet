@@ -1,5 +1,7 @@
 // The commands that write. Each one edits a draft of the State, which is discarded if the command
 // is refused, so a command doesn't have to undo its earlier edits.
+part promises
+
 import ./names { Name }
 import ./protocol { Command, Report }
 import ./refusal { Refusal }
@@ -49,7 +51,8 @@ fn locate(state: State, report: Report) -> (Name?, Message?) {
   }
 }
 
-// Returns the call that the sender has placed, if they placed one.
+// Carries out a command, and then gives out the calls that are waiting. Returns the call that the
+// sender has placed, if they placed one.
 pub fn run(
   edit state: State,
   technicians: Set<Name>,
@@ -57,126 +60,27 @@ pub fn run(
   command: Command,
   now: Moment,
 ) -> CallId? {
+  spec was_valid = (old state).is_valid()
   claim if succeeds { state.keeps_guarantees(old state, now) }
-  claim if succeeds and (old state).is_valid() { state.follows_the_queue(old state, now) }
+  claim if succeeds and was_valid { state.follows_the_queue(old state, now) }
 
-  // Nobody's call disappears, unless this is a DONE or a CANCEL of that very call. Only a PASS
-  // changes what it needs.
-  claim if succeeds and (old state).is_valid() {
-    every id: CallId {
-      state.keeps_call(old state, id)
-        or (command is :cancel(named) | :done(named, _) and named == id)
-        or (command is :pass(named, _, _) and named == id and state.keeps_breakdown(old state, id))
-    }
-  }
-
-  // Only a breakdown is passed, held or resumed. It keeps its callers, and no forecast changes.
-  claim if succeeds
-      and (old state).is_valid()
-      and command is :pass(id, _, _) | :hold(id, _, _) | :resume(id) {
-    state.keeps_breakdown(old state, id) and state.has_same_forecast_as(old state)
-  }
-
-  // A call that's passed needs its new skill, and waits its turn even for its own technician.
-  claim if succeeds and (old state).is_valid() and command is :pass(id, skill, _) {
-    state.calls.row(id)?.need == some(:skill(skill))
-      and if state.queue(now) returns queue { state.is_taken_in_turn(id, queue) }
-  }
-
-  // No call is opened or passed to wait for a skill that none of this run's technicians has.
-  claim if succeeds and (old state).is_valid() and command is :call(_, skill, _, _) {
-    result is some(id)
-      and ((old state).calls.row(id) is not none or state.has_skill_among(technicians, skill))
-  }
-
-  claim if succeeds and command is :pass(_, skill, _) { state.has_skill_among(technicians, skill) }
-
-  // A hold is timed from its HOLD, and no command ends it but a RESUME or the call's closing.
-  claim if succeeds {
-    every id: CallId {
-      if command is :hold(named, length, _) and named == id {
-        state.holds.row(id) == some(Hold { by: person.name, length, until: now + length })
-      } else if command is :resume(named) and named == id {
-        state.holds.row(id) is none
-      } else {
-        state.holds.row(id) == (old state).holds.row(id) or state.calls.row(id) is none
-      }
-    }
-  }
-
-  // An open call counts as declined from a DECLINE of it until that technician is released, or a
-  // SAFETY joins it. Only a PASS can release them and give them the same call back.
-  claim if succeeds and (old state).is_valid() {
-    every name: Name {
-      every id: CallId {
-        if state.calls.row(id) is not none {
-          had = (old state).call_of(name)
-          is_released =
-            state.call_of(name) != had or (command is :pass(named, _, _) and had == some(named))
-          is_declining = command is :decline(named, _) and named == id and name == person.name
-          has_ended = is_released or (command is :safety(_) and result == some(id))
-          state.has_declined(name, id)
-            == (is_declining or ((old state).has_declined(name, id) and not has_ended))
-        }
-      }
-    }
-  }
-
-  // Declining takes no call from anyone, and changes nothing that the queue's order comes from.
-  claim if succeeds and (old state).is_valid() and command is :decline(_, _) {
-    identical(state.calls, (old state).calls)
-      and identical(state.holds, (old state).holds)
-      and state.has_same_forecast_as(old state)
-      and every name: Name { state.call_of(name) == (old state).call_of(name) }
-  }
-
-  // Anyone can report a danger, wherever it is, and whether or not there's a line.
-  claim if command is :safety(report) and locate(old state, report) is (station, message) {
-    if fails {
-      message is not none and (old state).is_reported_and_full(station, person.name)
-    } else {
-      result is some(id) and state.is_calling(person.name, id, station, :safety)
-    }
-  }
-
-  // Nothing that was done before a report keeps anyone from being asked to come.
-  claim if succeeds and (old state).is_valid() and command is :safety(_) {
-    result is some(id) and state.raises_the_alarm(id)
-  }
-
-  // A danger at no known station changes no forecast, when it's reported or when its call closes.
-  claim if succeeds and command is :safety(report) and locate(old state, report).0 is none {
-    state.has_same_forecast_as(old state)
-  }
-
-  claim if succeeds and command is :cancel(id) | :done(id, _) and (old state).has_no_station(id) {
-    state.has_same_forecast_as(old state)
-  }
-
-  // Reporting a danger never makes anyone that call's technician, or leaves them so.
-  claim if succeeds and (old state).is_valid() and command is :safety(_) {
-    result is some(id) and state.call_of(person.name) != some(id)
-  }
-
-  // They go off duty, unless they have a different safety call, which they keep.
-  claim if succeeds and (old state).is_valid() and command is :safety(_) {
-    result is some(id) and state.has_stood_down(old state, person.name, id)
-  }
-
-  // From then on they're given no new call, until they send READY.
-  claim if succeeds and (old state).is_valid() {
-    every name: Name {
-      state.keeps_stood_down(old state, name) or (command is :ready and name == person.name)
-    }
-  }
-
-  // No call puts anyone on duty, or takes off anyone but the sender of a SAFETY.
-  claim if succeeds and command is :call(_, _, _, _) | :safety(_) {
-    every name: Name {
-      state.is_on_duty(name) == (old state).is_on_duty(name)
-        or (command is :safety(_) and name == person.name)
-    }
-  }
+  // promises.stet says what each of these means.
+  spec change = Change { before: old state, technicians, sender: person.name, command, now }
+  claim if fails { change.may_be_refused() }
+  claim if succeeds { change.passes_only_to_a_known_skill(state) }
+  claim if succeeds { change.times_holds(state) }
+  claim if succeeds { change.places_the_report(state, result) }
+  claim if succeeds { change.stops_nothing_for_an_unknown_place(state) }
+  claim if succeeds { change.changes_only_a_reporters_duty(state) }
+  claim if succeeds and was_valid { change.loses_no_call(state) }
+  claim if succeeds and was_valid { change.opens_only_for_a_known_skill(state, result) }
+  claim if succeeds and was_valid { change.keeps_what_it_passes_or_holds(state) }
+  claim if succeeds and was_valid { change.queues_what_it_passes(state) }
+  claim if succeeds and was_valid { change.tracks_declines(state, result) }
+  claim if succeeds and was_valid { change.moves_nothing_for_a_decline(state) }
+  claim if succeeds and was_valid { change.raises_the_alarm(state, result) }
+  claim if succeeds and was_valid { change.stands_the_reporter_down(state, result) }
+  claim if succeeds and was_valid { change.keeps_reporters_stood_down(state) }
 
   check_technician(technicians, command)
   if not may_send(person.role, command) { fail Refusal.not_allowed }
@@ -208,14 +112,19 @@ pub fn run(
 
   spec unsettled = state
   spec passed: CallId? = if command is :pass(id, _, _) { some(id) } else { none }
-  prove if (old state).is_valid() { state.gives_no_call_back(old state, passed) }
+  prove if was_valid {
+    state.is_consistent()
+      and state.keeps_conversations(old state)
+      and state.backdates_nothing(old state, now)
+      and state.gives_no_call_back(old state, passed)
+  }
 
-  prove if (old state).is_valid() {
+  prove if was_valid {
     if state.queue(now) returns queue { state.took_calls_in_order(old state, queue) }
   }
 
   state.settle(now)
-  prove if (old state).is_valid() {
+  prove if was_valid {
     if state.queue(now) returns queue { state.took_calls_in_order(old state, queue) }
   } by {
     order_survives_settling(old state, unsettled, state, state.queue(now))

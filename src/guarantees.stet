@@ -181,7 +181,7 @@ spec fn State.is_well_advised(self, name: Name, current: Ticket, queue: [Ticket]
   }
 }
 
-pub spec fn State.all_are_well_advised(self, queue: [Ticket]) -> Bool {
+spec fn State.all_are_well_advised(self, queue: [Ticket]) -> Bool {
   every name: Name {
     every current in queue {
       if @call_of(name) == some(current.id) { @is_well_advised(name, current, queue) }
@@ -192,7 +192,7 @@ pub spec fn State.all_are_well_advised(self, queue: [Ticket]) -> Bool {
 // ## Declining
 
 // Nobody is being asked to break off for a call that they've declined.
-pub spec fn State.respects_declines(self) -> Bool {
+spec fn State.respects_declines(self) -> Bool {
   every name: Name {
     if @suggestion_for(name) is some(id) { not @has_declined(name, id) }
   }
@@ -210,7 +210,7 @@ spec fn State.keeps_declines(self, before: State, name: Name, reported: CallId?)
 
 // While someone in danger waits, nobody is free, or is sent or asked to go to a breakdown. Whoever
 // has one is being asked to leave it for a safety call, unless they've declined that danger.
-pub spec fn State.puts_safety_first(self, before: State) -> Bool {
+spec fn State.puts_safety_first(self, before: State) -> Bool {
   every id: CallId {
     every name: Name {
       if @is_safety_call(id) and @is_waiting(id) and @duties.row(name) is not none {
@@ -284,7 +284,7 @@ pub spec fn State.keeps_conversations(self, before: State) -> Bool {
 }
 
 // Nobody has a held call or is being asked to break off for one, and nobody in danger is on hold.
-pub spec fn State.leaves_held_calls_alone(self) -> Bool {
+spec fn State.leaves_held_calls_alone(self) -> Bool {
   every id: CallId {
     if @is_held(id) {
       not @is_safety_call(id) and every name: Name {
