@@ -320,6 +320,8 @@ fn State.close_call(edit self, who: Name, id: CallId, now: Moment) {
   call = @call(id)
   if call.station is not none { @catch_up(now) }
   if @technician_on(id) is some(technician) { @release(technician, now) }
+
+  // Nobody has the call now, so it can go.
   prove if (old self).is_consistent() {
     @is_consistent() and @only_releases_since(old self, reported: none)
   }
@@ -329,6 +331,8 @@ fn State.close_call(edit self, who: Name, id: CallId, now: Moment) {
   @holds.remove(id)
   @first_choices.remove(id)
   @log_event(id, who, :closed, now)
+
+  // The call is closed, and all that's left is to forget an old one.
   prove @is_ready_to_settle(old self, now)
   @archive(id)
 }

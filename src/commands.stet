@@ -124,6 +124,8 @@ pub fn run(
   }
 
   state.settle(now)
+
+  // The order now holds of the whole change, and not just of each half.
   prove if was_valid {
     if state.queue(now) returns queue { state.took_calls_in_order(old state, queue) }
   } by {

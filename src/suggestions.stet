@@ -52,6 +52,19 @@ pub fn State.switch(edit self, technician: Name, id: CallId, now: Moment) {
       and every other: CallId { not (@is_safety_call(other) and @is_waiting(other)) }
   }
 
+  // The call that they're leaving is behind the one that they're taking.
+  prove if (old self).is_valid() {
+    if (old self).queue(now) returns queue {
+      every current in queue {
+        every worse in queue {
+          if @call_of(technician) == some(current.id) and worse.id == id {
+            is_worse(worse, current)
+          }
+        }
+      }
+    }
+  }
+
   spec settled = self
   @interrupt(technician, :switched, now)
   @connect(technician, id, now)

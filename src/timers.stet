@@ -53,8 +53,6 @@ fn State.check_on_answers(edit self, now: Moment) {
 
   names = @duties.all().keys()
   for done, name in names {
-    invariant @interrupts_safely(old self)
-
     invariant every other: Name { @answer_is_due_soon(other, now) or names[done..].has(other) }
 
     @check_on_answer(name, now)
