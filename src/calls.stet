@@ -333,6 +333,8 @@ fn State.close_call(edit self, who: Name, id: CallId, now: Moment) {
   @log_event(id, who, :closed, now)
 
   // The call is closed, and all that's left is to forget an old one.
+  prove @backdates_nothing(old self, now)
+  prove if (old self).is_consistent() { @is_consistent() }
   prove @is_ready_to_settle(old self, now)
   @archive(id)
 }
