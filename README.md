@@ -1,13 +1,16 @@
 # Which Station Gets Help
 
-A factory help line. A supervisor describes the production line, operators call when a station
-stops, and the relay connects qualified technicians in order of how soon each stoppage will starve
-or block the line's slowest machine. Safety calls come first. The relay carries each conversation,
-and suggests breaking off when something worse arrives.
+This is a help line for a factory. When several stations stop at once, it sends technicians first to
+the one whose stoppage will soonest leave the line's slowest machine idle. That's called the
+stoppage's *time to harm*. Safety calls come before all of them.
 
-It speaks lines of text over TCP, so `nc` will do as a client.
+A supervisor describes the production line, and operators call when a station stops. The server,
+which is called the *relay*, connects each call to a qualified technician and carries their
+conversation. It suggests breaking off when something worse arrives.
 
-## Running it
+## A first call
+
+Build the relay, say who may sign in, and start it. The example needs an empty data folder.
 
     stet build
     export SUPERVISORS=sue:sue-0123456789abcdef
@@ -15,27 +18,11 @@ It speaks lines of text over TCP, so `nc` will do as a client.
     export OPERATORS=olga:olga-0123456789abcdef
     tmp/main --listen 127.0.0.1:7400 --data data
 
-Each variable lists `name:token` pairs. For real use, make each token with `openssl rand -hex 16`.
-Nothing is encrypted, so keep the relay on a network that you trust. The line, the skills, the calls
-and their conversations are saved in the data folder.
+The relay speaks lines of text over TCP. Run `nc 127.0.0.1 7400` in three more terminals, one for
+each person, and type the lines marked `>`, without that mark.
 
-Only the people now in `TECHNICIANS` count as having a skill, are listed by `CREW`, or can be named
-in `QUALIFY`. A former technician's skills are kept, and count again if they're put back.
-
-**Give tokens only to people you trust.** There are no quotas, so one person can fill the relay's
-memory, with over 4 GB of talk. While it's full, breakdowns can't be reported. A reserve is kept for
-safety calls, but someone who keeps opening and canceling those can use that up too.
-
-**Time goes by the machine's clock.** Setting it forward runs the forecast ahead by that much, as if
-the time had passed, so have the bins counted again. It also uses up the two minutes of a technician
-who hasn't answered yet, who then goes off duty, and the time of every hold. Setting it back leaves
-a hold with at most the time that it was given. Setting it back by under a minute can stretch the
-two minutes by as much.
-
-## A first call
-
-Run `nc 127.0.0.1 7400` in three terminals, and type the lines marked `>`. The supervisor gives each
-station's time per part, and between them each bin's count and capacity:
+Sue, the supervisor, describes the line. She gives each station's time per part, and between the
+stations each bin's count and capacity. The press is the slowest machine.
 
     > HELLO sue sue-0123456789abcdef
     OK supervisor
@@ -44,7 +31,7 @@ station's time per part, and between them each bin's count and capacity:
     > QUALIFY tom mechanical
     OK
 
-A technician goes on duty:
+Tom, a technician, goes on duty.
 
     > HELLO tom tom-0123456789abcdef
     OK technician
@@ -52,19 +39,25 @@ A technician goes on duty:
     OK
     DUTY on
 
-The operator calls about the drill, which has 9 parts ready for the press. That's nine minutes. Then
-paint stops with 7 of 8 places taken in its input bin, which will block the press in one:
+Olga, an operator, calls about the drill. It has 9 parts ready for the press, which will last nine
+minutes. Then she calls about paint. Its input bin has 7 of 8 places taken, so it will block the
+press in one minute.
 
     > HELLO olga olga-0123456789abcdef
     OK operator
     > CALL drill mechanical out=9 the bit snapped
     OK 1
-    …
+    LOG 1 2027-01-07T09:00:00.000Z olga called drill mechanical
+    LOG 1 2027-01-07T09:00:00.000Z olga said the bit snapped
+    LOG 1 2027-01-07T09:00:00.000Z tom joined
     > CALL paint mechanical in=7 the nozzle is clogged
     OK 2
-    …
+    LOG 2 2027-01-07T09:00:10.000Z olga called paint mechanical
+    LOG 2 2027-01-07T09:00:10.000Z olga said the nozzle is clogged
 
-The technician sees this, and breaks off. Call 1 goes back in the queue with its conversation:
+Tom is given the first call, and then is asked to break off for the second. Switch within two
+minutes of the first call, since a technician who says nothing for that long goes off duty. Call 1
+then goes back in the queue with its conversation.
 
     CONNECTED 1 drill mechanical 540s
     LOG 1 2027-01-07T09:00:00.000Z olga called drill mechanical
@@ -75,8 +68,42 @@ The technician sees this, and breaks off. Call 1 goes back in the queue with its
     OK
     LOG 1 2027-01-07T09:00:20.000Z tom left switched
     RELEASED 1
-    CONNECTED 2 paint mechanical 55s
-    …
+    CONNECTED 2 paint mechanical 50s
+    LOG 2 2027-01-07T09:00:10.000Z olga called paint mechanical
+    LOG 2 2027-01-07T09:00:10.000Z olga said the nozzle is clogged
+    LOG 2 2027-01-07T09:00:20.000Z tom joined
+
+Olga hears that he has moved.
+
+    LOG 1 2027-01-07T09:00:20.000Z tom left switched
+    LOG 2 2027-01-07T09:00:20.000Z tom joined
+
+Two kinds of value depend on the clock. Each `LOG` line has the date and time of its event. A time
+to harm counts down from its call, so the `50s` is what's left when Tom switches ten seconds later.
+The `540s` and `60s` are sent as the calls arrive, so you should see those as shown.
+
+## Running it in a factory
+
+Each of the three variables lists `name:token` pairs. Make each token with `openssl rand -hex 16`.
+Nothing is encrypted, so keep the relay on a network that you trust. The line, the skills, the calls
+and their conversations are saved in the data folder.
+
+Only the people now in `TECHNICIANS` count as having a skill, are listed by `CREW`, or can be named
+in `QUALIFY`. A former technician's skills are kept, and count again if they're put back.
+
+**Give tokens only to people you trust.** There are no quotas, so one person can fill the relay's
+memory, with over 4 GB of talk. While it's full, breakdowns can't be reported. A reserve is kept for
+safety calls, but someone who keeps opening and canceling those can use that up too.
+
+**Keep plenty of disk free.** The storage library's guide (`stet doc STORE.limits`) asks for a disk
+with five times the size of the data, or twelve times if the data is rewritten without a pause.
+After a crash with less free space than the data takes, even a `SAFETY` may get `ERR not_saved`.
+
+**Time goes by the machine's clock.** Setting it forward runs the forecast ahead by that much, as if
+the time had passed, so have the bins counted again. It also uses up the two minutes of a technician
+who hasn't answered yet, who then goes off duty, and the time of every hold. Setting it back leaves
+a hold with at most the time that it was given. Setting it back by under a minute can stretch the
+two minutes by as much.
 
 ## The protocol
 
@@ -122,6 +149,16 @@ When a client sends `QUIT` or closes its sending side, the relay first sends eve
 connection was due by then, ahead of `QUIT`'s `OK`. So a script can save a conversation by sending
 `HELLO`, `FOLLOW 1` and `QUIT` together. A client that doesn't read holds up nobody else.
 
+## Who gets help
+
+Safety calls come first, in the order that they arrived. The other calls are *breakdowns*, and go by
+their time to harm, with ties going to the earliest. A `CALL` for a skill that no technician has is
+refused. A station counts as stopped while it has any open call, even a safety call or a held one.
+
+A technician on a breakdown is asked to break off when a worse call is waiting, which means a safety
+call or one with less time to harm. The relay checks for that after each command, and in a *round*
+that it makes by itself once a second.
+
 ## Reporting a danger
 
 People type badly in an emergency. So a request is a `SAFETY` if, starting at its first letter from
@@ -138,6 +175,11 @@ guesses no further.** If that word is misspelled, is anything else or is missing
 line yet, the call's place is `?`, and all the text after `SAFETY` is its message. So
 `SAFETY man down by the saw` is a `?` call, and doesn't stop the saw.
 
+**A first word that's a station's name is always read as the place.** So
+`SAFETY press the stop button` is a call for the press, which then counts as stopped, and its
+message is `the stop button`. `SAFETY drill bit hit my eye` joins any safety call that the drill
+already has.
+
 A `?` call is a safety call like any other, and takes its turn among them by arrival. It stops no
 station, and its time to harm is shown as `none`, as in `CONNECTED 2 ? safety none`. Your repeats
 join your own `?` call, but different people's are separate, since they may be different dangers.
@@ -146,7 +188,7 @@ A technician who sends `SAFETY` may be hurt, so they go off duty, as by `AWAY`, 
 sent. They hear the call and speak on it as its caller, until `READY` brings them back. A
 technician who has a different safety call keeps it, and goes off duty when they're released from it
 for any reason, even if the call that they placed has closed. If they've sent `READY` since their
-last `SAFETY`, they stay on duty.
+last `SAFETY`, they stay on duty. **After `READY` they can be sent to their own call.**
 
 ## Declining to break off
 
@@ -194,118 +236,103 @@ slowest machine itself has no time at all. NOTES.md has the finer rules.
 
 ## What's proved
 
+`stet prove` shows that these rules hold for every input. Their exact wording is in the code's
+claims, most of it in src/guarantees.stet and src/promises.stet.
+
 **Forecasts**
 
-- A forecast never has a bin below empty or above its capacity, however far ahead it looks. Each bin
-  gains just what the station before it can make in that time, and loses what the next can take.
-- A forecast runs on from when the bins were last saved, and stops just the stations that have open
-  calls. Opening or closing a station's call saves the bins as they're forecast for that moment, so
-  a stoppage isn't backdated. That the bins aren't wrongly reset at other times is only tested.
-- Placing, joining or closing a `?` call changes no forecast.
-- The time to harm is exact, by the forecast. The slowest machines work without a pause until the
-  first stopped station's time runs out, and no longer. Until then, each stopped station's time
-  counts down with the clock.
-- A count is accepted exactly when the station has that bin and the bin can hold that many. It lands
-  in that bin, and the others keep their forecasts.
+- No forecast has a bin below empty or above its capacity. Each bin gains just what the station
+  before it can make, and loses what the next can take.
+- A forecast stops just the stations that have open calls, and no stoppage is backdated. A `?` call
+  changes no forecast.
+- The time to harm is exact, by the forecast. The slowest machines work until the first stopped
+  station's time runs out, and no longer. Until then, each such time counts down with the clock.
+- A count is accepted exactly when the station has that bin and the bin can hold that many. It
+  changes no other bin.
 
 **Who gets help**
 
-- The queue has every open call once, with its own station's time to harm, or none for a `?` call.
-  Safety calls come first, and the others go by time to harm. Ties, and safety calls, go by arrival.
-- After every change, no call waits while a qualified technician is free. A held call doesn't count
-  as waiting, here or below. A call has at most one technician, and they're qualified for it.
-- While a safety call waits, nobody is sent to a breakdown or asked to break off for one. Everyone
-  who has a breakdown has a safety call suggested to them, unless they've declined all that wait.
+- The queue has every open call once, with its own time to harm. Safety calls come first, and the
+  others go by time to harm. Ties, and safety calls, go by arrival.
+- No call waits while a qualified technician is free. A call has at most one technician, who is
+  qualified for it. A held call doesn't count as waiting.
 - Nobody is given a call while one that's ahead of it, and that they're qualified for, is left
-  waiting. The one exception is going to a safety call past an earlier one that they declined.
-- A technician on a breakdown is asked to break off exactly when a worse call that they're qualified
-  for is waiting, and it's the first such call. Worse means a safety call, or less time to harm. The
-  exceptions are under "Declining to break off". This holds after each command, and after each
-  *round*, which is the check that the relay makes by itself once a second.
-- However many calls are open, and whether or not there's a line, a safety call is accepted. It's
-  for the station that it names if that's on the line, and otherwise for `?`. Only someone who has
-  already placed it can be refused, for adding to a conversation that's full. Finding the station's
-  name and the message in what was typed is only tested.
-- Just after a `SAFETY` is accepted, its sender isn't that call's technician. They're off duty,
-  unless they had a different safety call, which they keep. Apart from that, neither `SAFETY` nor
-  `CALL` puts anyone on duty or takes them off.
-- Once someone has reported a danger, they're given no new call until they send `READY`, and are off
-  duty as soon as they have none. **After `READY` they can be sent to their own call.** That a
-  `READY` keeps them on duty when their call ends is only tested.
-- No call is opened for a skill, or passed to one, unless one of the technicians has it. That those
-  are the people now in `TECHNICIANS` is only tested.
-- A call stays open until a `DONE` or a `CANCEL` that names it. Who may close it, and that a
-  `CANCEL` leaves it open and unchanged for its other callers, is only tested.
+  waiting, except a safety call past an earlier one that they declined.
+- After each command and each round, a technician on a breakdown is being asked to break off for
+  the first worse call that they could take, and for no other. The exceptions are under "Declining
+  to break off".
+- No call is opened or passed for a skill that none of the technicians has.
+- Until a `DONE` or a `CANCEL` names a call, it stays open, and only a `PASS` changes what it needs.
 - After each round, no deadline to answer is overdue or more than two minutes away, and the forecast
-  isn't waiting for a time in the future. That holds whatever the clock has done, except that
-  setting it back by under a minute can delay both by as much. That a technician is given a
-  deadline, and loses the call by missing it, is only tested.
+  isn't waiting for a time in the future. Setting the clock back by under a minute can delay both.
 
-**Declining**
+**Danger**
 
-- A call that a technician has declined isn't suggested to them again until they're released from
-  their own, or a `SAFETY` joins it. It then stops counting as declined, and nothing but their own
-  `DECLINE` makes a call count so.
-- Just after a `SAFETY` is accepted, either its call has a technician, or everyone on duty has a
-  safety call or has one suggested to them, whatever they'd declined. That may be an earlier one.
-- A `DECLINE` leaves every technician with the call that they had, and changes no call's number,
-  callers, skill or hold, and no forecast. So every call keeps its place in the queue.
+- A `SAFETY` is accepted however many calls are open, and whether or not there's a line. It's for
+  the station that it names, or else for `?`. Only someone who has already placed that call can be
+  refused, for adding a message to a full conversation.
+- While a safety call waits, nobody is sent to a breakdown or asked to break off for one. Everyone
+  who has a breakdown is asked to go to a safety call, unless they've declined all that wait.
+- Just after a `SAFETY`, either its call has a technician, or everyone on duty has a safety call or
+  is being asked to go to one, whatever they'd declined.
+- Until they send `READY`, whoever has reported a danger gets no new call, and is off duty unless
+  they still have a different safety call. Apart from that, neither `SAFETY` nor `CALL` changes
+  anyone's duty.
 
-**Passing and holding**
+**Declining, passing and holding**
 
-- After every change, nobody has a held call or has one suggested to them, and no safety call is
-  held or passed.
-- A `PASS`, `HOLD` or `RESUME` that's accepted keeps the call's number, station, callers and
-  conversation, and changes no forecast.
-- A call that's passed needs the skill that was named, and waits its turn even for the technician
-  who had it. Nothing else changes what a call needs, though for `CANCEL` and `DONE` that's only
-  tested.
-- A hold is timed from its last `HOLD`. `RESUME` ends it, and no other command touches it unless the
-  call closes.
-- Each round ends just the holds whose time is up, and leaves none with more time than it was given.
-  That a round comes every second, and reads the clock rightly, is only tested.
+- A call counts as declined from a technician's `DECLINE` until they're released or a `SAFETY` joins
+  it, and isn't suggested to them meanwhile. Declining moves no technician, and no call in the
+  queue.
+- Nobody has a held call or is asked to break off for one. No safety call is held or passed.
+- `PASS`, `HOLD` and `RESUME` keep a call's number, station, callers and conversation, and change no
+  forecast. A call that's passed needs its new skill, and waits its turn.
+- A hold is timed from its last `HOLD`, and no command ends it but `RESUME` or closing the call.
+  Each round ends just the holds whose time is up, and leaves none with more time than it was given.
 
 **Conversations**
 
-- Nothing is ever changed or removed in an open call's conversation, and it has no gaps.
-- Only a call's callers, its technician and supervisors can `SAY` anything on it. Until its
-  conversation is full, what they say is accepted, and goes at the end.
+- An open call's conversation has no gaps, and nothing in it is changed or removed.
+- Only a call's callers, its technician and supervisors can `SAY` anything on it. Until it's full,
+  what they say is accepted, and goes at the end.
 - A technician who is given a call is told so, and is sent its conversation from the beginning, with
-  no entry skipped. That the entries are in order and not repeated, and that a call which was lost
-  and given back counts as new, is only tested.
+  no entry skipped.
 
-**Where the proofs stop.** They don't cover reading a request, or writing the lines that go out. For
-counts, `SAY`, and saving the bins when a call opens or closes, they cover just the step that does
-the job. That each such request reaches that step, and isn't wrongly refused first, is only tested.
+The proofs say nothing of a request that panics or can't be saved, so even a `SAFETY` can be refused
+when memory or disk is full. They assume that the storage library works as it says, and that nothing
+else has edited the data folder.
 
-They say nothing of a request that panics or can't be saved, so even a `SAFETY` can be refused when
-memory or disk is full. They assume that the storage library works as it says, and that nothing else
-has edited the data folder.
-
-Three of the rules are also checked on every change, and nothing is saved if one is broken. An
-open call's conversation is only added to, a call has at most one technician, and they're qualified
-for it.
+Three rules are also checked on every change, and nothing is saved if one is broken. An open call's
+conversation is only added to, a call has at most one technician, and they're qualified for it.
 
 ## What's only tested
 
-- Parsing, sign-in, the other permissions and limits, that each request is carried out with the
-  station, counts and time that it came with, and the text of replies and notices.
-- That the message sent with a `SAFETY`, `CALL`, `DONE`, `PASS`, `HOLD` or `DECLINE` gets into the
-  conversation.
-- Which of several free technicians gets a call, that a suggested `SWITCH` is accepted, that `DONE`,
-  `CANCEL`, `AWAY` and `QUALIFY` take effect, and that a technician who has gone is taken off duty.
-- Which `PASS`, `HOLD` and `RESUME` requests are accepted, what they and a hold's end log, and that
-  the technician whom a hold released comes first next time.
-- Which `DECLINE` requests are accepted, what they log, and that one doesn't count as an answer.
-- That a person's repeats reach their own `?` call and nobody else's.
-- Telling technicians of suggestions, including one that comes back after a decline, and what
-  callers, followers and supervisors hear.
-- That a connection which closes in good order is first sent every entry that it was due.
-- That `CREW` and `QUALIFY` leave out a former technician, whose skills are kept.
-- That confirmed messages and holds survive crashes, power failures and a full disk, as does a
-  decline's entry, and that people who act at the same moment don't get in each other's way.
-- That a danger can still be reported and answered when memory is full.
+`stet test --scripts` runs the tests. They're all that checks the following.
 
-Random shifts compare the replies, the bins, the holds and the queue with a slow model, which finds
-each time to harm by stopping the station and watching. After every step they check the rules in
-NOTES.md against the lines that each person was sent, with some connections stalled.
+- **Requests.** The proofs begin after a request is read, and end before a line is written. So
+  parsing, including finding the place in a `SAFETY`, is only tested. So are sign-in, the text of
+  replies and notices, and the permissions and limits that aren't named above.
+- **Carrying them out.** Tests check that each request is carried out with the station, counts, time
+  and message that it came with. For a count, a `SAY`, and saving the bins when a call opens or
+  closes, the proofs cover just the step that does the job. Tests check that a request reaches that
+  step, and that the bins aren't reset at other times.
+- **Calls.** Tests check that `DONE` and `CANCEL` take effect, who may send them, and that a
+  `CANCEL` leaves a call unchanged for its other callers. They check that neither changes what a
+  call needs, and that a person's repeats reach only their own `?` call.
+- **Technicians.** Tests check which of several free technicians gets a call, that a suggested
+  `SWITCH` is accepted, and that `AWAY` and `QUALIFY` take effect. They check that a technician who
+  has gone or doesn't answer goes off duty, and that `READY` keeps one who has reported a danger on
+  duty. They check that only the people now in `TECHNICIANS` count.
+- **Declining, passing and holding.** Tests check which of these requests are accepted and what they
+  log, and that a decline isn't an answer. They check that a round comes every second, and reads the
+  clock rightly.
+- **Notices.** Tests check that technicians are told of suggestions, and what callers, followers and
+  supervisors hear. They check that entries come in order and once, that a call which is lost and
+  given back counts as new, and that a closing connection gets all that it was due.
+- **Failures.** Tests check that confirmed messages, holds and a decline's entry survive crashes,
+  power failures and a full disk. They check that people who act at once don't get in each other's
+  way, and that a danger can be reported and answered when memory is full.
+
+Random shifts also compare the replies, the bins, the holds and the queue with a slow model, which
+finds each time to harm by stopping the station and watching. After every step they check the rules
+in NOTES.md against the lines that each person was sent, with some connections stalled.
