@@ -8,17 +8,17 @@ const letters = ascii_set_where(c => c is 'a'..='z' | 'A'..='Z')
 const punctuation = ascii_set(",.:;!?")
 
 // What separates words.
-fn is_gap(char: Char) -> Bool { char is ' ' | '\t' | '\u{a0}' }
+const gaps: [Char; 3] = [' ', '\t', '\u{a0}']
 
 // Returns none unless the request spells SAFETY from its first letter.
 fn read_safety(request: Str) -> Report? {
   claim succeeds  // However it's written, it isn't refused.
 
-  text = try after_safety(request)
-  (word, rest) = cut_first_word(text)
+  text = skip_gaps(try after_safety(request))
+  word = first_word(text)
   Report {
     first_word: Name.of(word.trim_end_chars(punctuation).lower_ascii()),
-    after_first_word: cut_to_fit(rest),
+    after_first_word: cut_to_fit(text[word.size..]),
     whole: cut_to_fit(text),
   }
 }
@@ -31,16 +31,21 @@ fn after_safety(request: Str) -> Str? {
   request[start + word.size..].trim_start_chars(punctuation)
 }
 
-// Returns the first word, and what follows it. As in any request, a stray line ending or form feed
-// before a word is skipped too.
-fn cut_first_word(text: Str) -> (Str, Str) {
-  (_, words) = unicode.split_prefix_where(text, c => is_gap(c) or c is '\r' | '\n' | '\u{c}')
-  unicode.split_prefix_where(words, c => not is_gap(c))
+// As in any request, a stray line ending or form feed before a word is skipped too.
+fn skip_gaps(text: Str) -> Str {
+  unicode.split_prefix_where(text, c => gaps.has(c) or c is '\r' | '\n' | '\u{c}').1
+}
+
+fn first_word(text: Str) -> Str {
+  var word = text
+  for gap in gaps { word = word.cut_text("{gap}").0 }
+
+  word
 }
 
 // Returns none if there's no message.
 fn cut_to_fit(text: Str) -> Message? {
   shown = printable(text)
-  kept = unicode.trim_where(shown, is_gap)
+  kept = unicode.trim_where(shown, c => gaps.has(c))
   if kept.is_empty() { none } else { Message(kept.first_bytes(max_message_size)) }
 }
